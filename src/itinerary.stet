@@ -1,0 +1,163 @@
+// A ship's port calls and cargoes, and how the calls are grouped into voyages.
+import time { DayNumber }
+import ./money { Amount }
+
+// A call has one voyage, so it can't be in two, or in none.
+pub data Call { id: Int, arrived: DayNumber, departed: DayNumber, voyage: Int }
+
+// `loaded` and `discharged` are positions among the ship's calls.
+pub data Cargo { loaded: Size, discharged: Size, income: Amount }
+
+// The calls are in the order that the ship made them.
+pub type Itinerary { pub readonly calls: List<Call>, pub readonly cargoes: List<Cargo> }
+  claim voyages_are_unbroken(@calls)
+  claim every cargo in @cargoes { is_in_one_voyage(cargo, @calls) }
+
+// Whatever lies between two calls of a voyage is in that voyage too.
+spec fn voyages_are_unbroken(calls: [Call]) -> Bool {
+  every last in 0..calls.size {
+    every first in 0..last {
+      every between in first..last {
+        if calls[first].voyage == calls[last].voyage { calls[between].voyage == calls[last].voyage }
+      }
+    }
+  }
+}
+
+spec fn is_in_one_voyage(cargo: Cargo, calls: [Call]) -> Bool {
+  cargo.loaded < cargo.discharged < calls.size
+    and calls[cargo.loaded].voyage == calls[cargo.discharged].voyage
+}
+
+// Returns none if a voyage is broken, or a cargo isn't inside one.
+pub fn Itinerary.of(take calls: List<Call>, take cargoes: List<Cargo>) -> Itinerary? {
+  claim if result is some(made) { made.calls == old calls and made.cargoes == old cargoes }
+
+  var seen = Set<Int>()
+  for at, call in calls {
+    invariant voyages_are_unbroken(calls[..at])
+    invariant every earlier in 0..at { seen.has(calls[earlier].voyage) }
+
+    if at > 0 and calls[at - 1].voyage != call.voyage and seen.has(call.voyage) { return none }
+    seen.add(call.voyage)
+  }
+
+  for cargo in cargoes {
+    if not (cargo.loaded < cargo.discharged < calls.size) { return none }
+    if calls[cargo.loaded].voyage != calls[cargo.discharged].voyage { return none }
+  }
+
+  Itinerary { calls, cargoes }
+}
+
+pub fn Itinerary.position_of(self, call_id: Int) -> Int? {
+  @calls.find_where(call => call.id == call_id)
+}
+
+// ## Regrouping
+
+// Every change is to `voyage` and the one after it. A split makes `next`, and a join ends it.
+pub data Change { voyage: Int, next: Int, kind: Kind }
+
+// `last_call` is the id of the call with which `voyage` will end.
+pub type Kind = split(last_call: Int) | join | move_boundary(last_call: Int)
+
+pub type Refusal =
+  | unknown_voyage
+  | voyage_exists
+  | not_consecutive
+  | call_outside_voyages
+  | empty_voyage
+  | same_boundary
+  | separates_cargo
+
+// Returns the itinerary with the change made.
+pub fn Itinerary.regrouped(self, change: Change) -> Itinerary fails Refusal {
+  // No call or cargo is added, lost, reordered or altered, and other voyages are left alone.
+  claim if succeeds {
+    result.cargoes == @cargoes and result.calls.size == @calls.size
+  }
+
+  claim if succeeds {
+    every at, call in @calls {
+      result.calls[at] == Call { ..call, voyage: voyage_after(change, self, at) }
+    }
+  }
+
+  // A cargo only stands in the way of a change that would really separate it.
+  claim if fails :separates_cargo {
+    any cargo in @cargoes {
+      voyage_after(change, self, cargo.loaded) != voyage_after(change, self, cargo.discharged)
+    }
+  }
+
+  boundary = @boundary_for(change)
+  if @cargoes.any(cargo => cargo.loaded < boundary <= cargo.discharged) {
+    fail Refusal.separates_cargo
+  }
+
+  var calls = copy @calls
+  for at in 0..calls.size {
+    invariant calls.size == @calls.size
+    invariant every i, call in @calls {
+      calls[i] == if i < at { redrawn(call, change, i < boundary) } else { call }
+    }
+
+    calls[at] = redrawn(calls[at], change, at < boundary)
+  }
+
+  Itinerary { calls, cargoes: @cargoes }
+}
+
+// The voyage that the call at a position should be in, once a change has been made.
+spec fn voyage_after(change: Change, before: Itinerary, at: Int) -> Int {
+  was = before.calls.get(at)?.voyage else 0
+  match change.kind {
+    :split(last_call) => if was == change.voyage and is_after(before, at, last_call) {
+      change.next
+    } else {
+      was
+    }
+    :join => if was == change.next { change.voyage } else { was }
+    :move_boundary(last_call) => {
+      if was != change.voyage and was != change.next { return was }
+      if is_after(before, at, last_call) { change.next } else { change.voyage }
+    }
+  }
+}
+
+spec fn is_after(itinerary: Itinerary, at: Int, call_id: Int) -> Bool {
+  any earlier in 0..itinerary.calls.size { earlier < at and itinerary.calls[earlier].id == call_id }
+}
+
+fn redrawn(call: Call, change: Change, is_before_boundary: Bool) -> Call {
+  if not change.affects(call.voyage) { return call }
+  Call { ..call, voyage: if is_before_boundary { change.voyage } else { change.next } }
+}
+
+pub fn Change.affects(self, voyage: Int) -> Bool { voyage == @voyage or voyage == @next }
+
+// Returns the position of the first call that will come after `change.voyage`.
+fn Itinerary.boundary_for(self, change: Change) -> Int fails Refusal {
+  last =
+    @calls.find_last_where(call => call.voyage == change.voyage) else fail Refusal.unknown_voyage
+  last_of_next = @calls.find_last_where(call => call.voyage == change.next)
+  var end = last + 1
+  if change.kind is :split(_) {
+    if last_of_next is not none { fail Refusal.voyage_exists }
+  } else {
+    end = 1 + (last_of_next else fail Refusal.unknown_voyage)
+    if @calls.get(last + 1)?.voyage != change.next { fail Refusal.not_consecutive }
+  }
+
+  match change.kind {
+    :join => end
+    :split(last_call) | :move_boundary(last_call) => {
+      at = @position_of(last_call) else fail Refusal.call_outside_voyages
+      if not change.affects(@calls[at].voyage) { fail Refusal.call_outside_voyages }
+      if at + 1 == end { fail Refusal.empty_voyage }
+      if at == last { fail Refusal.same_boundary }
+      at + 1
+    }
+  }
+}
