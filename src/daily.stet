@@ -1,0 +1,28 @@
+// Costs that run by the day, such as crew, hire and insurance.
+import time { DayNumber }
+import ./money { Amount, Money }
+
+// `amount` is for all of its days together, the first and the last included.
+pub data DailyCost { first_day: DayNumber, last_day: DayNumber, amount: Amount }
+  where @first_day <= @last_day
+
+// Returns the part of the cost that has run up by the end of a day. Only this running total is
+// rounded, so each odd cent belongs to a fixed day, wherever the voyages are cut.
+pub fn DailyCost.accrued(self, day: DayNumber) -> Money {
+  claim if day < @first_day { result == 0 }
+  claim if day >= @last_day { result == @amount }
+
+  if day < @first_day { return 0 }
+  if day >= @last_day { return @amount }
+  Money.units(@amount.units * (day - @first_day + 1) / (@last_day - @first_day + 1))
+}
+
+// Any run of days bears its exact share of a cost, to within less than a cent.
+pub proof fn is_divided_by_days(cost: DailyCost, after: DayNumber, through: DayNumber) {
+  require after <= through
+
+  spec all_days = cost.last_day - cost.first_day + 1
+  spec days = max(min(through, cost.last_day) - max(after, cost.first_day - 1), 0)
+  spec cents = cost.accrued(through).units - cost.accrued(after).units
+  claim -all_days < cents * all_days - cost.amount.units * days < all_days
+}
