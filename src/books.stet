@@ -1,0 +1,177 @@
+// Files each of a ship's entries under its voyage and period. No total is stored or carried over
+// from one grouping to the next: a ledger is always worked out from the entries.
+import time { DayNumber }
+import ./daily { DailyCost }
+import ./itinerary { Cargo, Change, Itinerary }
+import ./ledger { Account, Kind, Ledger }
+import ./money { Money }
+
+// `call` is a position in the itinerary.
+pub data Charge { call: Size, amount: Money }
+
+// `period_ends` has the last day of each closed period, in order.
+pub data Books { charges: List<Charge>, daily_costs: List<DailyCost>, period_ends: List<DayNumber> }
+
+const end_of_time: DayNumber = 2_932_896  // 9999-12-31, the last day that there is
+
+pub fn Books.open_period(self) -> Int { @period_ends.size + 1 }
+
+fn Books.period_on(self, day: DayNumber) -> Int {
+  @period_ends.partition_point(end => end < day) + 1
+}
+
+// A day belongs to the call that the ship is at or bound for, and after the last call to that one.
+fn voyage_on(route: Itinerary, day: DayNumber) -> Int {
+  at = route.calls.partition_point(call => call.departed < day)
+  route.calls[min(at, route.calls.size - 1)].voyage
+}
+
+// What happens at a call falls in the period in which the ship leaves it.
+fn Books.account_at(self, route: Itinerary, call: Size, kind: Kind) -> Account {
+  Account { voyage: route.calls[call].voyage, period: @period_on(route.calls[call].departed), kind }
+}
+
+pub fn Books.ledger(self, route: Itinerary) -> Ledger {
+  require @charges.all(charge => charge.call < route.calls.size)
+  require @daily_costs.is_empty() or not route.calls.is_empty()
+
+  // Every cent of every entry is filed once, however the calls are grouped.
+  claim result.total(:port_charges) == @charges.sum(charge => charge.amount.units)
+  claim result.total(:cargo_income) == route.cargoes.sum(cargo => cargo.income.units)
+  claim result.total(:daily_costs) == @daily_costs.sum(cost => cost.amount.units)
+
+  // An account has the charges of its own calls, and the income of the cargoes that they discharge.
+  claim every account: Account {
+    if account.kind != :daily_costs {
+      result.balance(account).units
+        == @charged(route, @charges, account) + @earned(route, route.cargoes, account)
+    }
+  }
+
+  var filed = Ledger.new()
+  @file_charges(route, edit filed)
+  @file_income(route, edit filed)
+  if not @daily_costs.is_empty() { @file_daily_costs(route, edit filed) }
+  filed
+}
+
+fn Books.file_charges(self, route: Itinerary, edit filed: Ledger) {
+  claim has_gained(filed, old filed, :port_charges, @charges.sum(charge => charge.amount.units))
+  claim every account: Account {
+    filed.balance(account).units
+      == (old filed).balance(account).units + @charged(route, @charges, account)
+  }
+
+  for at, charge in @charges {
+    invariant has_gained(
+      filed,
+      old filed,
+      :port_charges,
+      @charges[..at].sum(done => done.amount.units),
+    )
+    invariant every account: Account {
+      filed.balance(account).units
+        == (old filed).balance(account).units + @charged(route, @charges[..at], account)
+    }
+
+    filed.post(@account_at(route, charge.call, :port_charges), charge.amount)
+  }
+}
+
+fn Books.file_income(self, route: Itinerary, edit filed: Ledger) {
+  claim has_gained(filed, old filed, :cargo_income, route.cargoes.sum(cargo => cargo.income.units))
+  claim every account: Account {
+    filed.balance(account).units
+      == (old filed).balance(account).units + @earned(route, route.cargoes, account)
+  }
+
+  for at, cargo in route.cargoes {
+    invariant has_gained(
+      filed,
+      old filed,
+      :cargo_income,
+      route.cargoes[..at].sum(done => done.income.units),
+    )
+    invariant every account: Account {
+      filed.balance(account).units
+        == (old filed).balance(account).units + @earned(route, route.cargoes[..at], account)
+    }
+
+    filed.post(@account_at(route, cargo.discharged, :cargo_income), cargo.income)
+  }
+}
+
+// Cuts time wherever the voyage or the period may change, and files what ran up in each piece.
+fn Books.file_daily_costs(self, route: Itinerary, edit filed: Ledger) {
+  claim has_gained(filed, old filed, :daily_costs, @daily_costs.sum(cost => cost.amount.units))
+  claim every account: Account {
+    account.kind == :daily_costs or filed.balance(account) == (old filed).balance(account)
+  }
+
+  var cuts = route.calls.map(call => call.departed) + @period_ends
+  cuts.sort()
+  cuts.push(end_of_time)
+
+  var done: Money = 0
+  for at, day in cuts {
+    invariant has_gained(filed, old filed, :daily_costs, done.units)
+    invariant if at == cuts.size { done.units == @daily_costs.sum(cost => cost.amount.units) }
+    invariant every other: Account {
+      other.kind == :daily_costs or filed.balance(other) == (old filed).balance(other)
+    }
+
+    accrued = @daily_costs.sum(cost => cost.accrued(day))
+    account = Account { voyage: voyage_on(route, day), period: @period_on(day), kind: :daily_costs }
+    filed.post(account, accrued - done)
+    done = accrued
+  }
+}
+
+// ## Terms and lemmas for the claims
+
+// The total of one kind has risen by `cents`, and the others are as they were.
+spec fn has_gained(now: Ledger, before: Ledger, kind: Kind, cents: Int) -> Bool {
+  every each: Kind {
+    now.total(each) == before.total(each) + if each == kind { cents } else { 0 }
+  }
+}
+
+spec fn Books.is_call_of(self, route: Itinerary, at: Int, account: Account) -> Bool {
+  route.calls.get(at) is some(call)
+    and call.voyage == account.voyage
+    and @period_on(call.departed) == account.period
+}
+
+spec fn Books.charged(self, route: Itinerary, charges: [Charge], account: Account) -> Int {
+  charges.sum(
+    charge => if account.kind == :port_charges and @is_call_of(route, charge.call, account) {
+      charge.amount.units
+    } else {
+      0
+    }
+  )
+}
+
+spec fn Books.earned(self, route: Itinerary, cargoes: [Cargo], account: Account) -> Int {
+  cargoes.sum(
+    cargo => if account.kind == :cargo_income and @is_call_of(route, cargo.discharged, account) {
+      cargo.income.units
+    } else {
+      0
+    }
+  )
+}
+
+// A ledger after a regrouping has the totals of the one before it.
+pub proof fn regrouping_keeps_the_totals(
+  books: Books,
+  route: Itinerary,
+  change: Change,
+  kind: Kind,
+) {
+  require books.charges.all(charge => charge.call < route.calls.size)
+  require books.daily_costs.is_empty() or not route.calls.is_empty()
+
+  claim books.ledger(route.regrouped(change) catch _ { route }).total(kind)
+    == books.ledger(route).total(kind)
+}
