@@ -6,6 +6,7 @@ import json { Json }
 import keys
 import sql { Row }
 import server/auth
+import server/db { Tx }
 import server/http { SignedIn, Staff }
 import server/tables
 import server/verbs
@@ -73,3 +74,51 @@ Ships is tables.Shared { name = "ship" }
 pub fn ships(_: SignedIn<Text>) -> sql.Rows<Ships> { Ships.rows().read_only() }
 
 pub fn ships_to_add(_: Accountant) -> sql.Writable<Ships, sql.Everyone> { Ships.rows() }
+
+// ## One ship's books
+// They're read through a Ship, and written through a LockedShip. So writes to a ship take turns,
+// and what one has read is still true when it commits. A voided row is kept, and no route shows it.
+
+pub check Ship { pub readonly id: Int }
+pub check LockedShip { pub readonly ship: Ship, pub readonly by: Int }
+
+data ShipKey is Row { id: Int }
+
+pub fn find_ship(reader: SignedIn<Text>, edit tx: Tx, id: Int) -> Ship {
+  Ship { id: error.found(tx.find<ShipKey>(ships(reader), id)).id }
+}
+
+pub fn Accountant.lock_ship(self, edit tx: Tx, id: Int) -> LockedShip { lock(edit tx, id, @id) }
+
+fn lock(edit tx: Tx, id: Int, by: Int) -> LockedShip {
+  LockedShip {
+    ship: Ship { id: error.found(tx.find_for_update<ShipKey>(Ships.rows(), id)).id },
+    by,
+  }
+}
+
+pub type Voyages {}
+
+Voyages is tables.Shared {
+  name = "voyage"
+  fixed = ["ship_id"]
+}
+
+pub fn LockedShip.voyages(self) -> sql.Writable<Voyages, sql.Everyone> {
+  Voyages.rows().restrict_to("ship_id = {@ship.id}")
+}
+
+pub type Calls {}
+
+Calls is tables.Shared {
+  name = "port_call"
+  fixed = ["ship_id"]
+}
+
+pub fn Ship.calls(self) -> sql.Rows<Calls> {
+  Calls.rows().where("ship_id = {@id} and voided_by is null").read_only()
+}
+
+pub fn LockedShip.calls(self) -> sql.Writable<Calls, sql.Everyone> {
+  Calls.rows().restrict_to("ship_id = {@ship.id}").where("voided_by is null")
+}

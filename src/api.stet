@@ -1,11 +1,27 @@
 // What the routes' requests and replies have in common.
+import error
 import json { Json }
 import sql { Row }
+import time { Date }
 import server/owned
 
 pub type Name = Text where 1 <= it.char_count() <= 100 and not it.is_blank()
+
+pub type Day = Date where 1900 <= it.year <= 2999, "must be in the years 1900 to 2999"
 
 // Reads a list's `after` and `limit` from the query string.
 pub type Paging = owned.Wanted<100>
 
 pub data Added is Json, Row { id: Int }
+
+// How many of each a ship may have. They bound the work of a request, and keep every sum far from
+// overflow.
+pub table Quota | most: Int {
+  calls         | 10_000
+}
+
+pub fn Quota.check_room(self, used: Int) {
+  if used >= @most {
+    fail error.conflict("A ship may have up to {@most} {self}.", code: "quota_reached")
+  }
+}

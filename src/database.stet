@@ -25,5 +25,24 @@ pub Migrations is db.Schema {
       "create_ship",
       "create table ship (id bigserial primary key, name text not null unique)",
     ),
+    db.step(
+      "create_port_call",
+      """
+        create table voyage (
+          id bigserial primary key,
+          ship_id bigint not null references ship,
+          unique (ship_id, id));
+        create table port_call (
+          id bigserial primary key,
+          ship_id bigint not null references ship,
+          voyage_id bigint not null,
+          port text not null,
+          arrived_on date not null,
+          departed_on date not null check (arrived_on <= departed_on),
+          voided_by bigint references account,
+          unique (ship_id, id),
+          foreign key (ship_id, voyage_id) references voyage (ship_id, id))
+        """,
+    ),
   ]
 }

@@ -54,6 +54,15 @@ pub fn Itinerary.position_of(self, call_id: Int) -> Int? {
   @calls.find_where(call => call.id == call_id)
 }
 
+// Returns the position that a new call would take, or none if the ship was in another port then. It
+// can leave one port and reach the next on the same day.
+pub fn Itinerary.place_for(self, arrived: DayNumber, departed: DayNumber) -> Int? {
+  at = @calls.partition_point(call => (call.arrived, call.departed) <= (arrived, departed))
+  if at > 0 and @calls[at - 1].departed > arrived { return none }
+  if at < @calls.size and departed > @calls[at].arrived { return none }
+  at
+}
+
 // ## Regrouping
 
 // Every change is to `voyage` and the one after it. A split makes `next`, and a join ends it.

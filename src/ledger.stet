@@ -19,7 +19,10 @@ pub spec fn Ledger.total(self, kind: Kind) -> Int {
 
 pub fn Ledger.post(edit self, account: Account, amount: Money) {
   claim @balance(account) == (old self).balance(account) + amount
-  claim every other: Account { other == account or @balance(other) == (old self).balance(other) }
+  claim every other: Account {
+    other == account or @balance(other) == (old self).balance(other)
+  }
+
   claim every kind: Kind {
     @total(kind) == (old self).total(kind) + if kind == account.kind { amount.units } else { 0 }
   }
@@ -29,7 +32,9 @@ pub fn Ledger.post(edit self, account: Account, amount: Money) {
 
 // Returns what has to be added to `earlier` to get this ledger.
 pub fn Ledger.since(self, earlier: Ledger) -> Ledger {
-  claim every account: Account { earlier.balance(account) + result.balance(account) == @balance(account) }
+  claim every account: Account {
+    earlier.balance(account) + result.balance(account) == @balance(account)
+  }
 
   var change = copy self
   for account, amount in earlier.balances { change.post(account, -amount) }

@@ -1,0 +1,67 @@
+// Accountants record a ship's port calls.
+import error
+import json { Json }
+import sql { Row }
+import time { Date }
+import server/db { Page, Tx }
+import server/http { Created, SignedIn }
+import server/row
+import server/verbs { Verbs }
+import ./access { Accountant }
+import ./api { Day, Name, Paging, Quota }
+import ./records
+
+pub fn add_routes(edit router: http.Router<Text>) {
+  router.change("POST /ships/:ship_id/calls", add_call)
+  router.query("GET /ships/:ship_id/calls", list_calls)
+}
+
+data NewCall is Json { port: Name, arrived_on: Day, departed_on: Day, starts_voyage: Bool = false }
+  where @arrived_on <= @departed_on, "can't depart before it arrives"
+
+data AddedCall is Json, Row { id: Int, voyage_id: Int }
+
+fn add_call(accountant: Accountant, edit tx: Tx, ship_id: Int, new: NewCall) -> Created<AddedCall> {
+  locked = accountant.lock_ship(edit tx, ship_id)
+  route = records.load_itinerary(edit tx, locked.ship)
+  Quota.calls.check_room(route.calls.size)
+  at = route.place_for(new.arrived_on.day_number(), new.departed_on.day_number())
+    else fail error.conflict("The ship was in another port then.", code: "calls_overlap")
+
+  // A boundary among the calls that are already recorded is a regrouping, which needs a review.
+  if new.starts_voyage and at < route.calls.size {
+    fail error.conflict(
+      "Only the latest call can start a voyage. Propose a split.",
+      code: "not_latest_call",
+    )
+  }
+
+  // Otherwise it goes to the voyage that already has its days.
+  voyage_id = if new.starts_voyage or route.calls.is_empty() {
+    records.add_voyage(edit tx, locked)
+  } else {
+    route.calls[min(at, route.calls.size - 1)].voyage
+  }
+
+  added = row.required(tx.execute_one<AddedCall>("""
+    insert into {locked.calls()} (ship_id, voyage_id, port, arrived_on, departed_on)
+    values ({ship_id}, {voyage_id}, {new.port}, {new.arrived_on}, {new.departed_on})
+    returning id, voyage_id
+    """))
+
+  records.confirm_itinerary(edit tx, locked)
+  Created(added)
+}
+
+data CallView is Json, Row {
+  id: Int,
+  voyage_id: Int,
+  port: Text,
+  arrived_on: Date,
+  departed_on: Date,
+}
+
+fn list_calls(reader: SignedIn<Text>, edit tx: Tx, ship_id: Int, paging: Paging) -> Page<CallView> {
+  ship = access.find_ship(reader, edit tx, ship_id)
+  tx.page<CallView>(ship.calls(), "arrived_on, departed_on, id", paging.page())
+}
