@@ -122,3 +122,48 @@ pub fn Ship.calls(self) -> sql.Rows<Calls> {
 pub fn LockedShip.calls(self) -> sql.Writable<Calls, sql.Everyone> {
   Calls.rows().restrict_to("ship_id = {@ship.id}").where("voided_by is null")
 }
+
+pub type Charges {}
+
+Charges is tables.Shared {
+  name = "port_charge"
+  fixed = ["ship_id"]
+}
+
+pub fn Ship.charges(self) -> sql.Rows<Charges> {
+  Charges.rows().where("ship_id = {@id} and voided_by is null").read_only()
+}
+
+pub fn LockedShip.charges(self) -> sql.Writable<Charges, sql.Everyone> {
+  Charges.rows().restrict_to("ship_id = {@ship.id}").where("voided_by is null")
+}
+
+pub type DailyCosts {}
+
+DailyCosts is tables.Shared {
+  name = "daily_cost"
+  fixed = ["ship_id"]
+}
+
+pub fn Ship.daily_costs(self) -> sql.Rows<DailyCosts> {
+  DailyCosts.rows().where("ship_id = {@id} and voided_by is null").read_only()
+}
+
+pub fn LockedShip.daily_costs(self) -> sql.Writable<DailyCosts, sql.Everyone> {
+  DailyCosts.rows().restrict_to("ship_id = {@ship.id}").where("voided_by is null")
+}
+
+pub type Cargoes {}
+
+Cargoes is tables.Shared {
+  name = "cargo"
+  fixed = ["ship_id"]
+}
+
+pub fn Ship.cargoes(self) -> sql.Rows<Cargoes> {
+  Cargoes.rows().where("ship_id = {@id} and voided_by is null").read_only()
+}
+
+pub fn LockedShip.cargoes(self) -> sql.Writable<Cargoes, sql.Everyone> {
+  Cargoes.rows().restrict_to("ship_id = {@ship.id}").where("voided_by is null")
+}

@@ -7,6 +7,7 @@ import server/owned
 
 pub type Name = Text where 1 <= it.char_count() <= 100 and not it.is_blank()
 
+pub type Remark = Text where 1 <= it.char_count() <= 1000 and not it.is_blank()
 pub type Day = Date where 1900 <= it.year <= 2999, "must be in the years 1900 to 2999"
 
 // Reads a list's `after` and `limit` from the query string.
@@ -18,6 +19,9 @@ pub data Added is Json, Row { id: Int }
 // overflow.
 pub table Quota | most: Int {
   calls         | 10_000
+  charges       | 200_000
+  daily_costs   | 10_000
+  cargoes       | 20_000
 }
 
 pub fn Quota.check_room(self, used: Int) {

@@ -1,5 +1,6 @@
 // The tables. `stet test` checks every statement in the program against them.
 import server/db
+import server/db_rules
 import server/idempotency_sql
 
 pub type Migrations {}
@@ -42,6 +43,55 @@ pub Migrations is db.Schema {
           voided_by bigint references account,
           unique (ship_id, id),
           foreign key (ship_id, voyage_id) references voyage (ship_id, id))
+        """,
+    ),
+    db.step(
+      "create_entries",
+      """
+        create table port_charge (
+          id bigserial primary key,
+          ship_id bigint not null,
+          call_id bigint not null,
+          description text not null,
+          amount numeric(12, 2) not null,
+          recorded_by bigint not null references account,
+          voided_by bigint references account,
+          foreign key (ship_id, call_id) references port_call (ship_id, id));
+        create index on port_charge (ship_id, id);
+        create index on port_charge (call_id);
+        create table daily_cost (
+          id bigserial primary key,
+          ship_id bigint not null references ship,
+          first_day date not null,
+          last_day date not null check (first_day <= last_day),
+          description text not null,
+          amount numeric(12, 2) not null,
+          recorded_by bigint not null references account,
+          voided_by bigint references account);
+        create index on daily_cost (ship_id, id);
+        create table cargo (
+          id bigserial primary key,
+          ship_id bigint not null,
+          load_call_id bigint not null,
+          discharge_call_id bigint not null,
+          description text not null,
+          income numeric(12, 2) not null,
+          recorded_by bigint not null references account,
+          voided_by bigint references account,
+          foreign key (ship_id, load_call_id) references port_call (ship_id, id),
+          foreign key (ship_id, discharge_call_id) references port_call (ship_id, id));
+        create index on cargo (ship_id, id);
+        create index on cargo (load_call_id);
+        create index on cargo (discharge_call_id)
+        """,
+    ),
+    db_rules.always(
+      "cargo_is_in_one_voyage",
+      "cargo",
+      """
+        voided_by is not null
+          or (select voyage_id from port_call where id = cargo.load_call_id)
+            = (select voyage_id from port_call where id = cargo.discharge_call_id)
         """,
     ),
   ]

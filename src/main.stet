@@ -12,12 +12,14 @@ import ./access { Role }
 import ./accounts
 import ./database
 import ./ships
+import ./entries
 import ./calls
 
 fn add_routes(edit router: http.Router<Text>) {
   accounts.add_routes(edit router)
   ships.add_routes(edit router)
   calls.add_routes(edit router)
+  entries.add_routes(edit router)
   router.health("/healthz", () => true)
 }
 

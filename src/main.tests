@@ -2,10 +2,12 @@
 // clock starts on 2027-03-01.
 import json
 import keys { FakeKeys }
+import sql
 import tasks
 import server/db { Schema }
 import server/scenarios { Reply, TestClient, anonymous, as_user }
 import server/test_db
+import ./money { Money }
 
 with scenarios
 
@@ -129,5 +131,111 @@ test "a ship isn't in two ports at once" {
 
     expect office.call("Vigo", "01-15", "01-14").status() == 400
     expect office.ann.get("/ships/2/calls").status() == 404
+  })
+}
+
+// ## Charges, daily costs and cargoes
+
+fn Office.charge(self, call_id: Int, amount: Str) -> Reply {
+  @post("/charges", "\{\"call_id\":{call_id},\"description\":\"Pilot\",\"amount\":{amount}}")
+}
+
+fn Office.daily_cost(self, first: Str, last: Str, amount: Money) -> Reply {
+  body = json.object().put("first_day", "2027-{first}").put("last_day", "2027-{last}")
+  @post("/daily-costs", body.put("description", "Crew").put("amount", amount).finish())
+}
+
+fn Office.cargo(self, loaded: Int, discharged: Int, income: Money) -> Reply {
+  body = json.object().put("load_call_id", loaded).put("discharge_call_id", discharged)
+  @post("/cargoes", body.put("description", "Sugar").put("income", income).finish())
+}
+
+// Voyage 1 has calls 1 to 4 and two cargoes, and voyage 2 has calls 5 and 6 and one. Daily costs
+// are 100 a day in January and February.
+fn busy_office() -> Office {
+  office = open_office()
+  made = [
+    office.call("Santos", "01-01", "01-03"),
+    office.call("Lisbon", "01-18", "01-20"),
+    office.call("Bilbao", "01-23", "01-25"),
+    office.call("Hull", "02-03", "02-05"),
+    office.call("Bremen", "02-08", "02-10", starts_voyage: true),
+    office.call("Oslo", "02-18", "02-20"),
+    office.cargo(1, 2, 10_000),
+    office.cargo(3, 4, 4000),
+    office.cargo(5, 6, 3000),
+    office.charge(2, "200"),
+    office.charge(3, "30"),
+    office.charge(4, "40"),
+    office.charge(5, "50"),
+    office.daily_cost("01-01", "02-28", 5900),
+  ]
+
+  expect made.all(reply => reply.status() == 201)
+  office
+}
+
+test "an entry is listed until it's voided" {
+  with_server(() => {
+    office = busy_office()
+    expect office.get("/charges").json_at("items.0")
+      == `{"id":1,"call_id":2,"description":"Pilot","amount":200.00,"recorded_by":2}`
+    for (path, count) in [("/charges", 4), ("/daily-costs", 1), ("/cargoes", 3)] {
+      expect office.get(path).int_at("items.size") == count
+      expect office.cal.delete("{office.ship}{path}/1").status() == 403
+      expect office.ann.delete("{office.ship}{path}/1").status() == 204
+      expect office.ann.delete("{office.ship}{path}/1").status() == 404
+      expect office.get(path).int_at("items.size") == count - 1
+    }
+  })
+}
+
+test "an entry has to fit the ship's calls, and be in whole cents" {
+  with_server(() => {
+    office = busy_office()
+    expect is_refused(office.cargo(4, 5, 1), "separates_cargo")
+    expect is_refused(office.cargo(2, 1, 1), "discharge_not_after_loading")
+    expect is_refused(office.cargo(2, 2, 1), "discharge_not_after_loading")
+    expect office.daily_cost("01-02", "01-01", 1).status() == 400
+    expect office.charge(1, "0.001").status() == 400
+      and office.charge(1, "1000000000.01").status() == 400
+    expect office.charge(1, "-1000000000").status() == 201
+
+    _ = office.ann.post("/ships", `{"name":"Fulmar"}`)
+    other = Office { ..office, ship: "/ships/2" }
+    expect other.charge(1, "5").text_at("field") == "call_id"
+    expect other.cargo(1, 2, 5).text_at("field") == "load_call_id"
+    expect is_refused(other.daily_cost("01-01", "01-02", 5), "no_calls")
+    expect other.ann.delete("/ships/2/charges/1").status() == 404
+    expect other.get("/charges").int_at("items.size") == 0
+  })
+}
+
+test "a retry doesn't record a charge twice, even if a reply is lost" {
+  with_server(() => {
+    office = open_office()
+    _ = office.call("Santos", "01-01", "01-03")
+    retrying = Office { ..office, ann: office.ann.with_header("idempotency-key", "k") }
+    _ = simulate(only: [:lost_reply], () => retrying.charge(1, "5"))
+    expect retrying.charge(1, "5").status() == 201
+    expect office.get("/charges").int_at("items.size") == 1
+  })
+}
+
+// Sends a statement as another program might, and says whether the database committed it.
+fn is_accepted(statement: sql.Statement) -> Bool {
+  with db.Pool = db.new_pool(), db.Db = test_db.of_scene() {
+    db.transaction(tx => tx.execute(statement)) catch _ { return false }
+  }
+
+  true
+}
+
+test "the database itself refuses to separate a cargo, or to leave a call without a voyage" {
+  with_server(() => {
+    _ = busy_office()
+    expect not is_accepted("update port_call set voyage_id = 2 where id = 4")
+    expect not is_accepted("update port_call set voyage_id = null where id = 4")
+    expect is_accepted("update port_call set voyage_id = 2 where id in (3, 4)")
   })
 }

@@ -4,9 +4,11 @@ import time { Date }
 import server/db { Tx }
 import server/row
 import ./access { LockedShip, Ship }
-import ./itinerary { Call, Itinerary }
+import ./itinerary { Call, Cargo, Itinerary }
+import ./money { Amount }
 
 data CallRow is Row { id: Int, arrived_on: Date, departed_on: Date, voyage_id: Int }
+data CargoRow is Row { load_call_id: Int, discharge_call_id: Int, income: Amount }
 
 pub fn load_itinerary(edit tx: Tx, ship: Ship) -> Itinerary {
   calls = tx.all<CallRow>("""
@@ -20,7 +22,22 @@ pub fn load_itinerary(edit tx: Tx, ship: Ship) -> Itinerary {
       voyage: call.voyage_id,
     })
 
-  Itinerary.of(calls, []) else panic("the stored voyages are unbroken, and each cargo is in one")
+  positions = positions_by_id(calls)
+  cargoes = tx.all<CargoRow>("select load_call_id, discharge_call_id, income from {ship.cargoes()}")
+    .map(cargo => Cargo {
+      loaded: positions[cargo.load_call_id],
+      discharged: positions[cargo.discharge_call_id],
+      income: cargo.income,
+    })
+
+  Itinerary.of(calls, cargoes)
+    else panic("the stored voyages are unbroken, and each cargo is in one")
+}
+
+fn positions_by_id(calls: [Call]) -> Map<Int, Size> {
+  var positions = Map<Int, Size>()
+  for at, call in calls { positions[call.id] = at }
+  positions
 }
 
 // Ends any write to the calls. A bug that broke a voyage would panic here, and so not be committed.
