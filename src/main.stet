@@ -12,6 +12,7 @@ import ./access { Role }
 import ./accounts
 import ./database
 import ./ships
+import ./voyages
 import ./entries
 import ./calls
 
@@ -20,6 +21,7 @@ fn add_routes(edit router: http.Router<Text>) {
   ships.add_routes(edit router)
   calls.add_routes(edit router)
   entries.add_routes(edit router)
+  voyages.add_routes(edit router)
   router.health("/healthz", () => true)
 }
 

@@ -7,6 +7,7 @@ import tasks
 import server/db { Schema }
 import server/scenarios { Reply, TestClient, anonymous, as_user }
 import server/test_db
+import ./figures { Figures }
 import ./money { Money }
 
 with scenarios
@@ -237,5 +238,42 @@ test "the database itself refuses to separate a cargo, or to leave a call withou
     expect not is_accepted("update port_call set voyage_id = 2 where id = 4")
     expect not is_accepted("update port_call set voyage_id = null where id = 4")
     expect is_accepted("update port_call set voyage_id = 2 where id in (3, 4)")
+  })
+}
+
+// ## Profit by voyage
+
+// The figures at a path, as "income - port charges - daily costs = profit".
+fn sum_at(reply: Reply, path: Str) -> Text {
+  found = json.decode<Figures>(reply.json_at(path))
+  parts = [found.cargo_income, found.port_charges, found.daily_costs, found.profit]
+  words = parts.map(part => part.text().without_trailing_zeros())
+  "{words[..3].join(" - ")} = {words[3]}"
+}
+
+test "each voyage has its own charges, cargoes and days" {
+  with_server(() => {
+    office = busy_office()
+    shown = office.get("/voyages")
+    expect shown.json_at("voyages.0.outline")
+      == `{"call_ids":[1,2,3,4],"first_day":null,"last_day":"2027-02-05"}`
+    expect shown.json_at("voyages.1.outline")
+      == `{"call_ids":[5,6],"first_day":"2027-02-06","last_day":null}`
+    expect sum_at(shown, "voyages.0.total") == "14000 - 270 - 3600 = 10130"
+    expect sum_at(shown, "voyages.1.total") == "3000 - 50 - 2300 = 650"
+    expect sum_at(shown, "total") == "17000 - 320 - 5900 = 10780"
+
+    for path in ["charges/1", "cargoes/1", "daily-costs/1"] {
+      _ = office.ann.delete("{office.ship}/{path}")
+    }
+
+    expect sum_at(office.get("/voyages"), "voyages.0.total") == "4000 - 70 - 0 = 3930"
+  })
+}
+
+test "a ship with no calls has no voyages" {
+  with_server(() => {
+    shown = open_office().get("/voyages")
+    expect shown.int_at("voyages.size") == 0 and sum_at(shown, "total") == "0 - 0 - 0 = 0"
   })
 }

@@ -4,8 +4,10 @@ import time { Date }
 import server/db { Tx }
 import server/row
 import ./access { LockedShip, Ship }
+import ./books { Books, Charge }
+import ./daily { DailyCost }
 import ./itinerary { Call, Cargo, Itinerary }
-import ./money { Amount }
+import ./money { Amount, Money }
 
 data CallRow is Row { id: Int, arrived_on: Date, departed_on: Date, voyage_id: Int }
 data CargoRow is Row { load_call_id: Int, discharge_call_id: Int, income: Amount }
@@ -32,6 +34,30 @@ pub fn load_itinerary(edit tx: Tx, ship: Ship) -> Itinerary {
 
   Itinerary.of(calls, cargoes)
     else panic("the stored voyages are unbroken, and each cargo is in one")
+}
+
+data ChargesRow is Row { call_id: Int, amount: Money }
+data DailyCostRow is Row { first_day: Date, last_day: Date, amount: Amount }
+
+pub fn load_books(edit tx: Tx, ship: Ship, route: Itinerary) -> Books {
+  positions = positions_by_id(route.calls)
+  charges = tx.all<ChargesRow>(
+    "select call_id, sum(amount) as amount from {ship.charges()} group by call_id"
+  )
+  costs = tx.all<DailyCostRow>("select first_day, last_day, amount from {ship.daily_costs()}")
+
+  Books {
+    charges: charges.map(charge => Charge {
+      call: positions[charge.call_id],
+      amount: charge.amount,
+    }),
+    daily_costs: costs.map(cost => DailyCost {
+      first_day: cost.first_day.day_number(),
+      last_day: cost.last_day.day_number(),
+      amount: cost.amount,
+    }),
+    period_ends: [],
+  }
 }
 
 fn positions_by_id(calls: [Call]) -> Map<Int, Size> {
