@@ -29,6 +29,15 @@ pub Accountant is verbs.Caller<Text> {
   }
 }
 
+pub check Controller { pub readonly id: Int }
+
+pub Controller is verbs.Caller<Text> {
+  checks = ["controller"]
+  fn admit(take by: SignedIn<Text>, _given: (), edit _tx: verbs.NoDatabase) -> Controller {
+    Controller { id: id_in_role(by, :controller) }
+  }
+}
+
 fn id_in_role(caller: SignedIn<Text>, role: Role) -> Int {
   if caller.role != Int(role) { fail error.forbidden() }
   caller.id.to_int() else panic("sign_in gives an account's number as its id")
@@ -89,6 +98,7 @@ pub fn find_ship(reader: SignedIn<Text>, edit tx: Tx, id: Int) -> Ship {
 }
 
 pub fn Accountant.lock_ship(self, edit tx: Tx, id: Int) -> LockedShip { lock(edit tx, id, @id) }
+pub fn Controller.lock_ship(self, edit tx: Tx, id: Int) -> LockedShip { lock(edit tx, id, @id) }
 
 fn lock(edit tx: Tx, id: Int, by: Int) -> LockedShip {
   LockedShip {
@@ -166,4 +176,34 @@ pub fn Ship.cargoes(self) -> sql.Rows<Cargoes> {
 
 pub fn LockedShip.cargoes(self) -> sql.Writable<Cargoes, sql.Everyone> {
   Cargoes.rows().restrict_to("ship_id = {@ship.id}").where("voided_by is null")
+}
+
+pub type Periods {}
+
+Periods is tables.Shared {
+  name = "closed_period"
+  fixed = ["ship_id"]
+}
+
+pub fn Ship.periods(self) -> sql.Rows<Periods> {
+  Periods.rows().where("ship_id = {@id}").read_only()
+}
+
+pub fn LockedShip.periods(self) -> sql.Writable<Periods, sql.Everyone> {
+  Periods.rows().restrict_to("ship_id = {@ship.id}")
+}
+
+pub type ReportedLines {}
+
+ReportedLines is tables.Shared {
+  name = "reported_line"
+  fixed = ["ship_id"]
+}
+
+pub fn Ship.reported_lines(self) -> sql.Rows<ReportedLines> {
+  ReportedLines.rows().where("ship_id = {@id}").read_only()
+}
+
+pub fn LockedShip.reported_lines(self) -> sql.Writable<ReportedLines, sql.Everyone> {
+  ReportedLines.rows().restrict_to("ship_id = {@ship.id}")
 }

@@ -22,6 +22,7 @@ pub table Quota | most: Int {
   charges       | 200_000
   daily_costs   | 10_000
   cargoes       | 20_000
+  periods       | 2_000
 }
 
 pub fn Quota.check_room(self, used: Int) {

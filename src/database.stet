@@ -94,5 +94,41 @@ pub Migrations is db.Schema {
             = (select voyage_id from port_call where id = cargo.discharge_call_id)
         """,
     ),
+    // A report's lines for a period before its own are adjustments.
+    db.step(
+      "create_closed_period",
+      """
+        create table closed_period (
+          ship_id bigint not null references ship,
+          number bigint not null,
+          ends_on date not null,
+          closed_by bigint not null references account,
+          closed_at timestamptz not null default now(),
+          line_count bigint not null,
+          primary key (ship_id, number));
+        create table reported_line (
+          ship_id bigint not null,
+          report bigint not null,
+          period bigint not null check (period between 1 and report),
+          voyage_id bigint not null,
+          kind text not null,
+          amount numeric(19, 2) not null,
+          primary key (ship_id, report, period, voyage_id, kind),
+          foreign key (ship_id, report) references closed_period,
+          foreign key (ship_id, voyage_id) references voyage (ship_id, id))
+        """,
+    ),
+    db_rules.on_update("period_is_not_changed", "closed_period", "false"),
+    db_rules.on_delete("period_is_not_deleted", "closed_period", "false"),
+    db_rules.on_update("line_is_not_changed", "reported_line", "false"),
+    db_rules.on_delete("line_is_not_deleted", "reported_line", "false"),
+    db_rules.always(
+      "report_gains_no_lines",
+      "closed_period",
+      """
+        line_count = (select count(*) from reported_line
+          where ship_id = closed_period.ship_id and report = closed_period.number)
+        """,
+    ),
   ]
 }

@@ -1,7 +1,9 @@
 // A ship's money, filed by voyage, period and kind.
+import sql { Row }
 import ./money { Money }
 
 pub type Kind = cargo_income | port_charges | daily_costs
+pub Kind is Row
 
 // A ship's periods are numbered from 1, and the open one comes after those that are closed.
 pub data Account { voyage: Int, period: Int, kind: Kind }
@@ -39,4 +41,21 @@ pub fn Ledger.since(self, earlier: Ledger) -> Ledger {
   var change = copy self
   for account, amount in earlier.balances { change.post(account, -amount) }
   change
+}
+
+// Returns the report that closes a period, given the sum of all earlier reports.
+pub fn Ledger.unreported(self, reported: Ledger, closing: Int) -> Ledger {
+  // With it, the reports add up to this ledger for every closed period. It has nothing of the open
+  // one.
+  claim every account: Account {
+    if account.period <= closing {
+      reported.balance(account) + result.balance(account) == @balance(account)
+    } else {
+      result.balance(account) == 0
+    }
+  }
+
+  var report = @since(reported)
+  report.balances.retain((account, amount) => account.period <= closing and amount != 0)
+  report
 }

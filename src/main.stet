@@ -12,6 +12,7 @@ import ./access { Role }
 import ./accounts
 import ./database
 import ./ships
+import ./periods
 import ./voyages
 import ./entries
 import ./calls
@@ -22,6 +23,7 @@ fn add_routes(edit router: http.Router<Text>) {
   calls.add_routes(edit router)
   entries.add_routes(edit router)
   voyages.add_routes(edit router)
+  periods.add_routes(edit router)
   router.health("/healthz", () => true)
 }
 

@@ -277,3 +277,60 @@ test "a ship with no calls has no voyages" {
     expect shown.int_at("voyages.size") == 0 and sum_at(shown, "total") == "0 - 0 - 0 = 0"
   })
 }
+
+// ## Closed periods
+
+fn Office.close(self, ends_on: Str) -> Reply {
+  @cal.post("{@ship}/periods", json.object().put("ends_on", "2027-{ends_on}").finish())
+}
+
+test "only a controller closes a period, in order, and once it's over" {
+  with_server(() => {
+    office = busy_office()
+    expect office.post("/periods", `{"ends_on":"2027-01-31"}`).status() == 403
+    expect tasks.map_index(2, _ => office.close("01-31").status()).sorted() == [201, 409]
+    expect is_refused(office.close("01-15"), "already_closed")
+    expect is_refused(office.close("03-01"), "not_over")
+    expect office.close("02-28").body == `{"number":2}`
+    expect office.get("/periods").text_at("items.1.ends_on") == "2027-02-28"
+    expect office.get("/periods/3").status() == 404
+  })
+}
+
+test "a late entry leaves a report alone, and the next report has it as an adjustment, once" {
+  with_server(() => {
+    office = busy_office()
+    _ = office.close("01-31")
+    january = office.get("/periods/1")
+    expect sum_at(january, "voyages.0.figures") == "10000 - 230 - 3100 = 6670"
+    expect january.int_at("voyages.size") == 1 and january.int_at("adjustments.size") == 0
+
+    _ = office.charge(1, "8")
+    shown = office.get("/voyages")
+    expect sum_at(shown, "voyages.0.closed_periods.0.reported") == "10000 - 230 - 3100 = 6670"
+    expect sum_at(shown, "voyages.0.closed_periods.0.adjustment") == "0 - 8 - 0 = -8"
+    expect sum_at(shown, "voyages.0.open_period") == "4000 - 40 - 500 = 3460"
+    expect sum_at(shown, "voyages.0.total") == "14000 - 278 - 3600 = 10122"
+
+    _ = office.close("02-14")
+    second = office.get("/periods/2")
+    expect sum_at(second, "total") == "4000 - 90 - 1400 = 2510"
+    expect second.int_at("adjustments.size") == 1 and second.int_at("adjustments.0.period") == 1
+    expect sum_at(second, "adjustments_total") == "0 - 8 - 0 = -8"
+
+    _ = office.close("02-28")
+    expect office.get("/periods/3").int_at("adjustments.size") == 0
+    expect office.get("/periods/1").body == january.body
+  })
+}
+
+test "the database itself refuses any change to a report" {
+  with_server(() => {
+    _ = busy_office().close("01-31")
+    expect not is_accepted("update reported_line set amount = 0")
+    expect not is_accepted("delete from reported_line where kind = 'port_charges'")
+    expect not is_accepted("insert into reported_line values (1, 1, 1, 2, 'daily_costs', 5)")
+    expect not is_accepted("update closed_period set ends_on = '2027-01-30'")
+    expect not is_accepted("with gone as (delete from reported_line) delete from closed_period")
+  })
+}

@@ -3,10 +3,11 @@ import sql { Row }
 import time { Date }
 import server/db { Tx }
 import server/row
-import ./access { LockedShip, Ship }
+import ./access { LockedShip, ReportedLines, Ship }
 import ./books { Books, Charge }
 import ./daily { DailyCost }
 import ./itinerary { Call, Cargo, Itinerary }
+import ./ledger { Account, Kind, Ledger }
 import ./money { Amount, Money }
 
 data CallRow is Row { id: Int, arrived_on: Date, departed_on: Date, voyage_id: Int }
@@ -45,6 +46,7 @@ pub fn load_books(edit tx: Tx, ship: Ship, route: Itinerary) -> Books {
     "select call_id, sum(amount) as amount from {ship.charges()} group by call_id"
   )
   costs = tx.all<DailyCostRow>("select first_day, last_day, amount from {ship.daily_costs()}")
+  ends = tx.all<Date>("select ends_on from {ship.periods()} order by number")
 
   Books {
     charges: charges.map(charge => Charge {
@@ -56,8 +58,41 @@ pub fn load_books(edit tx: Tx, ship: Ship, route: Itinerary) -> Books {
       last_day: cost.last_day.day_number(),
       amount: cost.amount,
     }),
-    period_ends: [],
+    period_ends: ends.map(end => end.day_number()),
   }
+}
+
+// One report, with its adjustments to earlier periods.
+pub fn load_report(edit tx: Tx, ship: Ship, number: Int) -> Ledger {
+  sum_lines(edit tx, ship.reported_lines().where("report = {number}"))
+}
+
+// Each closed period as its own report gave it, with no later adjustments.
+pub fn load_first_reported(edit tx: Tx, ship: Ship) -> Ledger {
+  sum_lines(edit tx, ship.reported_lines().where("report = period"))
+}
+
+pub fn load_all_reported(edit tx: Tx, ship: Ship) -> Ledger {
+  sum_lines(edit tx, ship.reported_lines())
+}
+
+data BalanceRow is Row { voyage_id: Int, period: Int, kind: Kind, amount: Money }
+
+fn sum_lines(edit tx: Tx, lines: sql.Rows<ReportedLines>) -> Ledger {
+  balances = tx.all<BalanceRow>("""
+    select voyage_id, period, kind, sum(amount) as amount from {lines}
+    group by voyage_id, period, kind
+    """)
+
+  var summed = Ledger.new()
+  for line in balances {
+    summed.post(
+      Account { voyage: line.voyage_id, period: line.period, kind: line.kind },
+      line.amount,
+    )
+  }
+
+  summed
 }
 
 fn positions_by_id(calls: [Call]) -> Map<Int, Size> {
