@@ -207,3 +207,18 @@ pub fn Ship.reported_lines(self) -> sql.Rows<ReportedLines> {
 pub fn LockedShip.reported_lines(self) -> sql.Writable<ReportedLines, sql.Everyone> {
   ReportedLines.rows().restrict_to("ship_id = {@ship.id}")
 }
+
+pub type Regroupings {}
+
+Regroupings is tables.Shared {
+  name = "regrouping"
+  fixed = ["ship_id"]
+}
+
+pub fn Ship.regroupings(self) -> sql.Rows<Regroupings> {
+  Regroupings.rows().where("ship_id = {@id}").read_only()
+}
+
+pub fn LockedShip.regroupings(self) -> sql.Writable<Regroupings, sql.Everyone> {
+  Regroupings.rows().restrict_to("ship_id = {@ship.id}")
+}

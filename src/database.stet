@@ -130,5 +130,28 @@ pub Migrations is db.Schema {
           where ship_id = closed_period.ship_id and report = closed_period.number)
         """,
     ),
+    db.step(
+      "create_regrouping",
+      """
+        create table regrouping (
+          id bigserial primary key,
+          ship_id bigint not null,
+          kind text not null,
+          voyage_id bigint not null,
+          next_voyage_id bigint not null,
+          last_call_id bigint check ((last_call_id is null) = (kind = 'join')),
+          reason text not null,
+          proposed_by bigint not null references account,
+          proposed_at timestamptz not null default now(),
+          status text not null default 'pending',
+          decided_by bigint references account check ((decided_by is null) = (status = 'pending')),
+          decided_at timestamptz,
+          review jsonb check ((review is not null) = (status = 'approved')),
+          foreign key (ship_id, voyage_id) references voyage (ship_id, id),
+          foreign key (ship_id, next_voyage_id) references voyage (ship_id, id),
+          foreign key (ship_id, last_call_id) references port_call (ship_id, id));
+        create index on regrouping (ship_id, id)
+        """,
+    ),
   ]
 }

@@ -12,6 +12,7 @@ import ./access { Role }
 import ./accounts
 import ./database
 import ./ships
+import ./regroupings
 import ./periods
 import ./voyages
 import ./entries
@@ -24,6 +25,7 @@ fn add_routes(edit router: http.Router<Text>) {
   entries.add_routes(edit router)
   voyages.add_routes(edit router)
   periods.add_routes(edit router)
+  regroupings.add_routes(edit router)
   router.health("/healthz", () => true)
 }
 

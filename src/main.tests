@@ -334,3 +334,64 @@ test "the database itself refuses any change to a report" {
     expect not is_accepted("with gone as (delete from reported_line) delete from closed_period")
   })
 }
+
+// ## Regrouping
+
+fn Office.propose(self, kind: Str, fields: [(Str, Int)]) -> Reply {
+  var change = json.object().put("type", kind)
+  for (name, id) in fields { change = change.put(name, id) }
+  @post(
+    "/regroupings",
+    json.object().object("change", change).put("reason", "Per the charter").finish(),
+  )
+}
+
+fn Office.split(self, voyage: Int, last_call: Int) -> Reply {
+  @propose("split", [("voyage_id", voyage), ("last_call_id", last_call)])
+}
+
+fn Office.join(self, voyage: Int, next: Int) -> Reply {
+  @propose("join", [("voyage_id", voyage), ("next_voyage_id", next)])
+}
+
+fn Office.move(self, voyage: Int, next: Int, last_call: Int) -> Reply {
+  @propose("move_boundary", [
+    ("voyage_id", voyage),
+    ("next_voyage_id", next),
+    ("last_call_id", last_call),
+  ])
+}
+
+test "a review shows the changed profits, with closed periods apart, and a proposal moves nothing" {
+  with_server(() => {
+    office = busy_office()
+    _ = office.close("01-31")
+    before = office.get("/voyages").body
+    expect office.move(1, 2, 2).body == `{"id":1}`
+    expect office.get("/voyages").body == before
+
+    shown = office.get("/regroupings/1")
+    expect shown.json_at("review.voyages.0.after.outline.call_ids") == "[1,2]"
+    expect sum_at(shown, "review.voyages.0.before.total") == "14000 - 270 - 3600 = 10130"
+    expect sum_at(shown, "review.voyages.0.after.total") == "10000 - 200 - 2000 = 7800"
+    expect sum_at(shown, "review.voyages.0.change") == "-4000 - -70 - -1600 = -2330"
+    expect sum_at(shown, "review.voyages.1.change") == "4000 - 70 - 1600 = 2330"
+    expect sum_at(shown, "review.voyages.1.open_period_change") == "4000 - 40 - 500 = 3460"
+    expect shown.int_at("review.voyages.1.closed_period_adjustments.size") == 1
+    expect sum_at(shown, "review.voyages.1.closed_period_adjustments.0.figures")
+      == "0 - 30 - 1100 = -1130"
+  })
+}
+
+test "a regrouping that breaks a rule can't be proposed" {
+  with_server(() => {
+    office = busy_office()
+    expect is_refused(office.split(1, 1), "separates_cargo")
+    expect is_refused(office.move(1, 2, 5), "separates_cargo")
+    expect is_refused(office.split(1, 4), "empty_voyage")
+    expect is_refused(office.join(2, 1), "not_consecutive")
+    expect is_refused(office.join(1, 9), "unknown_voyage")
+    expect Office { ..office, ann: office.cal }.join(1, 2).status() == 403
+    expect office.get("/regroupings").int_at("items.size") == 0
+  })
+}

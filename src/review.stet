@@ -1,0 +1,51 @@
+// What a regrouping does to the profits, for the controller who has to decide on it.
+import codec
+import json { Json }
+import sha256
+import ./books { Books }
+import ./figures { Figures, Line, Outline }
+import ./itinerary { Change, Itinerary }
+
+// The fingerprint changes if anything else in the review does.
+pub data Review { voyages: List<Effect>, fingerprint: Text }
+pub Review is Json { is_saved = true }
+
+// `change` is `open_period_change` plus the adjustments.
+pub data Effect is Json {
+  voyage_id: Int,
+  before: Standing,
+  after: Standing,
+  change: Figures,
+  open_period_change: Figures,
+  closed_period_adjustments: List<Line>,
+}
+
+pub data Standing { outline: Outline, total: Figures }
+
+pub fn Review.of(books: Books, change: Change, before: Itinerary, after: Itinerary) -> Review {
+  (old_ledger, new_ledger) = (books.ledger(before), books.ledger(after))
+  (old_lines, new_lines) = (figures.lines(old_ledger), figures.lines(new_ledger))
+  moved = new_ledger.since(old_ledger)
+  moved_lines = figures.lines(moved)
+
+  voyages = [change.voyage, change.next].map(voyage_id => {
+    own = moved_lines.filter(line => line.voyage_id == voyage_id)
+    Effect {
+      voyage_id,
+      before: standing(voyage_id, before, old_lines),
+      after: standing(voyage_id, after, new_lines),
+      change: figures.total(own),
+      open_period_change: Figures.of(moved, voyage_id, books.open_period()),
+      closed_period_adjustments: own.filter(line => line.period < books.open_period()),
+    }
+  })
+
+  Review { fingerprint: codec.hex(sha256.sha256(json.encode(voyages))), voyages }
+}
+
+fn standing(voyage_id: Int, route: Itinerary, lines: [Line]) -> Standing {
+  Standing {
+    outline: figures.outlines(route).get(voyage_id) else Outline {},
+    total: figures.total(lines.filter(line => line.voyage_id == voyage_id)),
+  }
+}
