@@ -153,5 +153,6 @@ pub Migrations is db.Schema {
         create index on regrouping (ship_id, id)
         """,
     ),
+    db_rules.on_update("decision_is_final", "regrouping", "old.status = 'pending'"),
   ]
 }

@@ -101,6 +101,20 @@ fn positions_by_id(calls: [Call]) -> Map<Int, Size> {
   positions
 }
 
+// Stores the voyage of each call that a regrouping has moved.
+pub fn save_voyages(edit tx: Tx, locked: LockedShip, before: Itinerary, after: Itinerary) {
+  var moved = Map<Int, List<Int>>()
+  for at, call in after.calls {
+    if call != before.calls[at] { moved.get_or_insert(call.voyage, []).push(call.id) }
+  }
+
+  for voyage, ids in moved {
+    tx.must_change("update {locked.calls()} set voyage_id = {voyage} where id = any({ids})")
+  }
+
+  confirm_itinerary(edit tx, locked)
+}
+
 // Ends any write to the calls. A bug that broke a voyage would panic here, and so not be committed.
 pub fn confirm_itinerary(edit tx: Tx, locked: LockedShip) {
   _ = load_itinerary(edit tx, locked.ship)

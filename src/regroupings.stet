@@ -1,4 +1,4 @@
-// An accountant proposes a regrouping, and a controller reviews it.
+// An accountant proposes a regrouping, and a controller reviews it. Only an approval moves calls.
 import error
 import json { Json }
 import sql { Row }
@@ -6,7 +6,7 @@ import server/db { Page, Tx }
 import server/http { Created, SignedIn }
 import server/row
 import server/verbs { Verbs }
-import ./access { Accountant }
+import ./access { Accountant, Controller, LockedShip }
 import ./api { Added, Paging, Remark }
 import ./itinerary { Change, Itinerary, Refusal }
 import ./records
@@ -16,6 +16,8 @@ pub fn add_routes(edit router: http.Router<Text>) {
   router.change("POST /ships/:ship_id/regroupings", propose)
   router.query("GET /ships/:ship_id/regroupings", list_regroupings)
   router.query("GET /ships/:ship_id/regroupings/:id", show_regrouping)
+  router.change("POST /ships/:ship_id/regroupings/:id/approve", approve)
+  router.change("POST /ships/:ship_id/regroupings/:id/reject", reject)
 }
 
 type Kind = split | join | move_boundary
@@ -137,12 +139,19 @@ fn list_regroupings(
 }
 
 // A pending regrouping is reviewed against the books as they are now. If they no longer allow it,
-// `blocked_by` says why.
+// `blocked_by` says why. An approved one has the review that its controller approved.
 data Detail is Json { regrouping: Regrouping, review: Review? = none, blocked_by: Refusal? = none }
 
 fn show_regrouping(reader: SignedIn<Text>, edit tx: Tx, ship_id: Int, id: Int) -> Detail {
   ship = access.find_ship(reader, edit tx, ship_id)
   regrouping = error.found(tx.find<Regrouping>(ship.regroupings(), id))
+  if regrouping.status != :pending {
+    kept = tx.one<json.AsText<Review>>(
+      "select review from {ship.regroupings()} where id = {id} and review is not null"
+    )
+    return Detail { regrouping, review: kept?.value }
+  }
+
   before = records.load_itinerary(edit tx, ship)
   change = regrouping.change()
   after = before.regrouped(change) catch refusal {
@@ -153,4 +162,52 @@ fn show_regrouping(reader: SignedIn<Text>, edit tx: Tx, ship_id: Int, id: Int) -
     regrouping,
     review: Review.of(records.load_books(edit tx, ship, before), change, before, after),
   }
+}
+
+// ## Deciding
+
+// The fingerprint of the review that the controller read.
+data Approval is Json { fingerprint: Text }
+
+fn approve(controller: Controller, edit tx: Tx, ship_id: Int, id: Int, approval: Approval) {
+  claim before records.save_voyages(_, _, from, to) {
+    any Review.of(_, _, reviewed_from, reviewed_to) returned shown {
+      shown.fingerprint == approval.fingerprint and reviewed_from == from and reviewed_to == to
+    }
+  }
+
+  locked = controller.lock_ship(edit tx, ship_id)
+  change = find_pending(edit tx, locked, id).change()
+  before = records.load_itinerary(edit tx, locked.ship)
+  after = regroup_or_refuse(before, change)
+  current = Review.of(records.load_books(edit tx, locked.ship, before), change, before, after)
+  if current.fingerprint != approval.fingerprint {
+    fail error.conflict("That isn't the current review. Read it again.", code: "review_changed")
+  }
+
+  records.save_voyages(edit tx, locked, before, after)
+  tx.must_change("""
+    update {locked.regroupings()}
+    set status = 'approved', decided_by = {locked.by}, decided_at = now(),
+      review = {json.AsText(current)}
+    where id = {id}
+    """)
+}
+
+fn reject(controller: Controller, edit tx: Tx, ship_id: Int, id: Int) {
+  locked = controller.lock_ship(edit tx, ship_id)
+  _ = find_pending(edit tx, locked, id)
+  tx.must_change("""
+    update {locked.regroupings()}
+    set status = 'rejected', decided_by = {locked.by}, decided_at = now() where id = {id}
+    """)
+}
+
+fn find_pending(edit tx: Tx, locked: LockedShip, id: Int) -> Regrouping {
+  regrouping = error.found(tx.find<Regrouping>(locked.ship.regroupings(), id))
+  if regrouping.status != :pending {
+    fail error.conflict("That regrouping is already {regrouping.status}.", code: "already_decided")
+  }
+
+  regrouping
 }
