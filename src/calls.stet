@@ -1,4 +1,4 @@
-// Accountants record a ship's port calls.
+// Accountants record a ship's port calls, and correct them.
 import error
 import json { Json }
 import sql { Row }
@@ -14,6 +14,8 @@ import ./records
 pub fn add_routes(edit router: http.Router<Text>) {
   router.change("POST /ships/:ship_id/calls", add_call)
   router.query("GET /ships/:ship_id/calls", list_calls)
+  router.change("PUT /ships/:ship_id/calls/:id", correct_call)
+  router.change("DELETE /ships/:ship_id/calls/:id", void_call)
 }
 
 data NewCall is Json { port: Name, arrived_on: Day, departed_on: Day, starts_voyage: Bool = false }
@@ -64,4 +66,42 @@ data CallView is Json, Row {
 fn list_calls(reader: SignedIn<Text>, edit tx: Tx, ship_id: Int, paging: Paging) -> Page<CallView> {
   ship = access.find_ship(reader, edit tx, ship_id)
   tx.page<CallView>(ship.calls(), "arrived_on, departed_on, id", paging.page())
+}
+
+data Correction is Json { port: Name, arrived_on: Day, departed_on: Day }
+  where @arrived_on <= @departed_on, "can't depart before it arrives"
+
+fn correct_call(accountant: Accountant, edit tx: Tx, ship_id: Int, id: Int, new: Correction) {
+  locked = accountant.lock_ship(edit tx, ship_id)
+  route = records.load_itinerary(edit tx, locked.ship)
+  at = error.found(route.position_of(id))
+  if not route.can_redate(at, new.arrived_on.day_number(), new.departed_on.day_number()) {
+    fail error.conflict(
+      "A call has to stay between the calls before and after it.",
+      code: "calls_overlap",
+    )
+  }
+
+  tx.must_change("""
+    update {locked.calls()}
+    set port = {new.port}, arrived_on = {new.arrived_on}, departed_on = {new.departed_on}
+    where id = {id}
+    """)
+  records.confirm_itinerary(edit tx, locked)
+}
+
+fn void_call(accountant: Accountant, edit tx: Tx, ship_id: Int, id: Int) {
+  locked = accountant.lock_ship(edit tx, ship_id)
+  route = records.load_itinerary(edit tx, locked.ship)
+  books = records.load_books(edit tx, locked.ship, route)
+  at = error.found(route.position_of(id))
+  is_in_use = books.charges.any(charge => charge.call == at)
+    or route.cargoes.any(cargo => cargo.loaded == at or cargo.discharged == at)
+    or (route.calls.size == 1 and not books.daily_costs.is_empty())
+  if is_in_use {
+    fail error.conflict("Void the entries that depend on this call first.", code: "call_in_use")
+  }
+
+  tx.must_change("update {locked.calls()} set voided_by = {locked.by} where id = {id}")
+  records.confirm_itinerary(edit tx, locked)
 }

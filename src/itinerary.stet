@@ -63,6 +63,18 @@ pub fn Itinerary.place_for(self, arrived: DayNumber, departed: DayNumber) -> Int
   at
 }
 
+// Whether the call at a position would keep its place with other dates.
+pub fn Itinerary.can_redate(self, at: Int, arrived: DayNumber, departed: DayNumber) -> Bool {
+  call = Call { ..@calls[at], arrived, departed }
+  (at == 0 or @calls[at - 1].precedes(call))
+    and (at + 1 == @calls.size or call.precedes(@calls[at + 1]))
+}
+
+// Calls that begin and end on the same day are in the order that they were recorded.
+fn Call.precedes(self, later: Call) -> Bool {
+  @departed <= later.arrived and (@arrived < later.departed or @id < later.id)
+}
+
 // ## Regrouping
 
 // Every change is to `voyage` and the one after it. A split makes `next`, and a join ends it.

@@ -530,3 +530,59 @@ test "whatever fails, an approval is saved whole or not at all" {
     expect office.get("/voyages").int_at("voyages.size") == if is_approved { 3 } else { 2 }
   })
 }
+
+// ## Correcting calls
+
+fn Office.correct(self, id: Int, arrived: Str, departed: Str) -> Reply {
+  body = json.object()
+    .put("port", "Goole")
+    .put("arrived_on", "2027-{arrived}")
+    .put("departed_on", "2027-{departed}")
+  @ann.put("{@ship}/calls/{id}", body.finish())
+}
+
+fn Office.void(self, path: Str) -> Reply { @ann.delete("{@ship}{path}") }
+
+test "a call that's corrected into a closed period is an adjustment" {
+  with_server(() => {
+    office = busy_office()
+    _ = office.close("01-31")
+    january = office.get("/periods/1").body
+    expect is_refused(office.correct(4, "01-24", "01-30"), "calls_overlap")
+    expect is_refused(office.correct(4, "02-12", "02-13"), "calls_overlap")
+    expect office.correct(4, "01-28", "01-30").status() == 204
+
+    shown = office.get("/voyages")
+    expect sum_at(shown, "voyages.0.closed_periods.0.adjustment") == "4000 - 40 - -100 = 4060"
+    expect sum_at(shown, "voyages.1.closed_periods.0.adjustment") == "0 - 0 - 100 = -100"
+    expect office.get("/periods/1").body == january
+  })
+}
+
+test "a correction can't swap two calls by putting them on one day" {
+  with_server(() => {
+    office = open_office()
+    _ = (office.call("Lisbon", "01-10", "01-10"), office.call("Vigo", "01-05", "01-05"))
+    expect is_refused(office.correct(2, "01-10", "01-10"), "calls_overlap")
+    expect office.correct(2, "01-09", "01-10").status() == 204
+    expect office.ports() == "Goole:1 Lisbon:1"
+  })
+}
+
+test "a call can only be voided once no money depends on it" {
+  with_server(() => {
+    office = open_office()
+    _ = (office.call("Vigo", "01-05", "01-05"), office.call("Lisbon", "01-10", "01-10"))
+    _ = (office.cargo(1, 2, 9), office.charge(2, "1"), office.daily_cost("01-01", "01-31", 31))
+    for (call, entry) in [(1, "/cargoes/1"), (2, "/charges/1")] {
+      expect is_refused(office.void("/calls/{call}"), "call_in_use")
+      _ = office.void(entry)
+    }
+
+    expect office.void("/calls/1").status() == 204 and office.charge(1, "1").status() == 400
+    expect is_refused(office.void("/calls/2"), "call_in_use")
+    expect sum_at(office.get("/voyages"), "total") == "0 - 0 - 31 = -31"
+    _ = office.void("/daily-costs/1")
+    expect office.void("/calls/2").status() == 204 and office.ports() == ""
+  })
+}
