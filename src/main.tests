@@ -2,12 +2,14 @@
 // clock starts on 2027-03-01.
 import json
 import keys { FakeKeys }
+import random
 import sql
 import tasks
 import server/db { Schema }
 import server/scenarios { Reply, TestClient, anonymous, as_user }
 import server/test_db
 import ./figures { Figures }
+import ./model { Load, Model, Running, Stop }
 import ./money { Money }
 
 with scenarios
@@ -584,5 +586,185 @@ test "a call can only be voided once no money depends on it" {
     expect sum_at(office.get("/voyages"), "total") == "0 - 0 - 31 = -31"
     _ = office.void("/daily-costs/1")
     expect office.void("/calls/2").status() == 204 and office.ports() == ""
+  })
+}
+
+// ## Against the model
+
+fn day_text(day: Int) -> Text {
+  if day < 31 { "01-{(day + 1).zero_pad(2)}" } else { "02-{(day - 30).zero_pad(2)}" }
+}
+
+fn cents_at(reply: Reply, path: Str) -> [Int; 3] {
+  found = json.decode<Figures>(reply.json_at(path))
+  [found.cargo_income.units, found.port_charges.units, found.daily_costs.units]
+}
+
+// Picks a call, and tries to end a voyage with it or to join its voyage to the next.
+fn regroup_at_random(office: Office, edit plain: Model, edit rng: random.Rng) {
+  at = rng.below(plain.stops.size - 1)
+  (call, was) = (plain.stops[at].id, plain.stops.map(stop => stop.voyage))
+  own = was[at]
+  previous = was[..at].last_where(voyage => voyage != own) else 0
+  following = was[at..].first_where(voyage => voyage != own) else 0
+
+  // The proposal, its two voyages, and the last position that the first of them is to have.
+  (proposed, first, second, last) = match rng.below(3) {
+    _ if was[at + 1] != own => (office.join(own, following), own, following, was.size)
+    0 if following != 0 => (office.move(own, following, call), own, following, at)
+    1 if previous != 0 => (office.move(previous, own, call), previous, own, at)
+    else => {
+      reply = office.split(own, call)
+      shown =
+        office.get("/regroupings/{if reply.status() == 201 { reply.int_at("id") } else { 0 }}")
+      (
+        reply,
+        own,
+        if shown.status() == 200 { shown.int_at("regrouping.next_voyage_id") } else { -1 },
+        at,
+      )
+    }
+  }
+
+  before = plain
+  wanted = List.filled_by(was.size, i => {
+    if was[i] != first and was[i] != second { was[i] } else if i <= last { first } else { second }
+  })
+
+  if not plain.try_regroup(wanted) {
+    expect is_refused(proposed, "separates_cargo")
+    return
+  }
+
+  shown = office.get("/regroupings/{proposed.int_at("id")}")
+  open = plain.period_ends.size + 1
+  for i, voyage in [first, second] {
+    for kind in 0..3 {
+      moved = List.filled_by(
+        open,
+        n => plain.figures(voyage, n + 1)[kind] - before.figures(voyage, n + 1)[kind],
+      )
+      expect cents_at(shown, "review.voyages.{i}.change")[kind] == moved.sum()
+      expect cents_at(shown, "review.voyages.{i}.open_period_change")[kind] == moved[open - 1]
+    }
+  }
+
+  office.pass(proposed)
+}
+
+fn enter_at_random(office: Office, edit plain: Model, edit rng: random.Rng) {
+  (at, cents) = (rng.below(plain.stops.size - 2), rng.below(100_000) - 20_000)
+  match rng.below(5) {
+    0 | 1 => {
+      expect office.charge(plain.stops[at].id, Money.units(cents).text()).status() == 201
+      plain.stops[at].charges += cents
+    }
+    2 | 3 => {
+      first = rng.below(model.days)
+      last = first + rng.below(model.days - first)
+      expect office.daily_cost(day_text(first), day_text(last), Money.units(cents)).status() == 201
+      plain.running.push(Running { first, last, cents })
+    }
+    else => {
+      to = at + 1 + rng.below(2)
+      fits = plain.stops[at].voyage == plain.stops[to].voyage
+      reply = office.cargo(plain.stops[at].id, plain.stops[to].id, Money.units(cents))
+      expect reply.status() == if fits { 201 } else { 409 }
+      if fits { plain.loads.push(Load { from: at, to, income: cents }) }
+    }
+  }
+}
+
+// `closings` has the model as it was when each period was closed.
+fn expect_voyages(office: Office, plain: Model, closings: [Model]) {
+  shown = office.get("/voyages")
+  var listed = List<Int>()
+  for at in 0..shown.int_at("voyages.size") {
+    id = shown.int_at("voyages.{at}.id")
+    calls = json.decode<List<Int>>(shown.json_at("voyages.{at}.outline.call_ids"))
+    expect calls == plain.stops.filter(stop => stop.voyage == id).map(stop => stop.id)
+    listed.append(calls)
+    expect cents_at(shown, "voyages.{at}.open_period") == plain.figures(id, closings.size + 1)
+
+    parts = List.filled_by(
+      shown.int_at("voyages.{at}.closed_periods.size"),
+      n => "voyages.{at}.closed_periods.{n}",
+    )
+    for n, closing in closings {
+      (was, now) = (closing.figures(id, n + 1), plain.figures(id, n + 1))
+      if parts.first_where(path => shown.int_at("{path}.period") == n + 1) is some(path) {
+        expect cents_at(shown, "{path}.reported") == was
+        expect cents_at(shown, "{path}.adjustment")
+          == [now[0] - was[0], now[1] - was[1], now[2] - was[2]]
+      } else {
+        expect was == [0, 0, 0] and now == [0, 0, 0]
+      }
+    }
+  }
+
+  expect listed == plain.stops.map(stop => stop.id)
+  expect cents_at(shown, "total") == [
+    plain.loads.sum(load => load.income),
+    plain.stops.sum(stop => stop.charges),
+    plain.running.sum(cost => cost.cents),
+  ]
+}
+
+// A report has its own period, and what has changed in the others since the report before it.
+fn expect_report(report: Reply, now: Model, previous: Model) {
+  var lines = Map<(Int, Int), [Int; 3]>()
+  for list in ["voyages", "adjustments"] {
+    for at in 0..report.int_at("{list}.size") {
+      period = report.int_at("{list}.{at}.period")
+      expect (list == "voyages") == (period == now.period_ends.size)
+      lines[(report.int_at("{list}.{at}.voyage_id"), period)] =
+        cents_at(report, "{list}.{at}.figures")
+    }
+  }
+
+  for voyage in Set.of((now.stops + previous.stops).map(stop => stop.voyage)) {
+    for period in 1..=now.period_ends.size {
+      was = if period < now.period_ends.size { previous.figures(voyage, period) } else { [0, 0, 0] }
+      due = now.figures(voyage, period)
+      expect (lines.swap_remove((voyage, period)) else [0, 0, 0])
+        == [due[0] - was[0], due[1] - was[1], due[2] - was[2]]
+    }
+  }
+
+  expect lines.is_empty()
+}
+
+test "the server agrees with a model that goes day by day" {
+  set_time_limit(5m)
+  var rng = random.new(each(1, 2, 3, 4, 5, 6, 7, 8))
+  with_server(() => {
+    office = open_office()
+    var plain = Model {}, closings = List<Model>(), reports = List<Text>(), day = 3
+    for _ in 0..12 {
+      departed = day + rng.below(3)
+      added = office.call("Port", day_text(day), day_text(departed), rng.below(4) == 0)
+      plain.stops.push(Stop { id: added.int_at("id"), departed, voyage: added.int_at("voyage_id") })
+      day = departed + rng.below(3)
+    }
+
+    for _ in 0..60 {
+      end = (plain.period_ends.last() else 0) + 1 + rng.below(12)
+      match rng.below(8) {
+        0 if end < model.days => {
+          number = office.close(day_text(end)).int_at("number")
+          plain.period_ends.push(end)
+          report = office.get("/periods/{number}")
+          expect_report(report, plain, closings.last() else Model {})
+          closings.push(plain)
+          reports.push(report.body)
+        }
+        1..=3 => regroup_at_random(office, edit plain, edit rng)
+        else => enter_at_random(office, edit plain, edit rng)
+      }
+
+      expect_voyages(office, plain, closings)
+    }
+
+    for at, report in reports { expect office.get("/periods/{at + 1}").body == report }
   })
 }
