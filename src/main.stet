@@ -23,9 +23,14 @@ fn add_routes(edit router: http.Router<Text>) {
   ships.add_routes(edit router)
   calls.add_routes(edit router)
   entries.add_routes(edit router)
-  voyages.add_routes(edit router)
-  periods.add_routes(edit router)
-  regroupings.add_routes(edit router)
+
+  // These work out a ship's whole ledger, which takes more than the usual 250 ms near the quotas.
+  router.with(http.Options { cpu: 10s }, group => {
+    voyages.add_routes(edit group)
+    periods.add_routes(edit group)
+    regroupings.add_routes(edit group)
+  })
+
   router.health("/healthz", () => true)
 }
 

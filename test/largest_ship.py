@@ -1,0 +1,119 @@
+#!/usr/bin/env python3
+"""Runs the built server on a ship that's at every quota, and races two copies of it."""
+import json, os, subprocess, time, urllib.error, urllib.request
+from concurrent.futures import ThreadPoolExecutor
+from decimal import Decimal
+
+PORT = int(os.environ["PORT"])
+ADMIN = "the-admin-token-for-this-script"
+
+
+def send(token, method, path, body=None, port=PORT):
+    request = urllib.request.Request(
+        f"http://127.0.0.1:{port}{path}", method=method,
+        data=None if body is None else json.dumps(body).encode(),
+        headers={"Authorization": f"Bearer {token}", "Content-Type": "application/json"})
+    began = time.monotonic()
+    try:
+        reply = urllib.request.urlopen(request, timeout=120)
+    except urllib.error.HTTPError as refusal:
+        reply = refusal
+    text = reply.read()
+    print(f"{time.monotonic() - began:6.2f} s  {reply.status} {method} {path}  {len(text)} bytes")
+    return reply.status, json.loads(text, parse_float=Decimal) if text else None
+
+
+def must(token, method, path, body=None):
+    status, reply = send(token, method, path, body)
+    assert 200 <= status < 300, (method, path, status, reply)
+    return reply
+
+
+def wait_for(port):
+    for _ in range(600):
+        try:
+            return urllib.request.urlopen(f"http://127.0.0.1:{port}/healthz", timeout=5)
+        except OSError:
+            time.sleep(0.1)
+    raise SystemExit("the server didn't start")
+
+
+def token_for(role):
+    account = must(ADMIN, "POST", "/accounts", {"name": role, "role": role})
+    return must(ADMIN, "POST", f"/accounts/{account['id']}/token")["token"]
+
+
+# One short of each quota, with the largest amounts. There's a call every four days from 1900, and two
+# calls in each voyage. Every daily cost runs through all of them, which is the slowest case. The
+# periods have empty reports, so the next report has to adjust them all.
+FILL = """
+insert into voyage (ship_id) select 1 from generate_series(1, 5000);
+insert into port_call (ship_id, voyage_id, port, arrived_on, departed_on)
+  select 1, (n + 1) / 2, 'Port', date '1900-01-01' + 4 * n, date '1900-01-02' + 4 * n
+  from generate_series(1, 9999) n;
+insert into port_charge (ship_id, call_id, description, amount, recorded_by)
+  select 1, 1 + n % 9999, 'Dues', 1e9, 2 from generate_series(1, 199999) n;
+insert into daily_cost (ship_id, first_day, last_day, description, amount, recorded_by)
+  select 1, '1900-01-01', date '2999-12-31' - n, 'Crew', 1e9, 2 from generate_series(1, 9999) n;
+insert into cargo (ship_id, load_call_id, discharge_call_id, description, income, recorded_by)
+  select 1, 2 * (n % 4998) + 1, 2 * (n % 4998) + 2, 'Ore', 1e9, 2 from generate_series(1, 19999) n;
+insert into closed_period (ship_id, number, ends_on, closed_by, line_count)
+  select 1, n, date '1900-01-01' + 19 * n, 3, 0 from generate_series(1, 1999) n;
+"""
+
+
+def run():
+    ann, cal = token_for("accountant"), token_for("controller")
+    ship = f"/ships/{must(ann, 'POST', '/ships', {'name': 'Petrel'})['id']}"
+    subprocess.run(["psql", os.environ["DATABASE_URL"], "-q", "-v", "ON_ERROR_STOP=1", "-c", FILL], check=True)
+
+    stay = {"port": "Hull", "arrived_on": "2020-01-01", "departed_on": "2020-01-02"}
+    entry = {"description": "The last", "amount": 10**9}
+    for token, path, body in [
+        (ann, "calls", stay),
+        (ann, "charges", {"call_id": 1, **entry}),
+        (ann, "daily-costs", {"first_day": "1900-01-01", "last_day": "2999-12-31", **entry}),
+        (ann, "cargoes", {"load_call_id": 1, "discharge_call_id": 2, "description": "Ore", "income": 10**9}),
+        (cal, "periods", {"ends_on": "2019-12-31"}),
+    ]:
+        must(token, "POST", f"{ship}/{path}", body)
+        assert send(token, "POST", f"{ship}/{path}", body)[1]["code"] == "quota_reached"
+        assert len(must(token, "GET", f"{ship}/{path}")["items"]) == 100
+
+    total = {"cargo_income": 20_000 * 10**9, "port_charges": 200_000 * 10**9,
+             "daily_costs": 10_000 * 10**9, "profit": -190_000 * 10**9}
+    assert must(cal, "GET", f"{ship}/voyages")["total"] == total
+    report = must(cal, "GET", f"{ship}/periods/2000")
+
+    # Two joins want voyage 2. Each is approved on its own copy of the server, and only one can be.
+    approvals = []
+    for voyage in [1, 2]:
+        change = {"type": "join", "voyage_id": voyage, "next_voyage_id": voyage + 1}
+        added = must(ann, "POST", f"{ship}/regroupings", {"change": change, "reason": "One charter"})
+        path = f"{ship}/regroupings/{added['id']}"
+        fingerprint = must(cal, "GET", path)["review"]["fingerprint"]
+        approvals.append((cal, "POST", f"{path}/approve", {"fingerprint": fingerprint}, PORT + voyage - 1))
+    with ThreadPoolExecutor(2) as pool:
+        assert sorted(pool.map(lambda call: send(*call)[0], approvals)) == [204, 409]
+
+    must(ann, "PUT", f"{ship}/calls/10000", {**stay, "port": "Goole"})
+    must(ann, "DELETE", f"{ship}/calls/10000")
+    after = must(cal, "GET", f"{ship}/voyages")
+    assert after["total"] == total
+    assert sum(voyage["total"]["profit"] for voyage in after["voyages"]) == total["profit"]
+    assert [call for voyage in after["voyages"] for call in voyage["outline"]["call_ids"]] == list(range(1, 10000))
+    assert must(cal, "GET", f"{ship}/periods/2000") == report
+
+
+servers = [
+    subprocess.Popen([os.environ["PROGRAM"]], env={**os.environ, "ADMIN_TOKEN": ADMIN, "PORT": str(port)})
+    for port in [PORT, PORT + 1]
+]
+try:
+    wait_for(PORT)
+    wait_for(PORT + 1)
+    run()
+finally:
+    for server in servers:
+        server.terminate()
+        server.wait()
