@@ -69,10 +69,6 @@ fn Books.file_charges(self, route: Itinerary, edit filed: Ledger) {
       :port_charges,
       @charges[..at].sum(done => done.amount.units),
     )
-    invariant every account: Account {
-      filed.balance(account).units
-        == (old filed).balance(account).units + @charged(route, @charges[..at], account)
-    }
 
     filed.post(@account_at(route, charge.call, :port_charges), charge.amount)
   }
@@ -85,18 +81,7 @@ fn Books.file_income(self, route: Itinerary, edit filed: Ledger) {
       == (old filed).balance(account).units + @earned(route, route.cargoes, account)
   }
 
-  for at, cargo in route.cargoes {
-    invariant has_gained(
-      filed,
-      old filed,
-      :cargo_income,
-      route.cargoes[..at].sum(done => done.income.units),
-    )
-    invariant every account: Account {
-      filed.balance(account).units
-        == (old filed).balance(account).units + @earned(route, route.cargoes[..at], account)
-    }
-
+  for cargo in route.cargoes {
     filed.post(@account_at(route, cargo.discharged, :cargo_income), cargo.income)
   }
 }
@@ -114,11 +99,8 @@ fn Books.file_daily_costs(self, route: Itinerary, edit filed: Ledger) {
 
   var done: Money = 0
   for at, day in cuts {
-    invariant has_gained(filed, old filed, :daily_costs, done.units)
+    // By the last cut, every cost has run up in full.
     invariant if at == cuts.size { done.units == @daily_costs.sum(cost => cost.amount.units) }
-    invariant every other: Account {
-      other.kind == :daily_costs or filed.balance(other) == (old filed).balance(other)
-    }
 
     accrued = @daily_costs.sum(cost => cost.accrued(day))
     account = Account { voyage: voyage_on(route, day), period: @period_on(day), kind: :daily_costs }

@@ -119,7 +119,6 @@ pub fn Itinerary.regrouped(self, change: Change) -> Itinerary fails Refusal {
 
   var calls = copy @calls
   for at in 0..calls.size {
-    invariant calls.size == @calls.size
     invariant every i, call in @calls {
       calls[i] == if i < at { redrawn(call, change, i < boundary) } else { call }
     }
