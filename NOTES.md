@@ -8,6 +8,8 @@ Each has the answer that the program gives today.
 - **Whose are the days before a ship's first call, and after its last?** The first voyage's and the last one's, so that no cost is left without a voyage.
 - **What is a period, and who closes it?** A controller closes one ship's books through any past day. The spec doesn't say that periods are months, or that the whole fleet closes together.
 - **Which period does a cargo's income fall in, if it's at sea when a period ends?** All of it falls in the period in which the ship leaves the discharge port. It isn't spread over the days.
+- **Does a correction to the facts need a review too?** No. An accountant may record, correct or void a call or an entry alone, even though a call's dates decide where its voyage ends. Where that touches a closed period, it shows as an adjustment.
+- **Can a cargo be recorded while it's still aboard?** Only once both of its calls are. The discharge call may be recorded ahead with its expected dates, and corrected later. A cargo has one loading and one discharge, so each parcel for another port is a cargo of its own.
 - **Is there more than one currency, or more than one shipowner?** No. Amounts are in the one currency of the books, and everyone who is signed in may read every ship.
 
 ## Rules that must always hold
@@ -17,3 +19,20 @@ Each has the answer that the program gives today.
 4. Figures reported for a closed period are never overwritten. What changes later is shown apart from them, as an adjustment.
 5. A port charge is in the voyage of its call, a cargo's income is in the voyage that carried it, and a daily cost is divided by days.
 6. No regrouping counts until a controller has approved it, and what takes effect is what that controller was shown.
+
+## Other rules
+- A port charge falls in the period in which the ship leaves that call, whenever it's recorded.
+- A daily cost's running total is rounded toward zero each day, so its odd cents fall on fixed days. A negative amount is a credit, and cancels an equal cost for the same days exactly.
+- A ship needs a call before it can have a daily cost.
+- Calls can't overlap, but a ship may leave one port and reach the next on the same day. That day belongs to the earlier call, so a voyage can have no days, and its `first_day` is then after its `last_day`.
+- Calls that arrive and depart on the same one day are in the order that they were recorded.
+- Only a ship's latest call can start a voyage. A forgotten call goes to the voyage that already had its days.
+- A corrected call has to keep its place among the others. A call can't be voided while it has a charge or a cargo, or while it's the only call of a ship with daily costs. Voided rows stay in the database, and no route shows them.
+- In a split, the earlier part keeps the voyage's id. In a join, the earlier voyage's id is kept.
+- A voyage that has lost all its calls is still listed, last, if a closed period's own figures had it.
+- Several regroupings may be pending at once. Each is checked again when it's reviewed and when it's approved. Only a controller can reject one, and a decision is final: to undo a regrouping, propose the reverse.
+- A period can be closed once its last day is over in UTC, even with regroupings pending, and is never reopened. A ship's first period has every day up to its end.
+- An adjustment is carried by the next report, once. The list of voyages shows all adjustments since the period closed, whether or not a report has carried them.
+- An account has one role, which never changes. An admin can't write to the books, and an accountant can't approve.
+- Days are in the years 1900 to 2999. An amount has at most two decimal places, and is at most 1,000,000,000 either way. A name has up to 100 characters, and a description or a reason up to 1,000.
+- A ship may have 10,000 calls, 200,000 charges, 10,000 daily costs, 20,000 cargoes and 2,000 closed periods, not counting what's voided.

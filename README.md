@@ -1,3 +1,88 @@
 # Voyage accounts
 
-An HTTP service on Postgres that regroups a ship's port calls into different voyages, and refiles the costs and cargo income that belong to them. SPEC.md is the brief, and NOTES.md has the rules.
+An HTTP service on Postgres that regroups a ship's port calls into different voyages, and refiles the costs and cargo income that belong to them. An accountant proposes a split, a join or a moved boundary. A controller reviews the changed profits, with adjustments to closed periods shown apart, and approves or rejects it. NOTES.md has the rules, and the choices made where SPEC.md is silent.
+
+## Running it
+`stet build` writes tmp/main. It needs Postgres 14 or later, and creates its own tables.
+
+    export DATABASE_URL=postgres://user:password@localhost/voyages
+    export ADMIN_TOKEN=$(openssl rand -hex 16)
+    tmp/main &
+
+It listens on 127.0.0.1:8080, unless HOST or PORT says otherwise. Several copies may share a database.
+
+## An example
+Add an accountant and a controller, and record a voyage of four calls with two cargoes.
+
+    api() { curl -s "127.0.0.1:8080$2" -H "Authorization: Bearer $1" ${3:+--json "$3"}; echo; }
+    api $ADMIN_TOKEN /accounts '{"name": "Ann", "role": "accountant"}'
+    api $ADMIN_TOKEN /accounts '{"name": "Cal", "role": "controller"}'
+    ANN=$(api $ADMIN_TOKEN /accounts/2/token '{}' | cut -d'"' -f4)
+    CAL=$(api $ADMIN_TOKEN /accounts/3/token '{}' | cut -d'"' -f4)
+
+    api $ANN /ships '{"name": "Petrel"}'
+    api $ANN /ships/1/calls '{"port": "Santos", "arrived_on": "2026-01-01", "departed_on": "2026-01-03"}'
+    api $ANN /ships/1/calls '{"port": "Lisbon", "arrived_on": "2026-01-18", "departed_on": "2026-01-20"}'
+    api $ANN /ships/1/calls '{"port": "Bilbao", "arrived_on": "2026-01-23", "departed_on": "2026-01-25"}'
+    api $ANN /ships/1/calls '{"port": "Hull", "arrived_on": "2026-02-03", "departed_on": "2026-02-05"}'
+    api $ANN /ships/1/cargoes '{"load_call_id": 1, "discharge_call_id": 2, "description": "Sugar", "income": 10000}'
+    api $ANN /ships/1/cargoes '{"load_call_id": 3, "discharge_call_id": 4, "description": "Steel", "income": 4000}'
+    api $ANN /ships/1/charges '{"call_id": 3, "description": "Pilot", "amount": 30.50}'
+    api $ANN /ships/1/daily-costs '{"first_day": "2026-01-01", "last_day": "2026-02-05", "description": "Crew", "amount": 3600}'
+
+Close January, split the voyage at Lisbon, and approve the review by its fingerprint.
+
+    api $CAL /ships/1/periods '{"ends_on": "2026-01-31"}'
+    api $ANN /ships/1/regroupings '{"change": {"type": "split", "voyage_id": 1, "last_call_id": 2}, "reason": "Two charters"}'
+    REVIEW=$(api $CAL /ships/1/regroupings/1); echo "$REVIEW"
+    api $CAL /ships/1/regroupings/1/approve "{$(echo "$REVIEW" | grep -o '"fingerprint":"[0-9a-f]*"')}"
+    api $CAL /ships/1/voyages
+
+Voyage 1 still shows the profit of 6869.50 that January reported, now beside an adjustment of 1130.50. The new voyage 2 has the opposite adjustment.
+
+## Routes
+Send a token as `Authorization: Bearer …`. Anyone who is signed in may GET.
+
+| Route | Who | Body, or what it shows |
+|-|-|-|
+| `POST /accounts` | admin | `name`, `role` (`accountant`, `controller` or `admin`) |
+| `POST /accounts/:id/token` | admin | Gives a new token, and ends the last one |
+| `POST /ships`, `GET /ships` | accountant | `name` |
+
+The rest are under `/ships/:ship_id`.
+
+| Route | Who | Body, or what it shows |
+|-|-|-|
+| `POST /calls`, `GET /calls` | accountant | `port`, `arrived_on`, `departed_on`, and `starts_voyage: true` to begin a voyage |
+| `PUT /calls/:id` | accountant | `port`, `arrived_on`, `departed_on` |
+| `POST /charges`, `GET /charges` | accountant | `call_id`, `description`, `amount` |
+| `POST /daily-costs`, `GET /daily-costs` | accountant | `first_day`, `last_day`, `description`, and the `amount` for all those days together |
+| `POST /cargoes`, `GET /cargoes` | accountant | `load_call_id`, `discharge_call_id`, `description`, `income` |
+| `DELETE /calls/:id`, and the same for the three above | accountant | Voids a mistake |
+| `GET /voyages` | | Each voyage's calls, days and profit, with each closed period's `reported` figures and its `adjustment` |
+| `POST /regroupings`, `GET /regroupings?status=pending` | accountant | `change` (below), `reason` |
+| `GET /regroupings/:id` | | The `review`: both voyages before and after, the change to the open period, and the adjustment to each closed one. Or `blocked_by`, if it's no longer possible |
+| `POST /regroupings/:id/approve` | controller | The review's `fingerprint`. If the review has changed since, it's refused |
+| `POST /regroupings/:id/reject` | controller | |
+| `POST /periods`, `GET /periods` | controller | `ends_on`. Closes the ship's books through that day |
+| `GET /periods/:number` | | That period's report, with the adjustments that it made to earlier periods |
+
+A `change` is one of these, where `last_call_id` is the call with which `voyage_id` is to end.
+
+    {"type": "split", "voyage_id": 1, "last_call_id": 2}
+    {"type": "join", "voyage_id": 1, "next_voyage_id": 2}
+    {"type": "move_boundary", "voyage_id": 1, "next_voyage_id": 2, "last_call_id": 4}
+
+A list has up to 100 `items`. Pass its `next` as `?after=` for more. A write that breaks a rule gets 409 with a `code`, such as `separates_cargo`. Send an `Idempotency-Key` header to make a write safe to retry.
+
+## What's proved, and what isn't
+**Proved,** of the calculations, for every input:
+- A regrouping keeps every call, gives each the one voyage that the change asks for, and leaves every voyage an unbroken run. It never separates a cargo, and is only refused over a cargo that it would separate (src/itinerary.stet).
+- A ship's ledger adds up to its port charges, its daily costs and its cargo income, each to the cent, however the calls are grouped. So regrouping changes none of those totals. Each charge is under its call's voyage, and each cargo's income under the voyage that discharged it (src/books.stet).
+- Any run of days bears its share of a daily cost to within a cent (src/daily.stet).
+- The report that closes a period, added to the earlier reports, equals the ledger for every closed period (src/ledger.stet).
+- An approval only saves a regrouping whose review has the fingerprint that the controller sent (src/regroupings.stet).
+
+**Checked at run time:** the database refuses a call without a voyage, a cargo in two voyages, and any change to a closed period's report or to a decided regrouping. Each write to the calls reloads them before it commits, and fails if a voyage is broken.
+
+**Only tested:** which voyage a day belongs to, which period anything falls in, the other reasons for refusing a regrouping, the order of calls, loading and saving rows, the figures in replies and reviews, roles, and writes that race or are cut off. The tests compare the server with a plain day-by-day model, and test/largest_ship.py runs two built copies on a ship at every quota. There the slowest request takes about 1.5 s.
