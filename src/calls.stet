@@ -51,7 +51,6 @@ fn add_call(accountant: Accountant, edit tx: Tx, ship_id: Int, new: NewCall) -> 
     returning id, voyage_id
     """))
 
-  records.confirm_itinerary(edit tx, locked)
   Created(added)
 }
 
@@ -87,7 +86,6 @@ fn correct_call(accountant: Accountant, edit tx: Tx, ship_id: Int, id: Int, new:
     set port = {new.port}, arrived_on = {new.arrived_on}, departed_on = {new.departed_on}
     where id = {id}
     """)
-  records.confirm_itinerary(edit tx, locked)
 }
 
 fn void_call(accountant: Accountant, edit tx: Tx, ship_id: Int, id: Int) {
@@ -103,5 +101,4 @@ fn void_call(accountant: Accountant, edit tx: Tx, ship_id: Int, id: Int) {
   }
 
   tx.must_change("update {locked.calls()} set voided_by = {locked.by} where id = {id}")
-  records.confirm_itinerary(edit tx, locked)
 }

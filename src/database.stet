@@ -154,5 +154,56 @@ pub Migrations is db.Schema {
         """,
     ),
     db_rules.on_update("decision_is_final", "regrouping", "old.status = 'pending'"),
+    // In the order of the calls, the voyage changes one time fewer than there are voyages.
+    db_rules.always(
+      "voyages_are_unbroken",
+      "ship",
+      """
+        (select count(*) filter (where calls.voyage_id is distinct from calls.previous)
+            = count(distinct calls.voyage_id)
+          from (
+            select voyage_id, lag(voyage_id) over (order by arrived_on, departed_on, id) as previous
+            from port_call where ship_id = ship.id and voided_by is null) calls)
+        """,
+    ),
+    db_rules.always(
+      "calls_do_not_overlap",
+      "ship",
+      """
+        not exists (select 1
+          from (
+            select arrived_on, lag(departed_on) over (order by arrived_on, departed_on, id) as sailed_on
+            from port_call where ship_id = ship.id and voided_by is null) calls
+          where calls.arrived_on < calls.sailed_on)
+        """,
+    ),
+    db_rules.always(
+      "cargo_is_loaded_first",
+      "cargo",
+      """
+        voided_by is not null or exists (select 1 from port_call loading, port_call discharge
+          where loading.id = cargo.load_call_id and discharge.id = cargo.discharge_call_id
+            and (loading.arrived_on, loading.departed_on, loading.id)
+              < (discharge.arrived_on, discharge.departed_on, discharge.id))
+        """,
+    ),
+    db_rules.always(
+      "voided_call_has_no_entries",
+      "port_call",
+      """
+        voided_by is null or not (
+          exists (select 1 from port_charge where call_id = port_call.id and voided_by is null)
+          or exists (select 1 from cargo where load_call_id = port_call.id and voided_by is null)
+          or exists (select 1 from cargo where discharge_call_id = port_call.id and voided_by is null))
+        """,
+    ),
+    db_rules.always(
+      "daily_costs_have_a_voyage",
+      "ship",
+      """
+        exists (select 1 from port_call where ship_id = ship.id and voided_by is null)
+          or not exists (select 1 from daily_cost where ship_id = ship.id and voided_by is null)
+        """,
+    ),
   ]
 }

@@ -243,6 +243,83 @@ test "the database itself refuses to separate a cargo, or to leave a call withou
   })
 }
 
+// Whether the database refuses a statement because of the rule with this name.
+fn breaks(rule: Str, statement: sql.Statement) -> Bool {
+  with db.Pool = db.new_pool(), db.Db = test_db.of_scene() {
+    db.transaction(tx => tx.execute(statement)) catch e {
+      return "{e}" == "it broke the rule {rule}"
+    }
+  }
+
+  false
+}
+
+test "the database itself keeps each voyage an unbroken run of calls" {
+  with_server(() => {
+    _ = busy_office()
+    unbroken = "voyages_are_unbroken"
+    expect breaks(unbroken, "update port_call set voyage_id = 2 where id in (1, 2)")
+    expect breaks(unbroken, """
+      insert into port_call (ship_id, voyage_id, port, arrived_on, departed_on)
+      values (1, 2, 'Vigo', '2027-01-21', '2027-01-22')
+      """)
+    expect breaks(
+      unbroken,
+      "update port_call set arrived_on = '2027-03-01', departed_on = '2027-03-02' where id = 4",
+    )
+    expect breaks(
+      "calls_do_not_overlap",
+      "update port_call set departed_on = '2027-01-24' where id = 2",
+    )
+    expect is_accepted("update port_call set departed_on = '2027-01-23' where id = 2")
+  })
+}
+
+test "the database itself keeps entries off a voided call, and a cargo's calls in order" {
+  with_server(() => {
+    office = busy_office()
+    vigo = office.call("Vigo", "01-10", "01-10").int_at("id")
+    charge = office.charge(vigo, "1").int_at("id")
+
+    // Vigo has only a charge, call 1 only a loading, and call 6 only a discharge.
+    in_use = "voided_call_has_no_entries"
+    for id in [vigo, 1, 6] {
+      expect breaks(in_use, "update port_call set voided_by = 2 where id = {id}")
+    }
+
+    _ = (office.void("/charges/{charge}"), office.void("/calls/{vigo}"))
+    expect breaks(in_use, "update port_charge set voided_by = null where id = {charge}")
+    expect breaks(in_use, """
+      insert into port_charge (ship_id, call_id, description, amount, recorded_by)
+      values (1, {vigo}, 'Pilot', 1, 2)
+      """)
+    expect breaks(in_use, "update cargo set load_call_id = {vigo} where id = 1")
+    expect breaks(in_use, "update cargo set discharge_call_id = {vigo} where id = 1")
+
+    in_order = "cargo_is_loaded_first"
+    expect breaks(in_order, "update cargo set discharge_call_id = 1 where id = 1")
+    expect breaks(
+      in_order,
+      "update port_call set arrived_on = '2027-01-21', departed_on = '2027-01-22' where id = 1",
+    )
+  })
+}
+
+test "the database itself refuses a daily cost that no voyage would bear" {
+  with_server(() => {
+    office = open_office()
+    expect breaks(
+      "daily_costs_have_a_voyage",
+      """
+        insert into daily_cost (ship_id, first_day, last_day, description, amount, recorded_by)
+        values (1, '2027-01-01', '2027-01-31', 'Crew', 31, 2)
+        """,
+    )
+    _ = (office.call("Vigo", "01-05", "01-05"), office.daily_cost("01-01", "01-31", 31))
+    expect breaks("daily_costs_have_a_voyage", "update port_call set voided_by = 2")
+  })
+}
+
 // ## Profit by voyage
 
 // The figures at a path, as "income - port charges - daily costs = profit".

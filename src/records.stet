@@ -34,7 +34,7 @@ pub fn load_itinerary(edit tx: Tx, ship: Ship) -> Itinerary {
     })
 
   Itinerary.of(calls, cargoes)
-    else panic("the stored voyages are unbroken, and each cargo is in one")
+    else panic("the database keeps voyages unbroken, and each cargo in one")
 }
 
 data ChargesRow is Row { call_id: Int, amount: Money }
@@ -111,13 +111,6 @@ pub fn save_voyages(edit tx: Tx, locked: LockedShip, before: Itinerary, after: I
   for voyage, ids in moved {
     tx.must_change("update {locked.calls()} set voyage_id = {voyage} where id = any({ids})")
   }
-
-  confirm_itinerary(edit tx, locked)
-}
-
-// Ends any write to the calls. A bug that broke a voyage would panic here, and so not be committed.
-pub fn confirm_itinerary(edit tx: Tx, locked: LockedShip) {
-  _ = load_itinerary(edit tx, locked.ship)
 }
 
 // A voyage is just an id. It's on the ship's itinerary while some call has it.

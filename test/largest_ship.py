@@ -62,10 +62,14 @@ insert into closed_period (ship_id, number, ends_on, closed_by, line_count)
 """
 
 
+def psql(statements):
+    subprocess.run(["psql", os.environ["DATABASE_URL"], "-q", "-v", "ON_ERROR_STOP=1", "-c", statements], check=True)
+
+
 def run():
     ann, cal = token_for("accountant"), token_for("controller")
     ship = f"/ships/{must(ann, 'POST', '/ships', {'name': 'Petrel'})['id']}"
-    subprocess.run(["psql", os.environ["DATABASE_URL"], "-q", "-v", "ON_ERROR_STOP=1", "-c", FILL], check=True)
+    psql(FILL)
 
     stay = {"port": "Hull", "arrived_on": "2020-01-01", "departed_on": "2020-01-02"}
     entry = {"description": "The last", "amount": 10**9}
@@ -103,6 +107,16 @@ def run():
     assert sum(voyage["total"]["profit"] for voyage in after["voyages"]) == total["profit"]
     assert [call for voyage in after["voyages"] for call in voyage["outline"]["call_ids"]] == list(range(1, 10000))
     assert must(cal, "GET", f"{ship}/periods/2000") == report
+
+    # The largest regrouping moves all but two calls, and the database checks its rules on each.
+    psql("update port_call set voyage_id = 1")
+    change = {"type": "split", "voyage_id": 1, "last_call_id": 2}
+    added = must(ann, "POST", f"{ship}/regroupings", {"change": change, "reason": "Two charters"})
+    path = f"{ship}/regroupings/{added['id']}"
+    must(cal, "POST", f"{path}/approve", {"fingerprint": must(cal, "GET", path)["review"]["fingerprint"]})
+    after = must(cal, "GET", f"{ship}/voyages")
+    assert after["total"] == total
+    assert [len(voyage["outline"]["call_ids"]) for voyage in after["voyages"][:2]] == [2, 9997]
 
 
 servers = [
