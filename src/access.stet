@@ -133,6 +133,17 @@ pub fn LockedShip.calls(self) -> sql.Writable<Calls, sql.Everyone> {
   Calls.rows().restrict_to("ship_id = {@ship.id}").where("voided_by is null")
 }
 
+pub type FormerStays {}
+
+FormerStays is tables.Shared {
+  name = "former_stay"
+  fixed = ["ship_id", "voyage_id", "arrived_on", "departed_on"]
+}
+
+pub fn LockedShip.former_stays(self) -> sql.Writable<FormerStays, sql.Everyone> {
+  FormerStays.rows().restrict_to("ship_id = {@ship.id}")
+}
+
 pub type Charges {}
 
 Charges is tables.Shared {

@@ -10,6 +10,7 @@ import server/verbs { Verbs }
 import ./access { Accountant }
 import ./api { Day, Name, Paging, Quota }
 import ./records
+import ./stays
 
 pub fn add_routes(edit router: http.Router<Text>) {
   router.change("POST /ships/:ship_id/calls", add_call)
@@ -39,10 +40,11 @@ fn add_call(accountant: Accountant, edit tx: Tx, ship_id: Int, new: NewCall) -> 
   }
 
   // Otherwise it goes to the voyage that already has its days.
-  voyage_id = if new.starts_voyage or route.calls.is_empty() {
+  voyage_id = if new.starts_voyage and not route.calls.is_empty() {
     records.add_voyage(edit tx, locked)
   } else {
-    route.calls[min(at, route.calls.size - 1)].voyage
+    stays.voyage_for(edit tx, locked, new.arrived_on, new.departed_on)
+      else records.add_voyage(edit tx, locked)
   }
 
   added = row.required(tx.execute_one<AddedCall>("""
@@ -74,13 +76,16 @@ fn correct_call(accountant: Accountant, edit tx: Tx, ship_id: Int, id: Int, new:
   locked = accountant.lock_ship(edit tx, ship_id)
   route = records.load_itinerary(edit tx, locked.ship)
   at = error.found(route.position_of(id))
-  if not route.can_redate(at, new.arrived_on.day_number(), new.departed_on.day_number()) {
+  (arrived, departed) = (new.arrived_on.day_number(), new.departed_on.day_number())
+  if not route.can_redate(at, arrived, departed) {
     fail error.conflict(
       "A call has to stay between the calls before and after it.",
       code: "calls_overlap",
     )
   }
 
+  was = route.calls[at]
+  if (was.arrived, was.departed) != (arrived, departed) { stays.keep(edit tx, locked, was) }
   tx.must_change("""
     update {locked.calls()}
     set port = {new.port}, arrived_on = {new.arrived_on}, departed_on = {new.departed_on}
@@ -100,5 +105,6 @@ fn void_call(accountant: Accountant, edit tx: Tx, ship_id: Int, id: Int) {
     fail error.conflict("Void the entries that depend on this call first.", code: "call_in_use")
   }
 
+  stays.keep(edit tx, locked, route.calls[at])
   tx.must_change("update {locked.calls()} set voided_by = {locked.by} where id = {id}")
 }

@@ -5,6 +5,9 @@ import server/idempotency_sql
 
 pub type Migrations {}
 
+pub const needs_regrouping: Literal =
+  "That would regroup the ship's calls. Propose a regrouping first."
+
 // At startup the server runs any of these that it hasn't run before. To change a table, add a step
 // at the end, and never edit one that has run.
 pub Migrations is db.Schema {
@@ -204,6 +207,67 @@ pub Migrations is db.Schema {
         exists (select 1 from port_call where ship_id = ship.id and voided_by is null)
           or not exists (select 1 from daily_cost where ship_id = ship.id and voided_by is null)
         """,
+    ),
+    // The dates that a call had before it was voided or corrected, and the voyage that it was in.
+    // An older build wouldn't save them, or clear them at an approval.
+    db.step(
+      "create_former_stay",
+      """
+        create table former_stay (
+          ship_id bigint not null,
+          voyage_id bigint not null,
+          arrived_on date not null,
+          departed_on date not null,
+          primary key (ship_id, departed_on, arrived_on),
+          foreign key (ship_id, voyage_id) references voyage (ship_id, id))
+        """,
+    ).block_rollback(),
+    db_rules.on_delete("call_is_not_deleted", "port_call", "false"),
+    db_rules.on_update(
+      "call_leaves_its_former_stay",
+      "port_call",
+      """
+        (new.voided_by is null and new.arrived_on = old.arrived_on and new.departed_on = old.departed_on)
+          or exists (select 1 from former_stay
+            where ship_id = old.ship_id and voyage_id = old.voyage_id
+              and departed_on = old.departed_on and arrived_on = old.arrived_on)
+        """,
+    ),
+    // With the former stays put back among the calls, there are no more runs than before. So a call
+    // can't take a place that another voyage had, and a voyage can't lose its last call to another.
+    db_rules.always(
+      "former_stays_keep_their_voyage",
+      "ship",
+      """
+        (select count(*) from (
+            select stays.voyage_id,
+              lag(stays.voyage_id) over (order by stays.departed_on, stays.arrived_on, stays.id) as previous
+            from (
+              select voyage_id, arrived_on, departed_on, id from port_call
+              where ship_id = ship.id and voided_by is null
+              union all
+              select voyage_id, arrived_on, departed_on, null from former_stay where ship_id = ship.id) stays) runs
+          where runs.voyage_id is distinct from runs.previous)
+        <= (select greatest(count(distinct voyage_id), 1) from port_call
+          where ship_id = ship.id and voided_by is null)
+        """,
+      message: needs_regrouping,
+    ),
+    // One-day calls can share their dates, so the order alone doesn't settle those.
+    db_rules.always(
+      "former_stay_is_in_no_other_voyage",
+      "former_stay",
+      """
+        not exists (select 1 from port_call
+          where ship_id = former_stay.ship_id and departed_on = former_stay.departed_on
+            and arrived_on = former_stay.arrived_on
+            and voided_by is null and voyage_id <> former_stay.voyage_id)
+        """,
+      message: needs_regrouping,
+    ),
+    db.step(
+      "index_calls_by_departure",
+      "create index on port_call (ship_id, departed_on, arrived_on)",
     ),
   ]
 }

@@ -2,6 +2,7 @@
 // database. NOTES.md has the rules that must always hold, and README.md says what keeps each.
 
 import cores
+import error
 import keys
 import settings
 import system
@@ -34,6 +35,12 @@ fn add_routes(edit router: http.Router<Text>) {
   router.health("/healthz", () => true)
 }
 
+// A rule in the database refuses with a message alone, and every 409 has a code.
+fn error_reply(request: http.Request, e: error.Error) -> http.Response {
+  if e.public_message() != database.needs_regrouping { return http.json_errors(request, e) }
+  http.json_errors(request, error.conflict("{database.needs_regrouping}", code: "needs_regrouping"))
+}
+
 // HOSTS lists the names that the server answers to, and DATABASE_URL names the database.
 fn main() {
   system.private_file_modes()  // so that this machine's other users can't read what it saves
@@ -63,7 +70,7 @@ fn main() {
         port,
         http_config,
         request => access.sign_in(request, admin_token),
-        http.json_errors,
+        error_reply,
         add_routes,
       )
     }

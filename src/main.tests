@@ -269,9 +269,15 @@ test "the database itself keeps each voyage an unbroken run of calls" {
     )
     expect breaks(
       "calls_do_not_overlap",
-      "update port_call set departed_on = '2027-01-24' where id = 2",
+      """
+        insert into port_call (ship_id, voyage_id, port, arrived_on, departed_on)
+        values (1, 1, 'Vigo', '2027-01-20', '2027-01-24')
+        """,
     )
-    expect is_accepted("update port_call set departed_on = '2027-01-23' where id = 2")
+    expect is_accepted("""
+      insert into port_call (ship_id, voyage_id, port, arrived_on, departed_on)
+      values (1, 1, 'Vigo', '2027-01-20', '2027-01-23')
+      """)
   })
 }
 
@@ -663,6 +669,114 @@ test "a call can only be voided once no money depends on it" {
     expect sum_at(office.get("/voyages"), "total") == "0 - 0 - 31 = -31"
     _ = office.void("/daily-costs/1")
     expect office.void("/calls/2").status() == 204 and office.ports() == ""
+  })
+}
+
+// ## An accountant can't regroup alone
+
+// Calls on 1, 11, 21 and 31 January, with a new voyage from the third. January is closed, with
+// daily costs of 100 a day.
+fn january_office() -> Office {
+  office = open_office()
+  for day in ["01", "11", "21", "31"] { _ = office.call(day, "01-{day}", "01-{day}", day == "21") }
+  _ = (office.daily_cost("01-01", "01-31", 3100), office.close("01-31"))
+  expect office.ports() == "01:1 11:1 21:2 31:2" and office.profits() == "-1100.00 -2000.00"
+  office
+}
+
+fn Office.profits(self) -> Text {
+  shown = @get("/voyages")
+  List
+    .filled_by(shown.int_at("voyages.size"), at => shown.json_at("voyages.{at}.total.profit"))
+    .join(" ")
+}
+
+fn needs_regrouping(reply: Reply) -> Bool { is_refused(reply, "needs_regrouping") }
+
+test "a call that's voided and recorded again is back in its voyage" {
+  with_server(() => {
+    office = january_office()
+    for at, day in ["01", "11", "21", "31"] {
+      expect office.void("/calls/{at + 1}").status() == 204
+      expect office.call(day, "01-{day}", "01-{day}").status() == 201
+      expect office.ports() == "01:1 11:1 21:2 31:2" and office.profits() == "-1100.00 -2000.00"
+    }
+  })
+}
+
+test "a call that's recorded again before it's voided stays in its voyage" {
+  with_server(() => {
+    office = january_office()
+    expect office.call("11", "01-11", "01-11").int_at("voyage_id") == 1
+    expect office.void("/calls/2").status() == 204
+    expect office.profits() == "-1100.00 -2000.00"
+
+    // The copy may start a voyage, as any latest call may, but the first then has to stay.
+    expect office.call("31", "01-31", "01-31", starts_voyage: true).status() == 201
+    expect needs_regrouping(office.void("/calls/4"))
+    expect needs_regrouping(office.correct(4, "01-30", "01-30"))
+  })
+}
+
+test "voiding calls doesn't split a voyage, or join two" {
+  with_server(() => {
+    office = january_office()
+    _ = office.void("/calls/4")
+    for day in ["01-25", "01-31"] {
+      expect needs_regrouping(office.call("31", day, day, starts_voyage: true))
+    }
+
+    expect needs_regrouping(office.void("/calls/3"))
+    expect office.void("/calls/1").status() == 204 and needs_regrouping(office.void("/calls/2"))
+    expect office.call("Later", "02-01", "02-01", starts_voyage: true).status() == 201
+  })
+}
+
+test "correcting dates doesn't pass a call's place to another voyage" {
+  with_server(() => {
+    office = january_office()
+    expect office.correct(2, "01-02", "01-02").status() == 204
+    expect needs_regrouping(office.correct(3, "01-11", "01-11"))
+    expect needs_regrouping(office.correct(3, "01-05", "01-06"))
+    expect office.call("11", "01-11", "01-11").int_at("voyage_id") == 1
+
+    expect office.correct(3, "01-25", "01-25").status() == 204
+    expect needs_regrouping(office.correct(5, "01-21", "01-21"))
+    expect office.correct(5, "01-20", "01-20").status() == 204
+  })
+}
+
+test "a ship that loses all its calls gets its voyage back" {
+  with_server(() => {
+    office = open_office()
+    _ = (office.call("Vigo", "01-05", "01-05"), office.void("/calls/1"))
+    expect office.call("Vigo", "01-09", "01-09", each(false, true)).int_at("voyage_id") == 1
+  })
+}
+
+test "an approval frees the places that its two voyages kept, and no others" {
+  with_server(() => {
+    office = january_office()
+    _ = (office.void("/calls/2"), office.correct(4, "12-31", "12-31"))
+    _ = office.correct(4, "01-31", "01-31")
+    expect needs_regrouping(office.call("05", "02-05", "02-05", starts_voyage: true))
+
+    _ = office.call("05", "02-05", "02-05")
+    office.pass(office.split(2, 4))
+    expect office.call("09", "02-09", "02-09", starts_voyage: true).status() == 201
+    expect office.call("11", "01-11", "01-11").int_at("voyage_id") == 1
+  })
+}
+
+test "the database itself refuses to forget where a call was" {
+  with_server(() => {
+    _ = january_office()
+    forgets = "call_leaves_its_former_stay"
+    expect breaks(forgets, "update port_call set voided_by = 2 where id = 2")
+    expect breaks(forgets, "update port_call set arrived_on = '2027-01-10' where id = 2")
+    expect breaks(forgets, "update port_call set departed_on = '2027-01-12' where id = 2")
+    expect breaks("call_is_not_deleted", "delete from port_call where id = 2")
+    expect is_accepted("update port_call set port = 'Vigo' where id = 2")
   })
 }
 

@@ -11,6 +11,7 @@ import ./api { Added, Paging, Remark }
 import ./itinerary { Change, Itinerary, Refusal }
 import ./records
 import ./review { Review }
+import ./stays
 
 pub fn add_routes(edit router: http.Router<Text>) {
   router.change("POST /ships/:ship_id/regroupings", propose)
@@ -186,6 +187,7 @@ fn approve(controller: Controller, edit tx: Tx, ship_id: Int, id: Int, approval:
   }
 
   records.save_voyages(edit tx, locked, before, after)
+  stays.clear(edit tx, locked, change)
   tx.must_change("""
     update {locked.regroupings()}
     set status = 'approved', decided_by = {locked.by}, decided_at = now(),
