@@ -780,6 +780,69 @@ test "the database itself refuses to forget where a call was" {
   })
 }
 
+data SeenCall is json.Json { id: Int, voyage_id: Int, arrived_on: Text, departed_on: Text }
+
+fn Office.calls(self) -> List<SeenCall> {
+  json.decode<List<SeenCall>>(@get("/calls").json_at("items"))
+}
+
+fn SeenCall.has_dates_of(self, other: SeenCall) -> Bool {
+  @arrived_on == other.arrived_on and @departed_on == other.departed_on
+}
+
+// Records, corrects or voids a call. There are few days, so calls often meet and share dates.
+fn edit_calls_at_random(office: Office, calls: [SeenCall], edit rng: random.Rng) {
+  first = rng.below(9)
+  (arrived, departed) = (day_text(first), day_text(first + rng.below(3) / 2))
+  reply = match (rng.choice(calls), rng.below(6)) {
+    (some(call), 0 | 1) => office.correct(call.id, arrived, departed)
+    (some(call), 2) => office.void("/calls/{call.id}")
+    (some(call), 3) => {
+      voided = office.void("/calls/{call.id}")
+      if voided.status() == 204 {
+        again = office.call("Port", call.arrived_on[5..], call.departed_on[5..])
+        expect again.int_at("voyage_id") == call.voyage_id
+      }
+
+      voided
+    }
+    else => office.call("Port", arrived, departed, rng.below(3) == 0)
+  }
+
+  expect reply.status() is 201 | 204 | 409
+  if reply.status() == 409 { expect office.calls() == calls }
+}
+
+test "whatever an accountant does alone, no call takes the place of another voyage's" {
+  set_time_limit(5m)
+  var rng = random.new(each(0..8))
+  with_server(() => {
+    office = open_office()
+    for day in ["01-02", "01-03", "01-05", "01-06"] {
+      _ = office.call("Port", day, day, day == "01-05")
+    }
+
+    var calls = office.calls(), ever = office.calls()
+    for _ in 0..60 {
+      edit_calls_at_random(office, calls, edit rng)
+      calls = office.calls()
+      for call in calls { ever.push_unique(call) }
+
+      for was in ever {
+        expect calls.any(call => call.voyage_id == was.voyage_id)
+        for other in calls.filter(call => call.voyage_id != was.voyage_id) {
+          expect other.id != was.id
+          expect calls.has(was) or not other.has_dates_of(was)
+          expect not ever.any(
+            later => later.voyage_id == was.voyage_id
+              and was.departed_on < other.departed_on < later.departed_on
+          )
+        }
+      }
+    }
+  })
+}
+
 // ## Against the model
 
 fn day_text(day: Int) -> Text {
@@ -866,6 +929,18 @@ fn enter_at_random(office: Office, edit plain: Model, edit rng: random.Rng) {
   }
 }
 
+// Changes a call's departure, which may take it into another period or move a voyage's last day.
+fn correct_at_random(office: Office, edit plain: Model, edit rng: random.Rng) {
+  at = rng.below(plain.stops.size - 1)
+  arrived = plain.stops[at].arrived
+
+  // Calls that share their dates have tests of their own.
+  if plain.stops.count(stop => stop.arrived == arrived) > 1 { return }
+  departed = arrived + rng.below(plain.stops[at + 1].arrived - arrived + 1)
+  expect office.correct(plain.stops[at].id, day_text(arrived), day_text(departed)).status() == 204
+  plain.stops[at].departed = departed
+}
+
 // `closings` has the model as it was when each period was closed.
 fn expect_voyages(office: Office, plain: Model, closings: [Model]) {
   shown = office.get("/voyages")
@@ -934,13 +1009,19 @@ test "the server agrees with a model that goes day by day" {
     for _ in 0..12 {
       departed = day + rng.below(3)
       added = office.call("Port", day_text(day), day_text(departed), rng.below(4) == 0)
-      plain.stops.push(Stop { id: added.int_at("id"), departed, voyage: added.int_at("voyage_id") })
+      plain.stops.push(Stop {
+        id: added.int_at("id"),
+        arrived: day,
+        departed,
+        voyage: added.int_at("voyage_id"),
+      })
+
       day = departed + rng.below(3)
     }
 
-    for _ in 0..60 {
+    for _ in 0..70 {
       end = (plain.period_ends.last() else 0) + 1 + rng.below(12)
-      match rng.below(8) {
+      match rng.below(9) {
         0 if end < model.days => {
           number = office.close(day_text(end)).int_at("number")
           plain.period_ends.push(end)
@@ -950,6 +1031,7 @@ test "the server agrees with a model that goes day by day" {
           reports.push(report.body)
         }
         1..=3 => regroup_at_random(office, edit plain, edit rng)
+        4 => correct_at_random(office, edit plain, edit rng)
         else => enter_at_random(office, edit plain, edit rng)
       }
 

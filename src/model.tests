@@ -3,7 +3,7 @@
 
 pub const days = 59
 
-pub data Stop { id: Int, departed: Int, voyage: Int, charges: Int = 0 }
+pub data Stop { id: Int, arrived: Int, departed: Int, voyage: Int, charges: Int = 0 }
 pub data Load { from: Int, to: Int, income: Int }
 pub data Running { first: Int, last: Int, cents: Int }
 
