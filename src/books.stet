@@ -17,11 +17,15 @@ const end_of_time: DayNumber = 2_932_896  // 9999-12-31, the last day that there
 pub fn Books.open_period(self) -> Int { @period_ends.size + 1 }
 
 fn Books.period_on(self, day: DayNumber) -> Int {
+  claim if @period_ends.is_sorted() { result == @period_of(day) }
+
   @period_ends.partition_point(end => end < day) + 1
 }
 
 // A day belongs to the call that the ship is at or bound for, and after the last call to that one.
 fn voyage_on(route: Itinerary, day: DayNumber) -> Int {
+  claim result == voyage_of(route, day)
+
   at = route.calls.partition_point(call => call.departed < day)
   route.calls[min(at, route.calls.size - 1)].voyage
 }
@@ -34,6 +38,7 @@ fn Books.account_at(self, route: Itinerary, call: Size, kind: Kind) -> Account {
 pub fn Books.ledger(self, route: Itinerary) -> Ledger {
   require @charges.all(charge => charge.call < route.calls.size)
   require @daily_costs.is_empty() or not route.calls.is_empty()
+  require @period_ends.is_sorted()
 
   // Every cent of every entry is filed once, however the calls are grouped.
   claim result.total(:port_charges) == @charges.sum(charge => charge.amount.units)
@@ -56,6 +61,7 @@ pub fn Books.ledger(self, route: Itinerary) -> Ledger {
 }
 
 fn Books.file_charges(self, route: Itinerary, edit filed: Ledger) {
+  proved require @period_ends.is_sorted()
   claim has_gained(filed, old filed, :port_charges, @charges.sum(charge => charge.amount.units))
   claim every account: Account {
     filed.balance(account).units
@@ -75,6 +81,7 @@ fn Books.file_charges(self, route: Itinerary, edit filed: Ledger) {
 }
 
 fn Books.file_income(self, route: Itinerary, edit filed: Ledger) {
+  proved require @period_ends.is_sorted()
   claim has_gained(filed, old filed, :cargo_income, route.cargoes.sum(cargo => cargo.income.units))
   claim every account: Account {
     filed.balance(account).units
@@ -118,10 +125,20 @@ spec fn has_gained(now: Ledger, before: Ledger, kind: Kind, cents: Int) -> Bool 
   }
 }
 
+// A day is in the period after those that ended before it.
+spec fn Books.period_of(self, day: Int) -> Int { 1 + @period_ends.count(end => end < day) }
+
+// A day is in the voyage of the first call that the ship hasn't left before it, or else of the
+// last.
+spec fn voyage_of(route: Itinerary, day: Int) -> Int {
+  at = route.calls.find_where(call => call.departed >= day) else (route.calls.size - 1)
+  route.calls.get(at)?.voyage else 0
+}
+
 spec fn Books.is_call_of(self, route: Itinerary, at: Int, account: Account) -> Bool {
   route.calls.get(at) is some(call)
     and call.voyage == account.voyage
-    and @period_on(call.departed) == account.period
+    and @period_of(call.departed) == account.period
 }
 
 spec fn Books.charged(self, route: Itinerary, charges: [Charge], account: Account) -> Int {
@@ -153,6 +170,7 @@ pub proof fn regrouping_keeps_the_totals(
 ) {
   require books.charges.all(charge => charge.call < route.calls.size)
   require books.daily_costs.is_empty() or not route.calls.is_empty()
+  require books.period_ends.is_sorted()
 
   claim books.ledger(route.regrouped(change) catch _ { route }).total(kind)
     == books.ledger(route).total(kind)

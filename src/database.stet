@@ -269,5 +269,13 @@ pub Migrations is db.Schema {
       "index_calls_by_departure",
       "create index on port_call (ship_id, departed_on, arrived_on)",
     ),
+    db_rules.on_insert(
+      "period_follows_the_last",
+      "closed_period",
+      """
+        new.number = 1 or exists (select 1 from closed_period
+          where ship_id = new.ship_id and number = new.number - 1 and ends_on < new.ends_on)
+        """,
+    ),
   ]
 }

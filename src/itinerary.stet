@@ -10,8 +10,15 @@ pub data Cargo { loaded: Size, discharged: Size, income: Amount }
 
 // The calls are in the order that the ship made them.
 pub type Itinerary { pub readonly calls: List<Call>, pub readonly cargoes: List<Cargo> }
+  claim are_in_order(@calls)
   claim voyages_are_unbroken(@calls)
   claim every cargo in @cargoes { is_in_one_voyage(cargo, @calls) }
+
+spec fn are_in_order(calls: [Call]) -> Bool {
+  every later in 0..calls.size {
+    every earlier in 0..later { calls[earlier].departed <= calls[later].departed }
+  }
+}
 
 // Whatever lies between two calls of a voyage is in that voyage too.
 spec fn voyages_are_unbroken(calls: [Call]) -> Bool {
@@ -29,15 +36,17 @@ spec fn is_in_one_voyage(cargo: Cargo, calls: [Call]) -> Bool {
     and calls[cargo.loaded].voyage == calls[cargo.discharged].voyage
 }
 
-// Returns none if a voyage is broken, or a cargo isn't inside one.
+// Returns none if the calls are out of order, a voyage is broken, or a cargo isn't inside one.
 pub fn Itinerary.of(take calls: List<Call>, take cargoes: List<Cargo>) -> Itinerary? {
   claim if result is some(made) { made.calls == old calls and made.cargoes == old cargoes }
 
   var seen = Set<Int>()
   for at, call in calls {
+    invariant are_in_order(calls[..at])
     invariant voyages_are_unbroken(calls[..at])
     invariant every earlier in 0..at { seen.has(calls[earlier].voyage) }
 
+    if at > 0 and calls[at - 1].departed > call.departed { return none }
     if at > 0 and calls[at - 1].voyage != call.voyage and seen.has(call.voyage) { return none }
     seen.add(call.voyage)
   }

@@ -31,6 +31,12 @@ test "an itinerary has unbroken voyages, with each cargo inside one" {
   expect try_itinerary([1, 1, 2], [each((1, 2), (1, 1), (1, 0), (2, 3))]) is none
 }
 
+test "an itinerary's calls are in the order of their departures" {
+  first = Call { id: 1, arrived: 5, departed: 5, voyage: 1 }
+  expect Itinerary.of([first, Call { ..first, id: 2 }], []) is not none
+  expect Itinerary.of([first, Call { id: 2, arrived: 4, departed: 4, voyage: 1 }], []) is none
+}
+
 test "a split gives the later calls to a new voyage" {
   expect regroup([1, 1, 1, 2], 1, 3, :split(10)) == [1, 3, 3, 2]
   expect regroup([1, 1, 1, 2], 1, 3, :split(12)) fails :empty_voyage

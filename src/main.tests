@@ -420,6 +420,21 @@ test "the database itself refuses any change to a report" {
   })
 }
 
+test "the database itself keeps periods in order, so no day changes its closed period" {
+  with_server(() => {
+    _ = busy_office().close("01-31")
+    for (number, ends_on) in [(0, "2027-01-15"), (2, "2027-01-31"), (3, "2027-02-28")] {
+      expect breaks(
+        "period_follows_the_last",
+        """
+          insert into closed_period (ship_id, number, ends_on, closed_by, line_count)
+          values (1, {number}, {ends_on}::text::date, 3, 0)
+          """,
+      )
+    }
+  })
+}
+
 // ## Regrouping
 
 fn Office.propose(self, kind: Str, fields: [(Str, Int)]) -> Reply {

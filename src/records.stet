@@ -34,7 +34,7 @@ pub fn load_itinerary(edit tx: Tx, ship: Ship) -> Itinerary {
     })
 
   Itinerary.of(calls, cargoes)
-    else panic("the database keeps voyages unbroken, and each cargo in one")
+    else panic("the database keeps calls in order, voyages unbroken, and each cargo in one")
 }
 
 data ChargesRow is Row { call_id: Int, amount: Money }
