@@ -12,7 +12,8 @@ pub data Charge { call: Size, amount: Money }
 // `period_ends` has the last day of each closed period, in order.
 pub data Books { charges: List<Charge>, daily_costs: List<DailyCost>, period_ends: List<DayNumber> }
 
-const end_of_time: DayNumber = 2_932_896  // 9999-12-31, the last day that there is
+const start_of_time: DayNumber = -719_528  // 0000-01-01
+const end_of_time: DayNumber = 2_932_896   // 9999-12-31, the last day that there is
 
 pub fn Books.open_period(self) -> Int { @period_ends.size + 1 }
 
@@ -45,12 +46,13 @@ pub fn Books.ledger(self, route: Itinerary) -> Ledger {
   claim result.total(:cargo_income) == route.cargoes.sum(cargo => cargo.income.units)
   claim result.total(:daily_costs) == @daily_costs.sum(cost => cost.amount.units)
 
-  // An account has the charges of its own calls, and the income of the cargoes that they discharge.
+  // An account has the charges of its own calls, the income of the cargoes that they discharge, and
+  // the cost of each of its own days.
   claim every account: Account {
-    if account.kind != :daily_costs {
-      result.balance(account).units
-        == @charged(route, @charges, account) + @earned(route, route.cargoes, account)
-    }
+    result.balance(account).units
+      == @charged(route, @charges, account)
+        + @earned(route, route.cargoes, account)
+        + @borne(route, account, end_of_time)
   }
 
   var filed = Ledger.new()
@@ -95,24 +97,48 @@ fn Books.file_income(self, route: Itinerary, edit filed: Ledger) {
 
 // Cuts time wherever the voyage or the period may change, and files what ran up in each piece.
 fn Books.file_daily_costs(self, route: Itinerary, edit filed: Ledger) {
+  proved require @period_ends.is_sorted()
   claim has_gained(filed, old filed, :daily_costs, @daily_costs.sum(cost => cost.amount.units))
   claim every account: Account {
-    account.kind == :daily_costs or filed.balance(account) == (old filed).balance(account)
+    filed.balance(account).units
+      == (old filed).balance(account).units + @borne(route, account, end_of_time)
   }
 
   var cuts = route.calls.map(call => call.departed) + @period_ends
   cuts.sort()
   cuts.push(end_of_time)
 
+  prove every call in route.calls { cuts.has(call.departed) }
+  prove every end in @period_ends { cuts.has(end) }
+  prove cuts.is_sorted()
+
   var done: Money = 0
+  spec var previous = start_of_time - 1
   for at, day in cuts {
+    invariant previous == if at == 0 { start_of_time - 1 } else { Int(cuts[at - 1]) }
+    invariant done.units == @run_up(previous)
+    invariant every account: Account {
+      filed.balance(account).units
+        == (old filed).balance(account).units + @borne(route, account, previous)
+    }
+
     // By the last cut, every cost has run up in full.
     invariant if at == cuts.size { done.units == @daily_costs.sum(cost => cost.amount.units) }
 
     accrued = @daily_costs.sum(cost => cost.accrued(day))
     account = Account { voyage: voyage_on(route, day), period: @period_on(day), kind: :daily_costs }
+    prove accrued.units == @run_up(day)
+    prove every cut in cuts { cut <= previous or cut >= day }
+    prove every other: Account {
+      @borne(route, other, day) - @borne(route, other, previous)
+        == if other == account { @run_up(day) - @run_up(previous) } else { 0 }
+    } by {
+      uncut_days_go_together(self, route, other, previous, day)
+    }
+
     filed.post(account, accrued - done)
     done = accrued
+    spec previous = day
   }
 }
 
@@ -159,6 +185,55 @@ spec fn Books.earned(self, route: Itinerary, cargoes: [Cargo], account: Account)
       0
     }
   )
+}
+
+// What all the daily costs have come to by the end of a day.
+spec fn Books.run_up(self, day: Int) -> Int { @daily_costs.sum(cost => cost.cents_by(day)) }
+
+spec fn Books.is_day_of(self, route: Itinerary, day: Int, account: Account) -> Bool {
+  account.kind == :daily_costs
+    and account.voyage == voyage_of(route, day)
+    and account.period == @period_of(day)
+}
+
+// Goes one day at a time, and adds up the cost of those that are the account's.
+spec fn Books.borne(self, route: Itinerary, account: Account, through: Int) -> Int {
+  decreases through - start_of_time + 1
+  claim if @daily_costs.is_empty() { result == 0 }
+
+  if through < start_of_time { return 0 }
+  cost_of_day = @run_up(through) - @run_up(through - 1)
+  @borne(route, account, through - 1)
+    + if @is_day_of(route, through, account) { cost_of_day } else { 0 }
+}
+
+// Until a call or a period ends, one account bears every day.
+proof fn uncut_days_go_together(
+  books: Books,
+  route: Itinerary,
+  account: Account,
+  after: Int,
+  through: Int,
+) {
+  require start_of_time - 1 <= after <= through
+  require every call in route.calls { call.departed <= after or call.departed >= through }
+  require every end in books.period_ends { end <= after or end >= through }
+  decreases through - after
+
+  claim books.borne(route, account, through) - books.borne(route, account, after)
+    == if books.is_day_of(route, through, account) {
+      books.run_up(through) - books.run_up(after)
+    } else {
+      0
+    }
+
+  if after < through {
+    uncut_days_go_together(books, route, account, after, through - 1)
+    if after < through - 1 {
+      prove voyage_of(route, through - 1) == voyage_of(route, through)
+      prove books.period_of(through - 1) == books.period_of(through)
+    }
+  }
 }
 
 // A ledger after a regrouping has the totals of the one before it.

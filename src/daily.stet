@@ -9,12 +9,19 @@ pub data DailyCost { first_day: DayNumber, last_day: DayNumber, amount: Amount }
 // Returns the part of the cost that has run up by the end of a day. Only this running total is
 // rounded, so each odd cent belongs to a fixed day, wherever the voyages are cut.
 pub fn DailyCost.accrued(self, day: DayNumber) -> Money {
+  claim result.units == @cents_by(day)
   claim if day < @first_day { result == 0 }
   claim if day >= @last_day { result == @amount }
 
   if day < @first_day { return 0 }
   if day >= @last_day { return @amount }
   Money.units(@amount.units * (day - @first_day + 1) / (@last_day - @first_day + 1))
+}
+
+// The same for claims, in cents: the amount times the share of its days that are over.
+pub spec fn DailyCost.cents_by(self, day: Int) -> Int {
+  all_days = @last_day - @first_day + 1
+  @amount.units * min(max(day - @first_day + 1, 0), all_days) / all_days
 }
 
 // Any run of days bears its exact share of a cost, to within less than a cent.
