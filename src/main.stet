@@ -18,6 +18,13 @@ import ./periods
 import ./voyages
 import ./entries
 import ./calls
+import ./records
+import ./stays
+
+// Only an approval regroups calls, or frees the places that a voyage has kept.
+claim never uses regroupings.save_approval except [regroupings.approve]
+claim never uses records.save_voyages except [regroupings.save_approval]
+claim never uses stays.clear except [regroupings.save_approval]
 
 fn add_routes(edit router: http.Router<Text>) {
   accounts.add_routes(edit router)

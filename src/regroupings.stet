@@ -6,7 +6,7 @@ import server/db { Page, Tx }
 import server/http { Created, SignedIn }
 import server/row
 import server/verbs { Verbs }
-import ./access { Accountant, Controller, LockedShip }
+import ./access { Accountant, Controller, LockedShip, Ship }
 import ./api { Added, Paging, Remark }
 import ./itinerary { Change, Itinerary, Refusal }
 import ./records
@@ -144,6 +144,21 @@ fn list_regroupings(
 data Detail is Json { regrouping: Regrouping, review: Review? = none, blocked_by: Refusal? = none }
 
 fn show_regrouping(reader: SignedIn<Text>, edit tx: Tx, ship_id: Int, id: Int) -> Detail {
+  // A pending regrouping is shown with the very review that an approval would now ask for.
+  claim before records.load_itinerary(_, ship) {
+    last access.find_ship returned found and found == ship
+  }
+
+  claim before records.load_books(_, ship, _) {
+    last access.find_ship returned found and found == ship
+  }
+
+  claim if succeeds and result.regrouping.status == :pending and result.review is some(shown) {
+    last Itinerary.regrouped(from, change) returned to
+      and change == result.regrouping.change()
+      and is_current_review(shown, change, from, to)
+  }
+
   ship = access.find_ship(reader, edit tx, ship_id)
   regrouping = error.found(tx.find<Regrouping>(ship.regroupings(), id))
   if regrouping.status != :pending {
@@ -171,11 +186,24 @@ fn show_regrouping(reader: SignedIn<Text>, edit tx: Tx, ship_id: Int, id: Int) -
 data Approval is Json { fingerprint: Text }
 
 fn approve(controller: Controller, edit tx: Tx, ship_id: Int, id: Int, approval: Approval) {
-  claim before records.save_voyages(_, _, from, to) {
-    any Review.of(_, _, reviewed_from, reviewed_to) returned shown {
-      shown.fingerprint == approval.fingerprint and reviewed_from == from and reviewed_to == to
-    }
+  // The ship is locked before anything is read, so what's read is still so at the commit.
+  claim before Controller.lock_ship(_, _, wanted) { wanted == ship_id }
+  claim before find_pending(_, locked, wanted) { wanted == id and is_locked(locked.ship) }
+  claim before records.load_itinerary(_, ship) { is_locked(ship) }
+  claim before records.load_books(_, ship, _) { is_locked(ship) }
+
+  // What's saved is the pending change, made to the calls as they are now. The review that's kept
+  // with it is of the books as they are now, and has the fingerprint that the controller sent.
+  claim before save_approval(_, locked, saved_id, change, from, to, shown) {
+    is_locked(locked.ship)
+      and saved_id == id
+      and last find_pending returned pending
+      and change == pending.change()
+      and is_current_review(shown, change, from, to)
+      and shown.fingerprint == approval.fingerprint
   }
+
+  claim if succeeds { save_approval returned _ }
 
   locked = controller.lock_ship(edit tx, ship_id)
   change = find_pending(edit tx, locked, id).change()
@@ -186,12 +214,30 @@ fn approve(controller: Controller, edit tx: Tx, ship_id: Int, id: Int, approval:
     fail error.conflict("That isn't the current review. Read it again.", code: "review_changed")
   }
 
+  save_approval(edit tx, locked, id, change, before, after, current)
+}
+
+fn save_approval(
+  edit tx: Tx,
+  locked: LockedShip,
+  id: Int,
+  change: Change,
+  before: Itinerary,
+  after: Itinerary,
+  shown: Review,
+) {
+  claim before records.save_voyages(_, ship, from, to) {
+    ship == locked and from == before and to == after
+  }
+
+  claim before stays.clear(_, ship, cleared) { ship == locked and cleared == change }
+
   records.save_voyages(edit tx, locked, before, after)
   stays.clear(edit tx, locked, change)
   tx.must_change("""
     update {locked.regroupings()}
     set status = 'approved', decided_by = {locked.by}, decided_at = now(),
-      review = {json.AsText(current)}
+      review = {json.AsText(shown)}
     where id = {id}
     """)
 }
@@ -212,4 +258,21 @@ fn find_pending(edit tx: Tx, locked: LockedShip, id: Int) -> Regrouping {
   }
 
   regrouping
+}
+
+// ## Terms for the claims
+
+spec fn is_locked(ship: Ship) -> Bool {
+  last Controller.lock_ship returned locked and locked.ship == ship
+}
+
+// Whether a review is of this change, made to the calls and the books that were just loaded.
+spec fn is_current_review(shown: Review, change: Change, from: Itinerary, to: Itinerary) -> Bool {
+  last records.load_itinerary returned route
+    and route == from
+    and last records.load_books(_, _, loaded_for) returned books
+    and loaded_for == from
+    and from.regrouped(change) returns made
+    and made == to
+    and shown == Review.of(books, change, from, to)
 }

@@ -23,6 +23,13 @@ pub data Effect is Json {
 pub data Standing { outline: Outline, total: Figures }
 
 pub fn Review.of(books: Books, change: Change, before: Itinerary, after: Itinerary) -> Review {
+  // A review is its effects, and their fingerprint. It shows nothing that the fingerprint leaves
+  // out.
+  claim result == Review {
+    voyages: result.voyages,
+    fingerprint: codec.hex(sha256.sha256(json.encode(result.voyages))),
+  }
+
   (old_ledger, new_ledger) = (books.ledger(before), books.ledger(after))
   (old_lines, new_lines) = (figures.lines(old_ledger), figures.lines(new_ledger))
   moved = new_ledger.since(old_ledger)
@@ -48,4 +55,16 @@ fn standing(voyage_id: Int, route: Itinerary, lines: [Line]) -> Standing {
     outline: figures.outlines(route).get(voyage_id) else Outline {},
     total: figures.total(lines.filter(line => line.voyage_id == voyage_id)),
   }
+}
+
+// So two reviews with one fingerprint show the same, unless SHA-256 collides: the JSON that's
+// hashed leaves nothing out, and nor does the hex.
+pub proof fn json_has_every_effect(a: List<Effect>, b: List<Effect>) {
+  claim if json.encode(a) == json.encode(b) {
+    json.try_decode<List<Effect>>(json.encode(a)) == a and a == b
+  }
+}
+
+pub proof fn hex_has_the_whole_hash(a: [u8; 32], b: [u8; 32]) {
+  claim if codec.hex(a) == codec.hex(b) { a == b }
 }
