@@ -913,6 +913,9 @@ fn regroup_at_random(office: Office, edit plain: Model, edit rng: random.Rng) {
         open,
         n => plain.figures(voyage, n + 1)[kind] - before.figures(voyage, n + 1)[kind],
       )
+      had = List.filled_by(open, n => before.figures(voyage, n + 1)[kind]).sum()
+      expect cents_at(shown, "review.voyages.{i}.before.total")[kind] == had
+      expect cents_at(shown, "review.voyages.{i}.after.total")[kind] == had + moved.sum()
       expect cents_at(shown, "review.voyages.{i}.change")[kind] == moved.sum()
       expect cents_at(shown, "review.voyages.{i}.open_period_change")[kind] == moved[open - 1]
     }

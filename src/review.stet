@@ -5,6 +5,7 @@ import sha256
 import ./books { Books }
 import ./figures { Figures, Line, Outline }
 import ./itinerary { Change, Itinerary }
+import ./ledger { Account, Ledger }
 
 // The fingerprint changes if anything else in the review does.
 pub data Review { voyages: List<Effect>, fingerprint: Text }
@@ -30,24 +31,65 @@ pub fn Review.of(books: Books, change: Change, before: Itinerary, after: Itinera
     fingerprint: codec.hex(sha256.sha256(json.encode(result.voyages))),
   }
 
+  // It has both voyages, each with its calls before and after, and the money that it gains or
+  // loses.
+  claim result.voyages.size == 2
+    and result.voyages[0].voyage_id == change.voyage
+    and result.voyages[1].voyage_id == change.next
+
+  claim every effect in result.voyages {
+    figures.lists_calls(effect.before.outline, before.calls, effect.voyage_id)
+      and figures.lists_calls(effect.after.outline, after.calls, effect.voyage_id)
+  }
+
+  claim every effect in result.voyages {
+    effect.shows(books.ledger(after).since(books.ledger(before)), books.open_period())
+  }
+
   (old_ledger, new_ledger) = (books.ledger(before), books.ledger(after))
   (old_lines, new_lines) = (figures.lines(old_ledger), figures.lines(new_ledger))
   moved = new_ledger.since(old_ledger)
   moved_lines = figures.lines(moved)
 
-  voyages = [change.voyage, change.next].map(voyage_id => {
-    own = moved_lines.filter(line => line.voyage_id == voyage_id)
-    Effect {
-      voyage_id,
-      before: standing(voyage_id, before, old_lines),
-      after: standing(voyage_id, after, new_lines),
-      change: figures.total(own),
-      open_period_change: Figures.of(moved, voyage_id, books.open_period()),
-      closed_period_adjustments: own.filter(line => line.period < books.open_period()),
-    }
+  voyages = [change.voyage, change.next].map(voyage_id => Effect {
+    voyage_id,
+    before: standing(voyage_id, before, old_lines),
+    after: standing(voyage_id, after, new_lines),
+    change: figures.total(moved_lines.filter(line => line.voyage_id == voyage_id)),
+    open_period_change: Figures.of(moved, voyage_id, books.open_period()),
+    closed_period_adjustments: closed_lines(moved_lines, voyage_id, books.open_period()),
   })
 
   Review { fingerprint: codec.hex(sha256.sha256(json.encode(voyages))), voyages }
+}
+
+fn closed_lines(lines: [Line], voyage_id: Int, open: Int) -> List<Line> {
+  claim every line in result {
+    lines.has(line) and line.voyage_id == voyage_id and line.period < open
+  }
+
+  claim every period: Int {
+    if period < open and figures.has_line(lines, voyage_id, period) {
+      figures.has_line(result, voyage_id, period)
+    }
+  }
+
+  lines.filter(line => line.voyage_id == voyage_id and line.period < open)
+}
+
+// Each cent that moves in the open period or a closed one is shown under that period, and no other.
+spec fn Effect.shows(self, moved: Ledger, open: Int) -> Bool {
+  @open_period_change.are_of(moved, @voyage_id, open)
+    and (every line in @closed_period_adjustments {
+      line.voyage_id == @voyage_id
+        and line.period < open
+        and line.figures.are_of(moved, @voyage_id, line.period)
+    })
+    and (every account: Account {
+      if account.voyage == @voyage_id and account.period < open and moved.balance(account) != 0 {
+        figures.has_line(@closed_period_adjustments, account.voyage, account.period)
+      }
+    })
 }
 
 fn standing(voyage_id: Int, route: Itinerary, lines: [Line]) -> Standing {
