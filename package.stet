@@ -11,3 +11,4 @@ limits src/main.stet
 
   // Only an approval regroups calls.
   only src/regroupings may use src/records.save_voyages, src/stays.clear
+  only src/stays may use src/access.LockedShip.former_stays

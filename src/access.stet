@@ -223,7 +223,11 @@ pub type Regroupings {}
 
 Regroupings is tables.Shared {
   name = "regrouping"
-  fixed = ["ship_id"]
+
+  // A proposal stays as it was made, so a controller decides on the one that they read.
+  fixed = [
+    "ship_id", "kind", "voyage_id", "next_voyage_id", "last_call_id", "reason", "proposed_by",
+  ]
 }
 
 pub fn Ship.regroupings(self) -> sql.Rows<Regroupings> {

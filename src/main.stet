@@ -26,6 +26,14 @@ claim never uses regroupings.save_approval except [regroupings.approve]
 claim never uses records.save_voyages except [regroupings.save_approval]
 claim never uses stays.clear except [regroupings.save_approval]
 
+// Nothing else writes to the calls. A function that's added here mustn't change a call's voyage.
+claim never uses access.LockedShip.calls except [
+  calls.add_call,
+  calls.correct_call,
+  calls.void_call,
+  records.save_voyages,
+]
+
 fn add_routes(edit router: http.Router<Text>) {
   accounts.add_routes(edit router)
   ships.add_routes(edit router)

@@ -858,6 +858,99 @@ test "whatever an accountant does alone, no call takes the place of another voya
   })
 }
 
+// ## Roles and ships
+
+// A request for each write to a ship's books, with the role that may send it. They all work in this
+// order, on `busy_office` with two regroupings pending.
+fn every_write(fingerprint: Str) -> List<(Text, Text, Text, Text)> {
+  stay = `{"port":"Riga","arrived_on":"2027-02-25","departed_on":"2027-02-26"}`
+  days = `"first_day":"2027-01-01","last_day":"2027-01-02"`
+  [
+    ("controller", "POST", "/regroupings/1/approve", "\{\"fingerprint\":\"{fingerprint}\"}"),
+    ("controller", "POST", "/regroupings/2/reject", ""),
+    ("controller", "POST", "/periods", `{"ends_on":"2027-01-31"}`),
+    (
+      "accountant",
+      "POST",
+      "/regroupings",
+      `{"change":{"type":"join","voyage_id":1,"next_voyage_id":3},"reason":"Undo"}`,
+    ),
+    ("accountant", "POST", "/calls", stay),
+    ("accountant", "PUT", "/calls/7", stay),
+    ("accountant", "DELETE", "/calls/7", ""),
+    ("accountant", "POST", "/charges", `{"call_id":1,"description":"Tug","amount":1}`),
+    ("accountant", "DELETE", "/charges/1", ""),
+    ("accountant", "POST", "/daily-costs", "\{{days},\"description\":\"Hire\",\"amount\":1}"),
+    ("accountant", "DELETE", "/daily-costs/1", ""),
+    (
+      "accountant",
+      "POST",
+      "/cargoes",
+      `{"load_call_id":1,"discharge_call_id":2,"description":"Ore","income":1}`,
+    ),
+    ("accountant", "DELETE", "/cargoes/1", ""),
+  ]
+}
+
+test "each write is for one role, and reaches no row through another ship's path" {
+  with_server(() => {
+    office = busy_office()
+    _ = (office.split(1, 2), office.join(1, 2), office.ann.post("/ships", `{"name":"Fulmar"}`))
+    callers = [("accountant", office.ann), ("controller", office.cal), ("admin", admin())]
+    for (role, method, path, body) in every_write(office.fingerprint(1)) {
+      expect anonymous().call(method, "{office.ship}{path}", body).status() == 401
+      for (_, other) in callers.filter(((held, _)) => held != role) {
+        expect other.call(method, "{office.ship}{path}", body).status() == 403
+      }
+
+      allowed = if role == "accountant" { office.ann } else { office.cal }
+      names_a_row = path.count("/") > 1
+      if names_a_row {
+        expect allowed.call(method, "/ships/2{path}", body).status() == 404
+      }
+
+      expect allowed.call(method, "{office.ship}{path}", body).status()
+        == if names_a_row { 204 } else { 201 }
+    }
+
+    for list in ["calls", "charges", "daily-costs", "cargoes", "regroupings", "periods"] {
+      expect office.cal.get("/ships/2/{list}").int_at("items.size") == 0
+    }
+  })
+}
+
+test "one ship's calls, former stays and periods don't bear on another's" {
+  with_server(() => {
+    office = january_office()
+    _ = (
+      office.void("/calls/2"),
+      office.void("/calls/4"),
+      office.ann.post("/ships", `{"name":"Fulmar"}`),
+    )
+    other = Office { ..office, ship: "/ships/2" }
+    for day in ["01-11", "01-21"] { _ = other.call("Vigo", day, day, starts_voyage: true) }
+    _ = other.daily_cost("01-01", "01-31", 62)
+    expect other.ports() == "Vigo:3 Vigo:4" and other.profits() == "-22.00 -40.00"
+    expect other.close("01-15").int_at("number") == 1
+    expect other.get("/periods/1").int_at("adjustments.size") == 0
+  })
+}
+
+test "of a void and a charge for one call, both at once, just one is saved" {
+  with_server(() => {
+    office = january_office()
+    statuses = simulate(only: [], () => tasks.map_index(2, at => {
+      (if at == 0 { office.void("/calls/2") } else { office.charge(2, "5") }).status()
+    }))
+
+    expect match statuses[..] {
+      [204, 400] => office.profits() == "-100.00 -3000.00"
+      [409, 201] => office.profits() == "-1105.00 -2000.00"
+      else => false
+    }
+  })
+}
+
 // ## Against the model
 
 fn day_text(day: Int) -> Text {
