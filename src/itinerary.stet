@@ -121,6 +121,11 @@ pub fn Itinerary.regrouped(self, change: Change) -> Itinerary fails Refusal {
     }
   }
 
+  // A change that makes sense is refused for no other reason.
+  claim every at in 1..@calls.size {
+    if is_fair(change, @calls, at) { succeeds or fails :separates_cargo }
+  }
+
   boundary = @boundary_for(change)
   if @cargoes.any(cargo => cargo.loaded < boundary <= cargo.discharged) {
     fail Refusal.separates_cargo
@@ -153,6 +158,34 @@ spec fn voyage_after(change: Change, before: Itinerary, at: Int) -> Int {
       if is_after(before, at, last_call) { change.next } else { change.voyage }
     }
   }
+}
+
+// Whether a change is one that an accountant may ask for, at the gap before the call at a position.
+spec fn is_fair(change: Change, calls: [Call], at: Int) -> Bool {
+  left = calls.get(at - 1) else return false
+  right = calls.get(at) else return false
+  is_inside_a_voyage = left.voyage == right.voyage
+  match change.kind {
+    :join => meet_at(calls, at, change)
+    :split(last_call) => is_only_call(calls, at - 1, last_call)
+      and is_inside_a_voyage
+      and left.voyage == change.voyage
+      and every call in calls { call.voyage != change.next }
+    :move_boundary(last_call) => is_only_call(calls, at - 1, last_call)
+      and is_inside_a_voyage
+      and (left.voyage == change.voyage or left.voyage == change.next)
+      and any gap in 1..calls.size { meet_at(calls, gap, change) }
+  }
+}
+
+spec fn meet_at(calls: [Call], at: Int, change: Change) -> Bool {
+  change.voyage != change.next
+    and calls.get(at - 1)?.voyage == change.voyage
+    and calls.get(at)?.voyage == change.next
+}
+
+spec fn is_only_call(calls: [Call], at: Int, id: Int) -> Bool {
+  every i, call in calls { (call.id == id) == (i == at) }
 }
 
 spec fn is_after(itinerary: Itinerary, at: Int, call_id: Int) -> Bool {
