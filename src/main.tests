@@ -730,6 +730,7 @@ test "a call that's recorded again before it's voided stays in its voyage" {
     expect office.call("31", "01-31", "01-31", starts_voyage: true).status() == 201
     expect needs_regrouping(office.void("/calls/4"))
     expect needs_regrouping(office.correct(4, "01-30", "01-30"))
+    expect office.correct(4, "01-31", "01-31").status() == 204  // Only its port changes.
   })
 }
 
@@ -948,6 +949,30 @@ test "of a void and a charge for one call, both at once, just one is saved" {
       [409, 201] => office.profits() == "-1105.00 -2000.00"
       else => false
     }
+  })
+}
+
+// ## Upgrading
+
+test "the rules can be added to books that already have voided rows" {
+  // The first release had these steps, and let an accountant void the only call of voyage 2.
+  first_release = database.Migrations.steps[..15]
+  rows: Sql = """
+    insert into ship (name) values ('Petrel');
+    insert into voyage (ship_id) values (1), (1);
+    insert into port_call (ship_id, voyage_id, port, arrived_on, departed_on, voided_by) values
+      (1, 1, 'Vigo', '2027-01-01', '2027-01-01', null), (1, 2, 'Hull', '2027-01-05', '2027-01-05', 1),
+      (1, 1, 'Oslo', '2027-01-09', '2027-01-09', null);
+    insert into port_charge (ship_id, call_id, description, amount, recorded_by, voided_by)
+      values (1, 2, 'Pilot', 5, 1, 1)
+    """
+  test_db.run(main, first_release, inserts: [rows], () => {
+    (ann, cal) = (add_account("ann", "accountant"), add_account("cal", "controller"))
+    office = Office { ann, cal, ship: "/ships/1" }
+    expect office.call("Hull", "01-05", "01-05").status() == 201
+    expect office.void("/calls/3").status() == 204
+    expect needs_regrouping(office.call("Oslo", "01-09", "01-09", starts_voyage: true))
+    expect office.ports() == "Vigo:1 Hull:1"
   })
 }
 
