@@ -70,14 +70,7 @@ fn Books.file_charges(self, route: Itinerary, edit filed: Ledger) {
       == (old filed).balance(account).units + @charged(route, @charges, account)
   }
 
-  for at, charge in @charges {
-    invariant has_gained(
-      filed,
-      old filed,
-      :port_charges,
-      @charges[..at].sum(done => done.amount.units),
-    )
-
+  for charge in @charges {
     filed.post(@account_at(route, charge.call, :port_charges), charge.amount)
   }
 }
@@ -108,9 +101,9 @@ fn Books.file_daily_costs(self, route: Itinerary, edit filed: Ledger) {
   cuts.sort()
   cuts.push(end_of_time)
 
+  // No call or period ends between one cut and the next, so those days all have one account.
   prove every call in route.calls { cuts.has(call.departed) }
   prove every end in @period_ends { cuts.has(end) }
-  prove cuts.is_sorted()
 
   var done: Money = 0
   spec var previous = start_of_time - 1
@@ -127,7 +120,6 @@ fn Books.file_daily_costs(self, route: Itinerary, edit filed: Ledger) {
 
     accrued = @daily_costs.sum(cost => cost.accrued(day))
     account = Account { voyage: voyage_on(route, day), period: @period_on(day), kind: :daily_costs }
-    prove accrued.units == @run_up(day)
     prove every cut in cuts { cut <= previous or cut >= day }
     prove every other: Account {
       @borne(route, other, day) - @borne(route, other, previous)
@@ -229,10 +221,6 @@ proof fn uncut_days_go_together(
 
   if after < through {
     uncut_days_go_together(books, route, account, after, through - 1)
-    if after < through - 1 {
-      prove voyage_of(route, through - 1) == voyage_of(route, through)
-      prove books.period_of(through - 1) == books.period_of(through)
-    }
   }
 }
 

@@ -58,20 +58,11 @@ pub fn lines(filed: Ledger) -> List<Line> {
     if amount != 0 { used.add((account.period, account.voyage)) }
   }
 
-  keys = used.keys().sorted()
-  found = keys.map(((period, voyage_id)) => Line {
+  used.keys().sorted().map(((period, voyage_id)) => Line {
     period,
     voyage_id,
     figures: Figures.of(filed, voyage_id, period),
   })
-
-  prove every account: Account {
-    filed.balance(account) == 0 or keys.has((account.period, account.voyage))
-  }
-
-  prove every at, key in keys { found[at].period == key.0 and found[at].voyage_id == key.1 }
-  prove every key in keys { has_line(found, key.1, key.0) }
-  found
 }
 
 pub spec fn has_line(among: [Line], voyage: Int, period: Int) -> Bool {

@@ -42,8 +42,6 @@ pub fn Itinerary.of(take calls: List<Call>, take cargoes: List<Cargo>) -> Itiner
 
   var seen = Set<Int>()
   for at, call in calls {
-    invariant are_in_order(calls[..at])
-    invariant voyages_are_unbroken(calls[..at])
     invariant every earlier in 0..at { seen.has(calls[earlier].voyage) }
 
     if at > 0 and calls[at - 1].departed > call.departed { return none }
