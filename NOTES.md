@@ -28,7 +28,7 @@ Each has the answer that the program gives today.
 - Calls can't overlap, but a ship may leave one port and reach the next on the same day. That day belongs to the earlier call, so a voyage can have no days, and its `first_day` is then after its `last_day`.
 - Calls that arrive and depart on the same one day are in the order that they were recorded.
 - Only a ship's latest call can start a voyage. A forgotten call goes to the voyage that already had the day of its departure.
-- A voyage keeps the place of a call that's voided or given other dates, until a regrouping of that voyage is approved. Places are in order of departure, and then of arrival. A call recorded at or among a voyage's places goes to that voyage, and can't start a new one. No call can be corrected onto or past another voyage's place. Kept places bear no days or money.
+- A voyage keeps the place of a call that's voided or given other dates, until a regrouping of that voyage is approved. Places are in order of departure, and then of arrival. A call recorded at or among a voyage's places goes to that voyage, and can't start a new one. No call can be corrected onto or past another voyage's place. Kept places bear no days or money, and calls that were voided or corrected before the `create_former_stay` migration have none.
 - A voyage's only call can't be voided while the ship has another voyage: join them first. A ship that loses all its calls gets the same voyage back with the next one.
 - If two voyages each have a one-day call on the same day, neither call can be voided or given other dates until they're in one voyage.
 - A corrected call has to keep its place among the others. A call can't be voided while it has a charge or a cargo, or while it's the only call of a ship with daily costs. Voided rows stay in the database, and no route shows them.

@@ -76,13 +76,23 @@ A `change` is one of these, where `last_call_id` is the call with which `voyage_
 A list has up to 100 `items`. Pass its `next` as `?after=` for more. A write that breaks a rule gets 409 with a `code`, such as `separates_cargo`, or `needs_regrouping` for a change to the calls that only an approval may make. Send an `Idempotency-Key` header to make a write safe to retry.
 
 ## What's proved, and what isn't
-**Proved,** of the calculations, for every input:
-- A regrouping keeps every call, gives each the one voyage that the change asks for, and leaves every voyage an unbroken run. It never separates a cargo, and is only refused over a cargo that it would separate (src/itinerary.stet).
-- A ship's ledger adds up to its port charges, its daily costs and its cargo income, each to the cent, however the calls are grouped. So regrouping changes none of those totals. Each charge is under its call's voyage, and each cargo's income under the voyage that discharged it (src/books.stet).
-- Any run of days bears its share of a daily cost to within a cent (src/daily.stet).
+**Proved,** of the calculations, for every input on which they return:
+- A regrouping keeps every call, gives each the one voyage that the change asks for, and leaves every voyage an unbroken run. It never separates a cargo. A split, a join or a move that fits the calls is only refused over a cargo that it would separate (src/itinerary.stet).
+- A ship's ledger adds up to its port charges, its daily costs and its cargo income, each to the cent, however the calls are grouped. So regrouping changes none of those totals (src/books.stet).
+- In that ledger, each voyage has, in each period, exactly the charges of its calls, the income of the cargoes that they discharged, and the cost of each of its days. A day is in the voyage of the next departure, or after the last one in the last voyage (src/books.stet). Any run of days bears its share of a daily cost to within a cent (src/daily.stet).
 - The report that closes a period, added to the earlier reports, equals the ledger for every closed period (src/ledger.stet).
-- An approval only saves a regrouping whose review has the fingerprint that the controller sent (src/regroupings.stet).
+- A review has both voyages' calls before and after, the change to their figures in the open period, and the adjustment to each closed period that changes. Its fingerprint is the SHA-256 of all that it shows, so two different reviews only share one if SHA-256 collides (src/review.stet).
 
-**Checked at run time:** the database refuses a call without a voyage, a cargo in two voyages, and any change to a closed period's report or to a decided regrouping. Each write to the calls reloads them before it commits, and fails if a voyage is broken.
+**Proved,** of the handlers, which is about the functions that they call and not about what their SQL does:
+- An approval locks the ship, and then loads the pending change, the calls and the books. It only saves that change to those calls, and only if their review has the fingerprint that the controller sent. A pending regrouping is shown with the review worked out in the same way (src/regroupings.stet).
+- Only an approval saves a regrouping or frees a voyage's kept places. The only other writes to calls are recording, correcting and voiding one (src/main.stet).
 
-**Only tested:** which voyage a day belongs to, which period anything falls in, the other reasons for refusing a regrouping, the order of calls, loading and saving rows, the figures in replies and reviews, roles, and writes that race or are cut off. The tests compare the server with a plain day-by-day model, and test/largest_ship.py runs two built copies on a ship at every quota. There the slowest request takes about 1.5 s.
+**Checked at run time,** by the database at each commit, whichever route or program wrote it (src/database.stet):
+- Each call has a voyage, each voyage is an unbroken run, and calls don't overlap.
+- A cargo is in one voyage, and is loaded before it's discharged. No charge or cargo is on a voided call, and a ship with daily costs has a call.
+- A call that's voided or given other dates leaves its place with its voyage. While that's kept, no other voyage's call can take it, and the voyage can't lose its last call unless it's the ship's only one.
+- Periods are in order. A closed period's report and a decided regrouping never change.
+
+The database doesn't know who may regroup. Another program can move calls between voyages within those rules, or free kept places.
+
+**Only tested:** which voyage a new call goes to, that a correction leaves a call's voyage alone, which reason a bad regrouping is refused for, loading and saving rows, what a closing hands to its calculation, a review's totals and its voyages' first and last days, the figures in other replies, roles, and writes that race or are cut off. The tests compare the server with a plain day-by-day model, and look for a way for an accountant to regroup alone by random edits. test/largest_ship.py runs two built copies on a ship at every quota. There a review or a closing takes about 1 s, and an approval that moves nearly all 10,000 calls about 3 s.
