@@ -719,6 +719,49 @@ test "a call that's voided and recorded again is back in its voyage" {
   })
 }
 
+// Calls of several days each, with a new voyage from the third, and daily costs of 100 a day.
+fn office_with_long_stays() -> Office {
+  office = open_office()
+  _ = office.call("Santos", "01-01", "01-03")
+  _ = office.call("Lisbon", "01-10", "01-14")
+  _ = office.call("Bilbao", "01-17", "01-22", starts_voyage: true)
+  _ = office.call("Hull", "01-27", "01-30")
+  _ = office.daily_cost("01-01", "01-31", 3100)
+  expect office.profits() == "-1400.00 -1700.00"
+  office
+}
+
+test "a call that's recorded again with a date put right is back in its voyage" {
+  with_server(() => {
+    office = office_with_long_stays()
+    _ = office.void("/calls/2")
+    expect office.call("Lisbon", "01-10", "01-15").int_at("voyage_id") == 1
+    expect office.profits() == "-1500.00 -1600.00"
+  })
+}
+
+test "changing a date by a day doesn't get a voided call into another voyage" {
+  with_server(() => {
+    office = office_with_long_stays()
+    _ = office.void("/calls/4")
+    expect needs_regrouping(office.call("Hull", "01-28", "01-30", starts_voyage: true))
+
+    _ = office.void("/calls/2")
+    later = office.call("Lisbon", "01-15", "01-15").int_at("id")
+    expect needs_regrouping(office.correct(later, "01-11", "01-14"))
+  })
+}
+
+test "a call can give days to the next voyage's, but can't then leave it the whole stay" {
+  with_server(() => {
+    office = office_with_long_stays()
+    expect office.correct(2, "01-10", "01-11").status() == 204
+    expect office.correct(3, "01-11", "01-22").status() == 204
+    expect needs_regrouping(office.void("/calls/2"))
+    expect needs_regrouping(office.correct(2, "01-05", "01-06"))
+  })
+}
+
 test "a call that's recorded again before it's voided stays in its voyage" {
   with_server(() => {
     office = january_office()
