@@ -902,6 +902,53 @@ test "whatever an accountant does alone, no call takes the place of another voya
   })
 }
 
+// The ship can't have made both calls, so one of them stands in for the other.
+fn SeenCall.overlaps(self, other: SeenCall) -> Bool {
+  @arrived_on < other.departed_on and other.arrived_on < @departed_on
+}
+
+// Moves a day of January by up to four days either way, within the month.
+fn nudged(date: Str, edit rng: random.Rng) -> Text {
+  day = date[8..].to_int() else panic("a date ends with its day")
+  day_text((day - 1 + rng.below(9) - 4).clamp(0, 30))
+}
+
+// Voids or redates a call, or records one near dates that some call has had.
+fn nudge_calls_at_random(office: Office, ever: [SeenCall], edit rng: random.Rng) {
+  calls = office.calls()
+  action = rng.below(5)
+  call =
+    rng.choice(if action < 3 { calls[..] } else { ever }) else panic("each voyage keeps a call")
+  dates = [nudged(call.arrived_on, edit rng), nudged(call.departed_on, edit rng)].sorted()
+  reply = match action {
+    0 => office.void("/calls/{call.id}")
+    1 | 2 => office.correct(call.id, dates[0], dates[1])
+    else => office.call("Port", dates[0], dates[1], rng.below(4) == 0)
+  }
+
+  expect reply.status() is 201 | 204 | 409
+  if reply.status() == 409 { expect office.calls() == calls }
+}
+
+test "whatever an accountant does alone, a voyage's stay in port never becomes another's" {
+  set_time_limit(5m)
+  var rng = random.new(each(0..8))
+  with_server(() => {
+    office = office_with_long_stays()
+    var ever = office.calls()
+    for _ in 0..60 {
+      nudge_calls_at_random(office, ever, edit rng)
+      calls = office.calls()
+      for call in calls { ever.push_unique(call) }
+
+      for was in ever {
+        successors = calls.filter(call => call.overlaps(was))
+        expect successors.is_empty() or successors.any(call => call.voyage_id == was.voyage_id)
+      }
+    }
+  })
+}
+
 // ## Roles and ships
 
 // A request for each write to a ship's books, with the role that may send it. They all work in this
