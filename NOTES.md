@@ -29,6 +29,7 @@ Each has the answer that the program gives today.
 - Calls that arrive and depart on the same one day are in the order that they were recorded.
 - Only a ship's latest call can start a voyage. A forgotten call goes to the voyage that already had the day of its departure.
 - A voyage keeps the place of a call that's voided or given other dates, until a regrouping of that voyage is approved. Places are in order of departure, and then of arrival. A call recorded at or among a voyage's places goes to that voyage, and can't start a new one. No call can be corrected onto or past another voyage's place. Kept places bear no days or money, and calls that were voided or corrected before the `create_former_stay` migration have none.
+- Another voyage's call may overlap a kept place only while a call of the place's own voyage does too. So two neighbouring calls can trade days, but neither can be left with the other's whole stay. A voided call that's recorded again with overlapping dates is back in its voyage. Leaving one port on the day of reaching the next isn't an overlap.
 - A voyage's only call can't be voided while the ship has another voyage: join them first. A ship that loses all its calls gets the same voyage back with the next one.
 - If two voyages each have a one-day call on the same day, neither call can be voided or given other dates until they're in one voyage.
 - A corrected call has to keep its place among the others. A call can't be voided while it has a charge or a cargo, or while it's the only call of a ship with daily costs. Voided rows stay in the database, and no route shows them.

@@ -90,7 +90,7 @@ A list has up to 100 `items`. Pass its `next` as `?after=` for more. A write tha
 **Checked at run time,** by the database at each commit, whichever route or program wrote it (src/database.stet):
 - Each call has a voyage, each voyage is an unbroken run, and calls don't overlap.
 - A cargo is in one voyage, and is loaded before it's discharged. No charge or cargo is on a voided call, and a ship with daily costs has a call.
-- A call that's voided or given other dates leaves its place with its voyage. While that's kept, no other voyage's call can take it, and the voyage can't lose its last call unless it's the ship's only one.
+- A call that's voided or given other dates leaves its place with its voyage. While that's kept, no other voyage's call can have its dates, or overlap them unless one of the voyage's own calls does too. The voyage can't lose its last call unless it's the ship's only one.
 - Periods are in order. A closed period's report and a decided regrouping never change.
 
 The database doesn't know who may regroup. Another program can move calls between voyages within those rules, or free kept places.

@@ -277,5 +277,45 @@ pub Migrations is db.Schema {
           where ship_id = new.ship_id and number = new.number - 1 and ends_on < new.ends_on)
         """,
     ),
+    // A former stay is taken over if some calls overlap it, and all of them are in other voyages.
+    // The next two rules refuse that, so those that are already taken over have to go first.
+    db.step(
+      "drop_stays_taken_over",
+      """
+        delete from former_stay
+        where (select bool_and(voyage_id <> former_stay.voyage_id) from port_call
+          where ship_id = former_stay.ship_id and voided_by is null
+            and arrived_on < former_stay.departed_on and former_stay.arrived_on < departed_on)
+        """,
+    ),
+    db_rules.on_insert(
+      "new_call_takes_over_no_stay",
+      "port_call",
+      """
+        not exists (select 1 from former_stay
+          where ship_id = new.ship_id and arrived_on < new.departed_on and new.arrived_on < departed_on
+            and (select bool_and(voyage_id <> former_stay.voyage_id) from port_call
+              where ship_id = former_stay.ship_id and voided_by is null
+                and arrived_on < former_stay.departed_on and former_stay.arrived_on < departed_on))
+        """,
+      message: needs_regrouping,
+    ),
+    // A call can move onto another voyage's stay, or leave its own to another voyage's call.
+    db_rules.on_update(
+      "changed_call_hands_over_no_stay",
+      "port_call",
+      """
+        (new.voided_by is not distinct from old.voided_by
+            and new.arrived_on = old.arrived_on and new.departed_on = old.departed_on)
+          or not exists (select 1 from former_stay
+            where ship_id = new.ship_id
+              and ((arrived_on < new.departed_on and new.arrived_on < departed_on)
+                or (arrived_on < old.departed_on and old.arrived_on < departed_on))
+              and (select bool_and(voyage_id <> former_stay.voyage_id) from port_call
+                where ship_id = former_stay.ship_id and voided_by is null
+                  and arrived_on < former_stay.departed_on and former_stay.arrived_on < departed_on))
+        """,
+      message: needs_regrouping,
+    ),
   ]
 }

@@ -762,6 +762,18 @@ test "a call can give days to the next voyage's, but can't then leave it the who
   })
 }
 
+test "a voyage may start in the days that a ship saved by leaving early, or as a voided call ends" {
+  with_server(() => {
+    office = office_with_long_stays()
+    _ = office.correct(4, "01-27", "01-28")
+    oslo = office.call("Oslo", "01-29", "02-02", starts_voyage: true)
+    expect oslo.int_at("voyage_id") == 3
+
+    _ = office.void("/calls/2")
+    expect office.call("Vigo", "01-14", "01-16").int_at("voyage_id") == 2
+  })
+}
+
 test "a call that's recorded again before it's voided stays in its voyage" {
   with_server(() => {
     office = january_office()
@@ -836,6 +848,19 @@ test "the database itself refuses to forget where a call was" {
     expect breaks(forgets, "update port_call set departed_on = '2027-01-12' where id = 2")
     expect breaks("call_is_not_deleted", "delete from port_call where id = 2")
     expect is_accepted("update port_call set port = 'Vigo' where id = 2")
+  })
+}
+
+test "the database itself refuses a call on a stay that another voyage has left" {
+  with_server(() => {
+    _ = office_with_long_stays().void("/calls/2")
+    for voyage in [2, 1] {
+      accepted = is_accepted("""
+        insert into port_call (ship_id, voyage_id, port, arrived_on, departed_on)
+        values (1, {voyage}, 'Lisbon', '2027-01-13', '2027-01-15')
+        """)
+      expect accepted == (voyage == 1)
+    }
   })
 }
 
@@ -1063,6 +1088,25 @@ test "the rules can be added to books that already have voided rows" {
     expect office.void("/calls/3").status() == 204
     expect needs_regrouping(office.call("Oslo", "01-09", "01-09", starts_voyage: true))
     expect office.ports() == "Vigo:1 Hull:1"
+  })
+}
+
+test "a call that took over a stay before that was refused can still be corrected" {
+  // The second release had these steps, and let voyage 2 have Hull once voyage 1 had voided it.
+  second_release = database.Migrations.steps[..27]
+  rows: Sql = """
+    insert into ship (name) values ('Petrel');
+    insert into voyage (ship_id) values (1), (1);
+    insert into port_call (ship_id, voyage_id, port, arrived_on, departed_on) values
+      (1, 1, 'Vigo', '2027-01-01', '2027-01-01'), (1, 2, 'Hull', '2027-01-05', '2027-01-09');
+    insert into former_stay (ship_id, voyage_id, arrived_on, departed_on) values
+      (1, 1, '2027-01-05', '2027-01-08'), (1, 2, '2027-01-20', '2027-01-22')
+    """
+  test_db.run(main, second_release, inserts: [rows], () => {
+    (ann, cal) = (add_account("ann", "accountant"), add_account("cal", "controller"))
+    office = Office { ann, cal, ship: "/ships/1" }
+    expect office.correct(2, "01-05", "01-10").status() == 204
+    expect needs_regrouping(office.call("Oslo", "01-21", "01-23", starts_voyage: true))
   })
 }
 
