@@ -51,6 +51,13 @@ test "only an admin hands out tokens, and a new token ends the last one" {
   })
 }
 
+test "the first admin's token is a setting, which no request can replace" {
+  with_server(() => {
+    expect is_refused(admin().post("/accounts/1/token", ""), "token_is_a_setting")
+    expect admin().get("/ships").status() == 200
+  })
+}
+
 test "only an accountant adds a ship, and its name is its own" {
   with_server(() => {
     (ann, cal) = (add_account("ann", "accountant"), add_account("cal", "controller"))
