@@ -58,6 +58,22 @@ test "the first admin's token is a setting, which no request can replace" {
   })
 }
 
+test "whatever the account, only the latest token that it was given works" {
+  with_server(() => {
+    holders = [admin()] + Role.all.map(role => add_account(role.name, role.name))
+    for at, first in holders {
+      var given: List<TestClient> = [first]
+      for _ in 0..2 {
+        reply = admin().post("/accounts/{at + 1}/token", "")
+        if reply.status() == 201 { given.push(with_token("new", reply.text_at("token"))) }
+        for n, holder in given {
+          expect holder.get("/ships").status() == if n + 1 == given.size { 200 } else { 401 }
+        }
+      }
+    }
+  })
+}
+
 test "only an accountant adds a ship, and its name is its own" {
   with_server(() => {
     (ann, cal) = (add_account("ann", "accountant"), add_account("cal", "controller"))
