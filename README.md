@@ -46,7 +46,7 @@ Send a token as `Authorization: Bearer …`. Anyone who is signed in may GET.
 | Route | Who | Body, or what it shows |
 |-|-|-|
 | `POST /accounts` | admin | `name`, `role` (`accountant`, `controller` or `admin`) |
-| `POST /accounts/:id/token` | admin | Gives a new token, and ends the last one |
+| `POST /accounts/:id/token` | admin | Gives a new token, and ends the last one. Account 1's is `ADMIN_TOKEN`, so change that instead |
 | `POST /ships`, `GET /ships` | accountant | `name` |
 
 The rest are under `/ships/:ship_id`.

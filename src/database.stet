@@ -317,5 +317,13 @@ pub Migrations is db.Schema {
         """,
       message: needs_regrouping,
     ),
+    // The first admin signs in with ADMIN_TOKEN. A stored token would outlast a change to that.
+    db.step(
+      "first_admin_has_no_stored_token",
+      """
+        update account set token_hash = null where id = 1;
+        alter table account add check (id <> 1 or token_hash is null)
+        """,
+    ),
   ]
 }

@@ -1133,6 +1133,18 @@ test "a call that took over a stay before that was refused can still be correcte
   })
 }
 
+test "an upgrade ends a token that was stored for the first admin, and no other" {
+  rows: Sql = """
+    update account set token_hash = sha256('0123456789abcdef0123456789abcde1');
+    insert into account (name, role, token_hash)
+      values ('Ada', 'admin', sha256('0123456789abcdef0123456789abcde2'))
+    """
+  test_db.run(main, database.Migrations.steps[..27], inserts: [rows], () => {
+    expect with_token("first", "0123456789abcdef0123456789abcde1").get("/ships").status() == 401
+    expect with_token("ada", "0123456789abcdef0123456789abcde2").get("/ships").status() == 200
+  })
+}
+
 // ## Against the model
 
 fn day_text(day: Int) -> Text {
