@@ -231,6 +231,7 @@ fn save_approval(
   }
 
   claim before stays.clear(_, ship, cleared) { ship == locked and cleared == change }
+  claim if succeeds { records.save_voyages returned _ }
 
   records.save_voyages(edit tx, locked, before, after)
   stays.clear(edit tx, locked, change)
