@@ -10,6 +10,9 @@ Each has the answer that the program gives today.
 - **Which period does a cargo's income fall in, if it's at sea when a period ends?** All of it falls in the period in which the ship leaves the discharge port. It isn't spread over the days.
 - **Does a correction to the facts need a review too?** No. An accountant may record, correct or void a call or an entry alone, even though a call's dates decide where its voyage ends. So voiding a voyage's last call, or changing its departure, moves days and their costs between two voyages. Where that touches a closed period, it shows as an adjustment.
 - **When is a correction really a regrouping?** When it would put a call where another voyage has had one, or take a voyage's only call. The service can't tell that from an honest mistake, so both need an approval. For instance, if a call was entered too late and corrected, a voyage that starts before the wrong date has to be proposed as a split.
+- **Should a controller be able to approve a correction?** They can't. If a ship is so late that a call belongs on the dates once expected for the next voyage's, the correction is refused, and the grouping is already right, so there's nothing to propose. It takes some approved regrouping of that next voyage, such as a join and then a split, which gives it a new id. Approving the correction itself would be simpler for them.
+- **How is a call known to be the same call?** By its dates alone. So rule 6 has two gaps, in which a call that's voided at a voyage's end and recorded again goes to the next voyage with no review: if the new dates don't overlap the old, as when a one-day call gains a second day, and if a regrouping at the voyage's other end was approved in between. A review of each void or change of dates at a boundary would close both.
+- **Is the admin trusted with the books?** In effect, yes. An admin sees every token that they hand out, so they could propose as an accountant and approve as a controller, under those people's ids. Stopping that needs a sign-in whose secret only the user knows.
 - **Can a cargo be recorded while it's still aboard?** Only once both of its calls are. The discharge call may be recorded ahead with its expected dates, and corrected later. A cargo has one loading and one discharge, so each parcel for another port is a cargo of its own.
 - **Is there more than one currency, or more than one shipowner?** No. Amounts are in the one currency of the books, and everyone who is signed in may read every ship.
 
@@ -19,7 +22,7 @@ Each has the answer that the program gives today.
 3. A cargo's loading and its discharge are always in the same voyage.
 4. Figures reported for a closed period are never overwritten. What changes later is shown apart from them, as an adjustment.
 5. A port charge is in the voyage of its call, a cargo's income is in the voyage that carried it, and a daily cost is divided by days.
-6. No regrouping counts until a controller has approved it, and what takes effect is what that controller was shown. Voiding, correcting and recording calls is no way round that.
+6. No regrouping counts until a controller has approved it, and what takes effect is what that controller was shown. Voiding, correcting and recording calls is no way round that, as far as a call can be known by its dates (see the open questions).
 
 ## Other rules
 - A port charge falls in the period in which the ship leaves that call, whenever it's recorded.
@@ -38,6 +41,6 @@ Each has the answer that the program gives today.
 - Several regroupings may be pending at once. Each is checked again when it's reviewed and when it's approved. Only a controller can reject one, and a decision is final: to undo a regrouping, propose the reverse.
 - A period can be closed once its last day is over in UTC, even with regroupings pending, and is never reopened. A ship's first period has every day up to its end.
 - An adjustment is carried by the next report, once. The list of voyages shows all adjustments since the period closed, whether or not a report has carried them.
-- An account has one role, which never changes. An admin can't write to the books, and an accountant can't approve.
+- An account has one role, which never changes. An admin's own token can't write to the books, and an accountant can't approve.
 - Days are in the years 1900 to 2999. An amount has at most two decimal places, and is at most 1,000,000,000 either way. A name has up to 100 characters, and a description or a reason up to 1,000.
 - A ship may have 10,000 calls, 200,000 charges, 10,000 daily costs, 20,000 cargoes and 2,000 closed periods, not counting what's voided.

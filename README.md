@@ -81,7 +81,7 @@ A list has up to 100 `items`. Pass its `next` as `?after=` for more. A write tha
 - A ship's ledger adds up to its port charges, its daily costs and its cargo income, each to the cent, however the calls are grouped. So regrouping changes none of those totals (src/books.stet).
 - In that ledger, each voyage has, in each period, exactly the charges of its calls, the income of the cargoes that they discharged, and the cost of each of its days. A day is in the voyage of the next departure, or after the last one in the last voyage (src/books.stet). Any run of days bears its share of a daily cost to within a cent (src/daily.stet).
 - The report that closes a period, added to the earlier reports, equals the ledger for every closed period (src/ledger.stet).
-- A review has both voyages' calls before and after, the change to their figures in the open period, and the adjustment to each closed period that changes. Its fingerprint is the SHA-256 of all that it shows, so two different reviews only share one if SHA-256 collides (src/review.stet).
+- A review has the ids of both voyages' calls before and after, the change to their figures in the open period, and the adjustment to each closed period that changes. Its fingerprint is the SHA-256 of all that it shows, so two different reviews only share one if SHA-256 collides (src/review.stet). It doesn't show a call's port or arrival, so those can be corrected between a review and its approval.
 
 **Proved,** of the handlers, which is about the functions that they call and not about what their SQL does:
 - An approval locks the ship, and then loads the pending change, the calls and the books. It only saves that change to those calls, and only if their review has the fingerprint that the controller sent. A pending regrouping is shown with the review worked out in the same way (src/regroupings.stet).
@@ -95,4 +95,4 @@ A list has up to 100 `items`. Pass its `next` as `?after=` for more. A write tha
 
 The database doesn't know who may regroup. Another program can move calls between voyages within those rules, or free kept places.
 
-**Only tested:** which voyage a new call goes to, that a correction leaves a call's voyage alone, which reason a bad regrouping is refused for, loading and saving rows, what a closing hands to its calculation, a review's totals and its voyages' first and last days, the figures in other replies, roles, and writes that race or are cut off. The tests compare the server with a plain day-by-day model, and look for a way for an accountant to regroup alone by random edits. test/largest_ship.py runs two built copies on a ship at every quota. There a review or a closing takes about 1 s, and an approval that moves nearly all 10,000 calls about 3 s.
+**Only tested:** which voyage a new call goes to, that a correction leaves a call's voyage alone, which reason a bad regrouping is refused for, that a stored proposal is the change that was asked for, when one is shown as blocked, loading and saving rows, what a closing hands to its calculation, a review's totals and its voyages' first and last days, the figures in other replies, roles, and writes that race or are cut off. The tests compare the server with a plain day-by-day model, and look for a way for an accountant to regroup alone by random edits. test/largest_ship.py runs two built copies on a ship at every quota. There a review or a closing takes about 1 s, and an approval that moves nearly all 10,000 calls about 3 s.
