@@ -87,24 +87,24 @@ test "only an accountant adds a ship, and its name is its own" {
 
 // ## Port calls
 
-// An accountant, a controller and one ship's path.
-data Office { ann: TestClient, cal: TestClient, ship: Text }
+// An accountant, a controller, one ship's path and the year of its dates.
+data Office { ann: TestClient, cal: TestClient, ship: Text, year: Int = 2027 }
 
-fn open_office() -> Office {
+fn open_office(year: Int = 2027) -> Office {
   (ann, cal) = (add_account("ann", "accountant"), add_account("cal", "controller"))
   ship = "/ships/{ann.post("/ships", `{"name":"Petrel"}`).int_at("id")}"
-  Office { ann, cal, ship }
+  Office { ann, cal, ship, year }
 }
 
 fn Office.get(self, path: Str) -> Reply { @cal.get("{@ship}{path}") }
 fn Office.post(self, path: Str, body: Str) -> Reply { @ann.post("{@ship}{path}", body) }
 
-// Days are in 2027, and are written as "01-31".
+// Days are in the office's year, and are written as "01-31".
 fn Office.call(self, port: Str, arrived: Str, departed: Str, starts_voyage: Bool = false) -> Reply {
   body = json.object()
     .put("port", port)
-    .put("arrived_on", "2027-{arrived}")
-    .put("departed_on", "2027-{departed}")
+    .put("arrived_on", "{@year}-{arrived}")
+    .put("departed_on", "{@year}-{departed}")
   @post("/calls", body.put("starts_voyage", starts_voyage).finish())
 }
 
@@ -167,7 +167,7 @@ fn Office.charge(self, call_id: Int, amount: Str) -> Reply {
 }
 
 fn Office.daily_cost(self, first: Str, last: Str, amount: Money) -> Reply {
-  body = json.object().put("first_day", "2027-{first}").put("last_day", "2027-{last}")
+  body = json.object().put("first_day", "{@year}-{first}").put("last_day", "{@year}-{last}")
   @post("/daily-costs", body.put("description", "Crew").put("amount", amount).finish())
 }
 
@@ -389,7 +389,7 @@ test "a ship with no calls has no voyages" {
 // ## Closed periods
 
 fn Office.close(self, ends_on: Str) -> Reply {
-  @cal.post("{@ship}/periods", json.object().put("ends_on", "2027-{ends_on}").finish())
+  @cal.post("{@ship}/periods", json.object().put("ends_on", "{@year}-{ends_on}").finish())
 }
 
 test "only a controller closes a period, in order, and once it's over" {
@@ -659,8 +659,8 @@ test "whatever fails, an approval is saved whole or not at all" {
 fn Office.correct(self, id: Int, arrived: Str, departed: Str) -> Reply {
   body = json.object()
     .put("port", "Goole")
-    .put("arrived_on", "2027-{arrived}")
-    .put("departed_on", "2027-{departed}")
+    .put("arrived_on", "{@year}-{arrived}")
+    .put("departed_on", "{@year}-{departed}")
   @ann.put("{@ship}/calls/{id}", body.finish())
 }
 
@@ -730,6 +730,25 @@ fn Office.profits(self) -> Text {
 }
 
 fn needs_regrouping(reply: Reply) -> Bool { is_refused(reply, "needs_regrouping") }
+
+// The same calls and costs in 2025, with no period closed. Call 2 is at the boundary.
+fn ship_s() -> Office {
+  office = open_office(2025)
+  for day in ["01", "11", "21", "31"] { _ = office.call(day, "01-{day}", "01-{day}", day == "21") }
+  _ = office.daily_cost("01-01", "01-31", 3100)
+  expect office.profits() == "-1100.00 -2000.00"
+  office
+}
+
+test "an accountant can't void a boundary call or change its departure, but can correct the rest" {
+  with_server(() => {
+    office = ship_s()
+    expect needs_regrouping(office.void("/calls/2"))
+    expect needs_regrouping(office.correct(2, "01-11", "01-20"))
+    expect office.correct(2, "01-10", "01-11").status() == 204
+    expect office.ports() == "01:1 Goole:1 21:2 31:2" and office.profits() == "-1100.00 -2000.00"
+  })
+}
 
 test "a call that's voided and recorded again is back in its voyage" {
   with_server(() => {
