@@ -5,10 +5,11 @@ import keys { FakeKeys }
 import random
 import sql
 import tasks
+import time { Date }
 import server/db { Schema }
 import server/scenarios { Reply, TestClient, anonymous, as_user }
 import server/test_db
-import ./figures { Figures }
+import ./figures { Figures, Outline }
 import ./model { Load, Model, Running, Stop }
 import ./money { Money }
 
@@ -916,6 +917,16 @@ fn SeenCall.has_dates_of(self, other: SeenCall) -> Bool {
   @arrived_on == other.arrived_on and @departed_on == other.departed_on
 }
 
+// Two voyages of two one-day calls each, all within five days.
+fn crowded_office() -> Office {
+  office = open_office()
+  for day in ["01-02", "01-03", "01-05", "01-06"] {
+    _ = office.call("Port", day, day, day == "01-05")
+  }
+
+  office
+}
+
 // Records, corrects or voids a call. There are few days, so calls often meet and share dates.
 fn edit_calls_at_random(office: Office, calls: [SeenCall], edit rng: random.Rng) {
   first = rng.below(9)
@@ -943,11 +954,7 @@ test "whatever an accountant does alone, no call takes the place of another voya
   set_time_limit(5m)
   var rng = random.new(each(0..8))
   with_server(() => {
-    office = open_office()
-    for day in ["01-02", "01-03", "01-05", "01-06"] {
-      _ = office.call("Port", day, day, day == "01-05")
-    }
-
+    office = crowded_office()
     var calls = office.calls(), ever = office.calls()
     for _ in 0..60 {
       edit_calls_at_random(office, calls, edit rng)
@@ -1011,6 +1018,41 @@ test "whatever an accountant does alone, a voyage's stay in port never becomes a
       for was in ever {
         successors = calls.filter(call => call.overlaps(was))
         expect successors.is_empty() or successors.any(call => call.voyage_id == was.voyage_id)
+      }
+    }
+  })
+}
+
+data SeenVoyage is json.Json { id: Int, outline: Outline }
+
+// Each voyage that has a next one, with its last day.
+fn Office.last_days(self) -> List<(Int, Date)> {
+  json.decode<List<SeenVoyage>>(@get("/voyages").json_at("voyages"))
+    .filter_map(voyage => voyage.outline.last_day.map(day => (voyage.id, day)))
+}
+
+test "whatever an accountant does alone, no voyage ends on another day, and no call changes voyage" {
+  set_time_limit(5m)
+  var rng = random.new(each(0..4))
+  has_long_stays = each(true, false)
+  with_server(() => {
+    office = if has_long_stays { office_with_long_stays() } else { crowded_office() }
+    var ever = office.calls(), ends = office.last_days()
+    for _ in 0..60 {
+      if has_long_stays {
+        nudge_calls_at_random(office, ever, edit rng)
+      } else {
+        edit_calls_at_random(office, office.calls(), edit rng)
+      }
+
+      // A new latest voyage gives the one before it an end, which then has to stay too.
+      now = office.last_days()
+      expect now.first_items(ends.size) == ends
+      ends = now
+
+      for call in office.calls() {
+        expect ever.all(was => was.id != call.id or was.voyage_id == call.voyage_id)
+        ever.push_unique(call)
       }
     }
   })
