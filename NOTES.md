@@ -8,10 +8,8 @@ Each has the answer that the program gives today.
 - **Whose are the days before a ship's first call, and after its last?** The first voyage's and the last one's, so that no cost is left without a voyage.
 - **What is a period, and who closes it?** A controller closes one ship's books through any past day. The spec doesn't say that periods are months, or that the whole fleet closes together.
 - **Which period does a cargo's income fall in, if it's at sea when a period ends?** All of it falls in the period in which the ship leaves the discharge port. It isn't spread over the days.
-- **Does a correction to the facts need a review too?** No. An accountant may record, correct or void a call or an entry alone, even though a call's dates decide where its voyage ends. So voiding a voyage's last call, or changing its departure, moves days and their costs between two voyages. Where that touches a closed period, it shows as an adjustment.
 - **When is a correction really a regrouping?** When it would put a call where another voyage has had one, or take a voyage's only call. The service can't tell that from an honest mistake, so both need an approval. For instance, if a call was entered too late and corrected, a voyage that starts before the wrong date has to be proposed as a split.
 - **Should a controller be able to approve a correction?** They can't. If a ship is so late that a call belongs on the dates once expected for the next voyage's, the correction is refused, and the grouping is already right, so there's nothing to propose. It takes some approved regrouping of that next voyage, such as a join and then a split, which gives it a new id. Approving the correction itself would be simpler for them.
-- **How is a call known to be the same call?** By its dates alone. So rule 6 has two gaps, in which a call that's voided at a voyage's end and recorded again goes to the next voyage with no review: if the new dates don't overlap the old, as when a one-day call gains a second day, and if a regrouping at the voyage's other end was approved in between. A review of each void or change of dates at a boundary would close both.
 - **Is the admin trusted with the books?** In effect, yes. An admin sees every token that they hand out, so they could propose as an accountant and approve as a controller, under those people's ids. Stopping that needs a sign-in whose secret only the user knows.
 - **Can a cargo be recorded while it's still aboard?** Only once both of its calls are. The discharge call may be recorded ahead with its expected dates, and corrected later. A cargo has one loading and one discharge, so each parcel for another port is a cargo of its own.
 - **Is there more than one currency, or more than one shipowner?** No. Amounts are in the one currency of the books, and everyone who is signed in may read every ship.
@@ -22,7 +20,7 @@ Each has the answer that the program gives today.
 3. A cargo's loading and its discharge are always in the same voyage.
 4. Figures reported for a closed period are never overwritten. What changes later is shown apart from them, as an adjustment.
 5. A port charge is in the voyage of its call, a cargo's income is in the voyage that carried it, and a daily cost is divided by days.
-6. No regrouping counts until a controller has approved it, and what takes effect is what that controller was shown. Voiding, correcting and recording calls is no way round that, as far as a call can be known by its dates (see the open questions).
+6. No regrouping counts until a controller has approved it, and what takes effect is what that controller was shown. Once a voyage has a next one, its last day changes only by such an approval, and no call changes voyage without one. A call is known by its id.
 
 ## Other rules
 - A port charge falls in the period in which the ship leaves that call, whenever it's recorded.
@@ -30,9 +28,10 @@ Each has the answer that the program gives today.
 - A ship needs a call before it can have a daily cost.
 - Calls can't overlap, but a ship may leave one port and reach the next on the same day. That day belongs to the earlier call, so a voyage can have no days, and its `first_day` is then after its `last_day`.
 - Calls that arrive and depart on the same one day are in the order that they were recorded.
+- A boundary call is the last call of any voyage but the ship's latest. Voiding it or changing its departure gets `needs_regrouping`, after `call_in_use` and `calls_overlap`. Its port and its arrival can be corrected directly.
 - Only a ship's latest call can start a voyage. A forgotten call goes to the voyage that already had the day of its departure.
-- A voyage keeps the place of a call that's voided or given other dates, until a regrouping of that voyage is approved. Places are in order of departure, and then of arrival. A call recorded at or among a voyage's places goes to that voyage, and can't start a new one. No call can be corrected onto or past another voyage's place. Kept places bear no days or money, and calls that were voided or corrected before the `create_former_stay` migration have none.
-- Another voyage's call may overlap a kept place only while a call of the place's own voyage does too. So two neighbouring calls can trade days, but neither can be left with the other's whole stay. A voided call that's recorded again with overlapping dates is back in its voyage. Leaving one port on the day of reaching the next isn't an overlap.
+- A voyage keeps the place of a call that's voided or given other dates, until a regrouping of that voyage is approved. Places are in order of departure, and then of arrival. A call recorded at or among a voyage's places can't go to another voyage, or start a new one. No call can be corrected onto or past another voyage's place. Kept places bear no days or money, and calls that were voided or corrected before the `create_former_stay` migration have none.
+- Another voyage's call may overlap a kept place only while a call of the place's own voyage does too. So two neighbouring calls can trade days, but neither can be left with the other's whole stay. Leaving one port on the day of reaching the next isn't an overlap.
 - A voyage's only call can't be voided while the ship has another voyage: join them first. A ship that loses all its calls gets the same voyage back with the next one.
 - If two voyages each have a one-day call on the same day, neither call can be voided or given other dates until they're in one voyage.
 - A corrected call has to keep its place among the others. A call can't be voided while it has a charge or a cargo, or while it's the only call of a ship with daily costs. Voided rows stay in the database, and no route shows them.

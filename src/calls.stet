@@ -43,7 +43,8 @@ fn add_call(accountant: Accountant, edit tx: Tx, ship_id: Int, new: NewCall) -> 
   voyage_id = if new.starts_voyage and not route.calls.is_empty() {
     records.add_voyage(edit tx, locked)
   } else {
-    stays.voyage_for(edit tx, locked, new.arrived_on, new.departed_on)
+    route.voyage_for(at, new.departed_on.day_number())
+      else stays.kept_voyage(edit tx, locked)
       else records.add_voyage(edit tx, locked)
   }
 
@@ -85,6 +86,10 @@ fn correct_call(accountant: Accountant, edit tx: Tx, ship_id: Int, id: Int, new:
   }
 
   was = route.calls[at]
+  if route.is_at_boundary(at) and departed != was.departed {
+    fail needs_regrouping("That would change the voyage's last day.")
+  }
+
   if (was.arrived, was.departed) != (arrived, departed) { stays.keep(edit tx, locked, was) }
   tx.must_change("""
     update {locked.calls()}
@@ -105,6 +110,12 @@ fn void_call(accountant: Accountant, edit tx: Tx, ship_id: Int, id: Int) {
     fail error.conflict("Void the entries that depend on this call first.", code: "call_in_use")
   }
 
+  if route.is_at_boundary(at) { fail needs_regrouping("The voyage ends with that call.") }
+
   stays.keep(edit tx, locked, route.calls[at])
   tx.must_change("update {locked.calls()} set voided_by = {locked.by} where id = {id}")
+}
+
+fn needs_regrouping(why: Literal) -> error.Error {
+  error.conflict("{why}", code: "needs_regrouping")
 }

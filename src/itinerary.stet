@@ -61,6 +61,12 @@ pub fn Itinerary.position_of(self, call_id: Int) -> Int? {
   @calls.find_where(call => call.id == call_id)
 }
 
+// A boundary call is the last of any voyage but the ship's latest. That voyage ends with its
+// departure.
+pub fn Itinerary.is_at_boundary(self, at: Int) -> Bool {
+  at + 1 < @calls.size and @calls[at].voyage != @calls[at + 1].voyage
+}
+
 // Returns the position that a new call would take, or none if the ship was in another port then. It
 // can leave one port and reach the next on the same day.
 pub fn Itinerary.place_for(self, arrived: DayNumber, departed: DayNumber) -> Int? {
@@ -68,6 +74,14 @@ pub fn Itinerary.place_for(self, arrived: DayNumber, departed: DayNumber) -> Int
   if at > 0 and @calls[at - 1].departed > arrived { return none }
   if at < @calls.size and departed > @calls[at].arrived { return none }
   at
+}
+
+// Returns the voyage that has the day on which a new call at a position departs, or none if the
+// ship has no calls.
+pub fn Itinerary.voyage_for(self, at: Int, departed: DayNumber) -> Int? {
+  previous = @calls.get(at - 1)
+  if previous?.departed == departed { return previous?.voyage }
+  @calls.get(at)?.voyage else previous?.voyage
 }
 
 // Whether the call at a position would keep its place with other dates.

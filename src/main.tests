@@ -670,16 +670,16 @@ fn Office.void(self, path: Str) -> Reply { @ann.delete("{@ship}{path}") }
 test "a call that's corrected into a closed period is an adjustment" {
   with_server(() => {
     office = busy_office()
-    _ = office.close("01-31")
-    january = office.get("/periods/1").body
+    _ = office.close("02-15")
+    report = office.get("/periods/1").body
     expect is_refused(office.correct(4, "01-24", "01-30"), "calls_overlap")
     expect is_refused(office.correct(4, "02-12", "02-13"), "calls_overlap")
-    expect office.correct(4, "01-28", "01-30").status() == 204
+    expect office.correct(6, "02-12", "02-13").status() == 204
 
     shown = office.get("/voyages")
-    expect sum_at(shown, "voyages.0.closed_periods.0.adjustment") == "4000 - 40 - -100 = 4060"
-    expect sum_at(shown, "voyages.1.closed_periods.0.adjustment") == "0 - 0 - 100 = -100"
-    expect office.get("/periods/1").body == january
+    expect sum_at(shown, "voyages.0.closed_periods.0.adjustment") == "0 - 0 - 0 = 0"
+    expect sum_at(shown, "voyages.1.closed_periods.0.adjustment") == "3000 - 0 - 0 = 3000"
+    expect office.get("/periods/1").body == report
   })
 }
 
@@ -751,11 +751,11 @@ test "an accountant can't void a boundary call or change its departure, but can 
   })
 }
 
-test "a call that's voided and recorded again is back in its voyage" {
+test "a call that an accountant voids and records again is back in its voyage" {
   with_server(() => {
     office = january_office()
-    for at, day in ["01", "11", "21", "31"] {
-      expect office.void("/calls/{at + 1}").status() == 204
+    for (id, day) in [(1, "01"), (3, "21"), (4, "31")] {
+      expect office.void("/calls/{id}").status() == 204
       expect office.call(day, "01-{day}", "01-{day}").status() == 201
       expect office.ports() == "01:1 11:1 21:2 31:2" and office.profits() == "-1100.00 -2000.00"
     }
@@ -774,46 +774,20 @@ fn office_with_long_stays() -> Office {
   office
 }
 
-test "a call that's recorded again with a date put right is back in its voyage" {
-  with_server(() => {
-    office = office_with_long_stays()
-    _ = office.void("/calls/2")
-    expect office.call("Lisbon", "01-10", "01-15").int_at("voyage_id") == 1
-    expect office.profits() == "-1500.00 -1600.00"
-  })
-}
-
 test "changing a date by a day doesn't get a voided call into another voyage" {
   with_server(() => {
     office = office_with_long_stays()
     _ = office.void("/calls/4")
     expect needs_regrouping(office.call("Hull", "01-28", "01-30", starts_voyage: true))
-
-    _ = office.void("/calls/2")
-    later = office.call("Lisbon", "01-15", "01-15").int_at("id")
-    expect needs_regrouping(office.correct(later, "01-11", "01-14"))
   })
 }
 
-test "a call can give days to the next voyage's, but can't then leave it the whole stay" {
-  with_server(() => {
-    office = office_with_long_stays()
-    expect office.correct(2, "01-10", "01-11").status() == 204
-    expect office.correct(3, "01-11", "01-22").status() == 204
-    expect needs_regrouping(office.void("/calls/2"))
-    expect needs_regrouping(office.correct(2, "01-05", "01-06"))
-  })
-}
-
-test "a voyage may start in the days that a ship saved by leaving early, or as a voided call ends" {
+test "a voyage may start in the days that a ship saved by leaving early" {
   with_server(() => {
     office = office_with_long_stays()
     _ = office.correct(4, "01-27", "01-28")
     oslo = office.call("Oslo", "01-29", "02-02", starts_voyage: true)
     expect oslo.int_at("voyage_id") == 3
-
-    _ = office.void("/calls/2")
-    expect office.call("Vigo", "01-14", "01-16").int_at("voyage_id") == 2
   })
 }
 
@@ -846,20 +820,6 @@ test "voiding calls doesn't split a voyage, or join two" {
   })
 }
 
-test "correcting dates doesn't pass a call's place to another voyage" {
-  with_server(() => {
-    office = january_office()
-    expect office.correct(2, "01-02", "01-02").status() == 204
-    expect needs_regrouping(office.correct(3, "01-11", "01-11"))
-    expect needs_regrouping(office.correct(3, "01-05", "01-06"))
-    expect office.call("11", "01-11", "01-11").int_at("voyage_id") == 1
-
-    expect office.correct(3, "01-25", "01-25").status() == 204
-    expect needs_regrouping(office.correct(5, "01-21", "01-21"))
-    expect office.correct(5, "01-20", "01-20").status() == 204
-  })
-}
-
 test "a ship that loses all its calls gets its voyage back" {
   with_server(() => {
     office = open_office()
@@ -868,17 +828,16 @@ test "a ship that loses all its calls gets its voyage back" {
   })
 }
 
-test "an approval frees the places that its two voyages kept, and no others" {
+test "an approval frees the places that its two voyages kept" {
   with_server(() => {
     office = january_office()
-    _ = (office.void("/calls/2"), office.correct(4, "12-31", "12-31"))
+    _ = office.correct(4, "12-31", "12-31")
     _ = office.correct(4, "01-31", "01-31")
     expect needs_regrouping(office.call("05", "02-05", "02-05", starts_voyage: true))
 
     _ = office.call("05", "02-05", "02-05")
     office.pass(office.split(2, 4))
     expect office.call("09", "02-09", "02-09", starts_voyage: true).status() == 201
-    expect office.call("11", "01-11", "01-11").int_at("voyage_id") == 1
   })
 }
 
@@ -891,19 +850,6 @@ test "the database itself refuses to forget where a call was" {
     expect breaks(forgets, "update port_call set departed_on = '2027-01-12' where id = 2")
     expect breaks("call_is_not_deleted", "delete from port_call where id = 2")
     expect is_accepted("update port_call set port = 'Vigo' where id = 2")
-  })
-}
-
-test "the database itself refuses a call on a stay that another voyage has left" {
-  with_server(() => {
-    _ = office_with_long_stays().void("/calls/2")
-    for voyage in [2, 1] {
-      accepted = is_accepted("""
-        insert into port_call (ship_id, voyage_id, port, arrived_on, departed_on)
-        values (1, {voyage}, 'Lisbon', '2027-01-13', '2027-01-15')
-        """)
-      expect accepted == (voyage == 1)
-    }
   })
 }
 
@@ -1140,12 +1086,12 @@ test "of a void and a charge for one call, both at once, just one is saved" {
   with_server(() => {
     office = january_office()
     statuses = simulate(only: [], () => tasks.map_index(2, at => {
-      (if at == 0 { office.void("/calls/2") } else { office.charge(2, "5") }).status()
+      (if at == 0 { office.void("/calls/3") } else { office.charge(3, "5") }).status()
     }))
 
     expect match statuses[..] {
-      [204, 400] => office.profits() == "-100.00 -3000.00"
-      [409, 201] => office.profits() == "-1105.00 -2000.00"
+      [204, 400] => office.profits() == "-1100.00 -2000.00"
+      [409, 201] => office.profits() == "-1100.00 -2005.00"
       else => false
     }
   })
@@ -1303,7 +1249,13 @@ fn correct_at_random(office: Office, edit plain: Model, edit rng: random.Rng) {
   // Calls that share their dates have tests of their own.
   if plain.stops.count(stop => stop.arrived == arrived) > 1 { return }
   departed = arrived + rng.below(plain.stops[at + 1].arrived - arrived + 1)
-  expect office.correct(plain.stops[at].id, day_text(arrived), day_text(departed)).status() == 204
+  reply = office.correct(plain.stops[at].id, day_text(arrived), day_text(departed))
+  if plain.is_boundary(at) and departed != plain.stops[at].departed {
+    expect needs_regrouping(reply)
+    return
+  }
+
+  expect reply.status() == 204
   plain.stops[at].departed = departed
 }
 

@@ -39,6 +39,12 @@ pub fn Model.figures(self, voyage: Int, period: Int) -> [Int; 3] {
   sums
 }
 
+// Whether a call is the last of any voyage but the ship's latest.
+pub fn Model.is_boundary(self, at: Int) -> Bool {
+  voyage = @stops[at].voyage
+  @stops.find_last_where(stop => stop.voyage == voyage) == at and @stops.last()?.voyage != voyage
+}
+
 // Gives each call a voyage from the list, unless that would separate a cargo.
 pub fn Model.try_regroup(edit self, voyages: [Int]) -> Bool {
   if @loads.any(load => voyages[load.from] != voyages[load.to]) { return false }
