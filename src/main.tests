@@ -820,6 +820,17 @@ test "voiding calls doesn't split a voyage, or join two" {
   })
 }
 
+test "a voyage may start on the dates that a corrected call used to have" {
+  with_server(() => {
+    office = open_office(2026)
+    _ = (office.call("Santos", "01-05", "01-07"), office.call("Lisbon", "02-10", "02-12"))
+    _ = (office.cargo(1, 2, 900_000), office.daily_cost("01-05", "03-19", 1_036_000))
+    expect office.correct(2, "02-04", "02-06").status() == 204
+    expect office.call("Bilbao", "02-09", "02-11", starts_voyage: true).status() == 201
+    expect office.ports() == "Santos:1 Goole:1 Bilbao:2"
+  })
+}
+
 test "a ship that loses all its calls gets its voyage back" {
   with_server(() => {
     office = open_office()
