@@ -940,8 +940,7 @@ fn SeenCall.overlaps(self, other: SeenCall) -> Bool {
 
 // Moves a day of January by up to four days either way, within the month.
 fn nudged(date: Str, edit rng: random.Rng) -> Text {
-  day = date[8..].to_int() else panic("a date ends with its day")
-  day_text((day - 1 + rng.below(9) - 4).clamp(0, 30))
+  day_text((day_of(date) + rng.below(9) - 4).clamp(0, 30))
 }
 
 // Voids or redates a call, or records one near dates that some call has had.
@@ -1368,5 +1367,60 @@ test "the server agrees with a model that goes day by day" {
     }
 
     for at, report in reports { expect office.get("/periods/{at + 1}").body == report }
+  })
+}
+
+// The code that a request was refused with, or none if it succeeded.
+fn refusal_of(reply: Reply) -> Text? {
+  expect reply.status() is 201 | 204 | 409
+  if reply.status() == 409 { reply.text_at("code") } else { none }
+}
+
+fn Office.stops(self) -> List<Stop> {
+  @calls().map(call => Stop {
+    id: call.id,
+    arrived: day_of(call.arrived_on),
+    departed: day_of(call.departed_on),
+    voyage: call.voyage_id,
+  })
+}
+
+fn day_of(january_date: Str) -> Int {
+  (january_date[8..].to_int() else panic("a date ends with its day")) - 1
+}
+
+test "an edit to the calls is refused just when the model refuses it, and for the same reason" {
+  set_time_limit(5m)
+  var rng = random.new(each(0..8))
+  with_server(() => {
+    office = crowded_office()
+    var plain = Model { stops: office.stops() }
+    for _ in 0..80 {
+      at = rng.below(plain.stops.size)
+      call = plain.stops[at]
+      arrived = (call.departed + rng.below(7) - 3).clamp(0, 27)
+      departed = arrived + [0, 0, 1, 3][rng.below(4)]
+      (first, last) = (day_text(arrived), day_text(departed))
+      match rng.below(5) {
+        0 => expect refusal_of(office.void("/calls/{call.id}")) == plain.void(at)
+        1 | 2 => expect refusal_of(office.correct(call.id, first, last))
+          == plain.correct(at, arrived, departed)
+        else => {
+          starts_voyage = rng.below(2) == 0
+          reply = office.call("Port", first, last, starts_voyage)
+          (id, voyage) = if reply.status() == 201 {
+            (reply.int_at("id"), reply.int_at("voyage_id"))
+          } else {
+            (Int.max_value(), 0)
+          }
+
+          if starts_voyage { expect plain.stops.all(stop => stop.voyage != voyage) }
+          expect refusal_of(reply)
+            == plain.record(Stop { id, arrived, departed, voyage }, starts_voyage)
+        }
+      }
+
+      expect office.stops() == plain.stops
+    }
   })
 }

@@ -9,6 +9,7 @@ pub data Running { first: Int, last: Int, cents: Int }
 
 pub data Model {
   stops: List<Stop> = [],
+  voided: List<Stop> = [],
   loads: List<Load> = [],
   running: List<Running> = [],
   period_ends: List<Int> = [],
@@ -50,4 +51,56 @@ pub fn Model.try_regroup(edit self, voyages: [Int]) -> Bool {
   if @loads.any(load => voyages[load.from] != voyages[load.to]) { return false }
   for at, voyage in voyages { @stops[at].voyage = voyage }
   true
+}
+
+// ## What an accountant may do alone
+// Each of these makes its edit, or else returns the code that it's refused with.
+
+fn are_in_order(stops: [Stop]) -> Bool {
+  for at in 1..stops.size {
+    (a, b) = (stops[at - 1], stops[at])
+    if a.departed > b.arrived { return false }
+    if (a.arrived, a.departed, a.id) > (b.arrived, b.departed, b.id) { return false }
+  }
+
+  true
+}
+
+// The ship has to have a call, and no cargoes. The new call's `voyage` is for if it starts one.
+pub fn Model.record(edit self, new: Stop, starts_voyage: Bool) -> Text? {
+  var stops = (@stops + [new]).sorted_by(stop => (stop.arrived, stop.departed, stop.id))
+  if not are_in_order(stops) { return "calls_overlap" }
+  at = stops.find(new) else panic("it was just added")
+  latest = @stops[@stops.size - 1]
+  if starts_voyage {
+    if at < @stops.size { return "not_latest_call" }
+    if @voided.any(gone => gone.voyage == latest.voyage and new.arrived <= gone.departed) {
+      return "needs_regrouping"
+    }
+  } else {
+    // If it follows calls that left on that same day, it stays with the last of them.
+    same_day = stops[..at].last_where(stop => stop.departed == new.departed)
+    has_the_day = @stops.first_where(stop => stop.departed >= new.departed) else latest
+    stops[at].voyage = (same_day else has_the_day).voyage
+  }
+
+  @stops = stops
+  none
+}
+
+pub fn Model.correct(edit self, at: Int, arrived: Int, departed: Int) -> Text? {
+  var stops = @stops
+  stops[at] = Stop { ..stops[at], arrived, departed }
+  if not are_in_order(stops) { return "calls_overlap" }
+  if @is_boundary(at) and departed != @stops[at].departed { return "needs_regrouping" }
+  @stops = stops
+  none
+}
+
+// The ship has to have another call, and no entries.
+pub fn Model.void(edit self, at: Int) -> Text? {
+  is_only_call = @stops.count(stop => stop.voyage == @stops[at].voyage) == 1
+  if @is_boundary(at) or is_only_call { return "needs_regrouping" }
+  @voided.push(@stops.remove(at))
+  none
 }
