@@ -8,7 +8,6 @@ Each has the answer that the program gives today.
 - **Whose are the days before a ship's first call, and after its last?** The first voyage's and the last one's, so that no cost is left without a voyage.
 - **What is a period, and who closes it?** A controller closes one ship's books through any past day. The spec doesn't say that periods are months, or that the whole fleet closes together.
 - **Which period does a cargo's income fall in, if it's at sea when a period ends?** All of it falls in the period in which the ship leaves the discharge port. It isn't spread over the days.
-- **When is a correction really a regrouping?** When it would put a call where another voyage has had one, or take a voyage's only call. The service can't tell that from an honest mistake, so both need an approval. For instance, if a call was entered too late and corrected, a voyage that starts before the wrong date has to be proposed as a split.
 - **Should a controller be able to approve a correction?** They can't. If a ship is so late that a call belongs on the dates once expected for the next voyage's, the correction is refused, and the grouping is already right, so there's nothing to propose. It takes some approved regrouping of that next voyage, such as a join and then a split, which gives it a new id. Approving the correction itself would be simpler for them.
 - **Is the admin trusted with the books?** In effect, yes. An admin sees every token that they hand out, so they could propose as an accountant and approve as a controller, under those people's ids. Stopping that needs a sign-in whose secret only the user knows.
 - **Can a cargo be recorded while it's still aboard?** Only once both of its calls are. The discharge call may be recorded ahead with its expected dates, and corrected later. A cargo has one loading and one discharge, so each parcel for another port is a cargo of its own.
@@ -30,11 +29,9 @@ Each has the answer that the program gives today.
 - Calls that arrive and depart on the same one day are in the order that they were recorded.
 - A boundary call is the last call of any voyage but the ship's latest. Voiding it or changing its departure gets `needs_regrouping`, after `call_in_use` and `calls_overlap`. Its port and its arrival can be corrected directly.
 - Only a ship's latest call can start a voyage. A forgotten call goes to the voyage that already had the day of its departure.
-- A voyage keeps the place of a call that's voided or given other dates, until a regrouping of that voyage is approved. Places are in order of departure, and then of arrival. A call recorded at or among a voyage's places can't go to another voyage, or start a new one. No call can be corrected onto or past another voyage's place. Kept places bear no days or money, and calls that were voided or corrected before the `create_former_stay` migration have none.
-- Another voyage's call may overlap a kept place only while a call of the place's own voyage does too. So two neighbouring calls can trade days, but neither can be left with the other's whole stay. Leaving one port on the day of reaching the next isn't an overlap.
+- A call can't start a voyage if it arrives on or before the departure of a call that was voided from the latest voyage. That gets `needs_regrouping`: record it plainly, and propose a split.
 - A voyage's only call can't be voided while the ship has another voyage: join them first. A ship that loses all its calls gets the same voyage back with the next one.
-- If two voyages each have a one-day call on the same day, neither call can be voided or given other dates until they're in one voyage.
-- A corrected call has to keep its place among the others. A call can't be voided while it has a charge or a cargo, or while it's the only call of a ship with daily costs. Voided rows stay in the database, and no route shows them.
+- A call that's not at a boundary can be given any dates that keep it between its neighbours, and stays in its voyage. A call can't be voided while it has a charge or a cargo, or while it's the only call of a ship with daily costs. Voided rows stay in the database, and no route shows them.
 - In a split, the earlier part keeps the voyage's id. In a join, the earlier voyage's id is kept.
 - A voyage that has lost all its calls is still listed, last, if a closed period's own figures had it.
 - Several regroupings may be pending at once. Each is checked again when it's reviewed and when it's approved. Only a controller can reject one, and a decision is final: to undo a regrouping, propose the reverse.

@@ -85,14 +85,14 @@ A list has up to 100 `items`. Pass its `next` as `?after=` for more. A write tha
 
 **Proved,** of the handlers, which is about the functions that they call and not about what their SQL does:
 - An approval locks the ship, and then loads the pending change, the calls and the books. It only saves that change to those calls, and only if their review has the fingerprint that the controller sent. A pending regrouping is shown with the review worked out in the same way (src/regroupings.stet).
-- Only an approval saves a regrouping or frees a voyage's kept places. The only other writes to calls are recording, correcting and voiding one (src/main.stet).
+- Only an approval saves a regrouping. The only other writes to calls are recording, correcting and voiding one (src/main.stet).
 
 **Checked at run time,** by the database at each commit, whichever route or program wrote it (src/database.stet):
 - Each call has a voyage, each voyage is an unbroken run, and calls don't overlap.
 - A cargo is in one voyage, and is loaded before it's discharged. No charge or cargo is on a voided call, and a ship with daily costs has a call.
-- A call that's voided or given other dates leaves its place with its voyage. While that's kept, no other voyage's call can have its dates, or overlap them unless one of the voyage's own calls does too. The voyage can't lose its last call unless it's the ship's only one.
+- No call is deleted. A voyage's only call isn't voided while the ship has another voyage.
 - Periods are in order. A closed period's report and a decided regrouping never change.
 
-The database doesn't know who may regroup. Another program can move calls between voyages within those rules, or free kept places.
+The database doesn't know who may regroup. Another program can move calls between voyages within those rules.
 
 **Only tested:** which voyage a new call goes to, that a correction leaves a call's voyage alone, which reason a bad regrouping is refused for, that a stored proposal is the change that was asked for, when one is shown as blocked, loading and saving rows, what a closing hands to its calculation, a review's totals and its voyages' first and last days, the figures in other replies, roles, and writes that race or are cut off. The tests compare the server with a plain day-by-day model, and look for a way for an accountant to regroup alone by random edits. test/largest_ship.py runs two built copies on a ship at every quota. There a review or a closing takes about 1 s, and an approval that moves nearly all 10,000 calls about 3 s.

@@ -10,5 +10,4 @@ limits src/main.stet
   nobody may use db.unchecked
 
   // Only an approval regroups calls.
-  only src/regroupings may use src/records.save_voyages, src/stays.clear
-  only src/stays may use src/access.LockedShip.former_stays
+  only src/regroupings may use src/records.save_voyages

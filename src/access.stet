@@ -111,7 +111,7 @@ pub type Voyages {}
 
 Voyages is tables.Shared {
   name = "voyage"
-  fixed = ["ship_id"]
+  fixed = ["ship_id", "is_first"]
 }
 
 pub fn LockedShip.voyages(self) -> sql.Writable<Voyages, sql.Everyone> {
@@ -133,15 +133,8 @@ pub fn LockedShip.calls(self) -> sql.Writable<Calls, sql.Everyone> {
   Calls.rows().restrict_to("ship_id = {@ship.id}").where("voided_by is null")
 }
 
-pub type FormerStays {}
-
-FormerStays is tables.Shared {
-  name = "former_stay"
-  fixed = ["ship_id", "voyage_id", "arrived_on", "departed_on"]
-}
-
-pub fn LockedShip.former_stays(self) -> sql.Writable<FormerStays, sql.Everyone> {
-  FormerStays.rows().restrict_to("ship_id = {@ship.id}")
+pub fn LockedShip.voided_calls(self) -> sql.Rows<Calls> {
+  Calls.rows().where("ship_id = {@ship.id} and voided_by is not null").read_only()
 }
 
 pub type Charges {}

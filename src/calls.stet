@@ -7,10 +7,9 @@ import server/db { Page, Tx }
 import server/http { Created, SignedIn }
 import server/row
 import server/verbs { Verbs }
-import ./access { Accountant }
+import ./access { Accountant, LockedShip }
 import ./api { Day, Name, Paging, Quota }
 import ./records
-import ./stays
 
 pub fn add_routes(edit router: http.Router<Text>) {
   router.change("POST /ships/:ship_id/calls", add_call)
@@ -39,13 +38,14 @@ fn add_call(accountant: Accountant, edit tx: Tx, ship_id: Int, new: NewCall) -> 
     )
   }
 
-  // Otherwise it goes to the voyage that already has its days.
-  voyage_id = if new.starts_voyage and not route.calls.is_empty() {
+  voyage_id = if new.starts_voyage and route.calls.last() is some(latest) {
+    if has_voided_since(edit tx, locked, latest.voyage, new.arrived_on) {
+      fail needs_regrouping("The latest voyage had a call then, or later. Propose a split.")
+    }
+
     records.add_voyage(edit tx, locked)
   } else {
-    route.voyage_for(at, new.departed_on.day_number())
-      else stays.kept_voyage(edit tx, locked)
-      else records.add_voyage(edit tx, locked)
+    route.voyage_for(at, new.departed_on.day_number()) else records.first_voyage(edit tx, locked)
   }
 
   added = row.required(tx.execute_one<AddedCall>("""
@@ -55,6 +55,15 @@ fn add_call(accountant: Accountant, edit tx: Tx, ship_id: Int, new: NewCall) -> 
     """))
 
   Created(added)
+}
+
+// Whether a call that departed on or after a day was voided from a voyage.
+fn has_voided_since(edit tx: Tx, locked: LockedShip, voyage: Int, day: Date) -> Bool {
+  voided = tx.one<Int>("""
+    select id from {locked.voided_calls()} where voyage_id = {voyage} and departed_on >= {day}
+    limit 1
+    """)
+  voided is not none
 }
 
 data CallView is Json, Row {
@@ -85,12 +94,10 @@ fn correct_call(accountant: Accountant, edit tx: Tx, ship_id: Int, id: Int, new:
     )
   }
 
-  was = route.calls[at]
-  if route.is_at_boundary(at) and departed != was.departed {
+  if route.is_at_boundary(at) and departed != route.calls[at].departed {
     fail needs_regrouping("That would change the voyage's last day.")
   }
 
-  if (was.arrived, was.departed) != (arrived, departed) { stays.keep(edit tx, locked, was) }
   tx.must_change("""
     update {locked.calls()}
     set port = {new.port}, arrived_on = {new.arrived_on}, departed_on = {new.departed_on}
@@ -111,8 +118,10 @@ fn void_call(accountant: Accountant, edit tx: Tx, ship_id: Int, id: Int) {
   }
 
   if route.is_at_boundary(at) { fail needs_regrouping("The voyage ends with that call.") }
+  if route.is_alone_in_voyage(at) and route.calls.size > 1 {
+    fail needs_regrouping("That's the voyage's only call. Propose a join first.")
+  }
 
-  stays.keep(edit tx, locked, route.calls[at])
   tx.must_change("update {locked.calls()} set voided_by = {locked.by} where id = {id}")
 }
 

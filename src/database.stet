@@ -5,8 +5,7 @@ import server/idempotency_sql
 
 pub type Migrations {}
 
-pub const needs_regrouping: Literal =
-  "That would regroup the ship's calls. Propose a regrouping first."
+const needs_regrouping: Literal = "That would regroup the ship's calls. Propose a regrouping first."
 
 // At startup the server runs any of these that it hasn't run before. To change a table, add a step
 // at the end, and never edit one that has run.
@@ -325,5 +324,35 @@ pub Migrations is db.Schema {
         alter table account add check (id <> 1 or token_hash is null)
         """,
     ),
+    // A ship with no calls gets this voyage back. In the first release it could lose its oldest.
+    db.step(
+      "mark_first_voyages",
+      """
+        alter table voyage add column is_first boolean not null default false;
+        create unique index on voyage (ship_id) where is_first;
+        update voyage set is_first = true where id in (
+          select coalesce(
+            (select voyage_id from port_call where ship_id = ship.id and voided_by is null
+              order by arrived_on, departed_on, id limit 1),
+            (select voyage_id from former_stay where ship_id = ship.id limit 1))
+          from ship)
+        """,
+    ).block_rollback(),
+    db_rules.on_update(
+      "voiding_empties_no_voyage",
+      "port_call",
+      """
+        new.voided_by is not distinct from old.voided_by
+          or exists (select 1 from port_call
+            where ship_id = old.ship_id and voyage_id = old.voyage_id and voided_by is null)
+          or not exists (select 1 from port_call where ship_id = old.ship_id and voided_by is null)
+        """,
+    ),
+    db_rules.drop("call_leaves_its_former_stay"),
+    db_rules.drop("former_stays_keep_their_voyage"),
+    db_rules.drop("former_stay_is_in_no_other_voyage"),
+    db_rules.drop("new_call_takes_over_no_stay"),
+    db_rules.drop("changed_call_hands_over_no_stay"),
+    db.step("drop_former_stay", "drop table former_stay"),
   ]
 }

@@ -67,6 +67,11 @@ pub fn Itinerary.is_at_boundary(self, at: Int) -> Bool {
   at + 1 < @calls.size and @calls[at].voyage != @calls[at + 1].voyage
 }
 
+pub fn Itinerary.is_alone_in_voyage(self, at: Int) -> Bool {
+  voyage = @calls[at].voyage
+  @calls.get(at - 1)?.voyage != voyage and @calls.get(at + 1)?.voyage != voyage
+}
+
 // Returns the position that a new call would take, or none if the ship was in another port then. It
 // can leave one port and reach the next on the same day.
 pub fn Itinerary.place_for(self, arrived: DayNumber, departed: DayNumber) -> Int? {

@@ -2,7 +2,6 @@
 // database. NOTES.md has the rules that must always hold, and README.md says what keeps each.
 
 import cores
-import error
 import keys
 import settings
 import system
@@ -19,12 +18,10 @@ import ./voyages
 import ./entries
 import ./calls
 import ./records
-import ./stays
 
-// Only an approval regroups calls, or frees the places that a voyage has kept.
+// Only an approval regroups calls.
 claim never uses regroupings.save_approval except [regroupings.approve]
 claim never uses records.save_voyages except [regroupings.save_approval]
-claim never uses stays.clear except [regroupings.save_approval]
 
 // Nothing else writes to the calls. A function that's added here mustn't change a call's voyage.
 claim never uses access.LockedShip.calls except [
@@ -48,12 +45,6 @@ fn add_routes(edit router: http.Router<Text>) {
   })
 
   router.health("/healthz", () => true)
-}
-
-// A rule in the database refuses with a message alone, and every 409 has a code.
-fn error_reply(request: http.Request, e: error.Error) -> http.Response {
-  if e.public_message() != database.needs_regrouping { return http.json_errors(request, e) }
-  http.json_errors(request, error.conflict("{database.needs_regrouping}", code: "needs_regrouping"))
 }
 
 // HOSTS lists the names that the server answers to, and DATABASE_URL names the database.
@@ -85,7 +76,7 @@ fn main() {
         port,
         http_config,
         request => access.sign_in(request, admin_token),
-        error_reply,
+        http.json_errors,
         add_routes,
       )
     }

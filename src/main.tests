@@ -839,27 +839,46 @@ test "a ship that loses all its calls gets its voyage back" {
   })
 }
 
-test "an approval frees the places that its two voyages kept" {
+test "the voyage that a ship gets back is its last, though a later call was voided from another" {
   with_server(() => {
-    office = january_office()
-    _ = office.correct(4, "12-31", "12-31")
-    _ = office.correct(4, "01-31", "01-31")
-    expect needs_regrouping(office.call("05", "02-05", "02-05", starts_voyage: true))
-
-    _ = office.call("05", "02-05", "02-05")
-    office.pass(office.split(2, 4))
-    expect office.call("09", "02-09", "02-09", starts_voyage: true).status() == 201
+    office = crowded_office()
+    _ = office.void("/calls/4")
+    office.pass(office.join(1, 2))
+    for id in [3, 2, 1] { expect office.void("/calls/{id}").status() == 204 }
+    expect office.call("Vigo", "01-01", "01-01", starts_voyage: true).int_at("voyage_id") == 1
   })
 }
 
-test "the database itself refuses to forget where a call was" {
+test "a voyage's only call stays, and no voyage starts until after the latest one's voided calls" {
   with_server(() => {
-    _ = january_office()
-    forgets = "call_leaves_its_former_stay"
-    expect breaks(forgets, "update port_call set voided_by = 2 where id = 2")
-    expect breaks(forgets, "update port_call set arrived_on = '2027-01-10' where id = 2")
-    expect breaks(forgets, "update port_call set departed_on = '2027-01-12' where id = 2")
+    office = ship_s()
+    expect office.void("/calls/4").status() == 204
+    expect needs_regrouping(office.void("/calls/3"))
+    expect needs_regrouping(office.call("Oslo", "01-31", "02-01", starts_voyage: true))
+    expect office.call("Oslo", "02-01", "02-02", starts_voyage: true).status() == 201
+    expect office.ports() == "01:1 11:1 21:2 Oslo:3"
+  })
+}
+
+test "a split gets past a voided call, which then no longer stops a voyage from starting" {
+  with_server(() => {
+    office = ship_s()
+    _ = (office.correct(4, "12-31", "12-31"), office.void("/calls/4"))
+    expect needs_regrouping(office.call("05", "02-05", "02-05", starts_voyage: true))
+
+    _ = office.call("05", "02-05", "02-05")
+    office.pass(office.split(2, 3))
+    expect office.call("09", "02-09", "02-09", starts_voyage: true).status() == 201
+    expect office.ports() == "01:1 11:1 21:2 05:3 09:4"
+  })
+}
+
+test "the database itself refuses to delete a call, or to void a voyage's only one" {
+  with_server(() => {
+    _ = ship_s()
     expect breaks("call_is_not_deleted", "delete from port_call where id = 2")
+    expect is_accepted("update port_call set voided_by = 2 where id = 4")
+    expect breaks("voiding_empties_no_voyage", "update port_call set voided_by = 2 where id = 3")
     expect is_accepted("update port_call set port = 'Vigo' where id = 2")
   })
 }
@@ -868,10 +887,6 @@ data SeenCall is json.Json { id: Int, voyage_id: Int, arrived_on: Text, departed
 
 fn Office.calls(self) -> List<SeenCall> {
   json.decode<List<SeenCall>>(@get("/calls").json_at("items"))
-}
-
-fn SeenCall.has_dates_of(self, other: SeenCall) -> Bool {
-  @arrived_on == other.arrived_on and @departed_on == other.departed_on
 }
 
 // Two voyages of two one-day calls each, all within five days.
@@ -907,37 +922,6 @@ fn edit_calls_at_random(office: Office, calls: [SeenCall], edit rng: random.Rng)
   if reply.status() == 409 { expect office.calls() == calls }
 }
 
-test "whatever an accountant does alone, no call takes the place of another voyage's" {
-  set_time_limit(5m)
-  var rng = random.new(each(0..8))
-  with_server(() => {
-    office = crowded_office()
-    var calls = office.calls(), ever = office.calls()
-    for _ in 0..60 {
-      edit_calls_at_random(office, calls, edit rng)
-      calls = office.calls()
-      for call in calls { ever.push_unique(call) }
-
-      for was in ever {
-        expect calls.any(call => call.voyage_id == was.voyage_id)
-        for other in calls.filter(call => call.voyage_id != was.voyage_id) {
-          expect other.id != was.id
-          expect calls.has(was) or not other.has_dates_of(was)
-          expect not ever.any(
-            later => later.voyage_id == was.voyage_id
-              and was.departed_on < other.departed_on < later.departed_on
-          )
-        }
-      }
-    }
-  })
-}
-
-// The ship can't have made both calls, so one of them stands in for the other.
-fn SeenCall.overlaps(self, other: SeenCall) -> Bool {
-  @arrived_on < other.departed_on and other.arrived_on < @departed_on
-}
-
 // Moves a day of January by up to four days either way, within the month.
 fn nudged(date: Str, edit rng: random.Rng) -> Text {
   day_text((day_of(date) + rng.below(9) - 4).clamp(0, 30))
@@ -960,25 +944,6 @@ fn nudge_calls_at_random(office: Office, ever: [SeenCall], edit rng: random.Rng)
   if reply.status() == 409 { expect office.calls() == calls }
 }
 
-test "whatever an accountant does alone, a voyage's stay in port never becomes another's" {
-  set_time_limit(5m)
-  var rng = random.new(each(0..8))
-  with_server(() => {
-    office = office_with_long_stays()
-    var ever = office.calls()
-    for _ in 0..60 {
-      nudge_calls_at_random(office, ever, edit rng)
-      calls = office.calls()
-      for call in calls { ever.push_unique(call) }
-
-      for was in ever {
-        successors = calls.filter(call => call.overlaps(was))
-        expect successors.is_empty() or successors.any(call => call.voyage_id == was.voyage_id)
-      }
-    }
-  })
-}
-
 data SeenVoyage is json.Json { id: Int, outline: Outline }
 
 // Each voyage that has a next one, with its last day.
@@ -989,7 +954,7 @@ fn Office.last_days(self) -> List<(Int, Date)> {
 
 test "whatever an accountant does alone, no voyage ends on another day, and no call changes voyage" {
   set_time_limit(5m)
-  var rng = random.new(each(0..4))
+  var rng = random.new(each(0..8))
   has_long_stays = each(true, false)
   with_server(() => {
     office = if has_long_stays { office_with_long_stays() } else { crowded_office() }
@@ -1075,14 +1040,10 @@ test "each write is for one role, and reaches no row through another ship's path
   })
 }
 
-test "one ship's calls, former stays and periods don't bear on another's" {
+test "one ship's calls, voided calls and periods don't bear on another's" {
   with_server(() => {
     office = january_office()
-    _ = (
-      office.void("/calls/2"),
-      office.void("/calls/4"),
-      office.ann.post("/ships", `{"name":"Fulmar"}`),
-    )
+    _ = (office.void("/calls/4"), office.ann.post("/ships", `{"name":"Fulmar"}`))
     other = Office { ..office, ship: "/ships/2" }
     for day in ["01-11", "01-21"] { _ = other.call("Vigo", day, day, starts_voyage: true) }
     _ = other.daily_cost("01-01", "01-31", 62)
@@ -1131,7 +1092,7 @@ test "the rules can be added to books that already have voided rows" {
   })
 }
 
-test "a call that took over a stay before that was refused can still be corrected" {
+test "the places that were kept before an upgrade no longer refuse anything" {
   // The second release had these steps, and let voyage 2 have Hull once voyage 1 had voided it.
   second_release = database.Migrations.steps[..27]
   rows: Sql = """
@@ -1146,7 +1107,27 @@ test "a call that took over a stay before that was refused can still be correcte
     (ann, cal) = (add_account("ann", "accountant"), add_account("cal", "controller"))
     office = Office { ann, cal, ship: "/ships/1" }
     expect office.correct(2, "01-05", "01-10").status() == 204
-    expect needs_regrouping(office.call("Oslo", "01-21", "01-23", starts_voyage: true))
+    expect office.call("Oslo", "01-21", "01-23", starts_voyage: true).status() == 201
+  })
+}
+
+test "after an upgrade a ship gets back the voyage that it last had, even if it once had an older" {
+  // Each ship lost its older voyage in the first release. Fulmar has since lost all its calls.
+  rows: Sql = """
+    insert into ship (name) values ('Petrel'), ('Fulmar');
+    insert into voyage (ship_id) values (1), (1), (2), (2);
+    insert into port_call (ship_id, voyage_id, port, arrived_on, departed_on, voided_by) values
+      (1, 1, 'Vigo', '2027-01-01', '2027-01-01', 1), (1, 2, 'Hull', '2027-01-05', '2027-01-05', null),
+      (2, 3, 'Vigo', '2027-01-01', '2027-01-01', 1), (2, 4, 'Hull', '2027-01-05', '2027-01-05', 1);
+    insert into former_stay (ship_id, voyage_id, arrived_on, departed_on)
+      values (2, 4, '2027-01-05', '2027-01-05')
+    """
+  test_db.run(main, database.Migrations.steps[..27], inserts: [rows], () => {
+    (ann, cal) = (add_account("ann", "accountant"), add_account("cal", "controller"))
+    expect ann.delete("/ships/1/calls/2").status() == 204
+    for (ship, voyage) in [("/ships/1", 2), ("/ships/2", 4)] {
+      expect Office { ann, cal, ship }.call("Oslo", "01-01", "01-01").int_at("voyage_id") == voyage
+    }
   })
 }
 

@@ -121,3 +121,13 @@ pub fn add_voyage(edit tx: Tx, locked: LockedShip) -> Int {
     )
   )
 }
+
+// The voyage for a call of a ship that has none. Nothing takes the first voyage's place, so it's
+// also the one that a ship is left with before it loses all its calls.
+pub fn first_voyage(edit tx: Tx, locked: LockedShip) -> Int {
+  tx.one<Int>("select id from {locked.voyages()} where is_first") else row.required(
+    tx.execute_one<Int>(
+      "insert into {locked.voyages()} (ship_id, is_first) values ({locked.ship.id}, true) returning id"
+    )
+  )
+}

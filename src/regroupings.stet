@@ -11,7 +11,6 @@ import ./api { Added, Paging, Remark }
 import ./itinerary { Change, Itinerary, Refusal }
 import ./records
 import ./review { Review }
-import ./stays
 
 pub fn add_routes(edit router: http.Router<Text>) {
   router.change("POST /ships/:ship_id/regroupings", propose)
@@ -194,12 +193,11 @@ fn approve(controller: Controller, edit tx: Tx, ship_id: Int, id: Int, approval:
 
   // What's saved is the pending change, made to the calls as they are now. The review that's kept
   // with it is of the books as they are now, and has the fingerprint that the controller sent.
-  claim before save_approval(_, locked, saved_id, change, from, to, shown) {
+  claim before save_approval(_, locked, saved_id, from, to, shown) {
     is_locked(locked.ship)
       and saved_id == id
       and last find_pending returned pending
-      and change == pending.change()
-      and is_current_review(shown, change, from, to)
+      and is_current_review(shown, pending.change(), from, to)
       and shown.fingerprint == approval.fingerprint
   }
 
@@ -214,14 +212,13 @@ fn approve(controller: Controller, edit tx: Tx, ship_id: Int, id: Int, approval:
     fail error.conflict("That isn't the current review. Read it again.", code: "review_changed")
   }
 
-  save_approval(edit tx, locked, id, change, before, after, current)
+  save_approval(edit tx, locked, id, before, after, current)
 }
 
 fn save_approval(
   edit tx: Tx,
   locked: LockedShip,
   id: Int,
-  change: Change,
   before: Itinerary,
   after: Itinerary,
   shown: Review,
@@ -230,11 +227,9 @@ fn save_approval(
     ship == locked and from == before and to == after
   }
 
-  claim before stays.clear(_, ship, cleared) { ship == locked and cleared == change }
   claim if succeeds { records.save_voyages returned _ }
 
   records.save_voyages(edit tx, locked, before, after)
-  stays.clear(edit tx, locked, change)
   tx.must_change("""
     update {locked.regroupings()}
     set status = 'approved', decided_by = {locked.by}, decided_at = now(),

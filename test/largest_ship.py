@@ -45,14 +45,12 @@ def token_for(role):
 
 # One short of each quota, with the largest amounts. There's a call every four days from 1900, and two
 # calls in each voyage. Every daily cost runs through all of them, which is the slowest case. The
-# periods have empty reports, so the next report has to adjust them all. Each call was corrected twice.
+# periods have empty reports, so the next report has to adjust them all.
 FILL = """
 insert into voyage (ship_id) select 1 from generate_series(1, 5000);
 insert into port_call (ship_id, voyage_id, port, arrived_on, departed_on)
   select 1, (n + 1) / 2, 'Port', date '1900-01-01' + 4 * n, date '1900-01-02' + 4 * n
   from generate_series(1, 9999) n;
-insert into former_stay (ship_id, voyage_id, arrived_on, departed_on)
-  select 1, voyage_id, arrived_on, departed_on + late from port_call, generate_series(1, 2) late;
 insert into port_charge (ship_id, call_id, description, amount, recorded_by)
   select 1, 1 + n % 9999, 'Dues', 1e9, 2 from generate_series(1, 199999) n;
 insert into daily_cost (ship_id, first_day, last_day, description, amount, recorded_by)
@@ -111,7 +109,7 @@ def run():
     assert must(cal, "GET", f"{ship}/periods/2000") == report
 
     # The largest regrouping moves all but two calls, and the database checks its rules on each.
-    psql("update port_call set voyage_id = 1 where voided_by is null; update former_stay set voyage_id = 1")
+    psql("update port_call set voyage_id = 1 where voided_by is null")
     change = {"type": "split", "voyage_id": 1, "last_call_id": 2}
     added = must(ann, "POST", f"{ship}/regroupings", {"change": change, "reason": "Two charters"})
     path = f"{ship}/regroupings/{added['id']}"
