@@ -979,6 +979,58 @@ test "whatever an accountant does alone, no voyage ends on another day, and no c
   })
 }
 
+// ## Corrections at a boundary
+
+fn Office.propose_dates(self, call: Int, arrived: Str, departed: Str) -> Reply {
+  change = json.object()
+    .put("type", "correct_call")
+    .put("call_id", call)
+    .put("arrived_on", "{@year}-{arrived}")
+    .put("departed_on", "{@year}-{departed}")
+  @post("/regroupings", json.object().object("change", change).put("reason", "Late").finish())
+}
+
+// Two voyages of two calls in 2026, each with a cargo. Daily costs are 14,000 a day.
+fn ship_l() -> Office {
+  office = open_office(2026)
+  _ = (office.call("Santos", "01-05", "01-07"), office.call("Lisbon", "02-10", "02-12"))
+  _ = office.call("Bilbao", "02-15", "02-17", starts_voyage: true)
+  _ = office.call("Halifax", "03-10", "03-12")
+  _ = (office.cargo(1, 2, 900_000), office.cargo(3, 4, 900_000))
+  _ = office.daily_cost("01-05", "03-19", 1_036_000)
+  expect office.profits() == "354000.00 410000.00"
+  office
+}
+
+// Puts off ship L's last three calls by a week, and proposes the one that needs an approval.
+fn Office.run_late(self) -> Reply {
+  expect @correct(4, "03-17", "03-19").status() == 204
+  expect @correct(3, "02-22", "02-24").status() == 204
+  expect needs_regrouping(@correct(2, "02-17", "02-19"))
+  @propose_dates(2, "02-17", "02-19")
+}
+
+test "a delay at a boundary is proposed, and counts once it's approved" {
+  with_server(() => {
+    office = ship_l()
+    proposed = office.run_late()
+    expect proposed.status() == 201
+
+    shown = office.get("/regroupings/1")
+    expect shown.json_at("review.voyages.0.change.profit") == "-98000.00"
+    expect shown.json_at("review.voyages.1.change.profit") == "98000.00"
+    expect office.calls()[1]
+      == SeenCall { id: 2, voyage_id: 1, arrived_on: "2026-02-10", departed_on: "2026-02-12" }
+    expect office.profits() == "354000.00 410000.00"
+
+    office.pass(proposed)
+    expect office.calls()[1]
+      == SeenCall { id: 2, voyage_id: 1, arrived_on: "2026-02-17", departed_on: "2026-02-19" }
+    expect office.ports() == "Santos:1 Lisbon:1 Goole:2 Goole:2"
+    expect office.profits() == "256000.00 508000.00"
+  })
+}
+
 // ## Roles and ships
 
 // A request for each write to a ship's books, with the role that may send it. They all work in this
