@@ -1457,3 +1457,32 @@ test "an edit to the calls is refused just when the model refuses it, and for th
     }
   })
 }
+
+test "any dates that keep a call between its neighbours are reached directly, or by one approval" {
+  set_time_limit(5m)
+  var rng = random.new(each(0..4))
+  with_server(() => {
+    // Call 5 is a voyage by itself.
+    office = crowded_office()
+    for day in ["01-08", "01-09"] { _ = office.call("Port", day, day, starts_voyage: true) }
+
+    var stops = office.stops()
+    for _ in 0..50 {
+      at = rng.below(stops.size)
+      earliest = stops.get(at - 1)?.departed else 0
+      latest = stops.get(at + 1)?.arrived else 12
+      arrived = earliest + rng.below(latest - earliest + 1)
+      departed = arrived + rng.below(latest - arrived + 1)
+      stops[at] = Stop { ..stops[at], arrived, departed }
+
+      (id, first, last) = (stops[at].id, day_text(arrived), day_text(departed))
+      if office.correct(id, first, last).status() != 204 {
+        proposed = office.propose_dates(id, first, last)
+        expect proposed.status() == 201
+        office.pass(proposed)
+      }
+
+      expect office.stops() == stops
+    }
+  })
+}
