@@ -10,4 +10,4 @@ limits src/main.stet
   nobody may use db.unchecked
 
   // Only an approval regroups calls.
-  only src/regroupings may use src/records.save_voyages
+  only src/regroupings may use src/records.save_calls

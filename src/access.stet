@@ -219,7 +219,8 @@ Regroupings is tables.Shared {
 
   // A proposal stays as it was made, so a controller decides on the one that they read.
   fixed = [
-    "ship_id", "kind", "voyage_id", "next_voyage_id", "last_call_id", "reason", "proposed_by",
+    "ship_id", "kind", "voyage_id", "next_voyage_id", "last_call_id", "call_id", "arrived_on",
+    "departed_on", "reason", "proposed_by",
   ]
 }
 

@@ -95,7 +95,7 @@ fn correct_call(accountant: Accountant, edit tx: Tx, ship_id: Int, id: Int, new:
   }
 
   if route.is_at_boundary(at) and departed != route.calls[at].departed {
-    fail needs_regrouping("That would change the voyage's last day.")
+    fail needs_regrouping("That would change the voyage's last day. Propose a correct_call.")
   }
 
   tx.must_change("""

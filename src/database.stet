@@ -354,5 +354,24 @@ pub Migrations is db.Schema {
     db_rules.drop("new_call_takes_over_no_stay"),
     db_rules.drop("changed_call_hands_over_no_stay"),
     db.step("drop_former_stay", "drop table former_stay"),
+    // `regrouping_check` was the first check in create_regrouping, on `last_call_id`.
+    db.step(
+      "add_regrouping_call",
+      """
+        alter table regrouping
+          add column call_id bigint,
+          add column arrived_on date,
+          add column departed_on date,
+          add foreign key (ship_id, call_id) references port_call (ship_id, id),
+          drop constraint regrouping_check,
+          add constraint regrouping_check check (
+            (last_call_id is not null) = (kind in ('split', 'move_boundary'))
+              and (call_id is null) = (kind in ('split', 'join', 'move_boundary'))),
+          add constraint regrouping_dates_check check (
+            (arrived_on is not null) = (kind = 'correct_call')
+              and (departed_on is not null) = (kind = 'correct_call')
+              and arrived_on <= departed_on)
+        """,
+    ),
   ]
 }

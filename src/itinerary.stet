@@ -106,8 +106,13 @@ fn Call.precedes(self, later: Call) -> Bool {
 // Every change is to `voyage` and the one after it. A split makes `next`, and a join ends it.
 pub data Change { voyage: Int, next: Int, kind: Kind }
 
-// `last_call` is the id of the call with which `voyage` will end.
-pub type Kind = split(last_call: Int) | join | move_boundary(last_call: Int)
+// `last_call` is the id of the call with which `voyage` will end, and `call` of the one with which
+// it ends now.
+pub type Kind =
+  | split(last_call: Int)
+  | join
+  | move_boundary(last_call: Int)
+  | correct_call(call: Int, arrived: DayNumber, departed: DayNumber)
 
 pub type Refusal =
   | unknown_voyage
@@ -117,15 +122,30 @@ pub type Refusal =
   | empty_voyage
   | same_boundary
   | separates_cargo
+  | not_at_boundary
+  | calls_overlap
+
+// Returns the change of this kind to the two voyages that a boundary call lies between.
+pub fn Itinerary.change_at(self, call_id: Int, kind: Kind) -> Change fails Refusal {
+  at = @boundary_call(call_id)
+  Change { voyage: @calls[at].voyage, next: @calls[at + 1].voyage, kind }
+}
+
+fn Itinerary.boundary_call(self, call_id: Int) -> Int fails Refusal {
+  at = @position_of(call_id) else fail Refusal.not_at_boundary
+  if not @is_at_boundary(at) { fail Refusal.not_at_boundary }
+  at
+}
 
 // Returns the itinerary with the change made.
 pub fn Itinerary.regrouped(self, change: Change) -> Itinerary fails Refusal {
-  // No call or cargo is added, lost, reordered or altered, and other voyages are left alone.
-  claim if succeeds {
+  // A split, a join or a move adds, loses, reorders or alters no call or cargo, and leaves other
+  // voyages alone.
+  claim if succeeds and regroups_calls(change) {
     result.cargoes == @cargoes and result.calls.size == @calls.size
   }
 
-  claim if succeeds {
+  claim if succeeds and regroups_calls(change) {
     every at, call in @calls {
       result.calls[at] == Call { ..call, voyage: voyage_after(change, self, at) }
     }
@@ -144,6 +164,10 @@ pub fn Itinerary.regrouped(self, change: Change) -> Itinerary fails Refusal {
   }
 
   boundary = @boundary_for(change)
+  if change.kind is :correct_call(_, arrived, departed) {
+    return @redated(boundary - 1, arrived, departed)
+  }
+
   if @cargoes.any(cargo => cargo.loaded < boundary <= cargo.discharged) {
     fail Refusal.separates_cargo
   }
@@ -160,6 +184,20 @@ pub fn Itinerary.regrouped(self, change: Change) -> Itinerary fails Refusal {
   Itinerary { calls, cargoes: @cargoes }
 }
 
+fn Itinerary.redated(self, at: Int, arrived: DayNumber, departed: DayNumber) -> Itinerary
+    fails Refusal {
+  if not @can_redate(at, arrived, departed) { fail Refusal.calls_overlap }
+  if departed == @calls[at].departed { fail Refusal.same_boundary }
+
+  var calls = copy @calls
+  calls[at] = Call { ..calls[at], arrived, departed }
+  Itinerary { calls, cargoes: @cargoes }
+}
+
+spec fn regroups_calls(change: Change) -> Bool {
+  change.kind is :split(_) | :join | :move_boundary(_)
+}
+
 // The voyage that the call at a position should be in, once a change has been made.
 spec fn voyage_after(change: Change, before: Itinerary, at: Int) -> Int {
   was = before.calls.get(at)?.voyage else 0
@@ -174,6 +212,7 @@ spec fn voyage_after(change: Change, before: Itinerary, at: Int) -> Int {
       if was != change.voyage and was != change.next { return was }
       if is_after(before, at, last_call) { change.next } else { change.voyage }
     }
+    :correct_call(_, _, _) => was
   }
 }
 
@@ -192,6 +231,7 @@ spec fn is_fair(change: Change, calls: [Call], at: Int) -> Bool {
       and is_inside_a_voyage
       and (left.voyage == change.voyage or left.voyage == change.next)
       and any gap in 1..calls.size { meet_at(calls, gap, change) }
+    :correct_call(_, _, _) => false
   }
 }
 
@@ -218,6 +258,25 @@ pub fn Change.affects(self, voyage: Int) -> Bool { voyage == @voyage or voyage =
 
 // Returns the position of the first call that will come after `change.voyage`.
 fn Itinerary.boundary_for(self, change: Change) -> Int fails Refusal {
+  match change.kind {
+    :correct_call(call, _, _) => {
+      if @change_at(call, change.kind) != change { fail Refusal.not_at_boundary }
+      @boundary_call(call) + 1
+    }
+    :join => @ends_of(change).1
+    :split(last_call) | :move_boundary(last_call) => {
+      (boundary, end) = @ends_of(change)
+      at = @position_of(last_call) else fail Refusal.call_outside_voyages
+      if not change.affects(@calls[at].voyage) { fail Refusal.call_outside_voyages }
+      if at + 1 == end { fail Refusal.empty_voyage }
+      if at + 1 == boundary { fail Refusal.same_boundary }
+      at + 1
+    }
+  }
+}
+
+// Returns the positions that now come after `change.voyage`, and after both of its voyages.
+fn Itinerary.ends_of(self, change: Change) -> (Int, Int) fails Refusal {
   last =
     @calls.find_last_where(call => call.voyage == change.voyage) else fail Refusal.unknown_voyage
   last_of_next = @calls.find_last_where(call => call.voyage == change.next)
@@ -229,14 +288,5 @@ fn Itinerary.boundary_for(self, change: Change) -> Int fails Refusal {
     if @calls.get(last + 1)?.voyage != change.next { fail Refusal.not_consecutive }
   }
 
-  match change.kind {
-    :join => end
-    :split(last_call) | :move_boundary(last_call) => {
-      at = @position_of(last_call) else fail Refusal.call_outside_voyages
-      if not change.affects(@calls[at].voyage) { fail Refusal.call_outside_voyages }
-      if at + 1 == end { fail Refusal.empty_voyage }
-      if at == last { fail Refusal.same_boundary }
-      at + 1
-    }
-  }
+  (last + 1, end)
 }

@@ -21,14 +21,14 @@ import ./records
 
 // Only an approval regroups calls.
 claim never uses regroupings.save_approval except [regroupings.approve]
-claim never uses records.save_voyages except [regroupings.save_approval]
+claim never uses records.save_calls except [regroupings.save_approval]
 
 // Nothing else writes to the calls. A function that's added here mustn't change a call's voyage.
 claim never uses access.LockedShip.calls except [
   calls.add_call,
   calls.correct_call,
   calls.void_call,
-  records.save_voyages,
+  records.save_calls,
 ]
 
 fn add_routes(edit router: http.Router<Text>) {

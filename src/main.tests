@@ -1031,6 +1031,116 @@ test "a delay at a boundary is proposed, and counts once it's approved" {
   })
 }
 
+test "a correction's review shows a closed period apart, and its report stays" {
+  with_server(() => {
+    office = ship_l()
+    _ = office.close("02-15")
+    report = office.get("/periods/1").body
+    proposed = office.run_late()
+
+    shown = office.get("/regroupings/1")
+    for at, (adjustment, open) in [("-942000.00", "844000.00"), ("42000.00", "56000.00")] {
+      effect = "review.voyages.{at}"
+      expect shown.int_at("{effect}.closed_period_adjustments.size") == 1
+      expect shown.json_at("{effect}.closed_period_adjustments.0.figures.profit") == adjustment
+      expect shown.json_at("{effect}.open_period_change.profit") == open
+    }
+
+    office.pass(proposed)
+    after = office.get("/periods/1")
+    expect after.body == report and after.json_at("voyages.0.figures.profit") == "354000.00"
+    expect after.json_at("voyages.1.figures.profit") == "-42000.00"
+  })
+}
+
+test "a correction is proposed for a boundary call, with a new departure between its neighbours" {
+  with_server(() => {
+    office = ship_s()
+    for call in [1, 3, 4, 99] {
+      expect is_refused(office.propose_dates(call, "01-01", "01-31"), "not_at_boundary")
+    }
+
+    expect is_refused(office.propose_dates(2, "01-20", "01-22"), "calls_overlap")
+    expect is_refused(office.propose_dates(2, "01-10", "01-11"), "same_boundary")
+    expect office.propose_dates(2, "01-13", "01-12").status() == 400
+    expect Office { ..office, year: 3000 }.propose_dates(2, "01-11", "01-12").status() == 400
+    _ = office.call("Vigo", "01-05", "01-06")
+    expect is_refused(office.propose_dates(2, "01-05", "01-11"), "calls_overlap")
+
+    _ = office.ann.post("/ships", `{"name":"Fulmar"}`)
+    other = Office { ..office, ship: "/ships/2" }
+    expect is_refused(other.propose_dates(2, "01-11", "01-12"), "not_at_boundary")
+    expect office.get("/regroupings").int_at("items.size") == 0
+  })
+}
+
+test "a correction is listed with its call and dates, and changes nothing if it's rejected" {
+  with_server(() => {
+    office = ship_s()
+    calls = office.calls()
+    _ = office.propose_dates(2, "01-09", "01-12")
+    listed = office.get("/regroupings?status=pending").json_at("items.0")
+    expect listed == office.get("/regroupings/1").json_at("regrouping")
+    expect listed.starts_with(
+      `{"id":1,"kind":"correct_call","voyage_id":1,"next_voyage_id":2,"last_call_id":null,`
+        + `"call_id":2,"arrived_on":"2025-01-09","departed_on":"2025-01-12",`
+    )
+
+    expect office.cal.post("{office.ship}/regroupings/1/reject", "").status() == 204
+    expect office.calls() == calls
+  })
+}
+
+test "a correction is only approved with the review of the books as they are" {
+  with_server(() => {
+    office = ship_s()
+    _ = office.propose_dates(2, "01-11", "01-12")
+    first = office.fingerprint(1)
+    _ = office.daily_cost("01-01", "01-31", 310)
+    expect is_refused(office.approve(1, first), "review_changed")
+    expect office.approve(1, office.fingerprint(1)).status() == 204
+    expect office.profits() == "-1320.00 -2090.00"
+  })
+}
+
+fn Office.is_blocked(self, id: Int, code: Str) -> Bool {
+  @get("/regroupings/{id}").text_at("blocked_by") == code and is_refused(@approve(id, ""), code)
+}
+
+test "a pending correction is blocked once it no longer fits, or its call is between other voyages" {
+  with_server(() => {
+    office = ship_s()
+    _ = (office.propose_dates(2, "01-11", "01-15"), office.propose_dates(2, "01-12", "01-13"))
+    _ = office.correct(3, "01-14", "01-21")
+    expect office.is_blocked(1, "calls_overlap")
+    office.pass(office.propose_dates(2, "01-11", "01-13"))
+    expect office.is_blocked(2, "same_boundary")
+
+    // Call 2 ends another voyage, then none, and then its own again, with another next voyage.
+    office.pass(office.split(1, 1))
+    expect office.is_blocked(1, "not_at_boundary")
+    office.pass(office.join(1, 3))
+    office.pass(office.join(1, 2))
+    expect office.is_blocked(1, "not_at_boundary")
+    office.pass(office.split(1, 2))
+    expect office.is_blocked(1, "not_at_boundary")
+  })
+}
+
+test "a call that's corrected into a closed period by an approval takes its money there" {
+  with_server(() => {
+    office = busy_office()
+    _ = office.close("01-31")
+    january = office.get("/periods/1").body
+    office.pass(office.propose_dates(4, "01-28", "01-30"))
+
+    shown = office.get("/voyages")
+    expect sum_at(shown, "voyages.0.closed_periods.0.adjustment") == "4000 - 40 - -100 = 4060"
+    expect sum_at(shown, "voyages.1.closed_periods.0.adjustment") == "0 - 0 - 100 = -100"
+    expect office.get("/periods/1").body == january
+  })
+}
+
 // ## Roles and ships
 
 // A request for each write to a ship's books, with the role that may send it. They all work in this
@@ -1242,9 +1352,14 @@ fn regroup_at_random(office: Office, edit plain: Model, edit rng: random.Rng) {
     return
   }
 
+  review_and_pass(office, proposed, [first, second], before, plain)
+}
+
+// Expects the review to show how the two voyages differ between the models, and approves it.
+fn review_and_pass(office: Office, proposed: Reply, voyages: [Int], before: Model, plain: Model) {
   shown = office.get("/regroupings/{proposed.int_at("id")}")
   open = plain.period_ends.size + 1
-  for i, voyage in [first, second] {
+  for i, voyage in voyages {
     for kind in 0..3 {
       moved = List.filled_by(
         open,
@@ -1292,14 +1407,16 @@ fn correct_at_random(office: Office, edit plain: Model, edit rng: random.Rng) {
   // Calls that share their dates have tests of their own.
   if plain.stops.count(stop => stop.arrived == arrived) > 1 { return }
   departed = arrived + rng.below(plain.stops[at + 1].arrived - arrived + 1)
-  reply = office.correct(plain.stops[at].id, day_text(arrived), day_text(departed))
-  if plain.is_boundary(at) and departed != plain.stops[at].departed {
-    expect needs_regrouping(reply)
-    return
-  }
-
-  expect reply.status() == 204
+  (before, call) = (plain, plain.stops[at])
   plain.stops[at].departed = departed
+  reply = office.correct(call.id, day_text(arrived), day_text(departed))
+  if plain.is_boundary(at) and departed != call.departed {
+    expect needs_regrouping(reply)
+    proposed = office.propose_dates(call.id, day_text(arrived), day_text(departed))
+    review_and_pass(office, proposed, [call.voyage, plain.stops[at + 1].voyage], before, plain)
+  } else {
+    expect reply.status() == 204
+  }
 }
 
 // `closings` has the model as it was when each period was closed.

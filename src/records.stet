@@ -101,11 +101,20 @@ fn positions_by_id(calls: [Call]) -> Map<Int, Size> {
   positions
 }
 
-// Stores the voyage of each call that a regrouping has moved.
-pub fn save_voyages(edit tx: Tx, locked: LockedShip, before: Itinerary, after: Itinerary) {
+// Stores what a regrouping has done to the calls.
+pub fn save_calls(edit tx: Tx, locked: LockedShip, before: Itinerary, after: Itinerary) {
   var moved = Map<Int, List<Int>>()
-  for at, call in after.calls {
-    if call != before.calls[at] { moved.get_or_insert(call.voyage, []).push(call.id) }
+  for at, was in before.calls {
+    call = after.calls[at]
+    if call.voyage != was.voyage { moved.get_or_insert(call.voyage, []).push(call.id) }
+    if (call.arrived, call.departed) != (was.arrived, was.departed) {
+      tx.must_change("""
+        update {locked.calls()}
+        set arrived_on = {Date.from_day_number(call.arrived)},
+          departed_on = {Date.from_day_number(call.departed)}
+        where id = {call.id}
+        """)
+    }
   }
 
   for voyage, ids in moved {

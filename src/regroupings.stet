@@ -2,12 +2,13 @@
 import error
 import json { Json }
 import sql { Row }
+import time { Date }
 import server/db { Page, Tx }
 import server/http { Created, SignedIn }
 import server/row
 import server/verbs { Verbs }
 import ./access { Accountant, Controller, LockedShip, Ship }
-import ./api { Added, Paging, Remark }
+import ./api { Added, Day, Paging, Remark }
 import ./itinerary { Change, Itinerary, Refusal }
 import ./records
 import ./review { Review }
@@ -20,7 +21,7 @@ pub fn add_routes(edit router: http.Router<Text>) {
   router.change("POST /ships/:ship_id/regroupings/:id/reject", reject)
 }
 
-type Kind = split | join | move_boundary
+type Kind = split | join | move_boundary | correct_call
 Kind is Json, Row
 
 type Status = pending | approved | rejected
@@ -32,6 +33,9 @@ data Regrouping is Row {
   voyage_id: Int,
   next_voyage_id: Int,
   last_call_id: Int?,
+  call_id: Int?,
+  arrived_on: Date?,
+  departed_on: Date?,
   reason: Text,
   proposed_by: Int,
   proposed_at: Moment,
@@ -46,29 +50,40 @@ fn Regrouping.change(self) -> Change {
   Change {
     voyage: @voyage_id,
     next: @next_voyage_id,
-    kind: match (@kind, @last_call_id) {
-      (:join, _) => :join
-      (:split, some(call)) => :split(call)
-      (:move_boundary, some(call)) => :move_boundary(call)
-      (_, none) => panic("a constraint gives every split and move a last call")
+    kind: match (@kind, @last_call_id, @call_id, @arrived_on, @departed_on) {
+      (:join, _, _, _, _) => :join
+      (:split, some(call), _, _, _) => :split(call)
+      (:move_boundary, some(call), _, _, _) => :move_boundary(call)
+      (:correct_call, _, some(call), some(arrived), some(departed)) =>
+        :correct_call(call, arrived.day_number(), departed.day_number())
+      else => panic("constraints give each kind its call and its dates")
     },
   }
 }
 
-table explain(refusal: Refusal) -> Literal {
-  :unknown_voyage       => "The ship has no such voyage now."
-  :voyage_exists        => "That split has already been made."
-  :not_consecutive      => "The next voyage has to come straight after the first."
-  :call_outside_voyages => "That call isn't in a voyage that's being changed."
-  :empty_voyage         => "That would leave the next voyage with no calls."
-  :same_boundary        => "The voyage already ends with that call."
-  :separates_cargo      => "That would separate a cargo's loading from its discharge."
+table explain(refusal: Refusal, kind: itinerary.Kind) -> Literal {
+  :unknown_voyage       | _                      => "The ship has no such voyage now."
+  :voyage_exists        | _                      => "That split has already been made."
+  :not_consecutive      | _                      => "The next voyage has to come straight after the first."
+  :call_outside_voyages | _                      => "That call isn't in a voyage that's being changed."
+  :empty_voyage         | _                      => "That would leave the next voyage with no calls."
+  :same_boundary        | :correct_call(_, _, _) => "The call already departs on that day."
+  :same_boundary        | _                      => "The voyage already ends with that call."
+  :separates_cargo      | _                      => "That would separate a cargo's loading from its discharge."
+  :not_at_boundary      | _                      => "That call isn't at the boundary between the two voyages."
+  :calls_overlap        | _                      => "A call has to stay between the calls before and after it."
+}
+
+fn refuse(refusal: Refusal, kind: itinerary.Kind) -> error.Error {
+  error.conflict("{explain(refusal, kind)}", code: "{refusal}")
 }
 
 fn regroup_or_refuse(route: Itinerary, change: Change) -> Itinerary {
-  route.regrouped(change) catch refusal {
-    fail error.conflict("{explain(refusal)}", code: "{refusal}")
-  }
+  route.regrouped(change) catch refusal { fail refuse(refusal, change.kind) }
+}
+
+fn change_at_or_refuse(route: Itinerary, call_id: Int, kind: itinerary.Kind) -> Change {
+  route.change_at(call_id, kind) catch refusal { fail refuse(refusal, kind) }
 }
 
 // ## Proposing
@@ -76,12 +91,15 @@ fn regroup_or_refuse(route: Itinerary, change: Change) -> Itinerary {
 data Proposal is Json { change: Wanted, reason: Remark }
 
 // `last_call_id` is the call with which `voyage_id` is to end.
-type Wanted = split(Split) | join(Join) | move_boundary(Move)
+type Wanted = split(Split) | join(Join) | move_boundary(Move) | correct_call(Correction)
 Wanted is Json { tag = :member("type") }
 
 data Split { voyage_id: Int, last_call_id: Int }
 data Join { voyage_id: Int, next_voyage_id: Int }
 data Move { voyage_id: Int, next_voyage_id: Int, last_call_id: Int }
+
+data Correction { call_id: Int, arrived_on: Day, departed_on: Day }
+  where @arrived_on <= @departed_on, "can't depart before it arrives"
 
 fn propose(
   accountant: Accountant,
@@ -90,6 +108,7 @@ fn propose(
   proposal: Proposal,
 ) -> Created<Added> {
   locked = accountant.lock_ship(edit tx, ship_id)
+  route = records.load_itinerary(edit tx, locked.ship)
   change = match proposal.change {
     // The new voyage gets its id now, so that the review can name it.
     :split(wanted) => Change {
@@ -103,21 +122,39 @@ fn propose(
       next: wanted.next_voyage_id,
       kind: :move_boundary(wanted.last_call_id),
     }
+    :correct_call(wanted) => change_at_or_refuse(
+      route,
+      wanted.call_id,
+      :correct_call(
+        wanted.call_id,
+        wanted.arrived_on.day_number(),
+        wanted.departed_on.day_number(),
+      ),
+    )
   }
 
-  _ = regroup_or_refuse(records.load_itinerary(edit tx, locked.ship), change)
+  _ = regroup_or_refuse(route, change)
 
-  (kind, last_call_id): (Kind, Int?) = match change.kind {
-    :split(call) => (:split, some(call))
-    :join => (:join, none)
-    :move_boundary(call) => (:move_boundary, some(call))
+  (kind, last_call_id, call_id, arrived_on, departed_on): (
+    Kind,
+    Int?,
+    Int?,
+    Date?,
+    Date?,
+  ) = match proposal.change {
+    :split(wanted) => (:split, wanted.last_call_id, none, none, none)
+    :join(_) => (:join, none, none, none, none)
+    :move_boundary(wanted) => (:move_boundary, wanted.last_call_id, none, none, none)
+    :correct_call(wanted) =>
+      (:correct_call, none, wanted.call_id, wanted.arrived_on, wanted.departed_on)
   }
 
   Created(row.required(tx.execute_one<Added>("""
     insert into {locked.regroupings()}
-      (ship_id, kind, voyage_id, next_voyage_id, last_call_id, reason, proposed_by)
-    values ({ship_id}, {kind}, {change.voyage}, {change.next}, {last_call_id}, {proposal.reason},
-      {locked.by})
+      (ship_id, kind, voyage_id, next_voyage_id, last_call_id, call_id, arrived_on, departed_on,
+        reason, proposed_by)
+    values ({ship_id}, {kind}, {change.voyage}, {change.next}, {last_call_id}, {call_id},
+      {arrived_on}, {departed_on}, {proposal.reason}, {locked.by})
     returning id
     """)))
 }
@@ -223,13 +260,13 @@ fn save_approval(
   after: Itinerary,
   shown: Review,
 ) {
-  claim before records.save_voyages(_, ship, from, to) {
+  claim before records.save_calls(_, ship, from, to) {
     ship == locked and from == before and to == after
   }
 
-  claim if succeeds { records.save_voyages returned _ }
+  claim if succeeds { records.save_calls returned _ }
 
-  records.save_voyages(edit tx, locked, before, after)
+  records.save_calls(edit tx, locked, before, after)
   tx.must_change("""
     update {locked.regroupings()}
     set status = 'approved', decided_by = {locked.by}, decided_at = now(),
