@@ -19,7 +19,7 @@ Each has the answer that the program gives today.
 4. Figures reported for a closed period are never overwritten. What changes later is shown apart from them, as an adjustment.
 5. A port charge is in the voyage of its call, a cargo's income is in the voyage that carried it, and a daily cost is divided by days.
 6. No regrouping counts until a controller has approved it, and what takes effect is what that controller was shown. Once a voyage has a next one, its last day changes only by such an approval, and no call changes voyage without one. A call is known by its id.
-7. An approved correction changes none of the ship's totals, and overwrites no closed report.
+7. An approved correction or void changes none of the ship's totals, and overwrites no closed report.
 8. Any dates that keep a call between its neighbours can be reached, directly or by one approval.
 
 ## Other rules
@@ -29,8 +29,8 @@ Each has the answer that the program gives today.
 - Calls can't overlap, but a ship may leave one port and reach the next on the same day. That day belongs to the earlier call, so a voyage can have no days, and its `first_day` is then after its `last_day`.
 - Calls that arrive and depart on the same one day are in the order that they were recorded.
 - A boundary call is the last call of any voyage but the ship's latest. Voiding it or changing its departure gets `needs_regrouping`, after `call_in_use` and `calls_overlap`. Its port and its arrival can be corrected directly.
-- An accountant proposes a boundary call's new dates as a `correct_call`. Its review is of the call's voyage and the next, which both keep their ids. An approval gives the call both of the proposed dates, and leaves its port alone.
-- Such a proposal is refused with the first of these that fits: `not_at_boundary` for any other id, `calls_overlap` as a direct edit would be, or `same_boundary` for an unchanged departure. A pending one is blocked for the same reasons, and by `not_at_boundary` while its call doesn't lie between the same two voyages.
+- An accountant proposes a boundary call's new dates as a `correct_call`, or its voiding as a `void_call`. The review is of the call's voyage and the next, which both keep their ids. An approved correction gives the call both of the proposed dates, and leaves its port alone.
+- Such a proposal is refused with the first of these that fits: `not_at_boundary` for any other id, `calls_overlap` or `call_in_use` as a direct edit would be, `same_boundary` for an unchanged departure, or `empty_voyage` for voiding a voyage's only call. A pending one is blocked for the same reasons, and by `not_at_boundary` while its call doesn't lie between the same two voyages.
 - Only a ship's latest call can start a voyage. A forgotten call goes to the voyage that already had the day of its departure.
 - A call can't start a voyage if it arrives on or before the departure of a call that was voided from the latest voyage. That gets `needs_regrouping`: record it plainly, and propose a split.
 - A voyage's only call can't be voided while the ship has another voyage: join them first. A ship that loses all its calls gets the same voyage back with the next one.

@@ -73,6 +73,7 @@ A `change` is one of these, where `last_call_id` is the call with which `voyage_
     {"type": "join", "voyage_id": 1, "next_voyage_id": 2}
     {"type": "move_boundary", "voyage_id": 1, "next_voyage_id": 2, "last_call_id": 4}
     {"type": "correct_call", "call_id": 2, "arrived_on": "2026-02-17", "departed_on": "2026-02-19"}
+    {"type": "void_call", "call_id": 2}
 
 A list has up to 100 `items`. Pass its `next` as `?after=` for more. A write that breaks a rule gets 409 with a `code`, such as `separates_cargo`, or `needs_regrouping` for a change to the calls that only an approval may make. Send an `Idempotency-Key` header to make a write safe to retry.
 

@@ -2,7 +2,7 @@
 // from one grouping to the next: a ledger is always worked out from the entries.
 import time { DayNumber }
 import ./daily { DailyCost }
-import ./itinerary { Cargo, Change, Itinerary }
+import ./itinerary { Cargo, Change, Itinerary, Refusal }
 import ./ledger { Account, Kind, Ledger }
 import ./money { Money }
 
@@ -134,6 +134,36 @@ fn Books.file_daily_costs(self, route: Itinerary, edit filed: Ledger) {
   }
 }
 
+// ## Regrouping
+
+// A ship's calls, with the books whose charges have their positions among those calls.
+pub data Snapshot { route: Itinerary, books: Books }
+
+pub fn Snapshot.ledger(self) -> Ledger { @books.ledger(@route) }
+
+// Whether any money depends on the call at a position.
+pub fn Snapshot.is_in_use(self, at: Int) -> Bool {
+  @books.charges.any(charge => charge.call == at)
+    or @route.has_cargo_at(at)
+    or (@route.calls.size == 1 and not @books.daily_costs.is_empty())
+}
+
+// Returns the calls and the books with the change made.
+pub fn Snapshot.regrouped(self, change: Change) -> Snapshot fails Refusal {
+  if change.kind is not :void_call(_) {
+    return Snapshot { route: @route.regrouped(change), books: @books }
+  }
+
+  at = @route.boundary_for(change) - 1
+  if @is_in_use(at) { fail Refusal.call_in_use }
+  charges = @books.charges.map(charge => Charge {
+    ..charge,
+    call: itinerary.position_without(charge.call, at),
+  })
+
+  Snapshot { route: @route.regrouped(change), books: Books { ..@books, charges } }
+}
+
 // ## Terms and lemmas for the claims
 
 // The total of one kind has risen by `cents`, and the others are as they were.
@@ -225,16 +255,11 @@ proof fn uncut_days_go_together(
 }
 
 // A ledger after a regrouping has the totals of the one before it.
-pub proof fn regrouping_keeps_the_totals(
-  books: Books,
-  route: Itinerary,
-  change: Change,
-  kind: Kind,
-) {
-  require books.charges.all(charge => charge.call < route.calls.size)
-  require books.daily_costs.is_empty() or not route.calls.is_empty()
-  require books.period_ends.is_sorted()
+pub proof fn regrouping_keeps_the_totals(before: Snapshot, change: Change, kind: Kind) {
+  require before.books.charges.all(charge => charge.call < before.route.calls.size)
+  require before.books.daily_costs.is_empty() or not before.route.calls.is_empty()
+  require before.books.period_ends.is_sorted()
 
-  claim books.ledger(route.regrouped(change) catch _ { route }).total(kind)
-    == books.ledger(route).total(kind)
+  claim (before.regrouped(change) catch _ { before }).ledger().total(kind)
+    == before.ledger().total(kind)
 }

@@ -107,19 +107,19 @@ fn correct_call(accountant: Accountant, edit tx: Tx, ship_id: Int, id: Int, new:
 
 fn void_call(accountant: Accountant, edit tx: Tx, ship_id: Int, id: Int) {
   locked = accountant.lock_ship(edit tx, ship_id)
-  route = records.load_itinerary(edit tx, locked.ship)
-  books = records.load_books(edit tx, locked.ship, route)
+  now = records.load_snapshot(edit tx, locked.ship)
+  route = now.route
   at = error.found(route.position_of(id))
-  is_in_use = books.charges.any(charge => charge.call == at)
-    or route.cargoes.any(cargo => cargo.loaded == at or cargo.discharged == at)
-    or (route.calls.size == 1 and not books.daily_costs.is_empty())
-  if is_in_use {
+  if now.is_in_use(at) {
     fail error.conflict("Void the entries that depend on this call first.", code: "call_in_use")
   }
 
-  if route.is_at_boundary(at) { fail needs_regrouping("The voyage ends with that call.") }
   if route.is_alone_in_voyage(at) and route.calls.size > 1 {
     fail needs_regrouping("That's the voyage's only call. Propose a join first.")
+  }
+
+  if route.is_at_boundary(at) {
+    fail needs_regrouping("The voyage ends with that call. Propose a void_call.")
   }
 
   tx.must_change("update {locked.calls()} set voided_by = {locked.by} where id = {id}")

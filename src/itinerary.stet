@@ -72,6 +72,10 @@ pub fn Itinerary.is_alone_in_voyage(self, at: Int) -> Bool {
   @calls.get(at - 1)?.voyage != voyage and @calls.get(at + 1)?.voyage != voyage
 }
 
+pub fn Itinerary.has_cargo_at(self, at: Int) -> Bool {
+  @cargoes.any(cargo => cargo.loaded == at or cargo.discharged == at)
+}
+
 // Returns the position that a new call would take, or none if the ship was in another port then. It
 // can leave one port and reach the next on the same day.
 pub fn Itinerary.place_for(self, arrived: DayNumber, departed: DayNumber) -> Int? {
@@ -113,6 +117,7 @@ pub type Kind =
   | join
   | move_boundary(last_call: Int)
   | correct_call(call: Int, arrived: DayNumber, departed: DayNumber)
+  | void_call(call: Int)
 
 pub type Refusal =
   | unknown_voyage
@@ -124,6 +129,7 @@ pub type Refusal =
   | separates_cargo
   | not_at_boundary
   | calls_overlap
+  | call_in_use
 
 // Returns the change of this kind to the two voyages that a boundary call lies between.
 pub fn Itinerary.change_at(self, call_id: Int, kind: Kind) -> Change fails Refusal {
@@ -137,7 +143,8 @@ fn Itinerary.boundary_call(self, call_id: Int) -> Int fails Refusal {
   at
 }
 
-// Returns the itinerary with the change made.
+// Returns the itinerary with the change made. A void depends on the charges too, and moves their
+// positions, so Snapshot.regrouped has the rest of that.
 pub fn Itinerary.regrouped(self, change: Change) -> Itinerary fails Refusal {
   // A split, a join or a move adds, loses, reorders or alters no call or cargo, and leaves other
   // voyages alone.
@@ -168,6 +175,8 @@ pub fn Itinerary.regrouped(self, change: Change) -> Itinerary fails Refusal {
     return @redated(boundary - 1, arrived, departed)
   }
 
+  if change.kind is :void_call(_) { return @without(boundary - 1) }
+
   if @cargoes.any(cargo => cargo.loaded < boundary <= cargo.discharged) {
     fail Refusal.separates_cargo
   }
@@ -194,6 +203,26 @@ fn Itinerary.redated(self, at: Int, arrived: DayNumber, departed: DayNumber) -> 
   Itinerary { calls, cargoes: @cargoes }
 }
 
+fn Itinerary.without(self, at: Int) -> Itinerary fails Refusal {
+  if @has_cargo_at(at) { fail Refusal.call_in_use }
+  if @is_alone_in_voyage(at) { fail Refusal.empty_voyage }
+
+  var calls = copy @calls
+  _ = calls.remove(at)
+  cargoes = @cargoes.map(cargo => Cargo {
+    ..cargo,
+    loaded: position_without(cargo.loaded, at),
+    discharged: position_without(cargo.discharged, at),
+  })
+
+  Itinerary { calls, cargoes }
+}
+
+// Where a call is once another has been taken out.
+pub fn position_without(position: Size, gone: Int) -> Size {
+  if position > gone { position - 1 } else { position }
+}
+
 spec fn regroups_calls(change: Change) -> Bool {
   change.kind is :split(_) | :join | :move_boundary(_)
 }
@@ -212,7 +241,7 @@ spec fn voyage_after(change: Change, before: Itinerary, at: Int) -> Int {
       if was != change.voyage and was != change.next { return was }
       if is_after(before, at, last_call) { change.next } else { change.voyage }
     }
-    :correct_call(_, _, _) => was
+    :correct_call(_, _, _) | :void_call(_) => was
   }
 }
 
@@ -231,7 +260,7 @@ spec fn is_fair(change: Change, calls: [Call], at: Int) -> Bool {
       and is_inside_a_voyage
       and (left.voyage == change.voyage or left.voyage == change.next)
       and any gap in 1..calls.size { meet_at(calls, gap, change) }
-    :correct_call(_, _, _) => false
+    :correct_call(_, _, _) | :void_call(_) => false
   }
 }
 
@@ -257,9 +286,9 @@ fn redrawn(call: Call, change: Change, is_before_boundary: Bool) -> Call {
 pub fn Change.affects(self, voyage: Int) -> Bool { voyage == @voyage or voyage == @next }
 
 // Returns the position of the first call that will come after `change.voyage`.
-fn Itinerary.boundary_for(self, change: Change) -> Int fails Refusal {
+pub fn Itinerary.boundary_for(self, change: Change) -> Int fails Refusal {
   match change.kind {
-    :correct_call(call, _, _) => {
+    :correct_call(call, _, _) | :void_call(call) => {
       if @change_at(call, change.kind) != change { fail Refusal.not_at_boundary }
       @boundary_call(call) + 1
     }

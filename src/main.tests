@@ -1141,6 +1141,112 @@ test "a call that's corrected into a closed period by an approval takes its mone
   })
 }
 
+fn Office.propose_void(self, call: Int) -> Reply { @propose("void_call", [("call_id", call)]) }
+
+test "a boundary call is voided by an approval, and a new call on its day goes to the next voyage" {
+  with_server(() => {
+    office = ship_s()
+    proposed = office.propose_void(2)
+    shown = office.get("/regroupings/1")
+    expect shown.json_at("regrouping").starts_with(
+      `{"id":1,"kind":"void_call","voyage_id":1,"next_voyage_id":2,"last_call_id":null,`
+        + `"call_id":2,"arrived_on":null,"departed_on":null,`
+    )
+    expect shown.json_at("review.voyages.0.after.outline")
+      == `{"call_ids":[1],"first_day":null,"last_day":"2025-01-01"}`
+    expect office.profits() == "-1100.00 -2000.00"
+
+    office.pass(proposed)
+    expect office.ports() == "01:1 21:2 31:2" and office.profits() == "-100.00 -3000.00"
+    expect office.call("11", "01-11", "01-12").int_at("voyage_id") == 2
+    expect is_refused(office.propose_void(2), "not_at_boundary")
+  })
+}
+
+test "a void is proposed for a boundary call, and is blocked while a charge is on it" {
+  with_server(() => {
+    office = ship_s()
+    for call in [1, 3, 4, 99] {
+      expect is_refused(office.propose_void(call), "not_at_boundary")
+    }
+
+    expect office.propose_void(2).status() == 201
+
+    // Charges count even if they cancel out.
+    _ = office.charge(2, "5")
+    expect office.is_blocked(1, "call_in_use")
+    _ = office.charge(2, "-5")
+    expect office.is_blocked(1, "call_in_use") and is_refused(office.propose_void(2), "call_in_use")
+
+    _ = office.call("Vigo", "01-11", "01-11")
+    expect office.is_blocked(1, "not_at_boundary")
+  })
+}
+
+test "a void is refused for a call's entries before it's refused for the call's voyage" {
+  with_server(() => {
+    office = ship_s()
+    _ = (office.propose_void(2), office.cargo(1, 2, 9))
+    expect office.is_blocked(1, "call_in_use")
+      and is_refused(office.void("/calls/2"), "call_in_use")
+
+    _ = (office.void("/cargoes/1"), office.void("/calls/1"), office.charge(2, "5"))
+    expect office.is_blocked(1, "call_in_use")
+      and is_refused(office.void("/calls/2"), "call_in_use")
+
+    _ = office.void("/charges/1")
+    expect office.is_blocked(1, "empty_voyage")
+      and is_refused(office.propose_void(2), "empty_voyage")
+    expect needs_regrouping(office.void("/calls/2"))
+  })
+}
+
+test "a void moves only days, and its review changes with the call that the voyage would end on" {
+  with_server(() => {
+    office = busy_office()
+    _ = (office.void("/cargoes/2"), office.void("/charges/3"), office.charge(6, "7"))
+    _ = (office.close("01-31"), office.propose_void(4))
+    (january, total) = (office.get("/periods/1").body, office.get("/voyages").json_at("total"))
+
+    first = office.fingerprint(1)
+    _ = office.correct(3, "01-23", "01-26")
+    expect is_refused(office.approve(1, first), "review_changed")
+
+    shown = office.get("/regroupings/1")
+    expect sum_at(shown, "review.voyages.1.open_period_change") == "0 - 0 - 500 = -500"
+    expect sum_at(shown, "review.voyages.1.closed_period_adjustments.0.figures")
+      == "0 - 0 - 500 = -500"
+    expect sum_at(shown, "review.voyages.1.after.total") == "3000 - 57 - 3300 = -357"
+    expect office.approve(1, office.fingerprint(1)).status() == 204
+
+    after = office.get("/voyages")
+    expect sum_at(after, "voyages.1.total") == "3000 - 57 - 3300 = -357"
+    expect after.json_at("total") == total and office.get("/periods/1").body == january
+  })
+}
+
+test "of a void, a correction and a charge for one call, all at once, only those that agree are saved" {
+  with_server(() => {
+    office = ship_s()
+    _ = (office.propose_void(2), office.propose_dates(2, "01-11", "01-12"))
+    fingerprints = [office.fingerprint(1), office.fingerprint(2)]
+    statuses = simulate(only: [], () => tasks.map_index(3, at => {
+      (if at < 2 {
+        office.approve(at + 1, fingerprints[at])
+      } else {
+        office.charge(2, "5")
+      }).status()
+    }))
+
+    expect match statuses[..] {
+      [204, 409, 400] => office.profits() == "-100.00 -3000.00"
+      [409, 204, 201] => office.profits() == "-1205.00 -1900.00"
+      [409, 409, 201] => office.profits() == "-1105.00 -2000.00"
+      else => false
+    }
+  })
+}
+
 // ## Roles and ships
 
 // A request for each write to a ship's books, with the role that may send it. They all work in this
@@ -1419,6 +1525,21 @@ fn correct_at_random(office: Office, edit plain: Model, edit rng: random.Rng) {
   }
 }
 
+// Proposes to void a call, mostly at a boundary. The ship keeps enough calls for the other steps.
+fn void_at_random(office: Office, edit plain: Model, edit rng: random.Rng) {
+  if plain.stops.size <= 8 { return }
+  from = rng.below(plain.stops.size)
+  at = List.filled_by(plain.stops.size, i => i).find_where(i => i >= from and plain.is_boundary(i))
+    else from
+  before = plain
+  proposed = office.propose_void(plain.stops[at].id)
+  expect refusal_of(proposed) == plain.void_by_approval(at)
+  if proposed.status() == 201 {
+    voyages = [before.stops[at].voyage, before.stops[at + 1].voyage]
+    review_and_pass(office, proposed, voyages, before, plain)
+  }
+}
+
 // `closings` has the model as it was when each period was closed.
 fn expect_voyages(office: Office, plain: Model, closings: [Model]) {
   shown = office.get("/voyages")
@@ -1497,9 +1618,9 @@ test "the server agrees with a model that goes day by day" {
       day = departed + rng.below(3)
     }
 
-    for _ in 0..70 {
+    for _ in 0..80 {
       end = (plain.period_ends.last() else 0) + 1 + rng.below(12)
-      match rng.below(9) {
+      match rng.below(10) {
         0 if end < model.days => {
           number = office.close(day_text(end)).int_at("number")
           plain.period_ends.push(end)
@@ -1510,6 +1631,7 @@ test "the server agrees with a model that goes day by day" {
         }
         1..=3 => regroup_at_random(office, edit plain, edit rng)
         4 => correct_at_random(office, edit plain, edit rng)
+        5 => void_at_random(office, edit plain, edit rng)
         else => enter_at_random(office, edit plain, edit rng)
       }
 

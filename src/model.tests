@@ -53,6 +53,23 @@ pub fn Model.try_regroup(edit self, voyages: [Int]) -> Bool {
   true
 }
 
+// Voids a boundary call, or else returns the code that such a proposal is refused with.
+pub fn Model.void_by_approval(edit self, at: Int) -> Text? {
+  if not @is_boundary(at) { return "not_at_boundary" }
+  if @stops[at].charges != 0 or @loads.any(load => load.from == at or load.to == at) {
+    return "call_in_use"
+  }
+
+  if @stops.count(stop => stop.voyage == @stops[at].voyage) == 1 { return "empty_voyage" }
+  @voided.push(@stops.remove(at))
+  for edit load in @loads {
+    if load.from > at { load.from -= 1 }
+    if load.to > at { load.to -= 1 }
+  }
+
+  none
+}
+
 // ## What an accountant may do alone
 // Each of these makes its edit, or else returns the code that it's refused with.
 

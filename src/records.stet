@@ -4,7 +4,7 @@ import time { Date }
 import server/db { Tx }
 import server/row
 import ./access { LockedShip, ReportedLines, Ship }
-import ./books { Books, Charge }
+import ./books { Books, Charge, Snapshot }
 import ./daily { DailyCost }
 import ./itinerary { Call, Cargo, Itinerary }
 import ./ledger { Account, Kind, Ledger }
@@ -62,6 +62,12 @@ pub fn load_books(edit tx: Tx, ship: Ship, route: Itinerary) -> Books {
   }
 }
 
+pub fn load_snapshot(edit tx: Tx, ship: Ship) -> Snapshot {
+  route = load_itinerary(edit tx, ship)
+  books = load_books(edit tx, ship, route)
+  Snapshot { route, books }
+}
+
 // One report, with its adjustments to earlier periods.
 pub fn load_report(edit tx: Tx, ship: Ship, number: Int) -> Ledger {
   sum_lines(edit tx, ship.reported_lines().where("report = {number}"))
@@ -104,7 +110,13 @@ fn positions_by_id(calls: [Call]) -> Map<Int, Size> {
 // Stores what a regrouping has done to the calls.
 pub fn save_calls(edit tx: Tx, locked: LockedShip, before: Itinerary, after: Itinerary) {
   var moved = Map<Int, List<Int>>()
-  for at, was in before.calls {
+  positions = positions_by_id(after.calls)
+  for was in before.calls {
+    at = positions.get(was.id) else {
+      tx.must_change("update {locked.calls()} set voided_by = {locked.by} where id = {was.id}")
+      continue
+    }
+
     call = after.calls[at]
     if call.voyage != was.voyage { moved.get_or_insert(call.voyage, []).push(call.id) }
     if (call.arrived, call.departed) != (was.arrived, was.departed) {

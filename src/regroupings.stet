@@ -9,6 +9,7 @@ import server/row
 import server/verbs { Verbs }
 import ./access { Accountant, Controller, LockedShip, Ship }
 import ./api { Added, Day, Paging, Remark }
+import ./books { Snapshot }
 import ./itinerary { Change, Itinerary, Refusal }
 import ./records
 import ./review { Review }
@@ -21,7 +22,7 @@ pub fn add_routes(edit router: http.Router<Text>) {
   router.change("POST /ships/:ship_id/regroupings/:id/reject", reject)
 }
 
-type Kind = split | join | move_boundary | correct_call
+type Kind = split | join | move_boundary | correct_call | void_call
 Kind is Json, Row
 
 type Status = pending | approved | rejected
@@ -56,6 +57,7 @@ fn Regrouping.change(self) -> Change {
       (:move_boundary, some(call), _, _, _) => :move_boundary(call)
       (:correct_call, _, some(call), some(arrived), some(departed)) =>
         :correct_call(call, arrived.day_number(), departed.day_number())
+      (:void_call, _, some(call), _, _) => :void_call(call)
       else => panic("constraints give each kind its call and its dates")
     },
   }
@@ -66,20 +68,22 @@ table explain(refusal: Refusal, kind: itinerary.Kind) -> Literal {
   :voyage_exists        | _                      => "That split has already been made."
   :not_consecutive      | _                      => "The next voyage has to come straight after the first."
   :call_outside_voyages | _                      => "That call isn't in a voyage that's being changed."
+  :empty_voyage         | :void_call(_)          => "That's the voyage's only call. Propose a join first."
   :empty_voyage         | _                      => "That would leave the next voyage with no calls."
   :same_boundary        | :correct_call(_, _, _) => "The call already departs on that day."
   :same_boundary        | _                      => "The voyage already ends with that call."
   :separates_cargo      | _                      => "That would separate a cargo's loading from its discharge."
   :not_at_boundary      | _                      => "That call isn't at the boundary between the two voyages."
   :calls_overlap        | _                      => "A call has to stay between the calls before and after it."
+  :call_in_use          | _                      => "Void the entries that depend on this call first."
 }
 
 fn refuse(refusal: Refusal, kind: itinerary.Kind) -> error.Error {
   error.conflict("{explain(refusal, kind)}", code: "{refusal}")
 }
 
-fn regroup_or_refuse(route: Itinerary, change: Change) -> Itinerary {
-  route.regrouped(change) catch refusal { fail refuse(refusal, change.kind) }
+fn regroup_or_refuse(before: Snapshot, change: Change) -> Snapshot {
+  before.regrouped(change) catch refusal { fail refuse(refusal, change.kind) }
 }
 
 fn change_at_or_refuse(route: Itinerary, call_id: Int, kind: itinerary.Kind) -> Change {
@@ -91,15 +95,46 @@ fn change_at_or_refuse(route: Itinerary, call_id: Int, kind: itinerary.Kind) -> 
 data Proposal is Json { change: Wanted, reason: Remark }
 
 // `last_call_id` is the call with which `voyage_id` is to end.
-type Wanted = split(Split) | join(Join) | move_boundary(Move) | correct_call(Correction)
+type Wanted =
+  | split(Split)
+  | join(Join)
+  | move_boundary(Move)
+  | correct_call(Correction)
+  | void_call(Void)
+
 Wanted is Json { tag = :member("type") }
 
 data Split { voyage_id: Int, last_call_id: Int }
 data Join { voyage_id: Int, next_voyage_id: Int }
 data Move { voyage_id: Int, next_voyage_id: Int, last_call_id: Int }
 
+data Void { call_id: Int }
+
 data Correction { call_id: Int, arrived_on: Day, departed_on: Day }
   where @arrived_on <= @departed_on, "can't depart before it arrives"
+
+data Columns {
+  kind: Kind,
+  last_call_id: Int? = none,
+  call_id: Int? = none,
+  arrived_on: Date? = none,
+  departed_on: Date? = none,
+}
+
+fn Wanted.columns(self) -> Columns {
+  match self {
+    :split(wanted) => Columns { kind: :split, last_call_id: wanted.last_call_id }
+    :join(_) => Columns { kind: :join }
+    :move_boundary(wanted) => Columns { kind: :move_boundary, last_call_id: wanted.last_call_id }
+    :correct_call(wanted) => Columns {
+      kind: :correct_call,
+      call_id: wanted.call_id,
+      arrived_on: wanted.arrived_on,
+      departed_on: wanted.departed_on,
+    }
+    :void_call(wanted) => Columns { kind: :void_call, call_id: wanted.call_id }
+  }
+}
 
 fn propose(
   accountant: Accountant,
@@ -131,30 +166,24 @@ fn propose(
         wanted.departed_on.day_number(),
       ),
     )
+    :void_call(wanted) => change_at_or_refuse(route, wanted.call_id, :void_call(wanted.call_id))
   }
 
-  _ = regroup_or_refuse(route, change)
-
-  (kind, last_call_id, call_id, arrived_on, departed_on): (
-    Kind,
-    Int?,
-    Int?,
-    Date?,
-    Date?,
-  ) = match proposal.change {
-    :split(wanted) => (:split, wanted.last_call_id, none, none, none)
-    :join(_) => (:join, none, none, none, none)
-    :move_boundary(wanted) => (:move_boundary, wanted.last_call_id, none, none, none)
-    :correct_call(wanted) =>
-      (:correct_call, none, wanted.call_id, wanted.arrived_on, wanted.departed_on)
+  // Only a void depends on the books, which take far longer to load than the calls.
+  if change.kind is :void_call(_) {
+    books = records.load_books(edit tx, locked.ship, route)
+    _ = regroup_or_refuse(Snapshot { route, books }, change)
+  } else {
+    _ = route.regrouped(change) catch refusal { fail refuse(refusal, change.kind) }
   }
 
+  stored = proposal.change.columns()
   Created(row.required(tx.execute_one<Added>("""
     insert into {locked.regroupings()}
       (ship_id, kind, voyage_id, next_voyage_id, last_call_id, call_id, arrived_on, departed_on,
         reason, proposed_by)
-    values ({ship_id}, {kind}, {change.voyage}, {change.next}, {last_call_id}, {call_id},
-      {arrived_on}, {departed_on}, {proposal.reason}, {locked.by})
+    values ({ship_id}, {stored.kind}, {change.voyage}, {change.next}, {stored.last_call_id},
+      {stored.call_id}, {stored.arrived_on}, {stored.departed_on}, {proposal.reason}, {locked.by})
     returning id
     """)))
 }
@@ -190,7 +219,7 @@ fn show_regrouping(reader: SignedIn<Text>, edit tx: Tx, ship_id: Int, id: Int) -
   }
 
   claim if succeeds and result.regrouping.status == :pending and result.review is some(shown) {
-    last Itinerary.regrouped(from, change) returned to
+    last Snapshot.regrouped(from, change) returned to
       and change == result.regrouping.change()
       and is_current_review(shown, change, from, to)
   }
@@ -204,16 +233,13 @@ fn show_regrouping(reader: SignedIn<Text>, edit tx: Tx, ship_id: Int, id: Int) -
     return Detail { regrouping, review: kept?.value }
   }
 
-  before = records.load_itinerary(edit tx, ship)
+  before = records.load_snapshot(edit tx, ship)
   change = regrouping.change()
   after = before.regrouped(change) catch refusal {
     return Detail { regrouping, blocked_by: refusal }
   }
 
-  Detail {
-    regrouping,
-    review: Review.of(records.load_books(edit tx, ship, before), change, before, after),
-  }
+  Detail { regrouping, review: Review.of(change, before, after) }
 }
 
 // ## Deciding
@@ -242,9 +268,9 @@ fn approve(controller: Controller, edit tx: Tx, ship_id: Int, id: Int, approval:
 
   locked = controller.lock_ship(edit tx, ship_id)
   change = find_pending(edit tx, locked, id).change()
-  before = records.load_itinerary(edit tx, locked.ship)
+  before = records.load_snapshot(edit tx, locked.ship)
   after = regroup_or_refuse(before, change)
-  current = Review.of(records.load_books(edit tx, locked.ship, before), change, before, after)
+  current = Review.of(change, before, after)
   if current.fingerprint != approval.fingerprint {
     fail error.conflict("That isn't the current review. Read it again.", code: "review_changed")
   }
@@ -256,17 +282,17 @@ fn save_approval(
   edit tx: Tx,
   locked: LockedShip,
   id: Int,
-  before: Itinerary,
-  after: Itinerary,
+  before: Snapshot,
+  after: Snapshot,
   shown: Review,
 ) {
   claim before records.save_calls(_, ship, from, to) {
-    ship == locked and from == before and to == after
+    ship == locked and from == before.route and to == after.route
   }
 
   claim if succeeds { records.save_calls returned _ }
 
-  records.save_calls(edit tx, locked, before, after)
+  records.save_calls(edit tx, locked, before.route, after.route)
   tx.must_change("""
     update {locked.regroupings()}
     set status = 'approved', decided_by = {locked.by}, decided_at = now(),
@@ -300,12 +326,13 @@ spec fn is_locked(ship: Ship) -> Bool {
 }
 
 // Whether a review is of this change, made to the calls and the books that were just loaded.
-spec fn is_current_review(shown: Review, change: Change, from: Itinerary, to: Itinerary) -> Bool {
+spec fn is_current_review(shown: Review, change: Change, from: Snapshot, to: Snapshot) -> Bool {
   last records.load_itinerary returned route
-    and route == from
+    and route == from.route
     and last records.load_books(_, _, loaded_for) returned books
-    and loaded_for == from
+    and loaded_for == from.route
+    and books == from.books
     and from.regrouped(change) returns made
     and made == to
-    and shown == Review.of(books, change, from, to)
+    and shown == Review.of(change, from, to)
 }

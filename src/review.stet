@@ -2,7 +2,7 @@
 import codec
 import json { Json }
 import sha256
-import ./books { Books }
+import ./books { Snapshot }
 import ./figures { Figures, Line, Outline }
 import ./itinerary { Change, Itinerary }
 import ./ledger { Account, Ledger }
@@ -23,7 +23,7 @@ pub data Effect is Json {
 
 pub data Standing { outline: Outline, total: Figures }
 
-pub fn Review.of(books: Books, change: Change, before: Itinerary, after: Itinerary) -> Review {
+pub fn Review.of(change: Change, before: Snapshot, after: Snapshot) -> Review {
   // A review is its effects, and their fingerprint. It shows nothing that the fingerprint leaves
   // out.
   claim result == Review {
@@ -38,26 +38,27 @@ pub fn Review.of(books: Books, change: Change, before: Itinerary, after: Itinera
     and result.voyages[1].voyage_id == change.next
 
   claim every effect in result.voyages {
-    figures.lists_calls(effect.before.outline, before.calls, effect.voyage_id)
-      and figures.lists_calls(effect.after.outline, after.calls, effect.voyage_id)
+    figures.lists_calls(effect.before.outline, before.route.calls, effect.voyage_id)
+      and figures.lists_calls(effect.after.outline, after.route.calls, effect.voyage_id)
   }
 
   claim every effect in result.voyages {
-    effect.shows(books.ledger(after).since(books.ledger(before)), books.open_period())
+    effect.shows(after.ledger().since(before.ledger()), before.books.open_period())
   }
 
-  (old_ledger, new_ledger) = (books.ledger(before), books.ledger(after))
+  (old_ledger, new_ledger) = (before.ledger(), after.ledger())
   (old_lines, new_lines) = (figures.lines(old_ledger), figures.lines(new_ledger))
   moved = new_ledger.since(old_ledger)
   moved_lines = figures.lines(moved)
+  open = before.books.open_period()
 
   voyages = [change.voyage, change.next].map(voyage_id => Effect {
     voyage_id,
-    before: standing(voyage_id, before, old_lines),
-    after: standing(voyage_id, after, new_lines),
+    before: standing(voyage_id, before.route, old_lines),
+    after: standing(voyage_id, after.route, new_lines),
     change: figures.total(moved_lines.filter(line => line.voyage_id == voyage_id)),
-    open_period_change: Figures.of(moved, voyage_id, books.open_period()),
-    closed_period_adjustments: closed_lines(moved_lines, voyage_id, books.open_period()),
+    open_period_change: Figures.of(moved, voyage_id, open),
+    closed_period_adjustments: closed_lines(moved_lines, voyage_id, open),
   })
 
   Review { fingerprint: codec.hex(sha256.sha256(json.encode(voyages))), voyages }
