@@ -92,6 +92,7 @@ A list has up to 100 `items`. Pass its `next` as `?after=` for more. A write tha
 **Checked at run time,** by the database at each commit, whichever route or program wrote it (src/database.stet):
 - Each call has a voyage, each voyage is an unbroken run, and calls don't overlap.
 - A cargo is in one voyage, and is loaded before it's discharged. No charge or cargo is on a voided call, and a ship with daily costs has a call.
+- A boundary call is only voided, or given another departure, in the transaction that approves just that.
 - No call is deleted. A voyage's only call isn't voided while the ship has another voyage.
 - Periods are in order. A closed period's report and a decided regrouping never change.
 

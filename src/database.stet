@@ -373,5 +373,25 @@ pub Migrations is db.Schema {
               and arrived_on <= departed_on)
         """,
     ),
+    // A call is at a boundary if the next one is in another voyage. `now()` is the same throughout
+    // a transaction, so an earlier approval doesn't count.
+    db_rules.on_update(
+      "boundary_moves_by_approval",
+      "port_call",
+      """
+        (new.voided_by is not distinct from old.voided_by and new.departed_on = old.departed_on)
+          or old.voyage_id = coalesce(
+            (select voyage_id from port_call
+              where ship_id = old.ship_id and voided_by is null and id <> old.id
+                and (departed_on, arrived_on, id) > (old.departed_on, old.arrived_on, old.id)
+              order by departed_on, arrived_on, id limit 1),
+            old.voyage_id)
+          or exists (select 1 from regrouping
+            where ship_id = old.ship_id and call_id = old.id
+              and status = 'approved' and decided_at = now()
+              and case when new.voided_by is null then departed_on = new.departed_on
+                else kind = 'void_call' end)
+        """,
+    ),
   ]
 }

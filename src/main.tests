@@ -1247,6 +1247,23 @@ test "of a void, a correction and a charge for one call, all at once, only those
   })
 }
 
+test "the database itself refuses to move a voyage's last day, except as that's approved" {
+  with_server(() => {
+    office = ship_s()
+    for day in ["01-12", "01-13"] { office.pass(office.propose_dates(2, "01-11", day)) }
+    _ = (office.propose_dates(2, "01-11", "01-14"), office.propose_void(2))
+    scenarios.wait(1s)
+
+    // Neither an earlier approval nor a pending proposal will do.
+    rule = "boundary_moves_by_approval"
+    expect breaks(rule, "update port_call set departed_on = '2025-01-12' where id = 2")
+    expect breaks(rule, "update port_call set departed_on = '2025-01-14' where id = 2")
+    expect breaks(rule, "update port_call set voided_by = 2 where id = 2")
+    expect is_accepted("update port_call set arrived_on = '2025-01-10' where id = 2")
+    expect is_accepted("update port_call set departed_on = departed_on + 1 where id <> 2")
+  })
+}
+
 // ## Roles and ships
 
 // A request for each write to a ship's books, with the role that may send it. They all work in this
@@ -1395,6 +1412,24 @@ test "after an upgrade a ship gets back the voyage that it last had, even if it 
     expect ann.delete("/ships/1/calls/2").status() == 204
     for (ship, voyage) in [("/ships/1", 2), ("/ships/2", 4)] {
       expect Office { ann, cal, ship }.call("Oslo", "01-01", "01-01").int_at("voyage_id") == voyage
+    }
+  })
+}
+
+test "a regrouping that was pending before an upgrade can still be approved" {
+  rows: Sql = """
+    insert into ship (name) values ('Petrel');
+    insert into voyage (ship_id) values (1), (1);
+    insert into port_call (ship_id, voyage_id, port, arrived_on, departed_on) values
+      (1, 1, 'Vigo', '2027-01-01', '2027-01-01'), (1, 1, 'Hull', '2027-01-05', '2027-01-09');
+    insert into regrouping (ship_id, kind, voyage_id, next_voyage_id, last_call_id, reason, proposed_by)
+      values (1, 'split', 1, 2, 1, 'Two charters', 1), (1, 'join', 1, 2, null, 'One charter', 1)
+    """
+  test_db.run(main, database.Migrations.steps[..27], inserts: [rows], () => {
+    (ann, cal) = (add_account("ann", "accountant"), add_account("cal", "controller"))
+    office = Office { ann, cal, ship: "/ships/1" }
+    for (id, ports) in [(1, "Vigo:1 Hull:2"), (2, "Vigo:1 Hull:1")] {
+      expect office.approve(id, office.fingerprint(id)).status() == 204 and office.ports() == ports
     }
   })
 }

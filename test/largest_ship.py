@@ -66,6 +66,12 @@ def psql(statements):
     subprocess.run(["psql", os.environ["DATABASE_URL"], "-q", "-v", "ON_ERROR_STOP=1", "-c", statements], check=True)
 
 
+def pass_regrouping(ann, cal, ship, change):
+    added = must(ann, "POST", f"{ship}/regroupings", {"change": change, "reason": "Per the charter"})
+    path = f"{ship}/regroupings/{added['id']}"
+    must(cal, "POST", f"{path}/approve", {"fingerprint": must(cal, "GET", path)["review"]["fingerprint"]})
+
+
 def run():
     ann, cal = token_for("accountant"), token_for("controller")
     ship = f"/ships/{must(ann, 'POST', '/ships', {'name': 'Petrel'})['id']}"
@@ -102,21 +108,29 @@ def run():
 
     must(ann, "PUT", f"{ship}/calls/10000", {**stay, "port": "Goole"})
     must(ann, "DELETE", f"{ship}/calls/10000")
+    assert send(ann, "POST", f"{ship}/calls", {**stay, "starts_voyage": True})[1]["code"] == "needs_regrouping"
     after = must(cal, "GET", f"{ship}/voyages")
     assert after["total"] == total
     assert sum(voyage["total"]["profit"] for voyage in after["voyages"]) == total["profit"]
     assert [call for voyage in after["voyages"] for call in voyage["outline"]["call_ids"]] == list(range(1, 10000))
     assert must(cal, "GET", f"{ship}/periods/2000") == report
 
-    # The largest regrouping moves all but two calls, and the database checks its rules on each.
-    psql("update port_call set voyage_id = 1 where voided_by is null")
-    change = {"type": "split", "voyage_id": 1, "last_call_id": 2}
-    added = must(ann, "POST", f"{ship}/regroupings", {"change": change, "reason": "Two charters"})
-    path = f"{ship}/regroupings/{added['id']}"
-    must(cal, "POST", f"{path}/approve", {"fingerprint": must(cal, "GET", path)["review"]["fingerprint"]})
+    # Call 9998 ends the last voyage but one, and has no cargo. It's corrected, and then voided.
+    late = {"call_id": 9998, "arrived_on": "2009-07-01", "departed_on": "2009-07-03"}
+    pass_regrouping(ann, cal, ship, {"type": "correct_call", **late})
+    psql("update port_charge set call_id = 9999 where call_id = 9998")
+    pass_regrouping(ann, cal, ship, {"type": "void_call", "call_id": 9998})
     after = must(cal, "GET", f"{ship}/voyages")
     assert after["total"] == total
-    assert [len(voyage["outline"]["call_ids"]) for voyage in after["voyages"][:2]] == [2, 9997]
+    assert [voyage["outline"]["call_ids"] for voyage in after["voyages"] if voyage["id"] == 4999] == [[9997]]
+    assert must(cal, "GET", f"{ship}/periods/2000") == report
+
+    # The largest regrouping moves all but two calls, and the database checks its rules on each.
+    psql("update port_call set voyage_id = 1 where voided_by is null")
+    pass_regrouping(ann, cal, ship, {"type": "split", "voyage_id": 1, "last_call_id": 2})
+    after = must(cal, "GET", f"{ship}/voyages")
+    assert after["total"] == total
+    assert [len(voyage["outline"]["call_ids"]) for voyage in after["voyages"][:2]] == [2, 9996]
 
 
 servers = [
