@@ -79,15 +79,17 @@ A list has up to 100 `items`. Pass its `next` as `?after=` for more. A write tha
 
 ## What's proved, and what isn't
 **Proved,** of the calculations, for every input on which they return:
-- A regrouping keeps every call, gives each the one voyage that the change asks for, and leaves every voyage an unbroken run. It never separates a cargo. A split, a join or a move that fits the calls is only refused over a cargo that it would separate (src/itinerary.stet).
-- A ship's ledger adds up to its port charges, its daily costs and its cargo income, each to the cent, however the calls are grouped. So regrouping changes none of those totals (src/books.stet).
+- A split, a join or a move keeps every call, gives each the one voyage that the change asks for, and leaves every voyage an unbroken run. It never separates a cargo. One that fits the calls is only refused over a cargo that it would separate (src/itinerary.stet).
+- A `correct_call` or a `void_call` changes just the call that lies between its two voyages. No call changes voyage, no voyage is left empty, and each charge and cargo stays with its calls. A correction is accepted just if it has a new departure and keeps the call between its neighbours. A void is only refused if the call has a charge or a cargo, or is its voyage's only one (src/itinerary.stet, src/books.stet).
+- A ship's ledger adds up to its port charges, its daily costs and its cargo income, each to the cent, however the calls are grouped. So none of the five changes alters those totals (src/books.stet).
 - In that ledger, each voyage has, in each period, exactly the charges of its calls, the income of the cargoes that they discharged, and the cost of each of its days. A day is in the voyage of the next departure, or after the last one in the last voyage (src/books.stet). Any run of days bears its share of a daily cost to within a cent (src/daily.stet).
 - The report that closes a period, added to the earlier reports, equals the ledger for every closed period (src/ledger.stet).
-- A review has the ids of both voyages' calls before and after, the change to their figures in the open period, and the adjustment to each closed period that changes. Its fingerprint is the SHA-256 of all that it shows, so two different reviews only share one if SHA-256 collides (src/review.stet). It doesn't show a call's port or arrival, so those can be corrected between a review and its approval.
+- A review has the ids of both voyages' calls before and after, the change to their figures in the open period, and the adjustment to each closed period that changes. Its fingerprint is the SHA-256 of all that it shows, so two different reviews only share one if SHA-256 collides (src/review.stet). It doesn't show a call's port or arrival, so those can be corrected between a review and its approval. The dates of a `correct_call` are in the proposal, which never changes.
 
 **Proved,** of the handlers, which is about the functions that they call and not about what their SQL does:
 - An approval locks the ship, and then loads the pending change, the calls and the books. It only saves that change to those calls, and only if their review has the fingerprint that the controller sent. A pending regrouping is shown with the review worked out in the same way (src/regroupings.stet).
 - Only an approval saves a regrouping. The only other writes to calls are recording, correcting and voiding one (src/main.stet).
+- A direct correction or void writes nothing if it asks to change a boundary call's departure, or to void that call (src/calls.stet).
 
 **Checked at run time,** by the database at each commit, whichever route or program wrote it (src/database.stet):
 - Each call has a voyage, each voyage is an unbroken run, and calls don't overlap.

@@ -150,6 +150,28 @@ pub fn Snapshot.is_in_use(self, at: Int) -> Bool {
 
 // Returns the calls and the books with the change made.
 pub fn Snapshot.regrouped(self, change: Change) -> Snapshot fails Refusal {
+  claim if succeeds {
+    @route.regrouped(change) returns made and result.route == made
+  }
+
+  // The books only stand in the way of voiding a call that has a charge.
+  claim if @route.regrouped(change) returns _ {
+    succeeds
+      or (change.kind is :void_call(id)
+        and any charge in @books.charges { @route.calls.get(charge.call)?.id == id })
+  }
+
+  // Every charge stays on its call, and nothing else in the books changes.
+  claim if succeeds {
+    result.books == Books { ..@books, charges: result.books.charges }
+      and result.books.charges.size == @books.charges.size
+      and every i, charge in @books.charges {
+        result.books.charges[i].amount == charge.amount
+          and result.route.calls.get(result.books.charges[i].call)?.id
+            == @route.calls.get(charge.call)?.id
+      }
+  }
+
   if change.kind is not :void_call(_) {
     return Snapshot { route: @route.regrouped(change), books: @books }
   }
@@ -260,6 +282,7 @@ pub proof fn regrouping_keeps_the_totals(before: Snapshot, change: Change, kind:
   require before.books.daily_costs.is_empty() or not before.route.calls.is_empty()
   require before.books.period_ends.is_sorted()
 
-  claim (before.regrouped(change) catch _ { before }).ledger().total(kind)
-    == before.ledger().total(kind)
+  claim if before.regrouped(change) returns after {
+    after.books.ledger(after.route).total(kind) == before.books.ledger(before.route).total(kind)
+  }
 }

@@ -9,6 +9,7 @@ import server/row
 import server/verbs { Verbs }
 import ./access { Accountant, LockedShip }
 import ./api { Day, Name, Paging, Quota }
+import ./itinerary
 import ./records
 
 pub fn add_routes(edit router: http.Router<Text>) {
@@ -83,6 +84,14 @@ data Correction is Json { port: Name, arrived_on: Day, departed_on: Day }
   where @arrived_on <= @departed_on, "can't depart before it arrives"
 
 fn correct_call(accountant: Accountant, edit tx: Tx, ship_id: Int, id: Int, new: Correction) {
+  // Nothing is written if it would change the day on which a voyage ends.
+  claim before LockedShip.calls(_) {
+    last records.load_itinerary returned loaded
+      and loaded.position_of(id) is some(place)
+      and (not itinerary.ends_a_voyage(loaded.calls, place)
+        or loaded.calls[place].departed == new.departed_on.day_number())
+  }
+
   locked = accountant.lock_ship(edit tx, ship_id)
   route = records.load_itinerary(edit tx, locked.ship)
   at = error.found(route.position_of(id))
@@ -106,6 +115,13 @@ fn correct_call(accountant: Accountant, edit tx: Tx, ship_id: Int, id: Int, new:
 }
 
 fn void_call(accountant: Accountant, edit tx: Tx, ship_id: Int, id: Int) {
+  // Nothing is written if a voyage ends with the call.
+  claim before LockedShip.calls(_) {
+    last records.load_itinerary returned loaded
+      and loaded.position_of(id) is some(place)
+      and not itinerary.ends_a_voyage(loaded.calls, place)
+  }
+
   locked = accountant.lock_ship(edit tx, ship_id)
   now = records.load_snapshot(edit tx, locked.ship)
   route = now.route

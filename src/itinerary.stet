@@ -4,6 +4,7 @@ import ./money { Amount }
 
 // A call has one voyage, so it can't be in two, or in none.
 pub data Call { id: Int, arrived: DayNumber, departed: DayNumber, voyage: Int }
+  where @arrived <= @departed
 
 // `loaded` and `discharged` are positions among the ship's calls.
 pub data Cargo { loaded: Size, discharged: Size, income: Amount }
@@ -64,7 +65,15 @@ pub fn Itinerary.position_of(self, call_id: Int) -> Int? {
 // A boundary call is the last of any voyage but the ship's latest. That voyage ends with its
 // departure.
 pub fn Itinerary.is_at_boundary(self, at: Int) -> Bool {
+  claim if 0 <= at < @calls.size { result == ends_a_voyage(@calls, at) }
+
   at + 1 < @calls.size and @calls[at].voyage != @calls[at + 1].voyage
+}
+
+// The ship has later calls, and none of them is in this call's voyage.
+pub spec fn ends_a_voyage(calls: [Call], at: Int) -> Bool {
+  at + 1 < calls.size
+    and every i, later in calls { i <= at or later.voyage != calls.get(at)?.voyage }
 }
 
 pub fn Itinerary.is_alone_in_voyage(self, at: Int) -> Bool {
@@ -95,9 +104,22 @@ pub fn Itinerary.voyage_for(self, at: Int, departed: DayNumber) -> Int? {
 
 // Whether the call at a position would keep its place with other dates.
 pub fn Itinerary.can_redate(self, at: Int, arrived: DayNumber, departed: DayNumber) -> Bool {
+  claim result == keeps_place(@calls, at, arrived, departed)
+
   call = Call { ..@calls[at], arrived, departed }
   (at == 0 or @calls[at - 1].precedes(call))
     and (at + 1 == @calls.size or call.precedes(@calls[at + 1]))
+}
+
+// With these dates a call overlaps neither neighbour, and is still listed between them.
+spec fn keeps_place(calls: [Call], at: Int, arrived: Int, departed: Int) -> Bool {
+  id = calls.get(at)?.id else 0
+  (if calls.get(at - 1) is some(left) {
+    left.departed <= arrived and (left.arrived < departed or left.id < id)
+  })
+    and (if calls.get(at + 1) is some(right) {
+      departed <= right.arrived and (arrived < right.departed or id < right.id)
+    })
 }
 
 // Calls that begin and end on the same day are in the order that they were recorded.
@@ -170,6 +192,59 @@ pub fn Itinerary.regrouped(self, change: Change) -> Itinerary fails Refusal {
     if is_fair(change, @calls, at) { succeeds or fails :separates_cargo }
   }
 
+  // A correction or a void is of the call between its two voyages, and touches no other. Each cargo
+  // keeps its calls and its income.
+  claim if succeeds and change.kind is :correct_call(id, arrived, departed) {
+    result.cargoes == @cargoes and result.calls.size == @calls.size and any at in 0..@calls.size {
+      @calls[at].id == id and meet_at(@calls, at + 1, change) and every i, call in @calls {
+        result.calls[i] == if i == at { Call { ..call, arrived, departed } } else { call }
+      }
+    }
+  }
+
+  claim if succeeds and change.kind is :void_call(id) {
+    @boundary_for(change) returns after
+      and @calls[after - 1].id == id
+      and meet_at(@calls, after, change)
+      and not @has_cargo_at(after - 1)
+      and result.calls == @calls[..after - 1] + @calls[after..]
+  }
+
+  claim if succeeds {
+    result.cargoes.size == @cargoes.size and every i, cargo in @cargoes {
+      result.cargoes[i].income == cargo.income
+        and result.calls[result.cargoes[i].loaded].id == @calls[cargo.loaded].id
+        and result.calls[result.cargoes[i].discharged].id == @calls[cargo.discharged].id
+    }
+  }
+
+  // Neither leaves a voyage without a call.
+  claim if succeeds and not regroups_calls(change) {
+    every call in @calls {
+      any kept in result.calls { kept.voyage == call.voyage }
+    }
+  }
+
+  // Any other departure that keeps a boundary call between its neighbours is accepted.
+  claim every at in 0..@calls.size {
+    if change.kind is :correct_call(id, arrived, departed)
+        and is_only_call(@calls, at, id)
+        and meet_at(@calls, at + 1, change) {
+      succeeds == (keeps_place(@calls, at, arrived, departed) and departed != @calls[at].departed)
+    }
+  }
+
+  // So is the void of one that has no cargo, and isn't its voyage's first.
+  claim every at in 1..@calls.size {
+    if change.kind is :void_call(id)
+        and is_only_call(@calls, at, id)
+        and meet_at(@calls, at + 1, change) {
+      succeeds
+        == (@calls[at - 1].voyage == change.voyage
+          and every cargo in @cargoes { cargo.discharged != at })
+    }
+  }
+
   boundary = @boundary_for(change)
   if change.kind is :correct_call(_, arrived, departed) {
     return @redated(boundary - 1, arrived, departed)
@@ -219,7 +294,7 @@ fn Itinerary.without(self, at: Int) -> Itinerary fails Refusal {
 }
 
 // Where a call is once another has been taken out.
-pub fn position_without(position: Size, gone: Int) -> Size {
+pub fn position_without(position: Size, gone: Size) -> Size {
   if position > gone { position - 1 } else { position }
 }
 

@@ -43,7 +43,10 @@ pub fn Review.of(change: Change, before: Snapshot, after: Snapshot) -> Review {
   }
 
   claim every effect in result.voyages {
-    effect.shows(after.ledger().since(before.ledger()), before.books.open_period())
+    effect.shows(
+      after.books.ledger(after.route).since(before.books.ledger(before.route)),
+      before.books.open_period(),
+    )
   }
 
   (old_ledger, new_ledger) = (before.ledger(), after.ledger())
