@@ -1,16 +1,7 @@
 # Notes
 
 ## Open questions about the spec
-Each has the answer that the program gives today.
-
-- **Does the controller's review come before a regrouping counts, or after?** Before. An accountant proposes a regrouping, and nothing moves until a controller approves it.
-- **Whose are the days at sea between two voyages?** The later voyage's, as in discharge-to-discharge accounting. A voyage runs from the day after the previous one's last departure through its own last departure.
-- **Whose are the days before a ship's first call, and after its last?** The first voyage's and the last one's, so that no cost is left without a voyage.
-- **What is a period, and who closes it?** A controller closes one ship's books through any past day. The spec doesn't say that periods are months, or that the whole fleet closes together.
-- **Which period does a cargo's income fall in, if it's at sea when a period ends?** All of it falls in the period in which the ship leaves the discharge port. It isn't spread over the days.
-- **Is the admin trusted with the books?** In effect, yes. An admin sees every token that they hand out, so they could propose as an accountant and approve as a controller, under those people's ids. Stopping that needs a sign-in whose secret only the user knows.
-- **Can a cargo be recorded while it's still aboard?** Only once both of its calls are. The discharge call may be recorded ahead with its expected dates, and corrected later. A cargo has one loading and one discharge, so each parcel for another port is a cargo of its own.
-- **Is there more than one currency, or more than one shipowner?** No. Amounts are in the one currency of the books, and everyone who is signed in may read every ship.
+- **After a regrouping, which calls count as "voided from the latest voyage"?** Today, those that were voided from the voyage that now has the latest call, by its id. So a split of that voyage ends the refusal to start a voyage, as does a join into the one before it, and a moved boundary doesn't.
 
 ## Rules that must always hold
 1. Every port call belongs to exactly one voyage, and a voyage is an unbroken run of calls.
@@ -23,6 +14,13 @@ Each has the answer that the program gives today.
 8. Any dates that keep a call between its neighbours can be reached, directly or by one approval.
 
 ## Other rules
+- The days at sea between two voyages are the later one's. A voyage runs from the day after the previous one's last departure through its own last departure. The days before a ship's first call are its first voyage's, and those after its last call are its last voyage's.
+- A controller closes one ship's books through any past day. Periods needn't be months, and the fleet doesn't close together.
+- All of a cargo's income falls in the period in which the ship leaves the discharge port.
+- A cargo can be recorded once both of its calls are, and the discharge call may have its expected dates. It has one loading and one discharge, so each parcel for another port is a cargo of its own.
+- There's one currency and one shipowner, and everyone who is signed in may read every ship.
+- Ships' names are compared exactly, so "Petrel" and "petrel" are two ships.
+- An accountant records and voids entries alone, and corrects or voids any call that's not at a boundary. Where that touches a closed period, it shows as an adjustment.
 - A port charge falls in the period in which the ship leaves that call, whenever it's recorded.
 - A daily cost's running total is rounded toward zero each day, so its odd cents fall on fixed days. A negative amount is a credit, and cancels an equal cost for the same days exactly.
 - A ship needs a call before it can have a daily cost.
@@ -31,9 +29,9 @@ Each has the answer that the program gives today.
 - A boundary call is the last call of any voyage but the ship's latest. Voiding it or changing its departure gets `needs_regrouping`, after `call_in_use` and `calls_overlap`. Its port and its arrival can be corrected directly.
 - An accountant proposes a boundary call's new dates as a `correct_call`, or its voiding as a `void_call`. The review is of the call's voyage and the next, which both keep their ids. An approved correction gives the call both of the proposed dates, and leaves its port alone.
 - Such a proposal is refused with the first of these that fits: `not_at_boundary` for any other id, `calls_overlap` or `call_in_use` as a direct edit would be, `same_boundary` for an unchanged departure, or `empty_voyage` for voiding a voyage's only call. A pending one is blocked for the same reasons, and by `not_at_boundary` while its call doesn't lie between the same two voyages.
-- Only a ship's latest call can start a voyage. A forgotten call goes to the voyage that already had the day of its departure.
+- Only a ship's latest call can start a voyage. A new call that starts none goes to the voyage that has its day of departure, or if it follows calls that left on that same day, to the voyage of the last of those.
 - A call can't start a voyage if it arrives on or before the departure of a call that was voided from the latest voyage. That gets `needs_regrouping`: record it plainly, and propose a split.
-- A voyage's only call can't be voided while the ship has another voyage: join them first. A ship that loses all its calls gets the same voyage back with the next one.
+- Voiding a voyage's only call gets `needs_regrouping` while the ship has another voyage: join them first. A ship that loses all its calls gets the same voyage back with the next one, whatever that call's dates and `starts_voyage`.
 - A call that's not at a boundary can be given any dates that keep it between its neighbours, and stays in its voyage. A call can't be voided while it has a charge or a cargo, or while it's the only call of a ship with daily costs. Voided rows stay in the database, and no route shows them.
 - In a split, the earlier part keeps the voyage's id. In a join, the earlier voyage's id is kept.
 - A voyage that has lost all its calls is still listed, last, if a closed period's own figures had it.

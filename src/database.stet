@@ -5,6 +5,7 @@ import server/idempotency_sql
 
 pub type Migrations {}
 
+// The message of some rules that have since been dropped. Their steps have run, so it can't change.
 const needs_regrouping: Literal = "That would regroup the ship's calls. Propose a regrouping first."
 
 // At startup the server runs any of these that it hasn't run before. To change a table, add a step

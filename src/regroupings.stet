@@ -1,4 +1,5 @@
-// An accountant proposes a regrouping, and a controller reviews it. Only an approval moves calls.
+// An accountant proposes a regrouping, and a controller reviews it. Only an approval moves calls
+// between voyages, or changes the day on which a voyage ends.
 import error
 import json { Json }
 import sql { Row }
