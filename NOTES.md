@@ -1,7 +1,7 @@
 # Notes
 
 ## Open questions about the spec
-- **After a regrouping, which calls count as "voided from the latest voyage"?** Today, those that were voided from the voyage that now has the latest call, by its id. So a split of that voyage ends the refusal to start a voyage, as does a join into the one before it, and a moved boundary doesn't.
+None.
 
 ## Rules that must always hold
 1. Every port call belongs to exactly one voyage, and a voyage is an unbroken run of calls.
@@ -12,15 +12,24 @@
 6. No regrouping counts until a controller has approved it, and what takes effect is what that controller was shown. Once a voyage has a next one, its last day changes only by such an approval, and no call changes voyage without one. A call is known by its id.
 7. An approved correction or void changes none of the ship's totals, and overwrites no closed report.
 8. Any dates that keep a call between its neighbours can be reached, directly or by one approval.
+9. Every cent of a cargo's income is filed once, in the voyage that carries it. Earned by days, any run of its days has its share to within a cent.
+10. No voyage ends while one of its cargoes is aboard.
+11. No report has the last day's income of a cargo that was aboard at that closing.
 
 ## Other rules
 - The days at sea between two voyages are the later one's. A voyage runs from the day after the previous one's last departure through its own last departure. The days before a ship's first call are its first voyage's, and those after its last call are its last voyage's.
 - A controller closes one ship's books through any past day. Periods needn't be months, and the fleet doesn't close together.
-- All of a cargo's income falls in the period in which the ship leaves the discharge port.
-- A cargo can be recorded once both of its calls are, and the discharge call may have its expected dates. It has one loading and one discharge, so each parcel for another port is a cargo of its own.
+- A cargo has either a discharge call, which may have its expected dates, or an expected day of discharge. One with no discharge call is *aboard*. It has one loading and one discharge, so each parcel for another port is a cargo of its own.
+- A cargo's days run from its load call's arrival through its discharge call's departure. While it's aboard, its last day is the later of its expected day and its load call's departure. The days follow any correction to the cargo or its calls.
+- `on_discharge` earns all of a cargo's income on its last day, and is the default, also for cargoes from before there was a choice. `by_days` divides it over all the days, rounded as a daily cost is. Each day's income is in that day's period, and in the load call's voyage even if another bears that day's costs.
+- A cargo that's aboard has its load call in the ship's latest voyage. Recording or correcting it otherwise gets `separates_cargo`. So does a call with `starts_voyage`, after its other refusals, and a split or a moved boundary that would end that voyage. A pending one is blocked until the cargo allows it.
+- Closing a period through the last day of a cargo that's aboard, or later, gets `cargo_overdue`, after a closing's other refusals.
+- A correction replaces the whole cargo, so one that leaves out `earning` makes it `on_discharge`. It's refused as a new cargo would be, except at the quota, and after the 404 for a cargo that's voided or another ship's. The id stays, `recorded_by` becomes the sender, and the earlier version isn't kept.
+- A null `discharge_call_id` or `expected_discharge_on` counts as absent. A null `earning` gets 400, as does an empty `?aboard=` or `?on=`.
+- A list of cargoes goes by the books as they now stand. So `earned` through a closed period's last day includes its adjustments, and `?aboard=true` means aboard now, whatever `on` is.
 - There's one currency and one shipowner, and everyone who is signed in may read every ship.
 - Ships' names are compared exactly, so "Petrel" and "petrel" are two ships.
-- An accountant records and voids entries alone, and corrects or voids any call that's not at a boundary. Where that touches a closed period, it shows as an adjustment.
+- An accountant records and voids entries alone, corrects cargoes, and corrects or voids any call that's not at a boundary. Where that touches a closed period, it shows as an adjustment.
 - A port charge falls in the period in which the ship leaves that call, whenever it's recorded.
 - A daily cost's running total is rounded toward zero each day, so its odd cents fall on fixed days. A negative amount is a credit, and cancels an equal cost for the same days exactly.
 - A ship needs a call before it can have a daily cost.
@@ -30,7 +39,7 @@
 - An accountant proposes a boundary call's new dates as a `correct_call`, or its voiding as a `void_call`. The review is of the call's voyage and the next, which both keep their ids. An approved correction gives the call both of the proposed dates, and leaves its port alone.
 - Such a proposal is refused with the first of these that fits: `not_at_boundary` for any other id, `calls_overlap` or `call_in_use` as a direct edit would be, `same_boundary` for an unchanged departure, or `empty_voyage` for voiding a voyage's only call. A pending one is blocked for the same reasons, and by `not_at_boundary` while its call doesn't lie between the same two voyages.
 - Only a ship's latest call can start a voyage. A new call that starts none goes to the voyage that has its day of departure, or if it follows calls that left on that same day, to the voyage of the last of those.
-- A call can't start a voyage if it arrives on or before the departure of a call that was voided from the latest voyage. That gets `needs_regrouping`: record it plainly, and propose a split.
+- A call can't start a voyage if it arrives on or before the departure of a call that was voided from the latest voyage. That gets `needs_regrouping`: record it plainly, and propose a split. That voyage is known by its id, so a split of it ends the refusal, as does a join into the one before it, and a moved boundary doesn't.
 - Voiding a voyage's only call gets `needs_regrouping` while the ship has another voyage: join them first. A ship that loses all its calls gets the same voyage back with the next one, whatever that call's dates and `starts_voyage`.
 - A call that's not at a boundary can be given any dates that keep it between its neighbours, and stays in its voyage. A call can't be voided while it has a charge or a cargo, or while it's the only call of a ship with daily costs. Voided rows stay in the database, and no route shows them.
 - In a split, the earlier part keeps the voyage's id. In a join, the earlier voyage's id is kept.
