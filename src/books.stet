@@ -1,7 +1,7 @@
 // Files each of a ship's entries under its voyage and period. No total is stored or carried over
 // from one grouping to the next: a ledger is always worked out from the entries.
 import time { DayNumber }
-import ./daily { DailyCost }
+import ./daily { Accrual }
 import ./itinerary { Cargo, Change, Itinerary, Refusal }
 import ./ledger { Account, Kind, Ledger }
 import ./money { Money }
@@ -10,7 +10,7 @@ import ./money { Money }
 pub data Charge { call: Size, amount: Money }
 
 // `period_ends` has the last day of each closed period, in order.
-pub data Books { charges: List<Charge>, daily_costs: List<DailyCost>, period_ends: List<DayNumber> }
+pub data Books { charges: List<Charge>, daily_costs: List<Accrual>, period_ends: List<DayNumber> }
 
 const start_of_time: DayNumber = -719_528  // 0000-01-01
 const end_of_time: DayNumber = 2_932_896   // 9999-12-31, the last day that there is

@@ -19,7 +19,7 @@ fn Ledger.at(self, voyage: Int, period: Int, kind: Kind) -> Money {
 test "charges follow their calls, income its cargo, and daily costs the days" {
   books = Books {
     charges: [Charge { call: 0, amount: 5 }, Charge { call: 1, amount: 7 }],
-    daily_costs: [DailyCost { first_day: 1, last_day: 40, amount: 400 }],
+    daily_costs: [Accrual { first_day: 1, last_day: 40, amount: 400 }],
     period_ends: [],
   }
 
@@ -37,7 +37,7 @@ test "charges follow their calls, income its cargo, and daily costs the days" {
 test "a period's last day is inside it" {
   books = Books {
     charges: [Charge { call: 1, amount: 7 }],
-    daily_costs: [DailyCost { first_day: 1, last_day: 40, amount: 400 }],
+    daily_costs: [Accrual { first_day: 1, last_day: 40, amount: 400 }],
     period_ends: [20, 29],
   }
 

@@ -5,7 +5,7 @@ import server/db { Tx }
 import server/row
 import ./access { LockedShip, ReportedLines, Ship }
 import ./books { Books, Charge, Snapshot }
-import ./daily { DailyCost }
+import ./daily { Accrual }
 import ./itinerary { Call, Cargo, Itinerary }
 import ./ledger { Account, Kind, Ledger }
 import ./money { Amount, Money }
@@ -53,7 +53,7 @@ pub fn load_books(edit tx: Tx, ship: Ship, route: Itinerary) -> Books {
       call: positions[charge.call_id],
       amount: charge.amount,
     }),
-    daily_costs: costs.map(cost => DailyCost {
+    daily_costs: costs.map(cost => Accrual {
       first_day: cost.first_day.day_number(),
       last_day: cost.last_day.day_number(),
       amount: cost.amount,
