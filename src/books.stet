@@ -31,11 +31,6 @@ fn voyage_on(route: Itinerary, day: DayNumber) -> Int {
   route.calls[min(at, route.calls.size - 1)].voyage
 }
 
-// What happens at a call falls in the period in which the ship leaves it.
-fn Books.account_at(self, route: Itinerary, call: Size, kind: Kind) -> Account {
-  Account { voyage: route.calls[call].voyage, period: @period_on(route.calls[call].departed), kind }
-}
-
 pub fn Books.ledger(self, route: Itinerary) -> Ledger {
   require @charges.all(charge => charge.call < route.calls.size)
   require @daily_costs.is_empty() or not route.calls.is_empty()
@@ -46,8 +41,8 @@ pub fn Books.ledger(self, route: Itinerary) -> Ledger {
   claim result.total(:cargo_income) == route.cargoes.sum(cargo => cargo.income.units)
   claim result.total(:daily_costs) == @daily_costs.sum(cost => cost.amount.units)
 
-  // An account has the charges of its own calls, the income of the cargoes that they discharge, and
-  // the cost of each of its own days.
+  // An account has the charges of its own calls, what the cargoes that its voyage loaded have
+  // earned in its period, and the cost of each of its own days.
   claim every account: Account {
     result.balance(account).units
       == @charged(route, @charges, account)
@@ -70,8 +65,16 @@ fn Books.file_charges(self, route: Itinerary, edit filed: Ledger) {
       == (old filed).balance(account).units + @charged(route, @charges, account)
   }
 
+  // A charge falls in the period in which the ship leaves its call.
   for charge in @charges {
-    filed.post(@account_at(route, charge.call, :port_charges), charge.amount)
+    call = route.calls[charge.call]
+    account = Account {
+      voyage: call.voyage,
+      period: @period_on(call.departed),
+      kind: :port_charges,
+    }
+
+    filed.post(account, charge.amount)
   }
 }
 
@@ -84,7 +87,17 @@ fn Books.file_income(self, route: Itinerary, edit filed: Ledger) {
   }
 
   for cargo in route.cargoes {
-    filed.post(@account_at(route, cargo.discharged, :cargo_income), cargo.income)
+    @file_freight(route.freight(cargo), route.calls[cargo.loaded].voyage, edit filed)
+  }
+}
+
+// Files under one voyage what a cargo earns in each period that its days reach.
+fn Books.file_freight(self, freight: Accrual, voyage: Int, edit filed: Ledger) {
+  var done: Money = 0
+  for period in @period_on(freight.first_day)..@period_on(freight.last_day) + 1 {
+    accrued = freight.accrued(@period_ends.get(period - 1) else end_of_time)
+    filed.post(Account { voyage, period, kind: :cargo_income }, accrued - done)
+    done = accrued
   }
 }
 
@@ -221,10 +234,17 @@ spec fn Books.charged(self, route: Itinerary, charges: [Charge], account: Accoun
   )
 }
 
+// A period has the days after the end of the one before it, through its own end.
+spec fn Books.end_of(self, period: Int) -> Int {
+  if period < 1 { start_of_time - 1 } else { @period_ends.get(period - 1) else end_of_time }
+}
+
 spec fn Books.earned(self, route: Itinerary, cargoes: [Cargo], account: Account) -> Int {
   cargoes.sum(
-    cargo => if account.kind == :cargo_income and @is_call_of(route, cargo.discharged, account) {
-      cargo.income.units
+    cargo => if account.kind == :cargo_income
+        and route.calls.get(cargo.loaded)?.voyage == account.voyage {
+      route.earned_by(cargo, @end_of(account.period))
+        - route.earned_by(cargo, @end_of(account.period - 1))
     } else {
       0
     }

@@ -1,7 +1,7 @@
-import ./itinerary { Call }
+import ./itinerary { Call, Earning }
 
 // Calls that end on days 10, 20 and 30, with a cargo from the second to the third.
-fn three_calls(voyages: [Int]) -> Itinerary {
+fn three_calls(voyages: [Int], earning: Earning = :on_discharge) -> Itinerary {
   calls = List.filled_by(3, at => Call {
     id: at,
     arrived: 10 * at + 8,
@@ -9,7 +9,8 @@ fn three_calls(voyages: [Int]) -> Itinerary {
     voyage: voyages[at],
   })
 
-  Itinerary.of(calls, [Cargo { loaded: 1, discharged: 2, income: 900 }]) else panic("it's valid")
+  Itinerary.of(calls, [Cargo { loaded: 1, discharged: 2, income: 900, earning }])
+    else panic("it's valid")
 }
 
 fn Ledger.at(self, voyage: Int, period: Int, kind: Kind) -> Money {
@@ -44,4 +45,14 @@ test "a period's last day is inside it" {
   filed = books.ledger(three_calls([1, 2, 2]))
   expect filed.at(2, 1, :port_charges) == 7 and filed.at(2, 3, :cargo_income) == 900
   expect [1, 2, 3].map(period => filed.at(2, period, :daily_costs).units) == [100_00, 90_00, 110_00]
+}
+
+test "income that's earned by days is in each day's period, and all in the cargo's voyage" {
+  // The cargo has the 13 days from day 18. The second period is just its first day, and the fourth
+  // just its last.
+  books = Books { charges: [], daily_costs: [], period_ends: [17, 18, 29, 30] }
+  filed = books.ledger(three_calls([1, 2, 2], :by_days))
+  expect [1, 2, 3, 4, 5].map(period => filed.at(2, period, :cargo_income).units)
+    == [0, 69_23, 761_53, 69_24, 0]
+  expect filed.balances.all((account, _) => account.voyage == 2)
 }

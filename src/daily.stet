@@ -1,4 +1,4 @@
-// Amounts that run up by the day, such as crew, hire and insurance.
+// Amounts that run up by the day, such as crew, hire and freight.
 import time { DayNumber }
 import ./money { Amount, Money }
 

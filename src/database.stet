@@ -394,5 +394,10 @@ pub Migrations is db.Schema {
                 else kind = 'void_call' end)
         """,
     ),
+    // An older build would close a period without the income that's earned by days.
+    db.step(
+      "add_cargo_earning",
+      "alter table cargo add column earning text not null default 'on_discharge'",
+    ).block_rollback(),
   ]
 }

@@ -10,6 +10,7 @@ import server/row
 import server/verbs { Verbs }
 import ./access { Accountant }
 import ./api { Added, Day, Paging, Quota, Remark }
+import ./itinerary { Earning }
 import ./money { Amount }
 import ./records
 
@@ -131,6 +132,7 @@ data NewCargo is Json {
   discharge_call_id: Int,
   description: Remark,
   income: Amount,
+  earning: Earning = :on_discharge,
 }
 
 data CargoView is Json, Row {
@@ -139,6 +141,7 @@ data CargoView is Json, Row {
   discharge_call_id: Int,
   description: Text,
   income: Amount,
+  earning: Earning,
   recorded_by: Int,
 }
 
@@ -165,9 +168,9 @@ fn add_cargo(accountant: Accountant, edit tx: Tx, ship_id: Int, new: NewCargo) -
 
   Created(row.required(tx.execute_one<Added>("""
     insert into {locked.cargoes()}
-      (ship_id, load_call_id, discharge_call_id, description, income, recorded_by)
+      (ship_id, load_call_id, discharge_call_id, description, income, earning, recorded_by)
     values ({ship_id}, {new.load_call_id}, {new.discharge_call_id}, {new.description}, {new.income},
-      {locked.by})
+      {new.earning}, {locked.by})
     returning id
     """)))
 }

@@ -1,13 +1,19 @@
 // A ship's port calls and cargoes, and how the calls are grouped into voyages.
+import json { Json }
+import sql { Row }
 import time { DayNumber }
+import ./daily { Accrual }
 import ./money { Amount }
 
 // A call has one voyage, so it can't be in two, or in none.
 pub data Call { id: Int, arrived: DayNumber, departed: DayNumber, voyage: Int }
   where @arrived <= @departed
 
+pub type Earning = on_discharge | by_days
+pub Earning is Json, Row
+
 // `loaded` and `discharged` are positions among the ship's calls.
-pub data Cargo { loaded: Size, discharged: Size, income: Amount }
+pub data Cargo { loaded: Size, discharged: Size, income: Amount, earning: Earning }
 
 // The calls are in the order that the ship made them.
 pub type Itinerary { pub readonly calls: List<Call>, pub readonly cargoes: List<Cargo> }
@@ -83,6 +89,26 @@ pub fn Itinerary.is_alone_in_voyage(self, at: Int) -> Bool {
 
 pub fn Itinerary.has_cargo_at(self, at: Int) -> Bool {
   @cargoes.any(cargo => cargo.loaded == at or cargo.discharged == at)
+}
+
+// Returns a cargo's income, with the days that earn it.
+pub fn Itinerary.freight(self, cargo: Cargo) -> Accrual {
+  last_day = @calls[cargo.discharged].departed
+  first_day = match cargo.earning {
+    :on_discharge => last_day
+    :by_days => @calls[cargo.loaded].arrived
+  }
+
+  Accrual { first_day, last_day, amount: cargo.income }
+}
+
+// What a cargo has earned by the end of a day, in cents, for claims.
+pub spec fn Itinerary.earned_by(self, cargo: Cargo, day: Int) -> Int {
+  first = @calls.get(cargo.loaded)?.arrived else 0
+  last = @calls.get(cargo.discharged)?.departed else 0
+  if day >= last { return cargo.income.units }
+  if day < first or cargo.earning == :on_discharge { return 0 }
+  cargo.income.units * (day - first + 1) / (last - first + 1)
 }
 
 // Returns the position that a new call would take, or none if the ship was in another port then. It
@@ -193,7 +219,7 @@ pub fn Itinerary.regrouped(self, change: Change) -> Itinerary fails Refusal {
   }
 
   // A correction or a void is of the call between its two voyages, and touches no other. Each cargo
-  // keeps its calls and its income.
+  // keeps its calls, its income and its way of earning it.
   claim if succeeds and change.kind is :correct_call(id, arrived, departed) {
     result.cargoes == @cargoes and result.calls.size == @calls.size and any at in 0..@calls.size {
       @calls[at].id == id and meet_at(@calls, at + 1, change) and every i, call in @calls {
@@ -213,6 +239,7 @@ pub fn Itinerary.regrouped(self, change: Change) -> Itinerary fails Refusal {
   claim if succeeds {
     result.cargoes.size == @cargoes.size and every i, cargo in @cargoes {
       result.cargoes[i].income == cargo.income
+        and result.cargoes[i].earning == cargo.earning
         and result.calls[result.cargoes[i].loaded].id == @calls[cargo.loaded].id
         and result.calls[result.cargoes[i].discharged].id == @calls[cargo.discharged].id
     }

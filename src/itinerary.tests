@@ -11,6 +11,7 @@ fn try_itinerary(voyages: [Int], cargoes: [(Size, Size)] = []) -> Itinerary? {
     loaded,
     discharged,
     income: 1,
+    earning: :on_discharge,
   }))
 }
 

@@ -1264,6 +1264,40 @@ test "the database itself refuses to move a voyage's last day, except as that's 
   })
 }
 
+// ## Earning by days
+
+// A cargo's body. `discharge` has the fields that say where it's discharged.
+fn soy(loaded: Int, discharge: Str, earning: Str = "by_days", income: Money = 900_000) -> Text {
+  "\{\"load_call_id\":{loaded},{discharge},\"description\":\"Soy\","
+    + "\"income\":{income},\"earning\":\"{earning}\"}"
+}
+
+fn at_call(id: Int) -> Text { "\"discharge_call_id\":{id}" }
+
+// The cargo income among the figures at a path.
+fn income_at(reply: Reply, path: Str) -> Money {
+  json.decode<Figures>(reply.json_at(path)).cargo_income
+}
+
+test "a day's income is in the cargo's voyage, though another bears that day's costs" {
+  (income, january, later): (Money, Money, Money) =
+    each((100, 33.33, 66.67), (-100, -33.33, -66.67))
+  with_server(() => {
+    office = open_office(2026)
+    _ = office.call("Santos", "01-29", "01-31")
+    _ = office.call("Lisbon", "01-31", "02-01", starts_voyage: true)
+    _ = office.call("Vigo", "02-02", "02-02")
+    expect office.post("/cargoes", soy(2, at_call(3), income: income)).status() == 201
+    expect office.get("/cargoes").text_at("items.0.earning") == "by_days"
+
+    _ = office.close("01-31")
+    report = office.get("/periods/1")
+    expect report.int_at("voyages.size") == 1 and report.int_at("voyages.0.voyage_id") == 2
+    expect income_at(report, "voyages.0.figures") == january
+    expect income_at(office.get("/voyages"), "voyages.1.open_period") == later
+  })
+}
+
 // ## Roles and ships
 
 // A request for each write to a ship's books, with the role that may send it. They all work in this
@@ -1446,6 +1480,28 @@ test "an upgrade ends a token that was stored for the first admin, and no other"
   })
 }
 
+test "a cargo from before an upgrade earns on discharge" {
+  // January was closed with no income.
+  rows: Sql = """
+    insert into ship (name) values ('Petrel');
+    insert into voyage (ship_id, is_first) values (1, true);
+    insert into port_call (ship_id, voyage_id, port, arrived_on, departed_on) values
+      (1, 1, 'Santos', '2026-01-05', '2026-01-07'), (1, 1, 'Lisbon', '2026-02-21', '2026-02-23');
+    insert into cargo (ship_id, load_call_id, discharge_call_id, description, income, recorded_by)
+      values (1, 1, 2, 'Soy', 900000, 1);
+    insert into closed_period (ship_id, number, ends_on, closed_by, line_count)
+      values (1, 1, '2026-01-31', 1, 0)
+    """
+  test_db.run(main, database.Migrations.steps[..41], inserts: [rows], () => {
+    (ann, cal) = (add_account("ann", "accountant"), add_account("cal", "controller"))
+    office = Office { ann, cal, ship: "/ships/1", year: 2026 }
+    expect office.get("/cargoes").text_at("items.0.earning") == "on_discharge"
+    stored = office.get("/voyages")
+    expect stored.int_at("voyages.0.closed_periods.size") == 0
+    expect income_at(stored, "voyages.0.open_period") == 900_000
+  })
+}
+
 // ## Against the model
 
 fn day_text(day: Int) -> Text {
@@ -1533,9 +1589,13 @@ fn enter_at_random(office: Office, edit plain: Model, edit rng: random.Rng) {
     else => {
       to = at + 1 + rng.below(2)
       fits = plain.stops[at].voyage == plain.stops[to].voyage
-      reply = office.cargo(plain.stops[at].id, plain.stops[to].id, Money.units(cents))
-      expect reply.status() == if fits { 201 } else { 409 }
-      if fits { plain.loads.push(Load { from: at, to, income: cents }) }
+      is_by_days = rng.below(3) > 0
+      earning: Str = if is_by_days { "by_days" } else { "on_discharge" }
+      body = soy(plain.stops[at].id, at_call(plain.stops[to].id), earning, Money.units(cents))
+      expect office.post("/cargoes", body).status() == if fits { 201 } else { 409 }
+      if fits {
+        plain.loads.push(Load { from: at, to, income: cents, is_by_days })
+      }
     }
   }
 }

@@ -4,7 +4,7 @@
 pub const days = 59
 
 pub data Stop { id: Int, arrived: Int, departed: Int, voyage: Int, charges: Int = 0 }
-pub data Load { from: Int, to: Int, income: Int }
+pub data Load { from: Int, to: Int, income: Int, is_by_days: Bool }
 pub data Running { first: Int, last: Int, cents: Int }
 
 pub data Model {
@@ -17,21 +17,39 @@ pub data Model {
 
 fn Model.period_of(self, day: Int) -> Int { 1 + @period_ends.count(end => end < day) }
 
+// Each day gets an equal share, and carries its odd fraction of a cent on to the next.
+fn Running.shares(self) -> List<(Int, Int)> {
+  var shares = List<(Int, Int)>(), carried = 0
+  for day in @first..=@last {
+    shares.push((day, (@cents + carried) / (@last - @first + 1)))
+    carried = (@cents + carried) % (@last - @first + 1)
+  }
+
+  shares
+}
+
+// Each day on which a cargo earns, with what it earns then.
+fn Model.earnings(self, load: Load) -> List<(Int, Int)> {
+  last = @stops[load.to].departed
+  if not load.is_by_days { return [(last, load.income)] }
+  Running { first: @stops[load.from].arrived, last, cents: load.income }.shares()
+}
+
 // Returns the cargo income, port charges and daily costs of a voyage in a period.
 pub fn Model.figures(self, voyage: Int, period: Int) -> [Int; 3] {
   var sums = [0, 0, 0]
-  for at, stop in @stops {
-    if stop.voyage != voyage or @period_of(stop.departed) != period { continue }
-    sums[0] += @loads.filter(load => load.to == at).sum(load => load.income)
-    sums[1] += stop.charges
+  for load in @loads.filter(load => @stops[load.from].voyage == voyage) {
+    for (day, share) in @earnings(load) {
+      if @period_of(day) == period { sums[0] += share }
+    }
+  }
+
+  for stop in @stops {
+    if stop.voyage == voyage and @period_of(stop.departed) == period { sums[1] += stop.charges }
   }
 
   for cost in @running {
-    // Each day gets an equal share, and carries its odd fraction of a cent on to the next.
-    var carried = 0
-    for day in cost.first..=cost.last {
-      share = (cost.cents + carried) / (cost.last - cost.first + 1)
-      carried = (cost.cents + carried) % (cost.last - cost.first + 1)
+    for (day, share) in cost.shares() {
       bound_for = @stops.find_where(stop => stop.departed >= day) else (@stops.size - 1)
       if @stops[bound_for].voyage == voyage and @period_of(day) == period { sums[2] += share }
     }

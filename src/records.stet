@@ -6,12 +6,12 @@ import server/row
 import ./access { LockedShip, ReportedLines, Ship }
 import ./books { Books, Charge, Snapshot }
 import ./daily { Accrual }
-import ./itinerary { Call, Cargo, Itinerary }
+import ./itinerary { Call, Cargo, Earning, Itinerary }
 import ./ledger { Account, Kind, Ledger }
 import ./money { Amount, Money }
 
 data CallRow is Row { id: Int, arrived_on: Date, departed_on: Date, voyage_id: Int }
-data CargoRow is Row { load_call_id: Int, discharge_call_id: Int, income: Amount }
+data CargoRow is Row { load_call_id: Int, discharge_call_id: Int, income: Amount, earning: Earning }
 
 pub fn load_itinerary(edit tx: Tx, ship: Ship) -> Itinerary {
   calls = tx.all<CallRow>("""
@@ -26,11 +26,14 @@ pub fn load_itinerary(edit tx: Tx, ship: Ship) -> Itinerary {
     })
 
   positions = positions_by_id(calls)
-  cargoes = tx.all<CargoRow>("select load_call_id, discharge_call_id, income from {ship.cargoes()}")
+  cargoes = tx.all<CargoRow>(
+    "select load_call_id, discharge_call_id, income, earning from {ship.cargoes()}"
+  )
     .map(cargo => Cargo {
       loaded: positions[cargo.load_call_id],
       discharged: positions[cargo.discharge_call_id],
       income: cargo.income,
+      earning: cargo.earning,
     })
 
   Itinerary.of(calls, cargoes)
