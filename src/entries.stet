@@ -1,4 +1,4 @@
-// Accountants record port charges, daily costs and cargoes, and void those that were mistakes. No
+// Accountants record port charges, daily costs and cargoes, correct cargoes, and void mistakes. No
 // entry names a voyage or a period, so none has to be rewritten when those change.
 import error
 import json { Json }
@@ -10,7 +10,7 @@ import server/row
 import server/verbs { Verbs }
 import ./access { Accountant }
 import ./api { Added, Day, Paging, Quota, Remark }
-import ./itinerary { Earning }
+import ./itinerary { Earning, Itinerary }
 import ./money { Amount }
 import ./records
 
@@ -23,6 +23,7 @@ pub fn add_routes(edit router: http.Router<Text>) {
   router.change("DELETE /ships/:ship_id/daily-costs/:id", void_daily_cost)
   router.change("POST /ships/:ship_id/cargoes", add_cargo)
   router.query("GET /ships/:ship_id/cargoes", list_cargoes)
+  router.change("PUT /ships/:ship_id/cargoes/:id", correct_cargo)
   router.change("DELETE /ships/:ship_id/cargoes/:id", void_cargo)
 }
 
@@ -145,10 +146,8 @@ data CargoView is Json, Row {
   recorded_by: Int,
 }
 
-fn add_cargo(accountant: Accountant, edit tx: Tx, ship_id: Int, new: NewCargo) -> Created<Added> {
-  locked = accountant.lock_ship(edit tx, ship_id)
-  route = records.load_itinerary(edit tx, locked.ship)
-  Quota.cargoes.check_room(route.cargoes.size)
+// Refuses a cargo that doesn't fit the ship's calls.
+fn check_calls(route: Itinerary, new: NewCargo) {
   loaded = error.check_field("load_call_id", route.position_of(new.load_call_id), not_a_call)
   discharged =
     error.check_field("discharge_call_id", route.position_of(new.discharge_call_id), not_a_call)
@@ -165,6 +164,13 @@ fn add_cargo(accountant: Accountant, edit tx: Tx, ship_id: Int, new: NewCargo) -
       code: "separates_cargo",
     )
   }
+}
+
+fn add_cargo(accountant: Accountant, edit tx: Tx, ship_id: Int, new: NewCargo) -> Created<Added> {
+  locked = accountant.lock_ship(edit tx, ship_id)
+  route = records.load_itinerary(edit tx, locked.ship)
+  Quota.cargoes.check_room(route.cargoes.size)
+  check_calls(route, new)
 
   Created(row.required(tx.execute_one<Added>("""
     insert into {locked.cargoes()}
@@ -183,6 +189,20 @@ fn list_cargoes(
 ) -> Page<CargoView> {
   ship = access.find_ship(reader, edit tx, ship_id)
   tx.page<CargoView>(ship.cargoes(), "id", paging.page())
+}
+
+fn correct_cargo(accountant: Accountant, edit tx: Tx, ship_id: Int, id: Int, new: NewCargo) {
+  locked = accountant.lock_ship(edit tx, ship_id)
+  _ = error.found(tx.one<Int>("select id from {locked.ship.cargoes()} where id = {id}"))
+  check_calls(records.load_itinerary(edit tx, locked.ship), new)
+
+  tx.must_change("""
+    update {locked.cargoes()}
+    set load_call_id = {new.load_call_id}, discharge_call_id = {new.discharge_call_id},
+      description = {new.description}, income = {new.income}, earning = {new.earning},
+      recorded_by = {locked.by}
+    where id = {id}
+    """)
 }
 
 fn void_cargo(accountant: Accountant, edit tx: Tx, ship_id: Int, id: Int) {

@@ -1298,6 +1298,47 @@ test "a day's income is in the cargo's voyage, though another bears that day's c
   })
 }
 
+fn Office.correct_cargo(self, id: Int, body: Str) -> Reply {
+  @ann.put("{@ship}/cargoes/{id}", body)
+}
+
+test "a correction replaces a whole cargo but its id, and leaves the others alone" {
+  with_server(() => {
+    office = busy_office()
+    other = office.get("/cargoes").json_at("items.1")
+    bea = Office { ..office, ann: add_account("bea", "accountant") }
+    expect bea.correct_cargo(1, soy(5, at_call(6), income: 7)).status() == 204
+
+    listed = office.get("/cargoes")
+    expect listed.json_at("items.0")
+      == `{"id":1,"load_call_id":5,"discharge_call_id":6,"description":"Soy","income":7.00,`
+        + `"earning":"by_days","recorded_by":4}`
+    expect listed.int_at("items.size") == 3 and listed.json_at("items.1") == other
+    expect income_at(office.get("/voyages"), "voyages.1.total") == 3007
+
+    plain = `{"load_call_id":5,"discharge_call_id":6,"description":"Ore","income":7}`
+    expect office.correct_cargo(1, plain).status() == 204
+    expect office.get("/cargoes").text_at("items.0.earning") == "on_discharge"
+  })
+}
+
+test "a correction is refused as a new cargo is, once its cargo has been found" {
+  with_server(() => {
+    office = busy_office()
+    listed = office.get("/cargoes").body
+    expect is_refused(office.correct_cargo(1, soy(4, at_call(5))), "separates_cargo")
+    expect is_refused(office.correct_cargo(1, soy(2, at_call(2))), "discharge_not_after_loading")
+    expect office.correct_cargo(1, soy(9, at_call(2))).text_at("field") == "load_call_id"
+    expect office.correct_cargo(1, soy(1, at_call(9))).text_at("field") == "discharge_call_id"
+    expect office.get("/cargoes").body == listed
+
+    _ = office.void("/cargoes/1")
+    for id in [1, 9] {
+      expect office.correct_cargo(id, soy(4, at_call(5))).status() == 404
+    }
+  })
+}
+
 // ## Roles and ships
 
 // A request for each write to a ship's books, with the role that may send it. They all work in this
@@ -1328,6 +1369,7 @@ fn every_write(fingerprint: Str) -> List<(Text, Text, Text, Text)> {
       "/cargoes",
       `{"load_call_id":1,"discharge_call_id":2,"description":"Ore","income":1}`,
     ),
+    ("accountant", "PUT", "/cargoes/1", soy(1, at_call(2))),
     ("accountant", "DELETE", "/cargoes/1", ""),
   ]
 }
@@ -1480,7 +1522,7 @@ test "an upgrade ends a token that was stored for the first admin, and no other"
   })
 }
 
-test "a cargo from before an upgrade earns on discharge" {
+test "a cargo from before an upgrade earns on discharge, until it's corrected" {
   // January was closed with no income.
   rows: Sql = """
     insert into ship (name) values ('Petrel');
@@ -1499,6 +1541,12 @@ test "a cargo from before an upgrade earns on discharge" {
     stored = office.get("/voyages")
     expect stored.int_at("voyages.0.closed_periods.size") == 0
     expect income_at(stored, "voyages.0.open_period") == 900_000
+
+    expect office.correct_cargo(1, soy(1, at_call(2))).status() == 204
+    corrected = office.get("/voyages")
+    expect income_at(corrected, "voyages.0.closed_periods.0.reported") == 0
+    expect income_at(corrected, "voyages.0.closed_periods.0.adjustment") == 486_000
+    expect income_at(corrected, "voyages.0.open_period") == 414_000
   })
 }
 
