@@ -9,7 +9,7 @@ fn three_calls(voyages: [Int], earning: Earning = :on_discharge) -> Itinerary {
     voyage: voyages[at],
   })
 
-  Itinerary.of(calls, [Cargo { loaded: 1, discharged: 2, income: 900, earning }])
+  Itinerary.of(calls, [Cargo { loaded: 1, discharge: :at(2), income: 900, earning }])
     else panic("it's valid")
 }
 

@@ -44,6 +44,13 @@ fn add_call(accountant: Accountant, edit tx: Tx, ship_id: Int, new: NewCall) -> 
       fail needs_regrouping("The latest voyage had a call then, or later. Propose a split.")
     }
 
+    if route.cargoes.any(cargo => cargo.is_aboard()) {
+      fail error.conflict(
+        "The latest voyage still has a cargo aboard. Record its discharge first.",
+        code: "separates_cargo",
+      )
+    }
+
     records.add_voyage(edit tx, locked)
   } else {
     route.voyage_for(at, new.departed_on.day_number()) else records.first_voyage(edit tx, locked)

@@ -399,5 +399,39 @@ pub Migrations is db.Schema {
       "add_cargo_earning",
       "alter table cargo add column earning text not null default 'on_discharge'",
     ).block_rollback(),
+    // A cargo with no discharge call is aboard. The two rules about that call come to allow for it.
+    db.step(
+      "add_cargo_expected_discharge",
+      """
+        alter table cargo
+          add column expected_discharge_on date,
+          alter column discharge_call_id drop not null,
+          add constraint cargo_discharge_check
+            check ((discharge_call_id is null) <> (expected_discharge_on is null));
+        create index cargo_aboard on cargo (ship_id, id) where discharge_call_id is null
+        """,
+    ).block_rollback(),
+    db_rules.always(
+      "discharge_is_in_the_same_voyage",
+      "cargo",
+      """
+        voided_by is not null or discharge_call_id is null
+          or (select voyage_id from port_call where id = cargo.load_call_id)
+            = (select voyage_id from port_call where id = cargo.discharge_call_id)
+        """,
+    ),
+    db_rules.drop("cargo_is_in_one_voyage"),
+    db_rules.always(
+      "discharge_follows_loading",
+      "cargo",
+      """
+        voided_by is not null or discharge_call_id is null
+          or exists (select 1 from port_call loading, port_call discharge
+            where loading.id = cargo.load_call_id and discharge.id = cargo.discharge_call_id
+              and (loading.arrived_on, loading.departed_on, loading.id)
+                < (discharge.arrived_on, discharge.departed_on, discharge.id))
+        """,
+    ),
+    db_rules.drop("cargo_is_loaded_first"),
   ]
 }

@@ -130,27 +130,41 @@ fn void_daily_cost(accountant: Accountant, edit tx: Tx, ship_id: Int, id: Int) {
 
 data NewCargo is Json {
   load_call_id: Int,
-  discharge_call_id: Int,
+  discharge_call_id: Int?,
+  expected_discharge_on: Day?,
   description: Remark,
   income: Amount,
   earning: Earning = :on_discharge,
 }
+  where (@discharge_call_id is none) != (@expected_discharge_on is none),
+    "needs either discharge_call_id or expected_discharge_on"
 
-data CargoView is Json, Row {
+data CargoView is Row {
   id: Int,
   load_call_id: Int,
-  discharge_call_id: Int,
+  discharge_call_id: Int?,
+  expected_discharge_on: Date?,
   description: Text,
   income: Amount,
   earning: Earning,
   recorded_by: Int,
 }
 
+CargoView is Json { writes_null = true }
+
 // Refuses a cargo that doesn't fit the ship's calls.
 fn check_calls(route: Itinerary, new: NewCargo) {
   loaded = error.check_field("load_call_id", route.position_of(new.load_call_id), not_a_call)
+  discharge_call_id = new.discharge_call_id else {
+    if route.calls[loaded].voyage == route.calls.last()?.voyage { return }
+    fail error.conflict(
+      "That call's voyage has ended, so its cargoes can't be aboard.",
+      code: "separates_cargo",
+    )
+  }
+
   discharged =
-    error.check_field("discharge_call_id", route.position_of(new.discharge_call_id), not_a_call)
+    error.check_field("discharge_call_id", route.position_of(discharge_call_id), not_a_call)
   if discharged <= loaded {
     fail error.conflict(
       "A cargo is discharged at a later call than its loading.",
@@ -174,9 +188,10 @@ fn add_cargo(accountant: Accountant, edit tx: Tx, ship_id: Int, new: NewCargo) -
 
   Created(row.required(tx.execute_one<Added>("""
     insert into {locked.cargoes()}
-      (ship_id, load_call_id, discharge_call_id, description, income, earning, recorded_by)
-    values ({ship_id}, {new.load_call_id}, {new.discharge_call_id}, {new.description}, {new.income},
-      {new.earning}, {locked.by})
+      (ship_id, load_call_id, discharge_call_id, expected_discharge_on, description, income, earning,
+        recorded_by)
+    values ({ship_id}, {new.load_call_id}, {new.discharge_call_id}, {new.expected_discharge_on},
+      {new.description}, {new.income}, {new.earning}, {locked.by})
     returning id
     """)))
 }
@@ -199,8 +214,8 @@ fn correct_cargo(accountant: Accountant, edit tx: Tx, ship_id: Int, id: Int, new
   tx.must_change("""
     update {locked.cargoes()}
     set load_call_id = {new.load_call_id}, discharge_call_id = {new.discharge_call_id},
-      description = {new.description}, income = {new.income}, earning = {new.earning},
-      recorded_by = {locked.by}
+      expected_discharge_on = {new.expected_discharge_on}, description = {new.description},
+      income = {new.income}, earning = {new.earning}, recorded_by = {locked.by}
     where id = {id}
     """)
 }

@@ -12,8 +12,13 @@ pub data Call { id: Int, arrived: DayNumber, departed: DayNumber, voyage: Int }
 pub type Earning = on_discharge | by_days
 pub Earning is Json, Row
 
-// `loaded` and `discharged` are positions among the ship's calls.
-pub data Cargo { loaded: Size, discharged: Size, income: Amount, earning: Earning }
+// A cargo is aboard while its discharge is only expected.
+pub type Discharge = at(call: Size) | expected(day: DayNumber)
+
+// `loaded` and the discharge's `call` are positions among the ship's calls.
+pub data Cargo { loaded: Size, discharge: Discharge, income: Amount, earning: Earning }
+
+pub fn Cargo.is_aboard(self) -> Bool { @discharge is :expected(_) }
 
 // The calls are in the order that the ship made them.
 pub type Itinerary { pub readonly calls: List<Call>, pub readonly cargoes: List<Cargo> }
@@ -38,9 +43,21 @@ spec fn voyages_are_unbroken(calls: [Call]) -> Bool {
   }
 }
 
+// A cargo that's aboard is in the latest voyage, which is the one that hasn't ended.
 spec fn is_in_one_voyage(cargo: Cargo, calls: [Call]) -> Bool {
-  cargo.loaded < cargo.discharged < calls.size
-    and calls[cargo.loaded].voyage == calls[cargo.discharged].voyage
+  match cargo.discharge {
+    :at(call) =>
+      cargo.loaded < call < calls.size and calls[cargo.loaded].voyage == calls[call].voyage
+    :expected(_) =>
+      cargo.loaded < calls.size and calls[cargo.loaded].voyage == calls[calls.size - 1].voyage
+  }
+}
+
+// Returns the position of the last call that a cargo is carried to, so far.
+pub fn Cargo.carried_to(self, calls: [Call]) -> Int {
+  claim if @discharge is :at(call) { result == call } else { result == calls.size - 1 }
+
+  if @discharge is :at(call) { call } else { calls.size - 1 }
 }
 
 // Returns none if the calls are out of order, a voyage is broken, or a cargo isn't inside one.
@@ -57,8 +74,12 @@ pub fn Itinerary.of(take calls: List<Call>, take cargoes: List<Cargo>) -> Itiner
   }
 
   for cargo in cargoes {
-    if not (cargo.loaded < cargo.discharged < calls.size) { return none }
-    if calls[cargo.loaded].voyage != calls[cargo.discharged].voyage { return none }
+    last = cargo.carried_to(calls)
+    if not (cargo.loaded <= last < calls.size) or cargo.discharge == :at(cargo.loaded) {
+      return none
+    }
+
+    if calls[cargo.loaded].voyage != calls[last].voyage { return none }
   }
 
   Itinerary { calls, cargoes }
@@ -88,12 +109,19 @@ pub fn Itinerary.is_alone_in_voyage(self, at: Int) -> Bool {
 }
 
 pub fn Itinerary.has_cargo_at(self, at: Int) -> Bool {
-  @cargoes.any(cargo => cargo.loaded == at or cargo.discharged == at)
+  @cargoes.any(cargo => cargo.loaded == at or cargo.discharge == :at(at))
+}
+
+fn Itinerary.last_day(self, cargo: Cargo) -> DayNumber {
+  match cargo.discharge {
+    :at(call) => @calls[call].departed
+    :expected(day) => max(day, @calls[cargo.loaded].departed)
+  }
 }
 
 // Returns a cargo's income, with the days that earn it.
 pub fn Itinerary.freight(self, cargo: Cargo) -> Accrual {
-  last_day = @calls[cargo.discharged].departed
+  last_day = @last_day(cargo)
   first_day = match cargo.earning {
     :on_discharge => last_day
     :by_days => @calls[cargo.loaded].arrived
@@ -105,7 +133,11 @@ pub fn Itinerary.freight(self, cargo: Cargo) -> Accrual {
 // What a cargo has earned by the end of a day, in cents, for claims.
 pub spec fn Itinerary.earned_by(self, cargo: Cargo, day: Int) -> Int {
   first = @calls.get(cargo.loaded)?.arrived else 0
-  last = @calls.get(cargo.discharged)?.departed else 0
+  last = match cargo.discharge {
+    :at(call) => @calls.get(call)?.departed else 0
+    :expected(expected) => max(expected, @calls.get(cargo.loaded)?.departed else 0)
+  }
+
   if day >= last { return cargo.income.units }
   if day < first or cargo.earning == :on_discharge { return 0 }
   cargo.income.units * (day - first + 1) / (last - first + 1)
@@ -206,10 +238,12 @@ pub fn Itinerary.regrouped(self, change: Change) -> Itinerary fails Refusal {
     }
   }
 
-  // A cargo only stands in the way of a change that would really separate it.
+  // A cargo only stands in the way of a change that would really separate it, or that would
+  // end its voyage while it's aboard.
   claim if fails :separates_cargo {
     any cargo in @cargoes {
-      voyage_after(change, self, cargo.loaded) != voyage_after(change, self, cargo.discharged)
+      voyage_after(change, self, cargo.loaded)
+        != voyage_after(change, self, cargo.carried_to(@calls))
     }
   }
 
@@ -241,7 +275,10 @@ pub fn Itinerary.regrouped(self, change: Change) -> Itinerary fails Refusal {
       result.cargoes[i].income == cargo.income
         and result.cargoes[i].earning == cargo.earning
         and result.calls[result.cargoes[i].loaded].id == @calls[cargo.loaded].id
-        and result.calls[result.cargoes[i].discharged].id == @calls[cargo.discharged].id
+        and match (cargo.discharge, result.cargoes[i].discharge) {
+          (:at(was), :at(now)) => result.calls[now].id == @calls[was].id
+          (was, now) => now == was
+        }
     }
   }
 
@@ -268,7 +305,7 @@ pub fn Itinerary.regrouped(self, change: Change) -> Itinerary fails Refusal {
         and meet_at(@calls, at + 1, change) {
       succeeds
         == (@calls[at - 1].voyage == change.voyage
-          and every cargo in @cargoes { cargo.discharged != at })
+          and every cargo in @cargoes { cargo.discharge != :at(at) })
     }
   }
 
@@ -279,7 +316,7 @@ pub fn Itinerary.regrouped(self, change: Change) -> Itinerary fails Refusal {
 
   if change.kind is :void_call(_) { return @without(boundary - 1) }
 
-  if @cargoes.any(cargo => cargo.loaded < boundary <= cargo.discharged) {
+  if @cargoes.any(cargo => cargo.loaded < boundary <= cargo.carried_to(@calls)) {
     fail Refusal.separates_cargo
   }
 
@@ -314,7 +351,10 @@ fn Itinerary.without(self, at: Int) -> Itinerary fails Refusal {
   cargoes = @cargoes.map(cargo => Cargo {
     ..cargo,
     loaded: position_without(cargo.loaded, at),
-    discharged: position_without(cargo.discharged, at),
+    discharge: match cargo.discharge {
+      :at(call) => :at(position_without(call, at))
+      :expected(day) => :expected(day)
+    },
   })
 
   Itinerary { calls, cargoes }

@@ -1,5 +1,6 @@
-// Call 10 is first, then call 11, and so on. Each cargo is a pair of positions.
-fn try_itinerary(voyages: [Int], cargoes: [(Size, Size)] = []) -> Itinerary? {
+// Call 10 is first, then call 11, and so on. Each cargo is a pair of positions, or has no second
+// while it's aboard.
+fn try_itinerary(voyages: [Int], cargoes: [(Size, Size?)] = []) -> Itinerary? {
   calls = List.filled_by(voyages.size, at => Call {
     id: 10 + at,
     arrived: at,
@@ -9,7 +10,7 @@ fn try_itinerary(voyages: [Int], cargoes: [(Size, Size)] = []) -> Itinerary? {
 
   Itinerary.of(calls, cargoes.map(((loaded, discharged)) => Cargo {
     loaded,
-    discharged,
+    discharge: if discharged is some(call) { :at(call) } else { :expected(9) },
     income: 1,
     earning: :on_discharge,
   }))
@@ -20,7 +21,7 @@ fn regroup(
   voyage: Int,
   next: Int,
   kind: Kind,
-  cargoes: [(Size, Size)] = [],
+  cargoes: [(Size, Size?)] = [],
 ) -> List<Int> {
   before = try_itinerary(voyages, cargoes) else panic("the test's itinerary is valid")
   before.regrouped(Change { voyage, next, kind }).calls.map(call => call.voyage)
@@ -70,4 +71,17 @@ test "a boundary can't be drawn while a cargo is aboard" {
 
   // A whole cargo may cross to the other voyage.
   expect regroup([1, 2, 2, 2], 1, 2, :move_boundary(12), [(1, 2)]) == [1, 1, 1, 2]
+}
+
+test "a cargo that's aboard is in the latest voyage, and no boundary is drawn after its loading" {
+  expect try_itinerary([1, 2, 2], [(each(1, 2), none)]) is not none
+  expect try_itinerary([1, 2, 2], [(each(0, 3), none)]) is none
+
+  aboard: List<(Size, Size?)> = [(3, none)]
+  expect regroup([1, 1, 2, 2, 2, 2], 2, 3, :split(each(13, 14)), aboard) fails :separates_cargo
+  expect regroup([1, 1, 2, 2, 2], 1, 2, :move_boundary(13), aboard) fails :separates_cargo
+  expect regroup([1, 1, 2, 2], 2, 3, :split(12), aboard) == [1, 1, 2, 3]
+  expect regroup([1, 1, 2, 2], 1, 2, :move_boundary(12), aboard) == [1, 1, 1, 2]
+  expect regroup([1, 1, 2, 2], 1, 2, :join, aboard) == [1, 1, 1, 1]
+  expect regroup([1, 1, 2, 2], 1, 2, :void_call(11), aboard) == [1, 2, 2]
 }

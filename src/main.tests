@@ -326,7 +326,7 @@ test "the database itself keeps entries off a voided call, and a cargo's calls i
     expect breaks(in_use, "update cargo set load_call_id = {vigo} where id = 1")
     expect breaks(in_use, "update cargo set discharge_call_id = {vigo} where id = 1")
 
-    in_order = "cargo_is_loaded_first"
+    in_order = "discharge_follows_loading"
     expect breaks(in_order, "update cargo set discharge_call_id = 1 where id = 1")
     expect breaks(
       in_order,
@@ -732,9 +732,9 @@ fn Office.profits(self) -> Text {
 
 fn needs_regrouping(reply: Reply) -> Bool { is_refused(reply, "needs_regrouping") }
 
-// The same calls and costs in 2025, with no period closed. Call 2 is at the boundary.
-fn ship_s() -> Office {
-  office = open_office(2025)
+// The same calls and costs in another year, with no period closed. Call 2 is at the boundary.
+fn ship_s(year: Int = 2025) -> Office {
+  office = open_office(year)
   for day in ["01", "11", "21", "31"] { _ = office.call(day, "01-{day}", "01-{day}", day == "21") }
   _ = office.daily_cost("01-01", "01-31", 3100)
   expect office.profits() == "-1100.00 -2000.00"
@@ -1311,8 +1311,8 @@ test "a correction replaces a whole cargo but its id, and leaves the others alon
 
     listed = office.get("/cargoes")
     expect listed.json_at("items.0")
-      == `{"id":1,"load_call_id":5,"discharge_call_id":6,"description":"Soy","income":7.00,`
-        + `"earning":"by_days","recorded_by":4}`
+      == `{"id":1,"load_call_id":5,"discharge_call_id":6,"expected_discharge_on":null,`
+        + `"description":"Soy","income":7.00,"earning":"by_days","recorded_by":4}`
     expect listed.int_at("items.size") == 3 and listed.json_at("items.1") == other
     expect income_at(office.get("/voyages"), "voyages.1.total") == 3007
 
@@ -1336,6 +1336,143 @@ test "a correction is refused as a new cargo is, once its cargo has been found" 
     for id in [1, 9] {
       expect office.correct_cargo(id, soy(4, at_call(5))).status() == 404
     }
+  })
+}
+
+// ## Cargoes that are aboard
+
+fn Office.expected(self, day: Str) -> Text { "\"expected_discharge_on\":\"{@year}-{day}\"" }
+
+// One call in 2026, and a cargo of 900,000 that's expected to be aboard for 45 days.
+fn ship_t(earning: Str = "by_days") -> Office {
+  office = open_office(2026)
+  _ = office.call("Santos", "01-05", "01-07")
+  expect office.post("/cargoes", soy(1, office.expected("02-18"), earning)).status() == 201
+  office
+}
+
+test "a closing has the freight that a cargo has earned so far" {
+  (earning, january, later): (Str, Money, Money) =
+    each(("by_days", 540_000, 360_000), ("on_discharge", 0, 900_000))
+  with_server(() => {
+    office = ship_t(earning)
+    listed = office.get("/cargoes")
+    expect listed.json_at("items.0.discharge_call_id") == "null"
+    expect listed.text_at("items.0.expected_discharge_on") == "2026-02-18"
+
+    _ = office.close("01-31")
+    expect income_at(office.get("/periods/1"), "total") == january
+    expect income_at(office.get("/voyages"), "voyages.0.open_period") == later
+  })
+}
+
+// Closes ship T's January, and then has its cargo discharged five days late.
+fn Office.discharge_late(self) {
+  _ = (@close("01-31"), @call("Lisbon", "02-21", "02-23"))
+  expect @correct_cargo(1, soy(1, at_call(2))).status() == 204
+}
+
+test "a late discharge leaves the report alone, and is an adjustment" {
+  with_server(() => {
+    office = ship_t()
+    office.discharge_late()
+    expect office.get("/cargoes").int_at("items.0.id") == 1
+    expect income_at(office.get("/periods/1"), "total") == 540_000
+    shown = office.get("/voyages")
+    expect income_at(shown, "voyages.0.closed_periods.0.reported") == 540_000
+    expect income_at(shown, "voyages.0.closed_periods.0.adjustment") == -54_000
+
+    _ = office.close("02-28")
+    february = office.get("/periods/2")
+    expect income_at(february, "total") == 414_000
+    expect income_at(february, "adjustments_total") == -54_000
+  })
+}
+
+test "a correction's review shows the income that it moves between periods" {
+  with_server(() => {
+    office = ship_t()
+    office.discharge_late()
+    expect office.call("Bilbao", "03-10", "03-12", starts_voyage: true).status() == 201
+    expect office.propose_dates(2, "03-03", "03-05").status() == 201
+
+    shown = office.get("/regroupings/1")
+    expect shown.int_at("review.voyages.0.closed_period_adjustments.0.period") == 1
+    expect income_at(shown, "review.voyages.0.closed_period_adjustments.0.figures") == -81_000
+    expect income_at(shown, "review.voyages.0.open_period_change") == 81_000
+    for at in 0..2 { expect income_at(shown, "review.voyages.{at}.change") == 0 }
+
+    // The load call's arrival isn't in the review, but the income that it moves is.
+    fingerprint = office.fingerprint(1)
+    _ = office.correct(1, "01-04", "01-07")
+    expect is_refused(office.approve(1, fingerprint), "review_changed")
+  })
+}
+
+test "no voyage ends while one of its cargoes is aboard" {
+  with_server(() => {
+    office = ship_s(2026)
+    _ = office.split(2, 3)
+    aboard = office.expected("02-10")
+    expect is_refused(office.post("/cargoes", soy(2, aboard)), "separates_cargo")
+    expect office.post("/cargoes", soy(3, aboard)).status() == 201
+    expect is_refused(office.correct_cargo(1, soy(2, aboard)), "separates_cargo")
+
+    expect office.is_blocked(1, "separates_cargo")
+    expect is_refused(office.move(1, 2, 3), "separates_cargo")
+    expect is_refused(office.call("05", "02-05", "02-05", starts_voyage: true), "separates_cargo")
+    expect is_refused(office.void("/calls/3"), "call_in_use")
+    expect office.join(1, 2).status() == 201 and office.move(1, 2, 1).status() == 201
+
+    expect office.correct_cargo(1, soy(3, at_call(4))).status() == 204
+    expect office.call("05", "02-05", "02-05", starts_voyage: true).status() == 201
+    expect office.get("/voyages").int_at("voyages.size") == 3
+    expect is_refused(office.correct_cargo(1, soy(3, aboard)), "separates_cargo")
+  })
+}
+
+test "a cargo that's aboard is a voyage's last refusal, and blocks a split only while it has to" {
+  with_server(() => {
+    office = ship_s(2026)
+    _ = (office.split(2, 3), office.post("/cargoes", soy(3, office.expected("02-10"))))
+    _ = (office.call("09", "02-09", "02-09"), office.void("/calls/5"))
+    expect is_refused(office.call("30", "01-30", "02-01", starts_voyage: true), "calls_overlap")
+    expect is_refused(office.call("25", "01-25", "01-25", starts_voyage: true), "not_latest_call")
+    expect needs_regrouping(office.call("05", "02-05", "02-05", starts_voyage: true))
+
+    expect office.is_blocked(1, "separates_cargo")
+    _ = office.correct_cargo(1, soy(4, office.expected("02-10")))
+    expect office.approve(1, office.fingerprint(1)).status() == 204
+    expect office.profits() == "-1100.00 -1000.00 899000.00"
+  })
+}
+
+test "a cargo has a discharge call or an expected day, and a known way of earning" {
+  with_server(() => {
+    office = ship_t()
+    _ = office.call("Lisbon", "02-21", "02-23")
+    aboard = office.expected("02-18")
+    (no_call, no_day) = (`"discharge_call_id":null`, `"expected_discharge_on":null`)
+    for body in [
+      soy(1, "{at_call(2)},{aboard}"),
+      soy(1, "{no_call},{no_day}"),
+      `{"load_call_id":1,"description":"Soy","income":1}`,
+      soy(1, aboard, "daily"),
+      soy(1, aboard).replace(`"by_days"`, "null"),
+      soy(1, `"expected_discharge_on":"3000-01-01"`),
+    ] {
+      expect office.post("/cargoes", body).status() == 400
+      expect office.correct_cargo(1, body).status() == 400
+    }
+
+    for body in [soy(1, "{at_call(2)},{no_day}"), soy(1, "{no_call},{aboard}")] {
+      expect office.post("/cargoes", body).status() == 201
+      expect office.correct_cargo(1, body).status() == 204
+    }
+
+    expect Office { ..office, ann: office.cal }.correct_cargo(1, soy(1, aboard)).status() == 403
+    _ = office.void("/cargoes/1")
+    expect office.correct_cargo(1, soy(1, aboard)).status() == 404
   })
 }
 

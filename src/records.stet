@@ -11,7 +11,27 @@ import ./ledger { Account, Kind, Ledger }
 import ./money { Amount, Money }
 
 data CallRow is Row { id: Int, arrived_on: Date, departed_on: Date, voyage_id: Int }
-data CargoRow is Row { load_call_id: Int, discharge_call_id: Int, income: Amount, earning: Earning }
+
+data CargoRow is Row {
+  load_call_id: Int,
+  discharge_call_id: Int?,
+  expected_discharge_on: Date?,
+  income: Amount,
+  earning: Earning,
+}
+
+fn CargoRow.cargo(self, positions: Map<Int, Size>) -> Cargo {
+  Cargo {
+    loaded: positions[@load_call_id],
+    discharge: match (@discharge_call_id, @expected_discharge_on) {
+      (some(id), _) => :at(positions[id])
+      (_, some(day)) => :expected(day.day_number())
+      else => panic("a constraint gives each cargo a discharge call or an expected day")
+    },
+    income: @income,
+    earning: @earning,
+  }
+}
 
 pub fn load_itinerary(edit tx: Tx, ship: Ship) -> Itinerary {
   calls = tx.all<CallRow>("""
@@ -26,15 +46,11 @@ pub fn load_itinerary(edit tx: Tx, ship: Ship) -> Itinerary {
     })
 
   positions = positions_by_id(calls)
-  cargoes = tx.all<CargoRow>(
-    "select load_call_id, discharge_call_id, income, earning from {ship.cargoes()}"
-  )
-    .map(cargo => Cargo {
-      loaded: positions[cargo.load_call_id],
-      discharged: positions[cargo.discharge_call_id],
-      income: cargo.income,
-      earning: cargo.earning,
-    })
+  cargoes = tx.all<CargoRow>("""
+    select load_call_id, discharge_call_id, expected_discharge_on, income, earning
+    from {ship.cargoes()}
+    """)
+    .map(stored => stored.cargo(positions))
 
   Itinerary.of(calls, cargoes)
     else panic("the database keeps calls in order, voyages unbroken, and each cargo in one")
