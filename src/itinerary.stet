@@ -119,6 +119,11 @@ fn Itinerary.last_day(self, cargo: Cargo) -> DayNumber {
   }
 }
 
+// Whether a cargo is still aboard that should have been discharged by the end of a day.
+pub fn Itinerary.has_overdue_cargo(self, day: DayNumber) -> Bool {
+  @cargoes.any(cargo => cargo.is_aboard() and @last_day(cargo) <= day)
+}
+
 // Returns a cargo's income, with the days that earn it.
 pub fn Itinerary.freight(self, cargo: Cargo) -> Accrual {
   last_day = @last_day(cargo)

@@ -1476,6 +1476,37 @@ test "a cargo has a discharge call or an expected day, and a known way of earnin
   })
 }
 
+test "a period isn't closed through a cargo's last day until that's put off" {
+  with_server(() => {
+    office = ship_t()
+    _ = office.close("01-31")
+    for day in ["02-18", "02-28"] { expect is_refused(office.close(day), "cargo_overdue") }
+
+    expect office.correct_cargo(1, soy(1, office.expected("03-05"))).status() == 204
+    expect office.close("02-28").status() == 201
+    february = office.get("/periods/2")
+    expect income_at(february, "total") == 420_000 and february.int_at("adjustments.0.period") == 1
+    expect income_at(february, "adjustments_total") == -135_000
+  })
+}
+
+test "a cargo isn't overdue before the ship has left with it, and that's a closing's last refusal" {
+  with_server(() => {
+    office = ship_t()
+    _ = office.correct_cargo(1, soy(1, office.expected("01-01"), each("by_days", "on_discharge")))
+    expect is_refused(office.close("01-07"), "cargo_overdue")
+    expect office.close("01-06").status() == 201
+
+    // The last day is now in a closed period, whose adjustment no report may carry.
+    _ = office.correct(1, "01-05", "01-06")
+    expect is_refused(office.close("01-06"), "already_closed")
+    expect is_refused(Office { ..office, year: 2027 }.close("03-01"), "not_over")
+    expect is_refused(office.close("01-07"), "cargo_overdue")
+    _ = office.void("/cargoes/1")
+    expect office.close("01-07").status() == 201
+  })
+}
+
 // ## Roles and ships
 
 // A request for each write to a ship's books, with the role that may send it. They all work in this

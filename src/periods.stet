@@ -53,6 +53,13 @@ fn close_period(
     fail error.conflict("A period can't be closed until its last day is over.", code: "not_over")
   }
 
+  if route.has_overdue_cargo(end) {
+    fail error.conflict(
+      "A cargo that was due by then is still aboard. Record its discharge, or put it off.",
+      code: "cargo_overdue",
+    )
+  }
+
   number = books.open_period()
   books.period_ends.push(end)
   report = books.ledger(route).unreported(records.load_all_reported(edit tx, locked.ship), number)
