@@ -433,5 +433,26 @@ pub Migrations is db.Schema {
         """,
     ),
     db_rules.drop("cargo_is_loaded_first"),
+    db_rules.always(
+      "cargo_aboard_is_in_latest_voyage",
+      "ship",
+      """
+        not exists (select 1 from cargo join port_call loading
+            on loading.id = cargo.load_call_id and loading.ship_id = cargo.ship_id
+          where cargo.ship_id = ship.id and cargo.voided_by is null and cargo.discharge_call_id is null
+            and loading.voyage_id <> (select voyage_id from port_call
+              where ship_id = ship.id and voided_by is null
+              order by departed_on desc, arrived_on desc, id desc limit 1))
+        """,
+    ),
+    db_rules.on_insert(
+      "closing_has_no_overdue_cargo",
+      "closed_period",
+      """
+        not exists (select 1 from cargo join port_call loading on loading.id = cargo.load_call_id
+          where cargo.ship_id = new.ship_id and cargo.voided_by is null and cargo.discharge_call_id is null
+            and greatest(cargo.expected_discharge_on, loading.departed_on) <= new.ends_on)
+        """,
+    ),
   ]
 }

@@ -1507,6 +1507,60 @@ test "a cargo isn't overdue before the ship has left with it, and that's a closi
   })
 }
 
+test "the database itself keeps a cargo that's aboard in the latest voyage" {
+  with_server(() => {
+    office = ship_s(2026)
+    _ = office.post("/cargoes", soy(3, office.expected("02-10")))
+    rule = "cargo_aboard_is_in_latest_voyage"
+    expect breaks(rule, "update cargo set load_call_id = 2")
+    expect breaks(rule, "update port_call set voyage_id = 1 where id = 3")
+    expect is_accepted("insert into voyage (ship_id) values (1)")
+    expect breaks(rule, """
+      insert into port_call (ship_id, voyage_id, port, arrived_on, departed_on)
+      values (1, 3, 'Vigo', '2026-01-31', '2026-01-31')
+      """)
+
+    expect breaks("voided_call_has_no_entries", "update port_call set voided_by = 2 where id = 3")
+    expect not is_accepted("update cargo set discharge_call_id = 4")
+    expect not is_accepted("update cargo set expected_discharge_on = null")
+    expect is_accepted("update cargo set load_call_id = 2, voided_by = 2")
+  })
+}
+
+test "the database itself refuses to close a period while a cargo is overdue" {
+  with_server(() => {
+    office = ship_t()
+    for (expected, last_day) in [("02-18", "2026-02-18"), ("01-01", "2026-01-07")] {
+      _ = office.correct_cargo(1, soy(1, office.expected(expected)))
+      expect breaks(
+        "closing_has_no_overdue_cargo",
+        """
+          insert into closed_period (ship_id, number, ends_on, closed_by, line_count)
+          values (1, 1, {last_day}::text::date, 3, 0)
+          """,
+      )
+    }
+  })
+}
+
+test "of a cargo aboard, a new voyage and a closing, all at once, only those that agree are saved" {
+  with_server(() => {
+    office = ship_s(2026)
+    statuses = simulate(only: [], () => tasks.map_index(3, at => {
+      (match at {
+        0 => office.post("/cargoes", soy(3, office.expected("02-10")))
+        1 => office.call("05", "02-05", "02-05", starts_voyage: true)
+        else => office.close("02-28")
+      }).status()
+    }))
+
+    // A cargo may be recorded after the closing, which then has none of its income.
+    expect statuses[..] is [201, 409, 409] | [201, 409, 201] | [409, 201, 201]
+    expect office.get("/voyages").int_at("voyages.size") == if statuses[1] == 201 { 3 } else { 2 }
+    if statuses[2] == 201 { expect income_at(office.get("/periods/1"), "total") == 0 }
+  })
+}
+
 // ## Roles and ships
 
 // A request for each write to a ship's books, with the role that may send it. They all work in this
