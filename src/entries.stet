@@ -11,7 +11,7 @@ import server/verbs { Verbs }
 import ./access { Accountant }
 import ./api { Added, Day, Paging, Quota, Remark }
 import ./itinerary { Earning, Itinerary }
-import ./money { Amount }
+import ./money { Amount, Money }
 import ./records
 
 pub fn add_routes(edit router: http.Router<Text>) {
@@ -139,7 +139,8 @@ data NewCargo is Json {
   where (@discharge_call_id is none) != (@expected_discharge_on is none),
     "needs either discharge_call_id or expected_discharge_on"
 
-data CargoView is Row {
+// `earned` and `unearned` are for the day that a list asks about.
+data CargoView {
   id: Int,
   load_call_id: Int,
   discharge_call_id: Int?,
@@ -148,6 +149,13 @@ data CargoView is Row {
   income: Amount,
   earning: Earning,
   recorded_by: Int,
+  earned: Money? = none,
+  unearned: Money? = none,
+}
+
+CargoView is Row {
+  skip earned
+  skip unearned
 }
 
 CargoView is Json { writes_null = true }
@@ -196,14 +204,34 @@ fn add_cargo(accountant: Accountant, edit tx: Tx, ship_id: Int, new: NewCargo) -
     """)))
 }
 
+// A query's Bool would take other spellings too, such as 1.
+type TrueOrFalse = Text where it == "true" or it == "false", "has to be true or false"
+
+data CargoQuery { aboard: TrueOrFalse? = none, on: Day? = none }
+CargoQuery is http.Query { null_is_none = false }
+
 fn list_cargoes(
   reader: SignedIn<Text>,
   edit tx: Tx,
   ship_id: Int,
+  query: CargoQuery,
   paging: Paging,
 ) -> Page<CargoView> {
   ship = access.find_ship(reader, edit tx, ship_id)
-  tx.page<CargoView>(ship.cargoes(), "id", paging.page())
+  var rows = ship.cargoes()
+  if query.aboard == "true" { rows = rows.where("discharge_call_id is null") }
+  if query.aboard == "false" { rows = rows.where("discharge_call_id is not null") }
+
+  var page = tx.page<CargoView>(rows, "id", paging.page())
+  day = query.on else return page
+  freights = records.load_freights(edit tx, ship, page.items.map(cargo => cargo.id))
+  for edit cargo in page.items {
+    earned = freights[cargo.id].accrued(day.day_number())
+    cargo.earned = earned
+    cargo.unearned = cargo.income - earned
+  }
+
+  page
 }
 
 fn correct_cargo(accountant: Accountant, edit tx: Tx, ship_id: Int, id: Int, new: NewCargo) {

@@ -1312,7 +1312,8 @@ test "a correction replaces a whole cargo but its id, and leaves the others alon
     listed = office.get("/cargoes")
     expect listed.json_at("items.0")
       == `{"id":1,"load_call_id":5,"discharge_call_id":6,"expected_discharge_on":null,`
-        + `"description":"Soy","income":7.00,"earning":"by_days","recorded_by":4}`
+        + `"description":"Soy","income":7.00,"earning":"by_days","recorded_by":4,`
+        + `"earned":null,"unearned":null}`
     expect listed.int_at("items.size") == 3 and listed.json_at("items.1") == other
     expect income_at(office.get("/voyages"), "voyages.1.total") == 3007
 
@@ -1363,6 +1364,7 @@ test "a closing has the freight that a cargo has earned so far" {
     _ = office.close("01-31")
     expect income_at(office.get("/periods/1"), "total") == january
     expect income_at(office.get("/voyages"), "voyages.0.open_period") == later
+    expect office.earned("aboard=true&on=2026-01-31") == [(1, january, later)]
   })
 }
 
@@ -1377,6 +1379,7 @@ test "a late discharge leaves the report alone, and is an adjustment" {
     office = ship_t()
     office.discharge_late()
     expect office.get("/cargoes").int_at("items.0.id") == 1
+    expect office.get("/cargoes?aboard=true").int_at("items.size") == 0
     expect income_at(office.get("/periods/1"), "total") == 540_000
     shown = office.get("/voyages")
     expect income_at(shown, "voyages.0.closed_periods.0.reported") == 540_000
@@ -1558,6 +1561,57 @@ test "of a cargo aboard, a new voyage and a closing, all at once, only those tha
     expect statuses[..] is [201, 409, 409] | [201, 409, 201] | [409, 201, 201]
     expect office.get("/voyages").int_at("voyages.size") == if statuses[1] == 201 { 3 } else { 2 }
     if statuses[2] == 201 { expect income_at(office.get("/periods/1"), "total") == 0 }
+  })
+}
+
+// ## Listing cargoes
+
+data SeenCargo is json.Json { id: Int, earned: Money, unearned: Money }
+
+// Each listed cargo's id, with its earned and its unearned income.
+fn Office.earned(self, query: Str) -> List<(Int, Money, Money)> {
+  json.decode<List<SeenCargo>>(@get("/cargoes?{query}").json_at("items"))
+    .map(cargo => (cargo.id, cargo.earned, cargo.unearned))
+}
+
+test "a list has what a cargo has earned through a day, by the books as they stand" {
+  with_server(() => {
+    office = ship_t()
+    expect office.earned("on=2026-01-04") == [(1, 0, 900_000)]
+    expect office.earned("on=2026-02-17") == [(1, 880_000, 20_000)]
+    expect office.earned("on=2999-12-31") == [(1, 900_000, 0)]
+
+    expect office.correct_cargo(1, soy(1, office.expected("01-01"))).status() == 204
+    expect office.earned("on=2026-01-05") == [(1, 300_000, 600_000)]
+    _ = office.correct(1, "01-04", "01-07")
+    expect office.earned("on=2026-01-05") == [(1, 450_000, 450_000)]
+  })
+}
+
+test "a list of cargoes is filtered and paged at once, and refuses a bad value" {
+  with_server(() => {
+    office = ship_t()
+    _ = (office.call("Lisbon", "02-21", "02-23"), office.cargo(1, 2, 5))
+    for income in [45, 90] {
+      _ = office.post("/cargoes", soy(1, office.expected("02-18"), income: Money(income)))
+    }
+
+    _ = (office.void("/cargoes/3"), office.post("/cargoes", soy(1, at_call(2), income: 50)))
+    expect office.earned("aboard=false&on=2026-01-05") == [(2, 0, 5), (5, 1, 49)]
+
+    query = "aboard=true&on=2026-01-05&limit=1"
+    expect office.earned(query) == [(1, 20_000, 880_000)]
+    second = "{query}&after={office.get("/cargoes?{query}").text_at("next")}"
+    expect office.earned(second) == [(4, 2, 88)]
+    expect not office.get("/cargoes?{second}").contains(`"next":"`)
+
+    for day in ["2026-02-30", "3000-01-01", ""] {
+      expect office.get("/cargoes?on={day}").status() == 400
+    }
+
+    for word in ["maybe", "", "1", "0", "on", "yes", "TRUE"] {
+      expect office.get("/cargoes?aboard={word}").status() == 400
+    }
   })
 }
 

@@ -13,12 +13,16 @@ import ./money { Amount, Money }
 data CallRow is Row { id: Int, arrived_on: Date, departed_on: Date, voyage_id: Int }
 
 data CargoRow is Row {
+  id: Int,
   load_call_id: Int,
   discharge_call_id: Int?,
   expected_discharge_on: Date?,
   income: Amount,
   earning: Earning,
 }
+
+const cargo_columns: Sql =
+  "id, load_call_id, discharge_call_id, expected_discharge_on, income, earning"
 
 fn CargoRow.cargo(self, positions: Map<Int, Size>) -> Cargo {
   Cargo {
@@ -46,14 +50,19 @@ pub fn load_itinerary(edit tx: Tx, ship: Ship) -> Itinerary {
     })
 
   positions = positions_by_id(calls)
-  cargoes = tx.all<CargoRow>("""
-    select load_call_id, discharge_call_id, expected_discharge_on, income, earning
-    from {ship.cargoes()}
-    """)
+  cargoes = tx.all<CargoRow>("select {cargo_columns} from {ship.cargoes()}")
     .map(stored => stored.cargo(positions))
 
   Itinerary.of(calls, cargoes)
     else panic("the database keeps calls in order, voyages unbroken, and each cargo in one")
+}
+
+// The income of some cargoes by their ids, each with the days that earn it.
+pub fn load_freights(edit tx: Tx, ship: Ship, ids: [Int]) -> Map<Int, Accrual> {
+  route = load_itinerary(edit tx, ship)
+  positions = positions_by_id(route.calls)
+  cargoes = tx.all<CargoRow>("select {cargo_columns} from {ship.cargoes()} where id = any({ids})")
+  Map.of(cargoes, stored => (stored.id, route.freight(stored.cargo(positions))))
 }
 
 data ChargesRow is Row { call_id: Int, amount: Money }
