@@ -2099,12 +2099,7 @@ test "an edit to the calls is refused just when the model refuses it, and for th
         else => {
           starts_voyage = rng.below(2) == 0
           reply = office.call("Port", first, last, starts_voyage)
-          (id, voyage) = if reply.status() == 201 {
-            (reply.int_at("id"), reply.int_at("voyage_id"))
-          } else {
-            (Int.max_value(), 0)
-          }
-
+          (id, voyage) = added_call(reply)
           if starts_voyage { expect plain.stops.all(stop => stop.voyage != voyage) }
           expect refusal_of(reply)
             == plain.record(Stop { id, arrived, departed, voyage }, starts_voyage)
@@ -2141,6 +2136,117 @@ test "any dates that keep a call between its neighbours are reached directly, or
       }
 
       expect office.stops() == stops
+    }
+  })
+}
+
+// Records, corrects or voids a cargo, mostly near the latest call. `ids` has the id of each load.
+fn load_at_random(office: Office, edit plain: Model, edit ids: List<Int>, edit rng: random.Rng) {
+  from = max(plain.stops.size - 1 - rng.below(5), 0)
+  load = Load {
+    from,
+    to: if rng.below(2) == 0 { none } else { min(from + rng.below(4), plain.stops.size - 1) },
+    income: rng.below(100_000) - 20_000,
+    is_by_days: rng.below(4) > 0,
+    expected: rng.below(model.days),
+  }
+
+  body = soy(
+    plain.stops[from].id,
+    if load.to is some(to) {
+      at_call(plain.stops[to].id)
+    } else {
+      office.expected(day_text(load.expected))
+    },
+    if load.is_by_days { "by_days" } else { "on_discharge" },
+    Money.units(load.income),
+  )
+
+  // Those that are aboard are changed first, or they'd soon stop every closing and new voyage.
+  at = plain.loads.find_where(other => other.to is none) else rng.below(ids.size + 1)
+  refusal = plain.refusal_for(load)
+  action = rng.below(5)
+  if at == ids.size or action < 2 {
+    reply = office.post("/cargoes", body)
+    expect refusal_of(reply) == refusal
+    if refusal is none {
+      ids.push(reply.int_at("id"))
+      plain.loads.push(load)
+    }
+  } else if action < 4 {
+    expect refusal_of(office.correct_cargo(ids[at], body)) == refusal
+    if refusal is none { plain.loads[at] = load }
+  } else {
+    expect office.void("/cargoes/{ids.remove(at)}").status() == 204
+    _ = plain.loads.remove(at)
+  }
+}
+
+// Records a call after the latest, which may be on the same day, and may start a voyage.
+fn sail_at_random(office: Office, edit plain: Model, edit rng: random.Rng) {
+  arrived = plain.stops[plain.stops.size - 1].departed + rng.below(4)
+  (departed, starts_voyage) = (arrived + rng.below(3), rng.below(2) == 0)
+  if departed >= model.days { return }
+  reply = office.call("Port", day_text(arrived), day_text(departed), starts_voyage)
+  (id, voyage) = added_call(reply)
+  expect refusal_of(reply) == plain.record(Stop { id, arrived, departed, voyage }, starts_voyage)
+}
+
+// The ids of a new call and its voyage, or stand-ins if it was refused.
+fn added_call(reply: Reply) -> (Int, Int) {
+  if reply.status() != 201 { return (Int.max_value(), 0) }
+  (reply.int_at("id"), reply.int_at("voyage_id"))
+}
+
+// Moves a call's arrival and its departure by up to a day each.
+fn redate_at_random(office: Office, edit plain: Model, edit rng: random.Rng) {
+  at = rng.below(plain.stops.size)
+  call = plain.stops[at]
+  days = [call.arrived, call.departed]
+    .map(day => (day + rng.below(3) - 1).clamp(0, model.days - 1))
+    .sorted()
+  expect refusal_of(office.correct(call.id, day_text(days[0]), day_text(days[1])))
+    == plain.correct(at, days[0], days[1])
+}
+
+fn expect_earned(office: Office, plain: Model, ids: [Int], on: Int, aboard: Bool) {
+  var due = List<(Int, Money, Money)>()
+  for at, load in plain.loads {
+    if (load.to is none) != aboard { continue }
+    earned = plain.earnings(load).sum(((day, share)) => if day <= on { share } else { 0 })
+    due.push((ids[at], Money.units(earned), Money.units(load.income - earned)))
+  }
+
+  expect office.earned("aboard={aboard}&on={office.year}-{day_text(on)}") == due
+}
+
+test "cargoes earn, and stop closings and boundaries, just as the model says" {
+  set_time_limit(5m)
+  var rng = random.new(each(0..8))
+  with_server(() => {
+    office = crowded_office()
+    var plain = Model { stops: office.stops() }, closings = List<Model>(), ids = List<Int>()
+    for _ in 0..100 {
+      end = (plain.period_ends.last() else 0) + 1 + rng.below(10)
+      match rng.below(12) {
+        0 if plain.is_overdue(end) and end < model.days =>
+          expect is_refused(office.close(day_text(end)), "cargo_overdue")
+        0 if end < model.days => {
+          number = office.close(day_text(end)).int_at("number")
+          plain.period_ends.push(end)
+          expect_report(office.get("/periods/{number}"), plain, closings.last() else Model {})
+          closings.push(plain)
+        }
+        1 | 2 => sail_at_random(office, edit plain, edit rng)
+        3 | 4 => regroup_at_random(office, edit plain, edit rng)
+        5 => redate_at_random(office, edit plain, edit rng)
+        6 => correct_at_random(office, edit plain, edit rng)
+        7 => void_at_random(office, edit plain, edit rng)
+        else => load_at_random(office, edit plain, edit ids, edit rng)
+      }
+
+      expect_voyages(office, plain, closings)
+      expect_earned(office, plain, ids, rng.below(model.days), rng.below(2) == 0)
     }
   })
 }

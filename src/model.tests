@@ -4,8 +4,10 @@
 pub const days = 59
 
 pub data Stop { id: Int, arrived: Int, departed: Int, voyage: Int, charges: Int = 0 }
-pub data Load { from: Int, to: Int, income: Int, is_by_days: Bool }
 pub data Running { first: Int, last: Int, cents: Int }
+
+// A cargo that's aboard has no `to`, and only then does `expected` count.
+pub data Load { from: Int, to: Int?, income: Int, is_by_days: Bool, expected: Int = 0 }
 
 pub data Model {
   stops: List<Stop> = [],
@@ -28,9 +30,34 @@ fn Running.shares(self) -> List<(Int, Int)> {
   shares
 }
 
+fn Model.last_day(self, load: Load) -> Int {
+  if load.to is some(to) {
+    @stops[to].departed
+  } else {
+    max(load.expected, @stops[load.from].departed)
+  }
+}
+
+pub fn Model.is_overdue(self, end: Int) -> Bool {
+  @loads.any(load => load.to is none and end >= @last_day(load))
+}
+
+// Returns the code that a cargo is refused with, whether it's new or corrected.
+pub fn Model.refusal_for(self, load: Load) -> Text? {
+  if load.to is some(to) and to <= load.from { return "discharge_not_after_loading" }
+  if load.is_separated(@stops.map(stop => stop.voyage)) { return "separates_cargo" }
+  none
+}
+
+// Whether a voyage would end with the cargo still in the ship, if the calls had these voyages.
+fn Load.is_separated(self, voyages: [Int]) -> Bool {
+  carried = if @to is some(to) { voyages[@from..to + 1] } else { voyages[@from..] }
+  carried.any(voyage => voyage != voyages[@from])
+}
+
 // Each day on which a cargo earns, with what it earns then.
-fn Model.earnings(self, load: Load) -> List<(Int, Int)> {
-  last = @stops[load.to].departed
+pub fn Model.earnings(self, load: Load) -> List<(Int, Int)> {
+  last = @last_day(load)
   if not load.is_by_days { return [(last, load.income)] }
   Running { first: @stops[load.from].arrived, last, cents: load.income }.shares()
 }
@@ -66,7 +93,7 @@ pub fn Model.is_boundary(self, at: Int) -> Bool {
 
 // Gives each call a voyage from the list, unless that would separate a cargo.
 pub fn Model.try_regroup(edit self, voyages: [Int]) -> Bool {
-  if @loads.any(load => voyages[load.from] != voyages[load.to]) { return false }
+  if @loads.any(load => load.is_separated(voyages)) { return false }
   for at, voyage in voyages { @stops[at].voyage = voyage }
   true
 }
@@ -82,7 +109,7 @@ pub fn Model.void_by_approval(edit self, at: Int) -> Text? {
   @voided.push(@stops.remove(at))
   for edit load in @loads {
     if load.from > at { load.from -= 1 }
-    if load.to > at { load.to -= 1 }
+    if load.to is some(to) and to > at { load.to = to - 1 }
   }
 
   none
@@ -101,7 +128,8 @@ fn are_in_order(stops: [Stop]) -> Bool {
   true
 }
 
-// The ship has to have a call, and no cargoes. The new call's `voyage` is for if it starts one.
+// The ship has to have a call, and no cargo at a later call than the new one. That one's `voyage`
+// is for if it starts one.
 pub fn Model.record(edit self, new: Stop, starts_voyage: Bool) -> Text? {
   var stops = (@stops + [new]).sorted_by(stop => (stop.arrived, stop.departed, stop.id))
   if not are_in_order(stops) { return "calls_overlap" }
@@ -112,6 +140,8 @@ pub fn Model.record(edit self, new: Stop, starts_voyage: Bool) -> Text? {
     if @voided.any(gone => gone.voyage == latest.voyage and new.arrived <= gone.departed) {
       return "needs_regrouping"
     }
+
+    if @loads.any(load => load.to is none) { return "separates_cargo" }
   } else {
     // If it follows calls that left on that same day, it stays with the last of them.
     same_day = stops[..at].last_where(stop => stop.departed == new.departed)
