@@ -433,16 +433,19 @@ pub Migrations is db.Schema {
         """,
     ),
     db_rules.drop("cargo_is_loaded_first"),
+    // With a join on the call's id, the whole ship would be checked again for each call that moves.
     db_rules.always(
       "cargo_aboard_is_in_latest_voyage",
       "ship",
       """
-        not exists (select 1 from cargo join port_call loading
-            on loading.id = cargo.load_call_id and loading.ship_id = cargo.ship_id
-          where cargo.ship_id = ship.id and cargo.voided_by is null and cargo.discharge_call_id is null
-            and loading.voyage_id <> (select voyage_id from port_call
-              where ship_id = ship.id and voided_by is null
-              order by departed_on desc, arrived_on desc, id desc limit 1))
+        not exists (
+          select load_call_id from cargo
+          where ship_id = ship.id and voided_by is null and discharge_call_id is null
+          intersect
+          select id from port_call
+          where ship_id = ship.id and voyage_id <> (select voyage_id from port_call
+            where ship_id = ship.id and voided_by is null
+            order by departed_on desc, arrived_on desc, id desc limit 1))
         """,
     ),
     db_rules.on_insert(

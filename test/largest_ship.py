@@ -132,6 +132,23 @@ def run():
     assert after["total"] == total
     assert [len(voyage["outline"]["call_ids"]) for voyage in after["voyages"][:2]] == [2, 9996]
 
+    # Now the cargoes are aboard, from nearly every call, and a join moves them all.
+    psql("""update cargo set load_call_id = 3 + id % 9995, discharge_call_id = null,
+      expected_discharge_on = date '2999-12-31' - id::int, earning = 'by_days'""")
+    ore = {"load_call_id": 3, "description": "Ore", "income": 10**9, "earning": "by_days"}
+    must(ann, "PUT", f"{ship}/cargoes/1", {**ore, "discharge_call_id": 9999})
+    listed = must(cal, "GET", f"{ship}/cargoes?aboard=true&on=2019-12-31")["items"]
+    assert [cargo["id"] for cargo in listed] == list(range(2, 102))
+    assert all(0 < cargo["earned"] == 10**9 - cargo["unearned"] < 10**9 for cargo in listed)
+    must(ann, "POST", f"{ship}/calls", stay)
+    pass_regrouping(ann, cal, ship, {"type": "join", "voyage_id": 1, "next_voyage_id": after["voyages"][1]["id"]})
+
+    # Income is slowest to file when every cargo earns in every period.
+    psql("update cargo set load_call_id = 3")
+    pass_regrouping(ann, cal, ship, {"type": "split", "voyage_id": 1, "last_call_id": 2})
+    assert must(cal, "GET", f"{ship}/voyages")["total"] == total
+    assert must(cal, "GET", f"{ship}/periods/2000") == report
+
 
 servers = [
     subprocess.Popen([os.environ["PROGRAM"]], env={**os.environ, "ADMIN_TOKEN": ADMIN, "PORT": str(port)})
