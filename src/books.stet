@@ -93,8 +93,22 @@ fn Books.file_income(self, route: Itinerary, edit filed: Ledger) {
 
 // Files under one voyage what a cargo earns in each period that its days reach.
 fn Books.file_freight(self, freight: Accrual, voyage: Int, edit filed: Ledger) {
+  proved require @period_ends.is_sorted()
+  claim has_gained(filed, old filed, :cargo_income, freight.amount.units)
+  claim every account: Account {
+    filed.balance(account).units
+      == (old filed).balance(account).units + @share_of(freight, voyage, account)
+  }
+
   var done: Money = 0
   for period in @period_on(freight.first_day)..@period_on(freight.last_day) + 1 {
+    invariant done.units == freight.cents_by(@end_of(period - 1))
+    invariant every account: Account {
+      filed.balance(account).units
+        == (old filed).balance(account).units
+          + if account.period < period { @share_of(freight, voyage, account) } else { 0 }
+    }
+
     accrued = freight.accrued(@period_ends.get(period - 1) else end_of_time)
     filed.post(Account { voyage, period, kind: :cargo_income }, accrued - done)
     done = accrued
@@ -237,6 +251,11 @@ spec fn Books.charged(self, route: Itinerary, charges: [Charge], account: Accoun
 // A period has the days after the end of the one before it, through its own end.
 spec fn Books.end_of(self, period: Int) -> Int {
   if period < 1 { start_of_time - 1 } else { @period_ends.get(period - 1) else end_of_time }
+}
+
+spec fn Books.share_of(self, freight: Accrual, voyage: Int, account: Account) -> Int {
+  if account.kind != :cargo_income or account.voyage != voyage { return 0 }
+  freight.cents_by(@end_of(account.period)) - freight.cents_by(@end_of(account.period - 1))
 }
 
 spec fn Books.earned(self, route: Itinerary, cargoes: [Cargo], account: Account) -> Int {

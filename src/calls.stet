@@ -25,6 +25,12 @@ data NewCall is Json { port: Name, arrived_on: Day, departed_on: Day, starts_voy
 data AddedCall is Json, Row { id: Int, voyage_id: Int }
 
 fn add_call(accountant: Accountant, edit tx: Tx, ship_id: Int, new: NewCall) -> Created<AddedCall> {
+  // No voyage is started, which would end the latest, while a cargo is aboard.
+  claim before records.add_voyage(_, _) {
+    last records.load_itinerary returned loaded
+      and every cargo in loaded.cargoes { cargo.discharge is :at(_) }
+  }
+
   locked = accountant.lock_ship(edit tx, ship_id)
   route = records.load_itinerary(edit tx, locked.ship)
   Quota.calls.check_room(route.calls.size)

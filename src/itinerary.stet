@@ -112,42 +112,6 @@ pub fn Itinerary.has_cargo_at(self, at: Int) -> Bool {
   @cargoes.any(cargo => cargo.loaded == at or cargo.discharge == :at(at))
 }
 
-fn Itinerary.last_day(self, cargo: Cargo) -> DayNumber {
-  match cargo.discharge {
-    :at(call) => @calls[call].departed
-    :expected(day) => max(day, @calls[cargo.loaded].departed)
-  }
-}
-
-// Whether a cargo is still aboard that should have been discharged by the end of a day.
-pub fn Itinerary.has_overdue_cargo(self, day: DayNumber) -> Bool {
-  @cargoes.any(cargo => cargo.is_aboard() and @last_day(cargo) <= day)
-}
-
-// Returns a cargo's income, with the days that earn it.
-pub fn Itinerary.freight(self, cargo: Cargo) -> Accrual {
-  last_day = @last_day(cargo)
-  first_day = match cargo.earning {
-    :on_discharge => last_day
-    :by_days => @calls[cargo.loaded].arrived
-  }
-
-  Accrual { first_day, last_day, amount: cargo.income }
-}
-
-// What a cargo has earned by the end of a day, in cents, for claims.
-pub spec fn Itinerary.earned_by(self, cargo: Cargo, day: Int) -> Int {
-  first = @calls.get(cargo.loaded)?.arrived else 0
-  last = match cargo.discharge {
-    :at(call) => @calls.get(call)?.departed else 0
-    :expected(expected) => max(expected, @calls.get(cargo.loaded)?.departed else 0)
-  }
-
-  if day >= last { return cargo.income.units }
-  if day < first or cargo.earning == :on_discharge { return 0 }
-  cargo.income.units * (day - first + 1) / (last - first + 1)
-}
-
 // Returns the position that a new call would take, or none if the ship was in another port then. It
 // can leave one port and reach the next on the same day.
 pub fn Itinerary.place_for(self, arrived: DayNumber, departed: DayNumber) -> Int? {
@@ -188,6 +152,67 @@ spec fn keeps_place(calls: [Call], at: Int, arrived: Int, departed: Int) -> Bool
 // Calls that begin and end on the same day are in the order that they were recorded.
 fn Call.precedes(self, later: Call) -> Bool {
   @departed <= later.arrived and (@arrived < later.departed or @id < later.id)
+}
+
+// ## Earning
+
+fn Itinerary.last_day(self, cargo: Cargo) -> DayNumber {
+  match cargo.discharge {
+    :at(call) => @calls[call].departed
+    :expected(day) => max(day, @calls[cargo.loaded].departed)
+  }
+}
+
+// Whether a cargo is still aboard that should have been discharged by the end of a day.
+pub fn Itinerary.has_overdue_cargo(self, day: DayNumber) -> Bool {
+  claim result
+    == any cargo in @cargoes { cargo.discharge is :expected(_) and day >= @days_of(cargo).1 }
+
+  @cargoes.any(cargo => cargo.is_aboard() and @last_day(cargo) <= day)
+}
+
+// Returns a cargo's income, with the days that earn it.
+pub fn Itinerary.freight(self, cargo: Cargo) -> Accrual {
+  require cargo.loaded < @calls.size
+  claim result.amount == cargo.income
+  claim every day: Int { result.cents_by(day) == @earned_by(cargo, day) }
+
+  last_day = @last_day(cargo)
+  first_day = match cargo.earning {
+    :on_discharge => last_day
+    :by_days => @calls[cargo.loaded].arrived
+  }
+
+  Accrual { first_day, last_day, amount: cargo.income }
+}
+
+// A cargo's first day and its last, for claims.
+pub spec fn Itinerary.days_of(self, cargo: Cargo) -> (Int, Int) {
+  loading = @calls.get(cargo.loaded) else return (0, 0)
+  match cargo.discharge {
+    :at(call) => (loading.arrived, @calls.get(call)?.departed else 0)
+    :expected(day) => (loading.arrived, max(day, loading.departed))
+  }
+}
+
+// What a cargo has earned by the end of a day, in cents.
+pub spec fn Itinerary.earned_by(self, cargo: Cargo, day: Int) -> Int {
+  (first, last) = @days_of(cargo)
+  if day >= last { return cargo.income.units }
+  if day < first or cargo.earning == :on_discharge { return 0 }
+  cargo.income.units * (day - first + 1) / (last - first + 1)
+}
+
+// Earned by days, any run of a cargo's days has its exact share, to within less than a cent.
+pub proof fn freight_is_divided_by_days(route: Itinerary, cargo: Cargo, from: Int, through: Int) {
+  spec first = route.days_of(cargo).0
+  spec last = route.days_of(cargo).1
+
+  require cargo.earning == :by_days and first <= from <= through <= last
+
+  spec all_days = last - first + 1
+  spec cents = route.earned_by(cargo, through) - route.earned_by(cargo, from - 1)
+  claim -all_days < cents * all_days - cargo.income.units * (through - from + 1) < all_days
 }
 
 // ## Regrouping

@@ -7,7 +7,7 @@ import time { Date }
 import server/db { Page, Tx }
 import server/http { Created, SignedIn }
 import server/verbs { Verbs }
-import ./access { Controller }
+import ./access { Controller, LockedShip }
 import ./api { Day, Paging, Quota }
 import ./figures { Figures, Line }
 import ./ledger { Kind }
@@ -38,6 +38,19 @@ fn close_period(
   ship_id: Int,
   closing: Closing,
 ) -> Created<Closed> {
+  // A period is only closed before the last day of each cargo that's aboard. So whatever such a
+  // cargo is worth, some of that is still unearned.
+  claim before LockedShip.periods(_) {
+    last records.load_itinerary returned loaded and every cargo in loaded.cargoes {
+      if cargo.discharge is :expected(_) {
+        closing.ends_on.day_number() < loaded.days_of(cargo).1
+          and (cargo.income == 0
+            or loaded.earned_by(cargo, closing.ends_on.day_number()).abs()
+              < cargo.income.units.abs())
+      }
+    }
+  }
+
   locked = controller.lock_ship(edit tx, ship_id)
   route = records.load_itinerary(edit tx, locked.ship)
   var books = records.load_books(edit tx, locked.ship, route)
