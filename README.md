@@ -1,6 +1,6 @@
 # Voyage accounts
 
-An HTTP service on Postgres that regroups a ship's port calls into different voyages, and refiles the costs and cargo income that belong to them. An accountant proposes a split, a join, a moved boundary, or a correction to the call at a boundary. A controller reviews the changed profits, with adjustments to closed periods shown apart, and approves or rejects it. NOTES.md has the rules, and the choices made where SPEC.md is silent.
+An HTTP service on Postgres that regroups a ship's port calls into different voyages, and refiles the costs and cargo income that belong to them. An accountant proposes a split, a join, a moved boundary, or a correction to the call at a boundary. A controller reviews the changed profits, with adjustments to closed periods shown apart, and approves or rejects it. A cargo can be recorded as soon as it's aboard, and can earn its income by days. NOTES.md has the rules, and the choices made where SPEC.md is silent.
 
 ## Running it
 `stet build` writes tmp/main. It needs Postgres 14 or later, and creates its own tables.
@@ -9,7 +9,7 @@ An HTTP service on Postgres that regroups a ship's port calls into different voy
     export ADMIN_TOKEN=$(openssl rand -hex 16)
     tmp/main &
 
-It listens on 127.0.0.1:8080, unless HOST or PORT says otherwise. Several copies may share a database. To upgrade from a release that kept the places of voided and corrected calls, stop its copies first: their table is dropped, and that release won't start again.
+It listens on 127.0.0.1:8080, unless HOST or PORT says otherwise. Several copies may share a database. To upgrade from a release without cargoes aboard, stop its copies first. It can't read such a cargo, it would close a period without the income that's earned by days, and it won't start again.
 
 ## An example
 Add an accountant and a controller, and record a voyage of four calls with two cargoes.
@@ -57,8 +57,10 @@ The rest are under `/ships/:ship_id`.
 | `PUT /calls/:id` | accountant | `port`, `arrived_on`, `departed_on`. A boundary call has to keep its departure |
 | `POST /charges`, `GET /charges` | accountant | `call_id`, `description`, `amount` |
 | `POST /daily-costs`, `GET /daily-costs` | accountant | `first_day`, `last_day`, `description`, and the `amount` for all those days together |
-| `POST /cargoes`, `GET /cargoes` | accountant | `load_call_id`, `discharge_call_id`, `description`, `income` |
-| `DELETE /calls/:id`, and the same for the three above | accountant | Voids a mistake, unless it's a boundary call |
+| `POST /cargoes` | accountant | `load_call_id`, either `discharge_call_id` or `expected_discharge_on`, `description`, `income`, and `earning` (`by_days`, or by default `on_discharge`) |
+| `PUT /cargoes/:id` | accountant | The same. It replaces the whole cargo, as to record its discharge or put that off |
+| `GET /cargoes?aboard=true&on=2026-01-31` | | The cargoes, or just those that are or aren't `aboard`. With `on`, each has what it has `earned` through that day, and the `unearned` rest |
+| `DELETE /calls/:id`, and the same for charges, daily costs and cargoes | accountant | Voids a mistake, unless it's a boundary call |
 | `GET /voyages` | | Each voyage's calls, days and profit, with each closed period's `reported` figures and its `adjustment` |
 | `POST /regroupings`, `GET /regroupings?status=pending` | accountant | `change` (below), `reason` |
 | `GET /regroupings/:id` | | The `review`: both voyages before and after, the change to the open period, and the adjustment to each closed one. Or `blocked_by`, if it's no longer possible |
@@ -77,6 +79,8 @@ A `change` is one of these, where `last_call_id` is the call with which `voyage_
 
 The last two are for a *boundary call*, which is the last call of any voyage but the ship's latest. Its departure is its voyage's last day, so changing that or voiding the call takes an approval. The regrouping shows them as its `kind`, with the `call_id`, `arrived_on` and `departed_on` that were proposed.
 
+A cargo with no discharge call is *aboard*. Its voyage can't end until the discharge is recorded, and a closing through its last day gets `cargo_overdue`.
+
 A list has up to 100 `items`. Pass its `next` as `?after=` for more. A write that breaks a rule gets 409 with a `code`, such as `separates_cargo`, or `needs_regrouping` for a change to the calls that only an approval may make. Send an `Idempotency-Key` header to make a write safe to retry.
 
 ## What a controller doesn't review
@@ -86,25 +90,29 @@ A list has up to 100 `items`. Pass its `next` as `?after=` for more. A write tha
 
 ## What's proved, and what isn't
 **Proved,** of the calculations, for every input on which they return:
-- A split, a join or a move keeps every call, gives each the one voyage that the change asks for, and leaves every voyage an unbroken run. It never separates a cargo. One that fits the calls is only refused over a cargo that it would separate (src/itinerary.stet).
+- A split, a join or a move keeps every call, gives each the one voyage that the change asks for, and leaves every voyage an unbroken run. It never separates a cargo, or ends the voyage of one that's aboard. One that fits the calls is only refused over a cargo that it would do that to (src/itinerary.stet).
 - A `correct_call` or a `void_call` changes just the call that lies between its two voyages. No call changes voyage, no voyage is left empty, and each charge and cargo stays with its calls. If that's still the call between them, a correction is accepted just if it has a new departure and keeps the call between its neighbours, and a void is only refused if the call has a charge or a cargo, or is its voyage's only one (src/itinerary.stet, src/books.stet).
 - A ship's ledger adds up to its port charges, its daily costs and its cargo income, each to the cent, however the calls are grouped. So none of the five changes alters those totals (src/books.stet).
-- In that ledger, each voyage has, in each period, exactly the charges of its calls, the income of the cargoes that they discharged, and the cost of each of its days. A day is in the voyage of the next departure, or after the last one in the last voyage (src/books.stet). Any run of days bears its share of a daily cost to within a cent (src/daily.stet).
+- In that ledger, each voyage has, in each period, exactly the charges of its calls, what the cargoes that they loaded earned in that period, and the cost of each of its days. A day is in the voyage of the next departure, or after the last one in the last voyage (src/books.stet). Any run of days bears its share of a daily cost to within a cent (src/daily.stet).
+- A cargo earns all of its income on its last day, or else by days from its load call's arrival, and any run of those days then has its share to within a cent (src/itinerary.stet).
 - The report that closes a period, added to the earlier reports, equals the ledger for every closed period (src/ledger.stet).
-- A review has the ids of both voyages' calls before and after, the change to their figures in the open period, and the adjustment to each closed period that changes. Its fingerprint is the SHA-256 of all that it shows, so two different reviews only share one if SHA-256 collides (src/review.stet). It doesn't show a call's port or arrival, so those can be corrected between a review and its approval. The arrival that a `correct_call` proposes is shown beside the review, and isn't in the fingerprint.
+- A review has the ids of both voyages' calls before and after, the change to their figures in the open period, and the adjustment to each closed period that changes. Its fingerprint is the SHA-256 of all that it shows, so two different reviews only share one if SHA-256 collides (src/review.stet). It doesn't show a call's port or arrival, so those can be corrected between a review and its approval, unless that changes the income that it shows. The arrival that a `correct_call` proposes is shown beside the review, and isn't in the fingerprint.
 
 **Proved,** of the handlers, which is about the functions that they call and not about what their SQL does:
 - An approval locks the ship, and then loads the pending change, the calls and the books. It only saves that change to those calls, and only if their review has the fingerprint that the controller sent. A pending regrouping is shown with the review worked out in the same way (src/regroupings.stet).
 - Only an approval saves a regrouping. The only other writes to calls are recording, correcting and voiding one (src/main.stet).
 - A direct correction or void writes nothing if it asks to change a boundary call's departure, or to void that call (src/calls.stet).
+- A new call ends no voyage by starting another while a cargo is aboard (src/calls.stet).
+- A period is only closed before the last day of each cargo that's aboard, when some of that cargo's income is still unearned (src/periods.stet).
 
 **Checked at run time,** by the database at each commit, whichever route or program wrote it (src/database.stet):
 - Each call has a voyage, each voyage is an unbroken run, and calls don't overlap.
-- A cargo is in one voyage, and is loaded before it's discharged. No charge or cargo is on a voided call, and a ship with daily costs has a call.
+- A cargo is in one voyage, and is loaded before it's discharged. One that's aboard is in the ship's latest voyage, and no period is closed through its last day.
+- No charge or cargo is on a voided call, and a ship with daily costs has a call.
 - A boundary call is only voided, or given another departure, in the transaction that approves just that.
 - No call is deleted. A voyage's only call isn't voided while the ship has another voyage.
 - Periods are in order. A closed period's report and a decided regrouping never change.
 
 The database doesn't know who may regroup. Another program can move calls between voyages within those rules.
 
-**Only tested:** which voyage a new call goes to, when it may start one, that a direct correction leaves a call's voyage alone and is accepted whenever it should be, which reason a bad regrouping is refused for, that a stored proposal is the change that was asked for, when one is shown as blocked, loading and saving rows, what a closing hands to its calculation, a review's totals and its voyages' first and last days, the figures in other replies, roles, and writes that race or are cut off. The tests compare the server with a plain model of the money and of each edit to the calls, and look for a way for an accountant alone to move a voyage's last day by random edits. test/largest_ship.py runs two built copies on a ship at every quota. There a review or a closing takes about 1 s, and an approval that moves nearly all 10,000 calls about 2 s.
+**Only tested:** which voyage a new call goes to, when it may start one, that a direct correction leaves a call's voyage alone and is accepted whenever it should be, which cargoes are accepted, what correcting one writes, the list's filters and its `earned`, which reason a bad regrouping or closing is refused for, that a stored proposal is the change that was asked for, when one is shown as blocked, loading and saving rows, what a closing hands to its calculation, a review's totals and its voyages' first and last days, the figures in other replies, roles, and writes that race or are cut off. The tests compare the server with a plain model of the money and of each edit to the calls and cargoes, and look for a way for an accountant alone to move a voyage's last day by random edits. test/largest_ship.py runs two built copies on a ship at every quota. There a review or a closing takes about 1 s, and an approval that moves nearly all 10,000 calls about 2 s. If all 20,000 cargoes earn by days in all 2,000 periods, that's about 2 s and 3 s.

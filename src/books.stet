@@ -147,6 +147,8 @@ fn Books.file_daily_costs(self, route: Itinerary, edit filed: Ledger) {
 
     accrued = @daily_costs.sum(cost => cost.accrued(day))
     account = Account { voyage: voyage_on(route, day), period: @period_on(day), kind: :daily_costs }
+
+    // No cut lies inside this piece, so all that ran up in it is this account's.
     prove every cut in cuts { cut <= previous or cut >= day }
     prove every other: Account {
       @borne(route, other, day) - @borne(route, other, previous)
