@@ -102,12 +102,12 @@ A list has up to 100 `items`. Pass its `next` as `?after=` for more. A write tha
 - An approval locks the ship, and then loads the pending change, the calls and the books. It only saves that change to those calls, and only if their review has the fingerprint that the controller sent. A pending regrouping is shown with the review worked out in the same way (src/regroupings.stet).
 - Only an approval saves a regrouping. The only other writes to calls are recording, correcting and voiding one (src/main.stet).
 - A direct correction or void writes nothing if it asks to change a boundary call's departure, or to void that call (src/calls.stet).
-- A new call ends no voyage by starting another while a cargo is aboard (src/calls.stet).
-- A period is only closed before the last day of each cargo that's aboard, when some of that cargo's income is still unearned (src/periods.stet).
+- Recording a call adds no next voyage while a cargo is aboard (src/calls.stet).
+- A period is only closed before the last day of each cargo that's aboard, when some of that cargo's income, if it has any, is still unearned (src/periods.stet).
 
 **Checked at run time,** by the database at each commit, whichever route or program wrote it (src/database.stet):
 - Each call has a voyage, each voyage is an unbroken run, and calls don't overlap.
-- A cargo is in one voyage, and is loaded before it's discharged. One that's aboard is in the ship's latest voyage, and no period is closed through its last day.
+- A cargo is in one voyage, and is loaded before it's discharged. One that's aboard is in the ship's latest voyage, and stops any new closing through its last day.
 - No charge or cargo is on a voided call, and a ship with daily costs has a call.
 - A boundary call is only voided, or given another departure, in the transaction that approves just that.
 - No call is deleted. A voyage's only call isn't voided while the ship has another voyage.
