@@ -1,7 +1,7 @@
 # Notes
 
 ## Open questions about the spec
-None.
+- Should a controller be able to approve a delay that reaches past the end of a voyage? The ticket has a delay move all of a ship's later calls, but rule 6 lets only an approval change a voyage's last day. The rule is kept, so only a call in the ship's latest voyage can be delayed. A ship that's late in an earlier one still needs a `correct_call` for each boundary, and a correction for each of its other calls before the latest voyage.
 
 ## Rules that must always hold
 1. Every port call belongs to exactly one voyage, and a voyage is an unbroken run of calls.
@@ -15,6 +15,8 @@ None.
 9. Every cent of a cargo's income is filed once, in the voyage that carries it. Earned by days, any run of its days has its share to within a cent.
 10. No voyage ends while one of its cargoes is aboard.
 11. No report has the last day's income of a cargo that was aboard at that closing.
+12. A delay moves a call and all of the ship's later calls by the same number of days, or moves none.
+13. A delay never changes the order of a ship's calls, or its total costs or income.
 
 ## Other rules
 - The days at sea between two voyages are the later one's. A voyage runs from the day after the previous one's last departure through its own last departure. The days before a ship's first call are its first voyage's, and those after its last call are its last voyage's.
@@ -38,6 +40,8 @@ None.
 - A boundary call is the last call of any voyage but the ship's latest. Voiding it or changing its departure gets `needs_regrouping`, after `call_in_use` and `calls_overlap`. Its port and its arrival can be corrected directly.
 - An accountant proposes a boundary call's new dates as a `correct_call`, or its voiding as a `void_call`. The review is of the call's voyage and the next, which both keep their ids. An approved correction gives the call both of the proposed dates, and leaves its port alone.
 - Such a proposal is refused with the first of these that fits: `not_at_boundary` for any other id, `calls_overlap` or `call_in_use` as a direct edit would be, `same_boundary` for an unchanged departure, or `empty_voyage` for voiding a voyage's only call. A pending one is blocked for the same reasons, and by `not_at_boundary` while its call doesn't lie between the same two voyages.
+- A delay is refused with the first of these that fits: 400 for its `days`, 404, 400 if a call would leave the years 1900 to 2999, `calls_overlap` if its first call wouldn't follow the one before it, or `needs_regrouping` if it would move a boundary call.
+- A delay leaves voided calls, the days of daily costs, a cargo's expected day and the dates in a pending `correct_call` as they were.
 - Only a ship's latest call can start a voyage. A new call that starts none goes to the voyage that has its day of departure, or if it follows calls that left on that same day, to the voyage of the last of those.
 - A call can't start a voyage if it arrives on or before the departure of a call that was voided from the latest voyage. That gets `needs_regrouping`: record it plainly, and propose a split. That voyage is known by its id, so a split of it ends the refusal, as does a join into the one before it, and a moved boundary doesn't.
 - Voiding a voyage's only call gets `needs_regrouping` while the ship has another voyage: join them first. A ship that loses all its calls gets the same voyage back with the next one, whatever that call's dates and `starts_voyage`.
