@@ -154,6 +154,30 @@ fn Call.precedes(self, later: Call) -> Bool {
   @departed <= later.arrived and (@arrived < later.departed or @id < later.id)
 }
 
+// ## Delaying
+
+pub type DelayRefusal = calls_overlap | moves_boundary
+
+// Returns the itinerary with the call at a position, and each later one, put off by some days.
+pub fn Itinerary.delayed(self, at: Size, days: Int) -> Itinerary fails DelayRefusal {
+  require at < @calls.size and days != 0
+
+  if at > 0 and not @calls[at - 1].precedes(@calls[at].put_off(days)) {
+    fail DelayRefusal.calls_overlap
+  }
+
+  // Any voyage but the latest ends with one of these calls, and only an approval may move that.
+  if @calls[at].voyage != @calls[@calls.size - 1].voyage { fail DelayRefusal.moves_boundary }
+
+  var calls = copy @calls
+  for i in at..calls.size { calls[i] = calls[i].put_off(days) }
+  Itinerary { calls, cargoes: @cargoes }
+}
+
+fn Call.put_off(self, days: Int) -> Call {
+  Call { ..self, arrived: @arrived + days, departed: @departed + days }
+}
+
 // ## Earning
 
 fn Itinerary.last_day(self, cargo: Cargo) -> DayNumber {
