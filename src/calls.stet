@@ -9,7 +9,7 @@ import server/row
 import server/verbs { Verbs }
 import ./access { Accountant, LockedShip }
 import ./api { Day, Name, Paging, Quota }
-import ./itinerary
+import ./itinerary { Call }
 import ./records
 
 pub fn add_routes(edit router: http.Router<Text>) {
@@ -17,6 +17,7 @@ pub fn add_routes(edit router: http.Router<Text>) {
   router.query("GET /ships/:ship_id/calls", list_calls)
   router.change("PUT /ships/:ship_id/calls/:id", correct_call)
   router.change("DELETE /ships/:ship_id/calls/:id", void_call)
+  router.change("POST /ships/:ship_id/calls/:id/delay", delay_calls)
 }
 
 data NewCall is Json { port: Name, arrived_on: Day, departed_on: Day, starts_voyage: Bool = false }
@@ -109,12 +110,7 @@ fn correct_call(accountant: Accountant, edit tx: Tx, ship_id: Int, id: Int, new:
   route = records.load_itinerary(edit tx, locked.ship)
   at = error.found(route.position_of(id))
   (arrived, departed) = (new.arrived_on.day_number(), new.departed_on.day_number())
-  if not route.can_redate(at, arrived, departed) {
-    fail error.conflict(
-      "A call has to stay between the calls before and after it.",
-      code: "calls_overlap",
-    )
-  }
+  if not route.can_redate(at, arrived, departed) { fail out_of_place() }
 
   if route.is_at_boundary(at) and departed != route.calls[at].departed {
     fail needs_regrouping("That would change the voyage's last day. Propose a correct_call.")
@@ -152,6 +148,60 @@ fn void_call(accountant: Accountant, edit tx: Tx, ship_id: Int, id: Int) {
   }
 
   tx.must_change("update {locked.calls()} set voided_by = {locked.by} where id = {id}")
+}
+
+type DelayDays = Int where -366 <= it <= 366 and it != 0, "must be from -366 to 366, and not 0"
+
+data Delay is Json { days: DelayDays }
+data Delayed is Json { moved: Int }
+
+fn delay_calls(
+  accountant: Accountant,
+  edit tx: Tx,
+  ship_id: Int,
+  id: Int,
+  delay: Delay,
+) -> Delayed {
+  locked = accountant.lock_ship(edit tx, ship_id)
+  route = records.load_itinerary(edit tx, locked.ship)
+  at = error.found(route.position_of(id))
+  for call in route.calls[at..] {
+    for day in [call.arrived, call.departed] {
+      _ = error.check_field(
+        "days",
+        Day.of(Date.from_day_number(day + delay.days)),
+        "would take a call outside the years 1900 to 2999",
+      )
+    }
+  }
+
+  after = route.delayed(at, delay.days) catch refusal {
+    fail match refusal {
+      :calls_overlap => out_of_place()
+      :moves_boundary => needs_regrouping(
+        "That would change a voyage's last day. Delay the latest voyage, and propose a correct_call."
+      )
+    }
+  }
+
+  moved = after.calls[at..]
+  save_dates(edit tx, locked, moved)
+  Delayed { moved: moved.size }
+}
+
+fn save_dates(edit tx: Tx, locked: LockedShip, calls: [Call]) {
+  for call in calls {
+    tx.must_change("""
+      update {locked.calls()}
+      set arrived_on = {Date.from_day_number(call.arrived)},
+        departed_on = {Date.from_day_number(call.departed)}
+      where id = {call.id}
+      """)
+  }
+}
+
+fn out_of_place() -> error.Error {
+  error.conflict("A call has to stay between the calls before and after it.", code: "calls_overlap")
 }
 
 fn needs_regrouping(why: Literal) -> error.Error {

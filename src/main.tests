@@ -1615,6 +1615,160 @@ test "a list of cargoes is filtered and paged at once, and refuses a bad value" 
   })
 }
 
+// ## Delaying calls
+
+fn Office.delay(self, id: Int, days: Int) -> Reply {
+  @post("/calls/{id}/delay", json.object().put("days", days).finish())
+}
+
+// Each call's id and days, in order, as in "1:01-05..01-07".
+fn Office.stays(self) -> Text {
+  @calls().map(call => "{call.id}:{call.arrived_on[5..]}..{call.departed_on[5..]}").join(" ")
+}
+
+const stays_of_d: Str = "1:01-05..01-07 2:02-10..02-12 3:02-15..02-17"
+
+// One voyage in 2026, with a charge at its first call and a cargo that earns 20,000 a day.
+fn ship_d() -> Office {
+  office = open_office(2026)
+  _ = (office.call("Santos", "01-05", "01-07"), office.call("Lisbon", "02-10", "02-12"))
+  _ = (office.call("Bilbao", "02-15", "02-17"), office.charge(1, "500"))
+  expect office.post("/cargoes", soy(1, at_call(2), income: 780_000)).status() == 201
+  office
+}
+
+test "a delay moves a call and the later ones, and the opposite delay brings them back" {
+  with_server(() => {
+    office = ship_d()
+    before = office.get("/calls").body
+    reply = office.delay(2, 6)
+    expect reply.status() == 200 and reply.body == `{"moved":2}`
+    expect office.stays() == "1:01-05..01-07 2:02-16..02-18 3:02-21..02-23"
+    expect office.ports() == "Santos:1 Lisbon:1 Bilbao:1"
+    expect office.delay(2, -6).body == `{"moved":2}` and office.get("/calls").body == before
+  })
+}
+
+test "a delayed discharge leaves a report alone, and adjusts the income that it had" {
+  with_server(() => {
+    office = ship_d()
+    _ = office.close("01-31")
+    january = office.get("/periods/1")
+    expect income_at(january, "total") == 540_000
+
+    expect office.delay(2, 6).status() == 200
+    shown = office.get("/voyages")
+    expect income_at(shown, "voyages.0.closed_periods.0.reported") == 540_000
+    expect income_at(shown, "voyages.0.closed_periods.0.adjustment") == -72_000
+    expect income_at(shown, "voyages.0.open_period") == 312_000
+    expect office.get("/periods/1").body == january.body
+  })
+}
+
+test "a call that's delayed out of a closed period takes its charges and its cargo's days along" {
+  with_server(() => {
+    office = ship_d()
+    _ = office.close("01-31")
+    expect office.delay(1, 25).int_at("moved") == 3
+    expect office.stays() == "1:01-30..02-01 2:03-07..03-09 3:03-12..03-14"
+
+    shown = office.get("/voyages")
+    expect sum_at(shown, "voyages.0.closed_periods.0.adjustment") == "-500000 - -500 - 0 = -499500"
+    expect sum_at(shown, "voyages.0.open_period") == "740000 - 500 - 0 = 739500"
+  })
+}
+
+test "a ship that's early can arrive on the day that it left the port before, and no sooner" {
+  with_server(() => {
+    office = ship_d()
+    expect is_refused(office.delay(2, -35), "calls_overlap") and office.stays() == stays_of_d
+    expect office.delay(2, -34).status() == 200
+    expect office.stays() == "1:01-05..01-07 2:01-07..01-09 3:01-12..01-14"
+  })
+}
+
+test "a delay of the latest voyage leaves each voyage its daily costs" {
+  with_server(() => {
+    office = ship_s(2026)
+    expect office.delay(3, 5).int_at("moved") == 2
+    expect office.stays() == "1:01-01..01-01 2:01-11..01-11 3:01-26..01-26 4:02-05..02-05"
+    expect office.ports() == "01:1 11:1 21:2 31:2" and office.profits() == "-1100.00 -2000.00"
+  })
+}
+
+test "a delay that would move a voyage's last day is refused, after its other refusals" {
+  with_server(() => {
+    office = ship_s(2026)
+    before = office.calls()
+    for (id, days) in [(1, 1), (2, 1), (1, -1), (2, -1), (1, 366), (1, -366)] {
+      expect needs_regrouping(office.delay(id, days))
+    }
+
+    expect is_refused(office.delay(2, -11), "calls_overlap")
+    expect office.calls() == before and office.profits() == "-1100.00 -2000.00"
+
+    _ = Office { ..office, year: 2999 }.call("Last", "12-31", "12-31")
+    expect office.delay(2, 1).status() == 400
+  })
+}
+
+test "a delay leaves a cargo's expected day alone" {
+  with_server(() => {
+    office = ship_t()
+    expect office.delay(1, 44).int_at("moved") == 1 and office.stays() == "1:02-18..02-20"
+    expect office.get("/cargoes").text_at("items.0.expected_discharge_on") == "2026-02-18"
+    expect office.earned("on=2026-02-18") == [(1, 300_000, 600_000)]
+  })
+}
+
+test "a delay is by up to 366 whole days either way, and only by an accountant" {
+  with_server(() => {
+    office = ship_d()
+    for days in ["0", "1.5", "367", "-367", "null", `"6"`, "9223372036854775807"] {
+      expect office.post("/calls/2/delay", "\{\"days\":{days}}").status() == 400
+    }
+
+    expect office.post("/calls/2/delay", "\{}").status() == 400
+    expect Office { ..office, ann: office.cal }.delay(2, 1).status() == 403
+    expect office.stays() == stays_of_d
+    expect office.delay(1, 366).status() == 200 and office.calls()[0].arrived_on == "2027-01-06"
+    expect office.delay(1, -366).status() == 200 and office.calls()[0].arrived_on == "2026-01-05"
+  })
+}
+
+test "a delay that's sent twice with one key counts once, and a voided call has none" {
+  with_server(() => {
+    office = ship_d()
+    retrying = Office { ..office, ann: office.ann.with_header("idempotency-key", "k") }
+    for _ in 0..2 { expect retrying.delay(3, 1).body == `{"moved":1}` }
+    expect office.stays() == "1:01-05..01-07 2:02-10..02-12 3:02-16..02-18"
+
+    expect office.void("/calls/3").status() == 204 and office.delay(3, 1).status() == 404
+    expect office.delay(2, 1).int_at("moved") == 1
+  })
+}
+
+test "a delay keeps every call within the years 1900 to 2999" {
+  with_server(() => {
+    office = ship_d()
+    _ = Office { ..office, year: 2999 }.call("Last", each("12-30", "12-31"), "12-31")
+    _ = Office { ..office, year: 1900 }.call("First", "01-01", "01-02")
+    before = office.calls()
+    for (id, days) in [(2, 1), (5, -1)] {
+      reply = office.delay(id, days)
+      expect reply.status() == 400 and reply.text_at("field") == "days"
+      expect office.calls() == before
+    }
+
+    // The first day and the last can both be reached.
+    for (id, days) in [(2, -1), (5, 1), (5, -1), (2, 1)] {
+      expect office.delay(id, days).status() == 200
+    }
+
+    expect office.calls() == before
+  })
+}
+
 // ## Roles and ships
 
 // A request for each write to a ship's books, with the role that may send it. They all work in this
@@ -1634,6 +1788,7 @@ fn every_write(fingerprint: Str) -> List<(Text, Text, Text, Text)> {
     ),
     ("accountant", "POST", "/calls", stay),
     ("accountant", "PUT", "/calls/7", stay),
+    ("accountant", "POST", "/calls/7/delay", `{"days":1}`),
     ("accountant", "DELETE", "/calls/7", ""),
     ("accountant", "POST", "/charges", `{"call_id":1,"description":"Tug","amount":1}`),
     ("accountant", "DELETE", "/charges/1", ""),
@@ -1668,7 +1823,7 @@ test "each write is for one role, and reaches no row through another ship's path
       }
 
       expect allowed.call(method, "{office.ship}{path}", body).status()
-        == if names_a_row { 204 } else { 201 }
+        == if path.ends_with("/delay") { 200 } else if names_a_row { 204 } else { 201 }
     }
 
     for list in ["calls", "charges", "daily-costs", "cargoes", "regroupings", "periods"] {
