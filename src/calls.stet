@@ -9,7 +9,7 @@ import server/row
 import server/verbs { Verbs }
 import ./access { Accountant, LockedShip }
 import ./api { Day, Name, Paging, Quota }
-import ./itinerary { Call }
+import ./itinerary
 import ./records
 
 pub fn add_routes(edit router: http.Router<Text>) {
@@ -175,7 +175,7 @@ fn delay_calls(
     }
   }
 
-  after = route.delayed(at, delay.days) catch refusal {
+  _ = route.delayed(at, delay.days) catch refusal {
     fail match refusal {
       :calls_overlap => out_of_place()
       :moves_boundary => needs_regrouping(
@@ -184,20 +184,18 @@ fn delay_calls(
     }
   }
 
-  moved = after.calls[at..]
-  save_dates(edit tx, locked, moved)
-  Delayed { moved: moved.size }
+  ids = route.calls[at..].map(call => call.id)
+  save_delay(edit tx, locked, ids, delay.days)
+  Delayed { moved: ids.size }
 }
 
-fn save_dates(edit tx: Tx, locked: LockedShip, calls: [Call]) {
-  for call in calls {
-    tx.must_change("""
-      update {locked.calls()}
-      set arrived_on = {Date.from_day_number(call.arrived)},
-        departed_on = {Date.from_day_number(call.departed)}
-      where id = {call.id}
-      """)
-  }
+// One statement for each call would take three times as long.
+fn save_delay(edit tx: Tx, locked: LockedShip, ids: [Int], days: DelayDays) {
+  tx.must_change("""
+    update {locked.calls()}
+    set arrived_on = arrived_on + {days}::int, departed_on = departed_on + {days}::int
+    where id = any({ids})
+    """)
 }
 
 fn out_of_place() -> error.Error {

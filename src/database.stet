@@ -457,5 +457,10 @@ pub Migrations is db.Schema {
             and greatest(cargo.expected_discharge_on, loading.departed_on) <= new.ends_on)
         """,
     ),
+    // boundary_moves_by_approval looks up the next call for each one that a delay moves.
+    db.step(
+      "index_calls_in_order",
+      "create index on port_call (ship_id, departed_on, arrived_on, id) where voided_by is null",
+    ),
   ]
 }

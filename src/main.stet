@@ -28,11 +28,11 @@ claim never uses access.LockedShip.calls except [
   calls.add_call,
   calls.correct_call,
   calls.void_call,
-  calls.save_dates,
+  calls.save_delay,
   records.save_calls,
 ]
 
-claim never uses calls.save_dates except [calls.delay_calls]
+claim never uses calls.save_delay except [calls.delay_calls]
 
 fn add_routes(edit router: http.Router<Text>) {
   accounts.add_routes(edit router)

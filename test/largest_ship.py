@@ -132,6 +132,14 @@ def run():
     assert after["total"] == total
     assert [len(voyage["outline"]["call_ids"]) for voyage in after["voyages"][:2]] == [2, 9996]
 
+    # The largest delay moves that whole second voyage, and the database checks its rules on each call.
+    assert send(ann, "POST", f"{ship}/calls/2/delay", {"days": 366})[1]["code"] == "needs_regrouping"
+    assert must(ann, "POST", f"{ship}/calls/3/delay", {"days": 366}) == {"moved": 9996}
+    delayed = must(cal, "GET", f"{ship}/voyages")
+    assert delayed != after and delayed["total"] == total
+    assert must(ann, "POST", f"{ship}/calls/3/delay", {"days": -366}) == {"moved": 9996}
+    assert must(cal, "GET", f"{ship}/voyages") == after
+
     # Now the cargoes are aboard, from nearly every call, and a join moves them all.
     psql("""update cargo set load_call_id = 3 + id % 9995, discharge_call_id = null,
       expected_discharge_on = date '2999-12-31' - id::int, earning = 'by_days'""")
@@ -148,6 +156,14 @@ def run():
     pass_regrouping(ann, cal, ship, {"type": "split", "voyage_id": 1, "last_call_id": 2})
     assert must(cal, "GET", f"{ship}/voyages")["total"] == total
     assert must(cal, "GET", f"{ship}/periods/2000") == report
+
+    # Each call's next one is slowest to find when they're all on one day.
+    other = must(ann, "POST", "/ships", {"name": "Fulmar"})["id"]
+    first = must(ann, "POST", f"/ships/{other}/calls", {**stay, "departed_on": stay["arrived_on"]})["id"]
+    psql(f"""insert into port_call (ship_id, voyage_id, port, arrived_on, departed_on)
+      select ship_id, voyage_id, port, arrived_on, departed_on from port_call, generate_series(1, 9999)
+      where id = {first}""")
+    assert must(ann, "POST", f"/ships/{other}/calls/{first}/delay", {"days": 1}) == {"moved": 10_000}
 
 
 servers = [
