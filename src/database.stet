@@ -462,5 +462,23 @@ pub Migrations is db.Schema {
       "index_calls_in_order",
       "create index on port_call (ship_id, departed_on, arrived_on, id) where voided_by is null",
     ),
+    // That rule looks from where the call was, and can miss a boundary if other calls have moved
+    // too. This one looks from where it is now.
+    db_rules.on_update(
+      "moved_call_ends_no_voyage",
+      "port_call",
+      """
+        new.departed_on = old.departed_on
+          or new.voyage_id = coalesce(
+            (select voyage_id from port_call
+              where ship_id = new.ship_id and voided_by is null
+                and (departed_on, arrived_on, id) > (new.departed_on, new.arrived_on, new.id)
+              order by departed_on, arrived_on, id limit 1),
+            new.voyage_id)
+          or exists (select 1 from regrouping
+            where ship_id = new.ship_id and call_id = new.id
+              and status = 'approved' and decided_at = now() and departed_on = new.departed_on)
+        """,
+    ),
   ]
 }

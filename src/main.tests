@@ -1769,6 +1769,29 @@ test "a delay keeps every call within the years 1900 to 2999" {
   })
 }
 
+test "the database itself refuses to move a voyage's last day along with other calls" {
+  with_server(() => {
+    _ = office_with_long_stays()
+    for first in 1..=4 {
+      for days in [1, -1, 12, -30, 30] {
+        // Call 2 is at the boundary, and the calls after it have no room to be 30 days early.
+        fits = first > 2 and days != -30
+        expect is_shifted(first, days) == fits
+        if fits { expect is_shifted(first, -days) }
+      }
+    }
+  })
+}
+
+// Moves the calls from an id on, as another program might.
+fn is_shifted(first: Int, days: Int) -> Bool {
+  is_accepted("""
+    update port_call
+    set arrived_on = arrived_on + {days}::int, departed_on = departed_on + {days}::int
+    where id >= {first}
+    """)
+}
+
 // ## Roles and ships
 
 // A request for each write to a ship's books, with the role that may send it. They all work in this
