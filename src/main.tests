@@ -1769,6 +1769,89 @@ test "a delay keeps every call within the years 1900 to 2999" {
   })
 }
 
+test "calls on one day are delayed in the order that they're listed, and can't be swapped" {
+  with_server(() => {
+    office = open_office()
+    for day in ["01-10", "01-05", "01-10", "01-10"] { _ = office.call("Vigo", day, day) }
+    expect office.delay(3, 2).int_at("moved") == 2
+    expect office.stays() == "2:01-05..01-05 1:01-10..01-10 3:01-12..01-12 4:01-12..01-12"
+
+    // On one day with call 2, call 1 would be listed first.
+    expect is_refused(office.delay(1, -5), "calls_overlap")
+    expect office.delay(3, -2).status() == 200
+  })
+}
+
+test "a delay moves no other ship's calls, and no voided one" {
+  with_server(() => {
+    office = ship_d()
+    _ = office.ann.post("/ships", `{"name":"Fulmar"}`)
+    other = Office { ..office, ship: "/ships/2" }
+    _ = (other.call("Vigo", "02-20", "02-21"), office.void("/calls/3"))
+    expect office.delay(4, 1).status() == 404 and office.delay(2, 1).int_at("moved") == 1
+    expect other.stays() == "4:02-20..02-21"
+
+    // The voided call still left on the 17th.
+    expect needs_regrouping(office.call("Hull", "02-17", "02-19", starts_voyage: true))
+    expect office.call("Hull", "02-18", "02-19", starts_voyage: true).status() == 201
+  })
+}
+
+test "a ship that's late across a boundary is put off by a delay and an approval" {
+  with_server(() => {
+    office = ship_l()
+    expect needs_regrouping(office.delay(2, 7)) and office.delay(3, 7).int_at("moved") == 2
+    office.pass(office.propose_dates(2, "02-17", "02-19"))
+    expect office.stays() == "1:01-05..01-07 2:02-17..02-19 3:02-22..02-24 4:03-17..03-19"
+    expect office.profits() == "256000.00 508000.00"
+  })
+}
+
+test "a delay can block a pending correction, which keeps its dates" {
+  with_server(() => {
+    office = ship_s()
+    _ = office.propose_dates(2, "01-11", "01-20")
+    expect office.delay(3, -2).status() == 200 and office.is_blocked(1, "calls_overlap")
+    expect office.get("/regroupings/1").text_at("regrouping.departed_on") == "2025-01-20"
+  })
+}
+
+test "of two delays and a split, all at once, only those that agree are saved" {
+  with_server(() => {
+    office = ship_d()
+    _ = office.split(1, 2)
+    fingerprint = office.fingerprint(1)
+    statuses = simulate(only: [], () => tasks.map_index(3, at => {
+      (match at {
+        0 => office.delay(2, 6)
+        1 => office.delay(3, -2)
+        else => office.approve(1, fingerprint)
+      }).status()
+    }))
+
+    // The split makes call 2 a boundary call, and its review has that call's departure.
+    expect match statuses[..] {
+      [200, 200, 409] => office.stays() == "1:01-05..01-07 2:02-16..02-18 3:02-19..02-21"
+      [409, 200, 204] => office.stays() == "1:01-05..01-07 2:02-10..02-12 3:02-13..02-15"
+      else => false
+    }
+  })
+}
+
+test "whatever fails, a delay moves all of its calls or none, and a retry moves them once" {
+  set_time_limit(5m)
+  with_server(() => {
+    office = ship_d()
+    retrying = Office { ..office, ann: office.ann.with_header("idempotency-key", "k") }
+    reply = simulate(() => retrying.delay(2, 6))
+
+    moved: Str = "1:01-05..01-07 2:02-16..02-18 3:02-21..02-23"
+    stays = office.stays()
+    expect stays == moved or (stays == stays_of_d and reply.end is not :status(200))
+    expect retrying.delay(2, 6).body == `{"moved":2}` and office.stays() == moved
+  })
+}
+
 test "the database itself refuses to move a voyage's last day along with other calls" {
   with_server(() => {
     _ = office_with_long_stays()
@@ -2254,8 +2337,10 @@ fn Office.stops(self) -> List<Stop> {
   })
 }
 
-fn day_of(january_date: Str) -> Int {
-  (january_date[8..].to_int() else panic("a date ends with its day")) - 1
+// The date is in January or February.
+fn day_of(date: Str) -> Int {
+  day = date[8..].to_int() else panic("a date ends with its day")
+  if date[5..7] == "01" { day - 1 } else { day + 30 }
 }
 
 test "an edit to the calls is refused just when the model refuses it, and for the same reason" {
@@ -2425,6 +2510,55 @@ test "cargoes earn, and stop closings and boundaries, just as the model says" {
 
       expect_voyages(office, plain, closings)
       expect_earned(office, plain, ids, rng.below(model.days), rng.below(2) == 0)
+    }
+  })
+}
+
+// Delays one of the last few calls by up to four days either way, within the model's days.
+fn delay_at_random(office: Office, edit plain: Model, edit rng: random.Rng) {
+  at = max(plain.stops.size - 1 - rng.below(5), 0)
+  days = [-4, -3, -2, -1, 1, 2, 3, 4][rng.below(8)]
+  later = copy plain.stops[at..]
+  if later.any(stop => stop.arrived + days < 0 or stop.departed + days >= model.days) { return }
+
+  reply = office.delay(later[0].id, days)
+  if plain.delay(at, days) is some(code) {
+    expect is_refused(reply, code)
+  } else {
+    expect reply.status() == 200 and reply.int_at("moved") == later.size
+  }
+
+  expect office.stops() == plain.stops.map(stop => Stop { ..stop, charges: 0 })  // It lists none.
+}
+
+test "delays are refused, and refile the money, just as the model says" {
+  set_time_limit(5m)
+  var rng = random.new(each(0..6))
+  with_server(() => {
+    office = crowded_office()
+    var plain = Model { stops: office.stops() }, closings = List<Model>(), ids = List<Int>()
+    for _ in 0..100 {
+      end = (plain.period_ends.last() else 0) + 1 + rng.below(8)
+      match rng.below(12) {
+        0 if plain.is_overdue(end) and end < model.days =>
+          expect is_refused(office.close(day_text(end)), "cargo_overdue")
+        0 if end < model.days => {
+          number = office.close(day_text(end)).int_at("number")
+          plain.period_ends.push(end)
+          expect_report(office.get("/periods/{number}"), plain, closings.last() else Model {})
+          closings.push(plain)
+        }
+        1 => sail_at_random(office, edit plain, edit rng)
+        2 => regroup_at_random(office, edit plain, edit rng)
+        3 => load_at_random(office, edit plain, edit ids, edit rng)
+        4 | 5 => {
+          enter_at_random(office, edit plain, edit rng)
+          ids = office.earned("on=2027-01-01").map(cargo => cargo.0)
+        }
+        else => delay_at_random(office, edit plain, edit rng)
+      }
+
+      expect_voyages(office, plain, closings)
     }
   })
 }

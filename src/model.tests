@@ -162,6 +162,22 @@ pub fn Model.correct(edit self, at: Int, arrived: Int, departed: Int) -> Text? {
   none
 }
 
+pub fn Model.delay(edit self, at: Int, by: Int) -> Text? {
+  var stops = @stops
+  for edit stop in stops[at..] {
+    stop.arrived += by
+    stop.departed += by
+  }
+
+  if not are_in_order(stops) { return "calls_overlap" }
+  for moved in at..stops.size {
+    if @is_boundary(moved) { return "needs_regrouping" }
+  }
+
+  @stops = stops
+  none
+}
+
 // The ship has to have another call, and no entries.
 pub fn Model.void(edit self, at: Int) -> Text? {
   is_only_call = @stops.count(stop => stop.voyage == @stops[at].voyage) == 1
