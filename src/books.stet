@@ -327,3 +327,14 @@ pub proof fn regrouping_keeps_the_totals(before: Snapshot, change: Change, kind:
     after.books.ledger(after.route).total(kind) == before.books.ledger(before.route).total(kind)
   }
 }
+
+// So has one after a delay.
+pub proof fn delay_keeps_the_totals(before: Snapshot, at: Size, days: Int, kind: Kind) {
+  require before.books.charges.all(charge => charge.call < before.route.calls.size)
+  require before.books.period_ends.is_sorted()
+  require at < before.route.calls.size and days != 0
+
+  claim if before.route.delayed(at, days) returns after {
+    before.books.ledger(after).total(kind) == before.books.ledger(before.route).total(kind)
+  }
+}

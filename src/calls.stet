@@ -162,6 +162,29 @@ fn delay_calls(
   id: Int,
   delay: Delay,
 ) -> Delayed {
+  // The ship is locked before its calls are read, so they're still so at the commit.
+  claim before records.load_itinerary(_, ship) {
+    last Accountant.lock_ship(_, _, wanted) returned held
+      and wanted == ship_id
+      and held.ship == ship
+  }
+
+  // What's saved is one delay, by the days that were asked for, of that call and every later one.
+  // It's one that the itinerary allows, and no voyage ends with any of those calls.
+  claim save_delay.calls.size <= 1
+  claim if succeeds {
+    last save_delay(_, _, saved, _) returned _ and result.moved == saved.size
+  }
+
+  claim before save_delay(_, _, saved, days) {
+    last records.load_itinerary returned loaded
+      and loaded.position_of(id) is some(place)
+      and days == delay.days
+      and saved == loaded.calls[place..].map(call => call.id)
+      and loaded.delayed(place, days) returns _
+      and every i in place..loaded.calls.size { not itinerary.ends_a_voyage(loaded.calls, i) }
+  }
+
   locked = accountant.lock_ship(edit tx, ship_id)
   route = records.load_itinerary(edit tx, locked.ship)
   at = error.found(route.position_of(id))
