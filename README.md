@@ -55,6 +55,7 @@ The rest are under `/ships/:ship_id`.
 |-|-|-|
 | `POST /calls`, `GET /calls` | accountant | `port`, `arrived_on`, `departed_on`, and `starts_voyage: true` to begin a voyage |
 | `PUT /calls/:id` | accountant | `port`, `arrived_on`, `departed_on`. A boundary call has to keep its departure |
+| `POST /calls/:id/delay` | accountant | `days`, from -366 to 366 and not 0. Moves that call and each later one by so many days, and replies with how many `moved`. The call has to be in the ship's latest voyage |
 | `POST /charges`, `GET /charges` | accountant | `call_id`, `description`, `amount` |
 | `POST /daily-costs`, `GET /daily-costs` | accountant | `first_day`, `last_day`, `description`, and the `amount` for all those days together |
 | `POST /cargoes` | accountant | `load_call_id`, either `discharge_call_id` or `expected_discharge_on`, `description`, `income`, and `earning` (`by_days`, or by default `on_discharge`) |
@@ -79,6 +80,8 @@ A `change` is one of these, where `last_call_id` is the call with which `voyage_
 
 The last two are for a *boundary call*, which is the last call of any voyage but the ship's latest. Its departure is its voyage's last day, so changing that or voiding the call takes an approval. The regrouping shows them as its `kind`, with the `call_id`, `arrived_on` and `departed_on` that were proposed.
 
+A delay from an earlier voyage would move a boundary call, so it gets `needs_regrouping`, and no call moves. If the ship is late, delay the latest voyage's first call. Then work back through the earlier calls, with a `correct_call` for each boundary call and a `PUT` for the others.
+
 A cargo with no discharge call is *aboard*. Its voyage can't end until the discharge is recorded, and a closing through its last day gets `cargo_overdue`.
 
 A list has up to 100 `items`. Pass its `next` as `?after=` for more. A write that breaks a rule gets 409 with a `code`, such as `separates_cargo`, or `needs_regrouping` for a change to the calls that only an approval may make. Send an `Idempotency-Key` header to make a write safe to retry.
@@ -92,7 +95,8 @@ A list has up to 100 `items`. Pass its `next` as `?after=` for more. A write tha
 **Proved,** of the calculations, for every input on which they return:
 - A split, a join or a move keeps every call, gives each the one voyage that the change asks for, and leaves every voyage an unbroken run. It never separates a cargo, or ends the voyage of one that's aboard. One that fits the calls is only refused over a cargo that it would do that to (src/itinerary.stet).
 - A `correct_call` or a `void_call` changes just the call that lies between its two voyages. No call changes voyage, no voyage is left empty, and each charge and cargo stays with its calls. If that's still the call between them, a correction is accepted just if it has a new departure and keeps the call between its neighbours, and a void is only refused if the call has a charge or a cargo, or is its voyage's only one (src/itinerary.stet, src/books.stet).
-- A ship's ledger adds up to its port charges, its daily costs and its cargo income, each to the cent, however the calls are grouped. So none of the five changes alters those totals (src/books.stet).
+- A delay moves a call and all the later ones by the same days, and changes nothing else. Calls that were in order and didn't overlap stay so, and no boundary call moves. It only gets `calls_overlap` if its first call wouldn't follow the one before, and `needs_regrouping` if one of its calls is at a boundary (src/itinerary.stet).
+- A ship's ledger adds up to its port charges, its daily costs and its cargo income, each to the cent, however the calls are grouped. So none of the five changes alters those totals, and nor does a delay (src/books.stet).
 - In that ledger, each voyage has, in each period, exactly the charges of its calls, what the cargoes that they loaded earned in that period, and the cost of each of its days. A day is in the voyage of the next departure, or after the last one in the last voyage (src/books.stet). Any run of days bears its share of a daily cost to within a cent (src/daily.stet).
 - A cargo earns all of its income on its last day, or else by days from its load call's arrival, and any run of those days then has its share to within a cent (src/itinerary.stet).
 - The report that closes a period, added to the earlier reports, equals the ledger for every closed period (src/ledger.stet).
@@ -100,8 +104,9 @@ A list has up to 100 `items`. Pass its `next` as `?after=` for more. A write tha
 
 **Proved,** of the handlers, which is about the functions that they call and not about what their SQL does:
 - An approval locks the ship, and then loads the pending change, the calls and the books. It only saves that change to those calls, and only if their review has the fingerprint that the controller sent. A pending regrouping is shown with the review worked out in the same way (src/regroupings.stet).
-- Only an approval saves a regrouping. The only other writes to calls are recording, correcting and voiding one (src/main.stet).
+- Only an approval saves a regrouping. The only other writes to calls are recording, correcting and voiding one, and a delay (src/main.stet).
 - A direct correction or void writes nothing if it asks to change a boundary call's departure, or to void that call (src/calls.stet).
+- A delay locks the ship before it loads the calls. It saves at most once, with the days that were sent and the ids of that call and all the later ones, which `moved` counts. It only does so if the calculation allows it, and none of them is a boundary call (src/calls.stet).
 - Recording a call adds no next voyage while a cargo is aboard (src/calls.stet).
 - A period is only closed before the last day of each cargo that's aboard, when some of that cargo's income, if it has any, is still unearned (src/periods.stet).
 
@@ -113,6 +118,6 @@ A list has up to 100 `items`. Pass its `next` as `?after=` for more. A write tha
 - No call is deleted. A voyage's only call isn't voided while the ship has another voyage.
 - Periods are in order. A closed period's report and a decided regrouping never change.
 
-The database doesn't know who may regroup. Another program can move calls between voyages within those rules.
+The database doesn't know who may regroup. Another program can move calls between voyages within those rules. It can also get past the rule about boundary calls, by voiding one or changing its place in the order while it moves the next voyage's calls in the same transaction.
 
-**Only tested:** which voyage a new call goes to, when it may start one, that a direct correction leaves a call's voyage alone and is accepted whenever it should be, which cargoes are accepted, what correcting one writes, the list's filters and its `earned`, which reason a bad regrouping or closing is refused for, that a stored proposal is the change that was asked for, when one is shown as blocked, loading and saving rows, what a closing hands to its calculation, a review's totals and its voyages' first and last days, the figures in other replies, roles, and writes that race or are cut off. The tests compare the server with a plain model of the money and of each edit to the calls and cargoes, and look for a way for an accountant alone to move a voyage's last day by random edits. test/largest_ship.py runs two built copies on a ship at every quota. There a review or a closing takes about 1 s, and an approval that moves nearly all 10,000 calls about 2 s. If all 20,000 cargoes earn by days in all 2,000 periods, that's about 2 s and 3 s.
+**Only tested:** which voyage a new call goes to, when it may start one, that a direct correction leaves a call's voyage alone and is accepted whenever it should be, the limits on a delay's days and years, the statement that moves its calls, which cargoes are accepted, what correcting one writes, the list's filters and its `earned`, which reason a bad regrouping or closing is refused for, that a stored proposal is the change that was asked for, when one is shown as blocked, loading and saving rows, what a closing hands to its calculation, a review's totals and its voyages' first and last days, the figures in other replies, roles, and writes that race or are cut off. The tests compare the server with a plain model of the money and of each edit to the calls and cargoes, and look for a way for an accountant alone to move a voyage's last day by random edits. test/largest_ship.py runs two built copies on a ship at every quota. There a review or a closing takes about 1 s, and an approval that moves nearly all 10,000 calls about 2 s. If all 20,000 cargoes earn by days in all 2,000 periods, that's about 2 s and 3 s. A delay of nearly all the calls takes about 2 s, or 5 s if all 10,000 are on one day.
