@@ -89,26 +89,28 @@ A list has up to 100 `items`. Pass its `next` as `?after=` for more. A write tha
 ## What a controller doesn't review
 - A call is known by its id, and the service doesn't guess whether a new call is an old one again. A call that's voided and recorded again is a new call, and goes to the voyage that then has its day of departure, which may be another.
 - An accountant alone decides where a new latest voyage starts. That ends the voyage before it, and gives the new one the later days and their costs.
+- A review has the voyages' first and last days, but no call's port or dates. So calls can be corrected or delayed between a review and its approval, as long as that changes nothing that the review shows. The dates that a `correct_call` proposes are shown beside its review.
 - The admin is trusted. They see every token that they hand out, so they could both propose and approve.
 
 ## What's proved, and what isn't
-**Proved,** of the calculations, for every input on which they return:
-- A split, a join or a move keeps every call, gives each the one voyage that the change asks for, and leaves every voyage an unbroken run. It never separates a cargo, or ends the voyage of one that's aboard. One that fits the calls is only refused over a cargo that it would do that to (src/itinerary.stet).
-- A `correct_call` or a `void_call` changes just the call that lies between its two voyages. No call changes voyage, no voyage is left empty, and each charge and cargo stays with its calls. If that's still the call between them, a correction is accepted just if it has a new departure and keeps the call between its neighbours, and a void is only refused if the call has a charge or a cargo, or is its voyage's only one (src/itinerary.stet, src/books.stet).
-- A delay moves a call and all the later ones by the same days, and changes nothing else. Calls that were in order and didn't overlap stay so, and no boundary call moves. It only gets `calls_overlap` if its first call wouldn't follow the one before, and `needs_regrouping` if one of its calls is at a boundary (src/itinerary.stet).
-- A ship's ledger adds up to its port charges, its daily costs and its cargo income, each to the cent, however the calls are grouped. So none of the five changes alters those totals, and nor does a delay (src/books.stet).
+**Proved,** of the calculations, whenever they give an answer:
+- A split, a join or a move keeps every call, gives each the one voyage that the change asks for, and leaves every voyage an unbroken run. It never separates a cargo's loading from its discharge, or ends the voyage of a cargo that's aboard. If it fits the calls, those are the only reasons to refuse it (src/itinerary.stet).
+- A `correct_call` or a `void_call` changes just the call that lies between its two voyages. No call changes voyage, no voyage is left empty, and each charge and cargo stays with its calls (src/itinerary.stet, src/books.stet).
+- While the call still lies between those voyages, a `correct_call` is accepted if it has a new departure and keeps the call between its neighbours, and is refused otherwise. A `void_call` is only refused if the call has a charge or a cargo, or is its voyage's only one (src/itinerary.stet, src/books.stet).
+- A delay moves a call and all the later ones by the same days, and changes nothing else. Calls that were in order and didn't overlap stay so, and no boundary call moves. The calculation only refuses a delay if its first call wouldn't follow the one before, or if one of its calls is at a boundary (src/itinerary.stet).
+- A ship's ledger adds up to its port charges, its daily costs and its cargo income, each to the cent, however the calls are grouped. So no regrouping or delay alters those totals (src/books.stet).
 - In that ledger, each voyage has, in each period, exactly the charges of its calls, what the cargoes that they loaded earned in that period, and the cost of each of its days. A day is in the voyage of the next departure, or after the last one in the last voyage (src/books.stet). Any run of days bears its share of a daily cost to within a cent (src/daily.stet).
 - A cargo earns all of its income on its last day, or else by days from its load call's arrival, and any run of those days then has its share to within a cent (src/itinerary.stet).
 - The report that closes a period, added to the earlier reports, equals the ledger for every closed period (src/ledger.stet).
-- A review has the ids of both voyages' calls before and after, the change to their figures in the open period, and the adjustment to each closed period that changes. Its fingerprint is the SHA-256 of all that it shows, so two different reviews only share one if SHA-256 collides (src/review.stet). It doesn't show a call's port or arrival, so those can be corrected between a review and its approval, unless that changes the income that it shows. The arrival that a `correct_call` proposes is shown beside the review, and isn't in the fingerprint.
+- A review has the ids of both voyages' calls before and after, the change to their figures in the open period, and the adjustment to each closed period that changes. Which period it takes to be the open one is only tested. Its fingerprint is the SHA-256 of all that it shows, so two different reviews only share one if SHA-256 collides (src/review.stet).
 
-**Proved,** of the handlers, which is about the functions that they call and not about what their SQL does:
-- An approval locks the ship, and then loads the pending change, the calls and the books. It only saves that change to those calls, and only if their review has the fingerprint that the controller sent. A pending regrouping is shown with the review worked out in the same way (src/regroupings.stet).
+**Proved,** of the steps that a request takes. What each step's SQL reads, locks or writes is only tested:
+- An approval locks the ship, and then loads the proposed change, the calls and the books. It only saves that change to those calls, and only if their review has the fingerprint that the controller sent. A pending regrouping is shown with the review worked out in the same way (src/regroupings.stet).
 - Only an approval saves a regrouping. The only other writes to calls are recording, correcting and voiding one, and a delay (src/main.stet).
 - A direct correction or void writes nothing if it asks to change a boundary call's departure, or to void that call (src/calls.stet).
 - A delay locks the ship before it loads the calls. It saves at most once, with the days that were sent and the ids of that call and all the later ones, which `moved` counts. It only does so if the calculation allows it, and none of them is a boundary call (src/calls.stet).
 - Recording a call adds no next voyage while a cargo is aboard (src/calls.stet).
-- A period is only closed before the last day of each cargo that's aboard, when some of that cargo's income, if it has any, is still unearned (src/periods.stet).
+- A period can't be closed through the last day of a cargo that's aboard, or later. So at a closing, such a cargo hasn't yet earned all of its income, if it has any (src/periods.stet).
 
 **Checked at run time,** by the database at each commit, whichever route or program wrote it (src/database.stet):
 - Each call has a voyage, each voyage is an unbroken run, and calls don't overlap.
@@ -116,8 +118,18 @@ A list has up to 100 `items`. Pass its `next` as `?after=` for more. A write tha
 - No charge or cargo is on a voided call, and a ship with daily costs has a call.
 - A boundary call is only voided, or given another departure, in the transaction that approves just that.
 - No call is deleted. A voyage's only call isn't voided while the ship has another voyage.
-- Periods are in order. A closed period's report and a decided regrouping never change.
+- Periods are in order. A closed period's report never changes, and a decided regrouping is never edited.
 
-The database doesn't know who may regroup. Another program can move calls between voyages within those rules. It can also get past the rule about boundary calls, by voiding one or changing its place in the order while it moves the next voyage's calls in the same transaction.
+The database doesn't know who may regroup. Another program can move calls between voyages within those rules, or delete a regrouping along with the record of its approval. It can also get past the rule about boundary calls, by voiding one or changing its place in the order while it moves the next voyage's calls in the same transaction.
 
-**Only tested:** which voyage a new call goes to, when it may start one, that a direct correction leaves a call's voyage alone and is accepted whenever it should be, the limits on a delay's days and years, the statement that moves its calls, which cargoes are accepted, what correcting one writes, the list's filters and its `earned`, which reason a bad regrouping or closing is refused for, that a stored proposal is the change that was asked for, when one is shown as blocked, loading and saving rows, what a closing hands to its calculation, a review's totals and its voyages' first and last days, the figures in other replies, roles, and writes that race or are cut off. The tests compare the server with a plain model of the money and of each edit to the calls and cargoes, and look for a way for an accountant alone to move a voyage's last day by random edits. test/largest_ship.py runs two built copies on a ship at every quota. There a review or a closing takes about 1 s, and an approval that moves nearly all 10,000 calls about 2 s. If all 20,000 cargoes earn by days in all 2,000 periods, that's about 2 s and 3 s. A delay of nearly all the calls takes about 2 s, or 5 s if all 10,000 are on one day.
+**Only tested:**
+- Calls: which voyage a new one goes to, when it may start one, and that a direct correction leaves a call's voyage alone and is accepted whenever it should be.
+- Delays: the limits on days and years, and the statement that moves the calls.
+- Cargoes: which are accepted, what correcting one writes, and the list's filters and its `earned`.
+- Regroupings: that a stored proposal is the change that was asked for, when one is shown as blocked, and a review's totals and its voyages' first and last days.
+- Closings: what a closing hands to its calculation.
+- Every route: loading and saving rows, which `code` a refusal gets, the figures in replies other than a review, roles, and writes that race or are cut off.
+
+The tests compare the server with a plain model of the money and of each edit to the calls and cargoes, and look for a way for an accountant alone to move a voyage's last day by random edits.
+
+test/largest_ship.py runs two built copies on a ship at every quota. There a review or a closing takes about 1 s, and an approval that moves nearly all 10,000 calls about 2 s. If all 20,000 cargoes earn by days in all 2,000 periods, that's about 2 s and 3 s. A delay of nearly all the calls takes about 2 s, or 5 s if all 10,000 are on one day.
