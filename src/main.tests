@@ -1392,6 +1392,43 @@ test "a late discharge leaves the report alone, and is an adjustment" {
   })
 }
 
+// A cargo's body that doesn't say how it earns.
+fn without_earning(body: Str) -> Text { body.cut_text(`,"earning"`).0 + "}" }
+
+// The income of a ship's first voyage, as January's adjustment and in the open period.
+fn Office.income_since_january(self) -> (Money, Money) {
+  shown = @get("/voyages")
+  (
+    income_at(shown, "voyages.0.closed_periods.0.adjustment"),
+    income_at(shown, "voyages.0.open_period"),
+  )
+}
+
+test "recording a discharge keeps the freight that was earned, unless it names another earning" {
+  with_server(() => {
+    office = open_office(2026)
+    _ = (office.call("Santos", "01-05", "01-07"), office.call("Lisbon", "02-10", "02-12"))
+    _ = office.call("Bilbao", "02-15", "02-17")
+    _ = office.post("/cargoes", soy(1, office.expected("02-12"), income: 780_000))
+    _ = office.close("01-31")
+    expect income_at(office.get("/periods/1"), "total") == 540_000
+
+    discharged = soy(1, at_call(2), "on_discharge", 780_000)
+    expect office.correct_cargo(1, without_earning(discharged)).status() == 204
+    expect office.get("/cargoes").text_at("items.0.earning") == "by_days"
+    expect office.income_since_january() == (0, 240_000)
+
+    for body in [discharged, without_earning(discharged)] {
+      expect office.correct_cargo(1, body).status() == 204
+      expect office.get("/cargoes").text_at("items.0.earning") == "on_discharge"
+      expect office.income_since_january() == (-540_000, 780_000)
+    }
+
+    refused = office.correct_cargo(1, discharged.replace(`"on_discharge"`, "null"))
+    expect refused.status() == 400 and refused.text_at("field") == "earning"
+  })
+}
+
 test "a correction's review shows the income that it moves between periods" {
   with_server(() => {
     office = ship_t()
