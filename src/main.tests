@@ -2451,7 +2451,7 @@ fn load_at_random(office: Office, edit plain: Model, edit ids: List<Int>, edit r
     expected: rng.below(model.days),
   }
 
-  body = soy(
+  whole = soy(
     plain.stops[from].id,
     if load.to is some(to) {
       at_call(plain.stops[to].id)
@@ -2462,6 +2462,9 @@ fn load_at_random(office: Office, edit plain: Model, edit ids: List<Int>, edit r
     Money.units(load.income),
   )
 
+  names_earning = rng.below(3) > 0
+  body = if names_earning { whole } else { without_earning(whole) }
+
   // Those that are aboard are changed first, or they'd soon stop every closing and new voyage.
   at = plain.loads.find_where(other => other.to is none) else rng.below(ids.size + 1)
   refusal = plain.refusal_for(load)
@@ -2471,14 +2474,19 @@ fn load_at_random(office: Office, edit plain: Model, edit ids: List<Int>, edit r
     expect refusal_of(reply) == refusal
     if refusal is none {
       ids.push(reply.int_at("id"))
-      plain.loads.push(load)
+      plain.add_load(load, names_earning)
     }
   } else if action < 4 {
     expect refusal_of(office.correct_cargo(ids[at], body)) == refusal
-    if refusal is none { plain.loads[at] = load }
+    if refusal is none { plain.correct_load(at, load, names_earning) }
   } else {
     expect office.void("/cargoes/{ids.remove(at)}").status() == 204
     _ = plain.loads.remove(at)
+  }
+
+  listed = office.get("/cargoes")
+  for i, kept in plain.loads {
+    expect (listed.text_at("items.{i}.earning") == "by_days") == kept.is_by_days
   }
 }
 

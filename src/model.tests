@@ -49,6 +49,17 @@ pub fn Model.refusal_for(self, load: Load) -> Text? {
   none
 }
 
+// A new cargo that doesn't say how it earns does so on discharge.
+pub fn Model.add_load(edit self, load: Load, names_earning: Bool) {
+  @loads.push(Load { ..load, is_by_days: names_earning and load.is_by_days })
+}
+
+// A correction that doesn't say how a cargo earns replaces all but that.
+pub fn Model.correct_load(edit self, at: Int, load: Load, names_earning: Bool) {
+  is_by_days = if names_earning { load.is_by_days } else { @loads[at].is_by_days }
+  @loads[at] = Load { ..load, is_by_days }
+}
+
 // Whether a voyage would end with the cargo still in the ship, if the calls had these voyages.
 fn Load.is_separated(self, voyages: [Int]) -> Bool {
   carried = if @to is some(to) { voyages[@from..to + 1] } else { voyages[@from..] }
