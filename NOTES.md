@@ -17,16 +17,17 @@
 11. No report has the last day's income of a cargo that was aboard at that closing.
 12. A delay moves a call and all of the ship's later calls by the same number of days, or moves none.
 13. A delay never changes the order of a ship's calls, or its total costs or income.
+14. A correction never changes how a cargo earns unless it names that.
 
 ## Other rules
 - The days at sea between two voyages are the later one's. A voyage runs from the day after the previous one's last departure through its own last departure. The days before a ship's first call are its first voyage's, and those after its last call are its last voyage's.
 - A controller closes one ship's books through any past day. Periods needn't be months, and the fleet doesn't close together.
 - A cargo has either a discharge call, which may have its expected dates, or an expected day of discharge. One with no discharge call is *aboard*. It has one loading and one discharge, so each parcel for another port is a cargo of its own.
 - A cargo's days run from its load call's arrival through its discharge call's departure. While it's aboard, its last day is the later of its expected day and its load call's departure. The days follow any correction to the cargo or its calls.
-- `on_discharge` earns all of a cargo's income on its last day, and is the default, also for cargoes from before there was a choice. `by_days` divides it over all the days, rounded as a daily cost is. Each day's income is in that day's period, and in the load call's voyage even if another bears that day's costs.
+- `on_discharge` earns all of a cargo's income on its last day, and is a new cargo's default, as it is for cargoes from before there was a choice. `by_days` divides it over all the days, rounded as a daily cost is. Each day's income is in that day's period, and in the load call's voyage even if another bears that day's costs.
 - A cargo that's aboard has its load call in the ship's latest voyage. Recording or correcting it otherwise gets `separates_cargo`. So does a call with `starts_voyage`, after its other refusals, and a split or a moved boundary that would end that voyage. A pending one is blocked until the cargo allows it.
 - Closing a period through the last day of a cargo that's aboard, or later, gets `cargo_overdue`, after a closing's other refusals. A cargo may be recorded as aboard with a last day that's already closed, and then stops every closing until it's discharged, put off or voided.
-- A correction replaces the whole cargo, so one that leaves out `earning` makes it `on_discharge`. It's refused as a new cargo would be, except at the quota, and after the 404 for a cargo that's voided or another ship's. The id stays, `recorded_by` becomes the sender, and the earlier version isn't kept.
+- A correction replaces the whole cargo, except that one that leaves out `earning` keeps the cargo's. It's refused as a new cargo would be, except at the quota, and after the 404 for a cargo that's voided or another ship's. The id stays, `recorded_by` becomes the sender, and the earlier version isn't kept.
 - A null `discharge_call_id` or `expected_discharge_on` counts as absent. A null `earning` gets 400, as does an empty `?aboard=` or `?on=`.
 - A list of cargoes goes by the books as they now stand. So `earned` through a closed period's last day includes its adjustments, and `?aboard=true` means aboard now, whatever `on` is.
 - There's one currency and one shipowner, and everyone who is signed in may read every ship.

@@ -59,7 +59,7 @@ The rest are under `/ships/:ship_id`.
 | `POST /charges`, `GET /charges` | accountant | `call_id`, `description`, `amount` |
 | `POST /daily-costs`, `GET /daily-costs` | accountant | `first_day`, `last_day`, `description`, and the `amount` for all those days together |
 | `POST /cargoes` | accountant | `load_call_id`, either `discharge_call_id` or `expected_discharge_on`, `description`, `income`, and `earning` (`by_days`, or by default `on_discharge`) |
-| `PUT /cargoes/:id` | accountant | The same. It replaces the whole cargo, as to record its discharge or put that off |
+| `PUT /cargoes/:id` | accountant | The same. It replaces the whole cargo, as to record its discharge or put that off. If `earning` is left out, the cargo keeps its own |
 | `GET /cargoes?aboard=true&on=2026-01-31` | | The cargoes, or just those that are or aren't `aboard`. With `on`, each has what it has `earned` through that day, and the `unearned` rest |
 | `DELETE /calls/:id`, and the same for charges, daily costs and cargoes | accountant | Voids a mistake, unless it's a boundary call |
 | `GET /voyages` | | Each voyage's calls, days and profit, with each closed period's `reported` figures and its `adjustment` |

@@ -128,16 +128,22 @@ fn void_daily_cost(accountant: Accountant, edit tx: Tx, ship_id: Int, id: Int) {
 
 // ## Cargoes
 
-data NewCargo is Json {
+// A null is refused for `earning`, and counts as absent for the two fields that are `T??`.
+data NewCargo {
   load_call_id: Int,
-  discharge_call_id: Int?,
-  expected_discharge_on: Day?,
+  discharge_call_id: Int??,
+  expected_discharge_on: Day??,
   description: Remark,
   income: Amount,
-  earning: Earning = :on_discharge,
+  earning: Earning?,
 }
-  where (@discharge_call_id is none) != (@expected_discharge_on is none),
+  where (@discharge_call_id is some(some(_))) != (@expected_discharge_on is some(some(_))),
     "needs either discharge_call_id or expected_discharge_on"
+
+NewCargo is Json { null_is_none = false }
+
+fn NewCargo.discharge_call(self) -> Int? { try @discharge_call_id }
+fn NewCargo.expected_day(self) -> Day? { try @expected_discharge_on }
 
 // `earned` and `unearned` are for the day that a list asks about.
 data CargoView {
@@ -163,7 +169,7 @@ CargoView is Json { writes_null = true }
 // Refuses a cargo that doesn't fit the ship's calls.
 fn check_calls(route: Itinerary, new: NewCargo) {
   loaded = error.check_field("load_call_id", route.position_of(new.load_call_id), not_a_call)
-  discharge_call_id = new.discharge_call_id else {
+  discharge_call_id = new.discharge_call() else {
     if route.calls[loaded].voyage == route.calls.last()?.voyage { return }
     fail error.conflict(
       "That call's voyage has ended, so its cargoes can't be aboard.",
@@ -198,8 +204,8 @@ fn add_cargo(accountant: Accountant, edit tx: Tx, ship_id: Int, new: NewCargo) -
     insert into {locked.cargoes()}
       (ship_id, load_call_id, discharge_call_id, expected_discharge_on, description, income, earning,
         recorded_by)
-    values ({ship_id}, {new.load_call_id}, {new.discharge_call_id}, {new.expected_discharge_on},
-      {new.description}, {new.income}, {new.earning}, {locked.by})
+    values ({ship_id}, {new.load_call_id}, {new.discharge_call()}, {new.expected_day()},
+      {new.description}, {new.income}, {new.earning else Earning.on_discharge}, {locked.by})
     returning id
     """)))
 }
@@ -241,9 +247,9 @@ fn correct_cargo(accountant: Accountant, edit tx: Tx, ship_id: Int, id: Int, new
 
   tx.must_change("""
     update {locked.cargoes()}
-    set load_call_id = {new.load_call_id}, discharge_call_id = {new.discharge_call_id},
-      expected_discharge_on = {new.expected_discharge_on}, description = {new.description},
-      income = {new.income}, earning = {new.earning}, recorded_by = {locked.by}
+    set load_call_id = {new.load_call_id}, discharge_call_id = {new.discharge_call()},
+      expected_discharge_on = {new.expected_day()}, description = {new.description},
+      income = {new.income}, earning = coalesce({new.earning}, earning), recorded_by = {locked.by}
     where id = {id}
     """)
 }

@@ -1319,7 +1319,8 @@ test "a correction replaces a whole cargo but its id, and leaves the others alon
 
     plain = `{"load_call_id":5,"discharge_call_id":6,"description":"Ore","income":7}`
     expect office.correct_cargo(1, plain).status() == 204
-    expect office.get("/cargoes").text_at("items.0.earning") == "on_discharge"
+    expect office.get("/cargoes").text_at("items.0.earning") == "by_days"
+    expect office.get("/cargoes").text_at("items.0.description") == "Ore"
   })
 }
 
