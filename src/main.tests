@@ -1913,6 +1913,65 @@ fn is_shifted(first: Int, days: Int) -> Bool {
     """)
 }
 
+// ## Correcting part of a call
+
+fn Office.amend(self, id: Int, body: Str) -> Reply { @ann.put("{@ship}/calls/{id}", body) }
+
+test "correcting a port's name keeps a colleague's delay" {
+  with_server(() => {
+    office = ship_d()
+    bea = Office { ..office, ann: add_account("bea", "accountant") }
+    _ = (office.correct(2, "02-10", "02-12"), office.close("01-31"), bea.delay(2, 6))
+    expect office.ports() == "Santos:1 Goole:1 Bilbao:1"
+
+    expect office.amend(2, `{"port":"Lisbon"}`).status() == 204
+    expect office.ports() == "Santos:1 Lisbon:1 Bilbao:1"
+    expect office.stays() == "1:01-05..01-07 2:02-16..02-18 3:02-21..02-23"
+    expect office.income_since_january().0 == -72_000
+
+    expect office.amend(2, `{"departed_on":"2026-02-20"}`).status() == 204
+    expect office.ports() == "Santos:1 Lisbon:1 Bilbao:1"
+    expect office.stays() == "1:01-05..01-07 2:02-16..02-20 3:02-21..02-23"
+    expect office.income_since_january().0 == -91_914.90
+  })
+}
+
+test "a correction names something, and is refused for the call that would result" {
+  with_server(() => {
+    office = ship_d()
+    before = office.get("/calls").body
+    for body in [
+      `{}`,
+      `{"port":null}`,
+      `{"port":" "}`,
+      `{"port":"Vigo","arrived_on":null}`,
+      `{"port":"Vigo","departed_on":null}`,
+      `{"arrived_on":"2026-02-13","departed_on":"2026-02-12"}`,
+    ] {
+      expect office.amend(2, body).status() == 400 and office.amend(9, body).status() == 400
+    }
+
+    // The last of these would also overlap the third call.
+    for body in [
+      `{"arrived_on":"2026-02-13"}`,
+      `{"departed_on":"2026-02-09"}`,
+      `{"port":"Vigo","arrived_on":"2026-02-16"}`,
+    ] {
+      expect office.amend(2, body).status() == 400 and office.amend(9, body).status() == 404
+    }
+
+    expect is_refused(office.amend(2, `{"departed_on":"2026-02-16"}`), "calls_overlap")
+    expect office.get("/calls").body == before
+
+    _ = office.call("Hull", "03-01", "03-02", starts_voyage: true)
+    expect needs_regrouping(office.amend(3, `{"departed_on":"2026-02-18"}`))
+    expect office.amend(3, `{"arrived_on":"2026-02-14"}`).status() == 204
+    expect office.amend(3, `{"port":"Pasaia"}`).status() == 204
+    expect office.stays() == "1:01-05..01-07 2:02-10..02-12 3:02-14..02-17 4:03-01..03-02"
+    expect office.ports() == "Santos:1 Lisbon:1 Pasaia:1 Hull:2"
+  })
+}
+
 // ## Roles and ships
 
 // A request for each write to a ship's books, with the role that may send it. They all work in this
