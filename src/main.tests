@@ -1972,6 +1972,24 @@ test "a correction names something, and is refused for the call that would resul
   })
 }
 
+test "of a delay and corrections of a call's port and departure, all at once, none is lost" {
+  with_server(() => {
+    office = ship_d()
+    statuses = simulate(only: [], () => tasks.map_index(3, at => {
+      (match at {
+        0 => office.delay(3, 1)
+        1 => office.amend(3, `{"port":"Pasaia"}`)
+        else => office.amend(3, `{"departed_on":"2026-02-20"}`)
+      }).status()
+    }))
+
+    // The delay moves the new departure too, if it comes after that.
+    expect statuses == [200, 204, 204] and office.ports() == "Santos:1 Lisbon:1 Pasaia:1"
+    call = office.calls()[2]
+    expect call.arrived_on == "2026-02-16" and call.departed_on is "2026-02-20" | "2026-02-21"
+  })
+}
+
 // ## Roles and ships
 
 // A request for each write to a ship's books, with the role that may send it. They all work in this
@@ -2664,6 +2682,54 @@ test "delays are refused, and refile the money, just as the model says" {
       }
 
       expect_voyages(office, plain, closings)
+    }
+  })
+}
+
+// Sends any of a new port, arrival and departure for a call. `ports` has each call's port.
+fn amend_at_random(
+  office: Office,
+  edit plain: Model,
+  edit ports: List<Text>,
+  edit rng: random.Rng,
+) {
+  at = rng.below(plain.stops.size)
+  call = plain.stops[at]
+  port: Text? = if rng.below(2) == 0 { "Port{rng.below(1000)}" } else { none }
+  days = [call.arrived, call.departed].map(day => {
+    moved = (day + rng.below(5) - 2).clamp(0, model.days - 1)
+    if rng.below(2) == 0 { some(moved) } else { none }
+  })
+
+  var body = json.object()
+  if port is some(name) { body = body.put("port", name) }
+  for i, field in ["arrived_on", "departed_on"] {
+    if days[i] is some(day) { body = body.put(field, "{office.year}-{day_text(day)}") }
+  }
+
+  reply = office.amend(call.id, body.finish())
+  refusal = plain.amend(at, port is not none, days[0], days[1])
+  expect refusal == if reply.status() == 400 { "invalid" } else { refusal_of(reply) }
+  if refusal is none and port is some(name) { ports[at] = name }
+}
+
+test "a correction changes just what it names, whatever has happened to the call before" {
+  set_time_limit(5m)
+  var rng = random.new(each(0..6))
+  with_server(() => {
+    office = crowded_office()
+    var plain = Model { stops: office.stops() }
+    var ports: List<Text> = plain.stops.map(_ => "Port")
+    for _ in 0..80 {
+      if rng.below(4) == 0 {
+        delay_at_random(office, edit plain, edit rng)
+      } else {
+        amend_at_random(office, edit plain, edit ports, edit rng)
+      }
+
+      expect office.stops() == plain.stops
+      expect office.ports()
+        == List.filled_by(ports.size, at => "{ports[at]}:{plain.stops[at].voyage}").join(" ")
     }
   })
 }

@@ -173,6 +173,14 @@ pub fn Model.correct(edit self, at: Int, arrived: Int, departed: Int) -> Text? {
   none
 }
 
+// A correction that may leave out either date, or the port. "invalid" stands for a 400.
+pub fn Model.amend(edit self, at: Int, names_port: Bool, arrived: Int?, departed: Int?) -> Text? {
+  if not names_port and arrived is none and departed is none { return "invalid" }
+  (first, last) = (arrived else @stops[at].arrived, departed else @stops[at].departed)
+  if last < first { return "invalid" }
+  @correct(at, first, last)
+}
+
 pub fn Model.delay(edit self, at: Int, by: Int) -> Text? {
   var stops = @stops
   for edit stop in stops[at..] {
