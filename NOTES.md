@@ -17,7 +17,7 @@
 11. No report has the last day's income of a cargo that was aboard at that closing.
 12. A delay moves a call and all of the ship's later calls by the same number of days, or moves none.
 13. A delay never changes the order of a ship's calls, or its total costs or income.
-14. A correction never changes how a cargo earns unless it names that.
+14. A correction never changes a call's port or dates, or how a cargo earns, unless it names them.
 
 ## Other rules
 - The days at sea between two voyages are the later one's. A voyage runs from the day after the previous one's last departure through its own last departure. The days before a ship's first call are its first voyage's, and those after its last call are its last voyage's.
@@ -38,8 +38,9 @@
 - A ship needs a call before it can have a daily cost.
 - Calls can't overlap, but a ship may leave one port and reach the next on the same day. That day belongs to the earlier call, so a voyage can have no days, and its `first_day` is then after its `last_day`.
 - Calls that arrive and depart on the same one day are in the order that they were recorded.
+- A direct correction of a call is refused with the first of these that fits: 400 if it names nothing, has a null or has two dates in the wrong order, 404, 400 if the call that results would depart before it arrives, and then the other refusals of that call.
 - A boundary call is the last call of any voyage but the ship's latest. Voiding it or changing its departure gets `needs_regrouping`, after `call_in_use` and `calls_overlap`. Its port and its arrival can be corrected directly.
-- An accountant proposes a boundary call's new dates as a `correct_call`, or its voiding as a `void_call`. The review is of the call's voyage and the next, which both keep their ids. An approved correction gives the call both of the proposed dates, and leaves its port alone.
+- An accountant proposes a boundary call's new dates as a `correct_call`, or its voiding as a `void_call`. The review is of the call's voyage and the next, which both keep their ids. A `correct_call` has to name both dates. Its approval gives the call both, and leaves its port alone.
 - Such a proposal is refused with the first of these that fits: `not_at_boundary` for any other id, `calls_overlap` or `call_in_use` as a direct edit would be, `same_boundary` for an unchanged departure, or `empty_voyage` for voiding a voyage's only call. A pending one is blocked for the same reasons, and by `not_at_boundary` while its call doesn't lie between the same two voyages.
 - A delay is refused with the first of these that fits: 400 for its `days`, 404, 400 if a call would leave the years 1900 to 2999, `calls_overlap` if its first call wouldn't follow the one before it, or `needs_regrouping` if it would move a boundary call.
 - A delay leaves voided calls, the days of daily costs, a cargo's expected day and the dates in a pending `correct_call` as they were.

@@ -54,7 +54,7 @@ The rest are under `/ships/:ship_id`.
 | Route | Who | Body, or what it shows |
 |-|-|-|
 | `POST /calls`, `GET /calls` | accountant | `port`, `arrived_on`, `departed_on`, and `starts_voyage: true` to begin a voyage |
-| `PUT /calls/:id` | accountant | `port`, `arrived_on`, `departed_on`. A boundary call has to keep its departure |
+| `PUT /calls/:id` | accountant | One or more of `port`, `arrived_on` and `departed_on`. What's left out stays as it is, so send only what you're correcting. A boundary call has to keep its departure |
 | `POST /calls/:id/delay` | accountant | `days`, from -366 to 366 and not 0. Moves that call and each later one by so many days, and replies with how many `moved`. The call has to be in the ship's latest voyage |
 | `POST /charges`, `GET /charges` | accountant | `call_id`, `description`, `amount` |
 | `POST /daily-costs`, `GET /daily-costs` | accountant | `first_day`, `last_day`, `description`, and the `amount` for all those days together |

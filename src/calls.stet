@@ -94,22 +94,34 @@ fn list_calls(reader: SignedIn<Text>, edit tx: Tx, ship_id: Int, paging: Paging)
   tx.page<CallView>(ship.calls(), "arrived_on, departed_on, id", paging.page())
 }
 
-data Correction is Json { port: Name, arrived_on: Day, departed_on: Day }
-  where @arrived_on <= @departed_on, "can't depart before it arrives"
+// What's left out stays as it is.
+data Correction { port: Name?, arrived_on: Day?, departed_on: Day? }
+  where @port is not none or @arrived_on is not none or @departed_on is not none,
+    "needs port, arrived_on or departed_on",
+    not (@arrived_on is some(arrived) and @departed_on is some(departed) and departed < arrived),
+    "can't depart before it arrives"
+
+Correction is Json { null_is_none = false }
 
 fn correct_call(accountant: Accountant, edit tx: Tx, ship_id: Int, id: Int, new: Correction) {
   // Nothing is written if it would change the day on which a voyage ends.
   claim before LockedShip.calls(_) {
     last records.load_itinerary returned loaded
       and loaded.position_of(id) is some(place)
-      and (not itinerary.ends_a_voyage(loaded.calls, place)
-        or loaded.calls[place].departed == new.departed_on.day_number())
+      and (if itinerary.ends_a_voyage(loaded.calls, place) and new.departed_on is some(day) {
+        loaded.calls[place].departed == day.day_number()
+      })
   }
 
   locked = accountant.lock_ship(edit tx, ship_id)
   route = records.load_itinerary(edit tx, locked.ship)
   at = error.found(route.position_of(id))
-  (arrived, departed) = (new.arrived_on.day_number(), new.departed_on.day_number())
+  arrived = new.arrived_on?.day_number() else route.calls[at].arrived
+  departed = new.departed_on?.day_number() else route.calls[at].departed
+  if departed < arrived {
+    fail error.bad_request("The call would depart before it arrives.")
+  }
+
   if not route.can_redate(at, arrived, departed) { fail out_of_place() }
 
   if route.is_at_boundary(at) and departed != route.calls[at].departed {
@@ -118,7 +130,8 @@ fn correct_call(accountant: Accountant, edit tx: Tx, ship_id: Int, id: Int, new:
 
   tx.must_change("""
     update {locked.calls()}
-    set port = {new.port}, arrived_on = {new.arrived_on}, departed_on = {new.departed_on}
+    set port = coalesce({new.port}, port), arrived_on = coalesce({new.arrived_on}, arrived_on),
+      departed_on = coalesce({new.departed_on}, departed_on)
     where id = {id}
     """)
 }
