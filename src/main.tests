@@ -7,7 +7,7 @@ import sql
 import tasks
 import time { Date }
 import server/db { Schema }
-import server/scenarios { Reply, TestClient, anonymous, as_user }
+import server/scenarios { Reply, TestClient, anonymous, as_user, move_clock }
 import server/test_db
 import ./figures { Figures, Outline }
 import ./model { Load, Model, Running, Stop }
@@ -1911,6 +1911,74 @@ fn is_shifted(first: Int, days: Int) -> Bool {
     set arrived_on = arrived_on + {days}::int, departed_on = departed_on + {days}::int
     where id >= {first}
     """)
+}
+
+// ## Delays that name an arrival
+
+fn Office.delay_if(self, id: Int, days: Int, arrived: Str) -> Reply {
+  body = json.object().put("days", days).put("if_arrived_on", "{@year}-{arrived}")
+  @post("/calls/{id}/delay", body.finish())
+}
+
+fn Office.with_key(self, key: Str) -> Office {
+  Office { ..self, ann: @ann.with_header("idempotency-key", key) }
+}
+
+const delayed_stays_of_d: Str = "1:01-05..01-07 2:02-16..02-18 3:02-21..02-23"
+
+test "of eight reports of one delay, all at once, just one counts" {
+  with_server(() => {
+    office = ship_d()
+    _ = office.close("01-31")
+    replies = simulate(only: [], () => {
+      tasks.map_index(8, n => office.with_key("k{n}").delay_if(2, 6, "02-10"))
+    })
+
+    expect replies.count(reply => is_refused(reply, "call_changed")) == 7
+    first = replies.find_where(reply => reply.status() == 200) else panic("one has to count")
+    again = office.with_key("k{first}").delay_if(2, 6, "02-10")
+    expect replies[first].body == `{"moved":2}`
+    expect again.status() == 200 and again.body == `{"moved":2}`
+    expect is_refused(office.delay_if(2, 6, "02-10"), "call_changed")
+    expect office.stays() == delayed_stays_of_d and office.income_since_january().0 == -72_000
+  })
+}
+
+test "a key lasts a day, and a delay that names its arrival counts once even after that" {
+  with_server(() => {
+    office = ship_d().with_key("k")
+    expect office.delay_if(2, 6, "02-10").status() == 200
+    move_clock(23h + 59m)
+    expect office.delay_if(2, 6, "02-10").body == `{"moved":2}`
+    move_clock(2m)
+    expect is_refused(office.delay_if(2, 6, "02-10"), "call_changed")
+    expect office.stays() == delayed_stays_of_d
+  })
+}
+
+test "a delay's arrival is checked straight after its call is found, and only if it names one" {
+  with_server(() => {
+    office = ship_d()
+    expect is_refused(office.delay_if(2, -35, "02-11"), "call_changed")
+    expect is_refused(office.delay_if(2, -35, "02-10"), "calls_overlap")
+    expect office.delay_if(9, 6, "02-11").status() == 404
+    for day in [`"2026-02-30"`, "null", `""`, `"3000-01-01"`] {
+      reply = office.post("/calls/2/delay", "\{\"days\":6,\"if_arrived_on\":{day}}")
+      expect reply.status() == 400 and reply.text_at("field") == "if_arrived_on"
+    }
+
+    expect office.stays() == stays_of_d
+    for _ in 0..2 { expect office.delay(2, 6).status() == 200 }
+    expect office.stays() == "1:01-05..01-07 2:02-22..02-24 3:02-27..03-01"
+
+    _ = Office { ..office, year: 2999 }.call("Last", "12-31", "12-31", starts_voyage: true)
+    for days in [1, -1] {
+      expect is_refused(office.delay_if(2, days, "02-10"), "call_changed")
+    }
+
+    expect office.delay_if(2, 1, "02-22").text_at("field") == "days"
+    expect needs_regrouping(office.delay_if(2, -1, "02-22"))
+  })
 }
 
 // ## Correcting part of a call
