@@ -165,7 +165,10 @@ fn void_call(accountant: Accountant, edit tx: Tx, ship_id: Int, id: Int) {
 
 type DelayDays = Int where -366 <= it <= 366 and it != 0, "must be from -366 to 366, and not 0"
 
-data Delay is Json { days: DelayDays }
+// `if_arrived_on` is the call's arrival, as the sender last saw it.
+data Delay { days: DelayDays, if_arrived_on: Day? }
+Delay is Json { null_is_none = false }
+
 data Delayed is Json { moved: Int }
 
 fn delay_calls(
@@ -196,6 +199,15 @@ fn delay_calls(
       and saved == loaded.calls[place..].map(call => call.id)
       and loaded.delayed(place, days) returns _
       and every i in place..loaded.calls.size { not itinerary.ends_a_voyage(loaded.calls, i) }
+  }
+
+  // One that names an arrival moves nothing unless the call has that arrival then.
+  claim before save_delay(_, _, _, _) {
+    last records.load_itinerary returned loaded
+      and loaded.position_of(id) is some(place)
+      and (if delay.if_arrived_on is some(seen) {
+        loaded.calls[place].arrived == seen.day_number()
+      })
   }
 
   locked = accountant.lock_ship(edit tx, ship_id)

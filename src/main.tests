@@ -2712,8 +2712,20 @@ fn delay_at_random(office: Office, edit plain: Model, edit rng: random.Rng) {
   later = copy plain.stops[at..]
   if later.any(stop => stop.arrived + days < 0 or stop.departed + days >= model.days) { return }
 
-  reply = office.delay(later[0].id, days)
-  if plain.delay(at, days) is some(code) {
+  // The sender names no arrival, the call's own, or a day that it may have had before.
+  seen: Int? = match rng.below(4) {
+    0 | 1 => none
+    2 => later[0].arrived
+    else => (later[0].arrived + rng.below(5) - 2).clamp(0, model.days - 1)
+  }
+
+  reply = if seen is some(day) {
+    office.delay_if(later[0].id, days, day_text(day))
+  } else {
+    office.delay(later[0].id, days)
+  }
+
+  if plain.delay(at, days, seen) is some(code) {
     expect is_refused(reply, code)
   } else {
     expect reply.status() == 200 and reply.int_at("moved") == later.size

@@ -181,7 +181,8 @@ pub fn Model.amend(edit self, at: Int, names_port: Bool, arrived: Int?, departed
   @correct(at, first, last)
 }
 
-pub fn Model.delay(edit self, at: Int, by: Int) -> Text? {
+pub fn Model.delay(edit self, at: Int, by: Int, if_arrived: Int?) -> Text? {
+  if if_arrived is some(day) and day != @stops[at].arrived { return "call_changed" }
   var stops = @stops
   for edit stop in stops[at..] {
     stop.arrived += by
