@@ -18,6 +18,7 @@
 12. A delay moves a call and all of the ship's later calls by the same number of days, or moves none.
 13. A delay never changes the order of a ship's calls, or its total costs or income.
 14. A correction never changes a call's port or dates, or how a cargo earns, unless it names them.
+15. A delay that names an arrival moves nothing unless the call has that arrival then.
 
 ## Other rules
 - The days at sea between two voyages are the later one's. A voyage runs from the day after the previous one's last departure through its own last departure. The days before a ship's first call are its first voyage's, and those after its last call are its last voyage's.
@@ -42,7 +43,8 @@
 - A boundary call is the last call of any voyage but the ship's latest. Voiding it or changing its departure gets `needs_regrouping`, after `call_in_use` and `calls_overlap`. Its port and its arrival can be corrected directly.
 - An accountant proposes a boundary call's new dates as a `correct_call`, or its voiding as a `void_call`. The review is of the call's voyage and the next, which both keep their ids. A `correct_call` has to name both dates. Its approval gives the call both, and leaves its port alone.
 - Such a proposal is refused with the first of these that fits: `not_at_boundary` for any other id, `calls_overlap` or `call_in_use` as a direct edit would be, `same_boundary` for an unchanged departure, or `empty_voyage` for voiding a voyage's only call. A pending one is blocked for the same reasons, and by `not_at_boundary` while its call doesn't lie between the same two voyages.
-- A delay is refused with the first of these that fits: 400 for its `days`, 404, 400 if a call would leave the years 1900 to 2999, `calls_overlap` if its first call wouldn't follow the one before it, or `needs_regrouping` if it would move a boundary call.
+- A delay is refused with the first of these that fits: 400 for its `days` or `if_arrived_on`, 404, `call_changed`, 400 if a call would leave the years 1900 to 2999, `calls_overlap` if its first call wouldn't follow the one before it, or `needs_regrouping` if it would move a boundary call.
+- `if_arrived_on` is compared with the call's arrival as it is now. So a delay that has been undone can count again, and another departure or port doesn't stop one.
 - A delay leaves voided calls, the days of daily costs, a cargo's expected day and the dates in a pending `correct_call` as they were.
 - Only a ship's latest call can start a voyage. A new call that starts none goes to the voyage that has its day of departure, or if it follows calls that left on that same day, to the voyage of the last of those.
 - A call can't start a voyage if it arrives on or before the departure of a call that was voided from the latest voyage. That gets `needs_regrouping`: record it plainly, and propose a split. That voyage is known by its id, so a split of it ends the refusal, as does a join into the one before it, and a moved boundary doesn't.

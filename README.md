@@ -55,7 +55,7 @@ The rest are under `/ships/:ship_id`.
 |-|-|-|
 | `POST /calls`, `GET /calls` | accountant | `port`, `arrived_on`, `departed_on`, and `starts_voyage: true` to begin a voyage |
 | `PUT /calls/:id` | accountant | One or more of `port`, `arrived_on` and `departed_on`. What's left out stays as it is, so send only what you're correcting. A boundary call has to keep its departure |
-| `POST /calls/:id/delay` | accountant | `days`, from -366 to 366 and not 0. Moves that call and each later one by so many days, and replies with how many `moved`. The call has to be in the ship's latest voyage |
+| `POST /calls/:id/delay` | accountant | `days`, from -366 to 366 and not 0, and optionally `if_arrived_on`. Moves that call and each later one by so many days, and replies with how many `moved`. The call has to be in the ship's latest voyage |
 | `POST /charges`, `GET /charges` | accountant | `call_id`, `description`, `amount` |
 | `POST /daily-costs`, `GET /daily-costs` | accountant | `first_day`, `last_day`, `description`, and the `amount` for all those days together |
 | `POST /cargoes` | accountant | `load_call_id`, either `discharge_call_id` or `expected_discharge_on`, `description`, `income`, and `earning` (`by_days`, or by default `on_discharge`) |
@@ -80,11 +80,15 @@ A `change` is one of these, where `last_call_id` is the call with which `voyage_
 
 The last two are for a *boundary call*, which is the last call of any voyage but the ship's latest. Its departure is its voyage's last day, so changing that or voiding the call takes an approval. The regrouping shows them as its `kind`, with the `call_id`, `arrived_on` and `departed_on` that were proposed.
 
+To have a delay count once, however many people report it, name the arrival that you saw, as in `{"days": 6, "if_arrived_on": "2026-02-10"}`. If the call now has another, the delay gets `call_changed`, and nothing moves.
+
 A delay from an earlier voyage would move a boundary call, so it gets `needs_regrouping`, and no call moves. If the ship is late, delay the latest voyage's first call. Then work back through the earlier calls, with a `correct_call` for each boundary call and a `PUT` for the others.
 
 A cargo with no discharge call is *aboard*. Its voyage can't end until the discharge is recorded, and a closing through its last day gets `cargo_overdue`.
 
-A list has up to 100 `items`. Pass its `next` as `?after=` for more. A write that breaks a rule gets 409 with a `code`, such as `separates_cargo`, or `needs_regrouping` for a change to the calls that only an approval may make. Send an `Idempotency-Key` header to make a write safe to retry.
+A list has up to 100 `items`. Pass its `next` as `?after=` for more. A write that breaks a rule gets 409 with a `code`, such as `separates_cargo`, or `needs_regrouping` for a change to the calls that only an approval may make.
+
+Send an `Idempotency-Key` header to make a write safe to retry for 24 hours, which is how long a key lasts. Until then, its sender's repeat of a write that succeeded gets the first reply. After that it counts as a new request, so look before you retry, or give a delay `if_arrived_on`. Asking for a token ignores the key.
 
 ## What a controller doesn't review
 - A call is known by its id, and the service doesn't guess whether a new call is an old one again. A call that's voided and recorded again is a new call, and goes to the voyage that then has its day of departure, which may be another.
@@ -108,7 +112,7 @@ A list has up to 100 `items`. Pass its `next` as `?after=` for more. A write tha
 - An approval locks the ship, and then loads the proposed change, the calls and the books. It only saves that change to those calls, and only if their review has the fingerprint that the controller sent. A pending regrouping is shown with the review worked out in the same way (src/regroupings.stet).
 - Only an approval saves a regrouping. The only other writes to calls are recording, correcting and voiding one, and a delay (src/main.stet).
 - A direct correction or void writes nothing if it asks to change a boundary call's departure, or to void that call (src/calls.stet).
-- A delay locks the ship before it loads the calls. It saves at most once, with the days that were sent and the ids of that call and all the later ones, which `moved` counts. It only does so if the calculation allows it, and none of them is a boundary call (src/calls.stet).
+- A delay locks the ship before it loads the calls. It saves at most once, with the days that were sent and the ids of that call and all the later ones, which `moved` counts. It only does so if the calculation allows it, none of them is a boundary call, and the call has the arrival that the delay names, if it names one (src/calls.stet).
 - Recording a call adds no next voyage while a cargo is aboard (src/calls.stet).
 - A period can't be closed through the last day of a cargo that's aboard, or later. So at a closing, such a cargo hasn't yet earned all of its income, if it has any (src/periods.stet).
 

@@ -213,6 +213,10 @@ fn delay_calls(
   locked = accountant.lock_ship(edit tx, ship_id)
   route = records.load_itinerary(edit tx, locked.ship)
   at = error.found(route.position_of(id))
+  if delay.if_arrived_on is some(seen) and seen.day_number() != route.calls[at].arrived {
+    fail error.conflict("The call now has another arrival. Read it again.", code: "call_changed")
+  }
+
   for call in route.calls[at..] {
     for day in [call.arrived, call.departed] {
       _ = error.check_field(
