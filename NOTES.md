@@ -1,7 +1,7 @@
 # Notes
 
 ## Open questions about the spec
-- Should a controller be able to approve a delay that reaches past the end of a voyage? The ticket has a delay move all of a ship's later calls, but rule 6 lets only an approval change a voyage's last day. The rule is kept, so only a call in the ship's latest voyage can be delayed. A ship that's late in an earlier one still needs a `correct_call` for each boundary, and a correction for each of its other calls before the latest voyage.
+None.
 
 ## Rules that must always hold
 1. Every port call belongs to exactly one voyage, and a voyage is an unbroken run of calls.
@@ -44,6 +44,7 @@
 - An accountant proposes a boundary call's new dates as a `correct_call`, or its voiding as a `void_call`. The review is of the call's voyage and the next, which both keep their ids. A `correct_call` has to name both dates. Its approval gives the call both, and leaves its port alone.
 - Such a proposal is refused with the first of these that fits: `not_at_boundary` for any other id, `calls_overlap` or `call_in_use` as a direct edit would be, `same_boundary` for an unchanged departure, or `empty_voyage` for voiding a voyage's only call. A pending one is blocked for the same reasons, and by `not_at_boundary` while its call doesn't lie between the same two voyages.
 - A delay is refused with the first of these that fits: 400 for its `days` or `if_arrived_on`, 404, `call_changed`, 400 if a call would leave the years 1900 to 2999, `calls_overlap` if its first call wouldn't follow the one before it, or `needs_regrouping` if it would move a boundary call.
+- Only a call in the ship's latest voyage can be delayed, and there's no proposal for a delay from an earlier one.
 - `if_arrived_on` is compared with the call's arrival as it is now. So a delay that has been undone can count again, and another departure or port doesn't stop one.
 - A delay leaves voided calls, the days of daily costs, a cargo's expected day and the dates in a pending `correct_call` as they were.
 - Only a ship's latest call can start a voyage. A new call that starts none goes to the voyage that has its day of departure, or if it follows calls that left on that same day, to the voyage of the last of those.
