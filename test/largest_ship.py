@@ -1,47 +1,7 @@
 #!/usr/bin/env python3
 """Runs the built server on a ship that's at every quota, and races two copies of it."""
-import json, os, subprocess, time, urllib.error, urllib.request
 from concurrent.futures import ThreadPoolExecutor
-from decimal import Decimal
-
-PORT = int(os.environ["PORT"])
-ADMIN = "the-admin-token-for-this-script"
-
-
-def send(token, method, path, body=None, port=PORT):
-    request = urllib.request.Request(
-        f"http://127.0.0.1:{port}{path}", method=method,
-        data=None if body is None else json.dumps(body).encode(),
-        headers={"Authorization": f"Bearer {token}", "Content-Type": "application/json"})
-    began = time.monotonic()
-    try:
-        reply = urllib.request.urlopen(request, timeout=120)
-    except urllib.error.HTTPError as refusal:
-        reply = refusal
-    text = reply.read()
-    print(f"{time.monotonic() - began:6.2f} s  {reply.status} {method} {path}  {len(text)} bytes")
-    return reply.status, json.loads(text, parse_float=Decimal) if text else None
-
-
-def must(token, method, path, body=None):
-    status, reply = send(token, method, path, body)
-    assert 200 <= status < 300, (method, path, status, reply)
-    return reply
-
-
-def wait_for(port):
-    for _ in range(600):
-        try:
-            return urllib.request.urlopen(f"http://127.0.0.1:{port}/healthz", timeout=5)
-        except OSError:
-            time.sleep(0.1)
-    raise SystemExit("the server didn't start")
-
-
-def token_for(role):
-    account = must(ADMIN, "POST", "/accounts", {"name": role, "role": role})
-    return must(ADMIN, "POST", f"/accounts/{account['id']}/token")["token"]
-
+from harness import PORT, must, pass_regrouping, psql, send, token_for, with_servers
 
 # One short of each quota, with the largest amounts. There's a call every four days from 1900, and two
 # calls in each voyage. Every daily cost runs through all of them, which is the slowest case. The
@@ -60,16 +20,6 @@ insert into cargo (ship_id, load_call_id, discharge_call_id, description, income
 insert into closed_period (ship_id, number, ends_on, closed_by, line_count)
   select 1, n, date '1900-01-01' + 19 * n, 3, 0 from generate_series(1, 1999) n;
 """
-
-
-def psql(statements):
-    subprocess.run(["psql", os.environ["DATABASE_URL"], "-q", "-v", "ON_ERROR_STOP=1", "-c", statements], check=True)
-
-
-def pass_regrouping(ann, cal, ship, change):
-    added = must(ann, "POST", f"{ship}/regroupings", {"change": change, "reason": "Per the charter"})
-    path = f"{ship}/regroupings/{added['id']}"
-    must(cal, "POST", f"{path}/approve", {"fingerprint": must(cal, "GET", path)["review"]["fingerprint"]})
 
 
 def run():
@@ -166,15 +116,4 @@ def run():
     assert must(ann, "POST", f"/ships/{other}/calls/{first}/delay", {"days": 1}) == {"moved": 10_000}
 
 
-servers = [
-    subprocess.Popen([os.environ["PROGRAM"]], env={**os.environ, "ADMIN_TOKEN": ADMIN, "PORT": str(port)})
-    for port in [PORT, PORT + 1]
-]
-try:
-    wait_for(PORT)
-    wait_for(PORT + 1)
-    run()
-finally:
-    for server in servers:
-        server.terminate()
-        server.wait()
+with_servers(2, run)
