@@ -7,9 +7,10 @@ import sql
 import tasks
 import time { Date }
 import server/db { Schema }
-import server/scenarios { Reply, TestClient, anonymous, as_user, move_clock }
+import server/scenarios { Reply, TestClient, anonymous, as_user, move_clock, set_peer }
 import server/test_db
 import ./figures { Figures, Outline }
+import ./ledger { Account, Kind }
 import ./model { Load, Model, Running, Stop }
 import ./money { Money }
 
@@ -456,6 +457,17 @@ test "the database itself keeps periods in order, so no day changes its closed p
           """,
       )
     }
+  })
+}
+
+test "a closing isn't given up on, however long the earlier reports take to add up" {
+  with_server(() => {
+    office = busy_office()
+    began = Clock.now()
+
+    // A statement takes none of a test's time, so a slow link stands in for a long one.
+    set_peer("sql", :slow(4s))
+    expect office.close("01-31").status() == 201 and Clock.now() - began > 30s
   })
 }
 
@@ -2810,6 +2822,48 @@ test "a correction changes just what it names, whatever has happened to the call
       expect office.stops() == plain.stops
       expect office.ports()
         == List.filled_by(ports.size, at => "{ports[at]}:{plain.stops[at].voyage}").join(" ")
+    }
+  })
+}
+
+// The balances that the next closing of ship 1 will load, for all of the earlier reports.
+fn carried_forward() -> Map<Account, Money> {
+  with db.Pool = db.new_pool(), db.Db = test_db.of_scene() {
+    db.transaction(tx => records.load_all_reported(edit tx, access.ship_with_id(1)).balances)
+  }
+}
+
+test "what a closing loads depends on the books at the last one, and not on how they came to be" {
+  set_time_limit(5m)
+  var rng = random.new(each(0..4))
+  with_server(() => {
+    office = open_office()
+    for day in 0..10 {
+      _ = office.call("Port", day_text(3 * day), day_text(3 * day + 1))
+    }
+
+    var plain = Model { stops: office.stops() }
+    for end in 0..30 {
+      if end < 10 { enter_at_random(office, edit plain, edit rng) }
+      for _ in 0..rng.below(3) { regroup_at_random(office, edit plain, edit rng) }
+      expect office.close(day_text(end)).status() == 201
+      plain.period_ends.push(end)
+
+      var due = Map<Account, Money>()
+      for voyage in Set.of(plain.stops.map(stop => stop.voyage)) {
+        for period in 1..=plain.period_ends.size {
+          for i, cents in plain.figures(voyage, period) {
+            if cents != 0 {
+              due[Account { voyage, period, kind: Kind.all[i] }] = Money.units(cents)
+            }
+          }
+        }
+      }
+
+      // So the quotas bound it.
+      carried = carried_forward()
+      expect carried.size == due.size and carried == due
+      expect carried.size <= Kind.all.size * (plain.stops.size + plain.period_ends.size)
     }
   })
 }
