@@ -19,6 +19,7 @@ None.
 13. A delay never changes the order of a ship's calls, or its total costs or income.
 14. A correction never changes a call's port or dates, or how a cargo earns, unless it names them.
 15. A delay that names an arrival moves nothing unless the call has that arrival then.
+16. However often a ship has been regrouped, its books can still be closed, up to its quota of periods.
 
 ## Other rules
 - The days at sea between two voyages are the later one's. A voyage runs from the day after the previous one's last departure through its own last departure. The days before a ship's first call are its first voyage's, and those after its last call are its last voyage's.

@@ -462,7 +462,8 @@ test "the database itself keeps periods in order, so no day changes its closed p
 
 test "a closing isn't given up on, however long the earlier reports take to add up" {
   with_server(() => {
-    office = busy_office()
+    var office = busy_office()
+    office.cal = office.cal.with_timeout(10m)
     began = Clock.now()
 
     // A statement takes none of a test's time, so a slow link stands in for a long one.

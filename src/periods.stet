@@ -15,7 +15,11 @@ import ./money { Money }
 import ./records
 
 pub fn add_routes(edit router: http.Router<Text>) {
-  router.change("POST /ships/:ship_id/periods", close_period)
+  // A closing adds up every earlier report. The quotas let those have over 100 million lines.
+  router.with(http.Options { time_limit: 10m }, group => {
+    group.change("POST /ships/:ship_id/periods", close_period)
+  })
+
   router.query("GET /ships/:ship_id/periods", list_periods)
   router.query("GET /ships/:ship_id/periods/:number", show_report)
 }

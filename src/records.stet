@@ -112,10 +112,12 @@ pub fn load_all_reported(edit tx: Tx, ship: Ship) -> Ledger {
 
 data BalanceRow is Row { voyage_id: Int, period: Int, kind: Kind, amount: Money }
 
+// An account that has come back to zero is left out. Each regrouping can leave thousands of those,
+// whereas the rest were all in one ledger, so the quotas bound them.
 fn sum_lines(edit tx: Tx, lines: sql.Rows<ReportedLines>) -> Ledger {
   balances = tx.all<BalanceRow>("""
     select voyage_id, period, kind, sum(amount) as amount from {lines}
-    group by voyage_id, period, kind
+    group by voyage_id, period, kind having sum(amount) <> 0
     """)
 
   var summed = Ledger.new()
