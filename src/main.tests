@@ -76,6 +76,46 @@ test "whatever the account, only the latest token that it was given works" {
   })
 }
 
+test "only an admin lists the accounts, and the list has nothing of their tokens" {
+  with_server(() => {
+    (ann, eve) = (add_account("Ann", "accountant"), add_account("Eve", "admin"))
+    listed = admin().get("/accounts")
+    expect listed.status() == 200
+    expect listed.json_at("items")
+      == `[{"id":1,"name":"admin","role":"admin"},{"id":2,"name":"Ann","role":"accountant"},`
+        + `{"id":3,"name":"Eve","role":"admin"}]`
+    expect eve.get("/accounts").body == listed.body
+    expect ann.get("/accounts").status() == 403 and anonymous().get("/accounts").status() == 401
+    expect add_account("Cal", "controller").get("/accounts").status() == 403
+
+    expect admin().post("/accounts/3/token", "").status() == 201
+    expect eve.get("/accounts").status() == 401
+  })
+}
+
+data SeenAccount is json.Json { id: Int }
+
+fn account_ids(page: Reply) -> List<Int> {
+  json.decode<List<SeenAccount>>(page.json_at("items")).map(account => account.id)
+}
+
+test "accounts are listed by id, 100 to a page" {
+  with_server(() => {
+    _ = add_account("Zoe", "accountant")
+    for _ in 0..148 {
+      _ = admin().post("/accounts", `{"name":"Cal","role":"controller"}`)
+    }
+
+    // Replacing a token moves the account's row in the table.
+    _ = admin().post("/accounts/2/token", "")
+    first = admin().get("/accounts")
+    second = admin().get("/accounts?after={first.text_at("next")}")
+    expect account_ids(first) == List.filled_by(100, at => at + 1)
+    expect account_ids(second) == List.filled_by(50, at => at + 101)
+    expect not second.contains(`"next":"`)
+  })
+}
+
 test "only an accountant adds a ship, and its name is its own" {
   with_server(() => {
     (ann, cal) = (add_account("ann", "accountant"), add_account("cal", "controller"))
