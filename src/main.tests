@@ -7,7 +7,7 @@ import sql
 import tasks
 import time { Date }
 import server/db { Schema }
-import server/scenarios { Reply, TestClient, anonymous, as_user, move_clock, set_peer }
+import server/scenarios { Reply, TestClient, anonymous, as_user, move_clock, set_peer, start }
 import server/test_db
 import ./figures { Figures, Outline }
 import ./ledger { Account, Kind }
@@ -113,6 +113,54 @@ test "accounts are listed by id, 100 to a page" {
     expect account_ids(first) == List.filled_by(100, at => at + 1)
     expect account_ids(second) == List.filled_by(50, at => at + 101)
     expect not second.contains(`"next":"`)
+  })
+}
+
+// Adds accounts and takes tokens, old accounts' too, with any admin's token that it has got.
+// Returns every token that it has held.
+fn intrude(edit rng: random.Rng) -> List<TestClient> {
+  var held: List<TestClient> = [admin()], last_id = 3
+  for _ in 0..30 {
+    intruder = rng.choice(held) else panic("it starts with one")
+    if rng.below(3) == 0 {
+      role = Role.all[rng.below(Role.all.size)]
+      added =
+        intruder.post("/accounts", json.object().put("name", "Ann").put("role", role).finish())
+      if added.status() == 201 { last_id = added.int_at("id") }
+    } else {
+      taken = intruder.post("/accounts/{1 + rng.below(last_id)}/token", "")
+      if taken.status() == 201 { held.push(with_token("intruder", taken.text_at("token"))) }
+    }
+  }
+
+  held
+}
+
+test "whatever was done with a leaked admin token, README.md's steps lock its holder out" {
+  var rng = random.new(each(0..8))
+  with_server(() => {
+    _ = (add_account("ann", "accountant"), add_account("bob", "admin"))
+    held = intrude(edit rng)
+
+    changed: Str = "another admin's token for tests"
+    Keys.put("ADMIN_TOKEN", changed.bytes)
+    start([])
+    expect held.any(client => client.get("/ships").status() == 200)
+
+    owner = with_token("owner", changed)
+    var path: Text = "/accounts?limit=2"
+    loop {
+      page = owner.get(path)
+      expect page.status() == 200
+      for id in account_ids(page).filter(id => id != 1) {
+        expect owner.post("/accounts/{id}/token", "").status() == 201
+      }
+
+      if not page.contains(`"next":"`) { break }
+      path = "/accounts?limit=2&after={page.text_at("next")}"
+    }
+
+    expect held.all(client => client.get("/ships").status() == 401)
   })
 }
 
