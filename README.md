@@ -41,11 +41,12 @@ Close January, split the voyage at Lisbon, and approve the review by its fingerp
 Voyage 1 still shows the profit of 6869.50 that January reported, now beside an adjustment of 1130.50. The new voyage 2 has the opposite adjustment.
 
 ## Routes
-Send a token as `Authorization: Bearer …`. Anyone who is signed in may GET.
+Send a token as `Authorization: Bearer …`. Anyone who is signed in may GET, but only an admin may list the accounts.
 
 | Route | Who | Body, or what it shows |
 |-|-|-|
 | `POST /accounts` | admin | `name`, `role` (`accountant`, `controller` or `admin`) |
+| `GET /accounts` | admin | Each account's `id`, `name` and `role`, in order of id |
 | `POST /accounts/:id/token` | admin | Gives a new token, and ends the last one. Account 1's is `ADMIN_TOKEN`, so change that instead |
 | `POST /ships`, `GET /ships` | accountant | `name` |
 
@@ -90,6 +91,17 @@ A list has up to 100 `items`. Pass its `next` as `?after=` for more. A write tha
 
 Send an `Idempotency-Key` header to make a write safe to retry for 24 hours, which is how long a key lasts. Until then, its sender's repeat of a write that succeeded gets the first reply. After that it counts as a new request, so look before you retry, or give a delay `if_arrived_on`. Asking for a token ignores the key.
 
+## If an admin's token leaks
+Changing `ADMIN_TOKEN` isn't enough. Whoever had an admin's token may have added accounts, and may have taken a token for any account but the first, even one that you know.
+
+1. Stop every copy of the server.
+2. Start one with a new `ADMIN_TOKEN`, where only you can reach it, such as on 127.0.0.1 at a PORT that no proxy forwards to. Otherwise an admin whose token you haven't replaced yet can undo your work.
+3. List the accounts with `GET /accounts`, following `next` to the last page.
+4. Send `POST /accounts/:id/token` for each of them but account 1, whatever its name or role. Hand out the new tokens of the accounts that you know, and throw the others away. Those accounts stay listed, but nobody can use them.
+5. Stop that copy, and start the usual ones with the new `ADMIN_TOKEN`.
+
+That doesn't undo anything that was written to the books.
+
 ## What a controller doesn't review
 - A call is known by its id, and the service doesn't guess whether a new call is an old one again. A call that's voided and recorded again is a new call, and goes to the voyage that then has its day of departure, which may be another.
 - An accountant alone decides where a new latest voyage starts. That ends the voyage before it, and gives the new one the later days and their costs.
@@ -127,9 +139,10 @@ Send an `Idempotency-Key` header to make a write safe to retry for 24 hours, whi
 The database doesn't know who may regroup. Another program can move calls between voyages within those rules, or delete a regrouping along with the record of its approval. It can also get past the rule about boundary calls, by voiding one or changing its place in the order while it moves the next voyage's calls in the same transaction.
 
 **Only tested:**
-- Calls: which voyage a new one goes to, when it may start one, and that a direct correction leaves a call's voyage alone and is accepted whenever it should be.
+- Accounts: their list, and that the steps above end every token that an intruder had.
+- Calls: which voyage a new one goes to, when it may start one, and that a direct correction leaves alone a call's voyage and whatever it doesn't name, and is accepted whenever it should be.
 - Delays: the limits on days and years, and the statement that moves the calls.
-- Cargoes: which are accepted, what correcting one writes, and the list's filters and its `earned`.
+- Cargoes: which are accepted, what correcting one writes and keeps, and the list's filters and its `earned`.
 - Regroupings: that a stored proposal is the change that was asked for, when one is shown as blocked, and a review's totals and its voyages' first and last days.
 - Closings: what a closing hands to its calculation, and that this doesn't grow with the ship's regroupings.
 - Every route: loading and saving rows, which `code` a refusal gets, the figures in replies other than a review, roles, and writes that race or are cut off.

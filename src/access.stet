@@ -13,9 +13,9 @@ import server/verbs
 
 // ## Callers
 
-// Anyone who is signed in may read. Each role has writes of its own, which no other may make, so
-// nobody approves their own work. The library knows a role by its number, and the admin is its
-// Staff.
+// Anyone who is signed in may read the ships. Each role has writes of its own, which no other may
+// make, so nobody approves their own work. The library knows a role by its number, and the admin is
+// its Staff.
 pub type Role = accountant | controller | admin
 pub Role is Json
 pub Role is Row
