@@ -1,7 +1,7 @@
 # Notes
 
 ## Open questions about the spec
-None.
+- Should a proposed `correct_call` be able to leave out its arrival, as a direct correction can? Today it has to name both dates, so its approval overwrites an arrival that a colleague corrected after it was proposed.
 
 ## Rules that must always hold
 1. Every port call belongs to exactly one voyage, and a voyage is an unbroken run of calls.
@@ -46,7 +46,7 @@ None.
 - Such a proposal is refused with the first of these that fits: `not_at_boundary` for any other id, `calls_overlap` or `call_in_use` as a direct edit would be, `same_boundary` for an unchanged departure, or `empty_voyage` for voiding a voyage's only call. A pending one is blocked for the same reasons, and by `not_at_boundary` while its call doesn't lie between the same two voyages.
 - A delay is refused with the first of these that fits: 400 for its `days` or `if_arrived_on`, 404, `call_changed`, 400 if a call would leave the years 1900 to 2999, `calls_overlap` if its first call wouldn't follow the one before it, or `needs_regrouping` if it would move a boundary call.
 - Only a call in the ship's latest voyage can be delayed, and there's no proposal for a delay from an earlier one.
-- `if_arrived_on` is compared with the call's arrival as it is now. So a delay that has been undone can count again, and another departure or port doesn't stop one.
+- `if_arrived_on` is compared with the call's arrival as it is now. So once a call is back on that day, the same delay is accepted again. A changed departure or port doesn't stop one.
 - A delay leaves voided calls, the days of daily costs, a cargo's expected day and the dates in a pending `correct_call` as they were.
 - Only a ship's latest call can start a voyage. A new call that starts none goes to the voyage that has its day of departure, or if it follows calls that left on that same day, to the voyage of the last of those.
 - A call can't start a voyage if it arrives on or before the departure of a call that was voided from the latest voyage. That gets `needs_regrouping`: record it plainly, and propose a split. That voyage is known by its id, so a split of it ends the refusal, as does a join into the one before it, and a moved boundary doesn't.
