@@ -57,6 +57,7 @@ def run():
         assert sorted(pool.map(lambda call: send(*call)[0], approvals)) == [204, 409]
 
     must(ann, "PUT", f"{ship}/calls/10000", {**stay, "port": "Goole"})
+    must(ann, "PUT", f"{ship}/calls/10000", {"departed_on": "2020-01-03"})
     must(ann, "DELETE", f"{ship}/calls/10000")
     assert send(ann, "POST", f"{ship}/calls", {**stay, "starts_voyage": True})[1]["code"] == "needs_regrouping"
     after = must(cal, "GET", f"{ship}/voyages")
@@ -87,14 +88,16 @@ def run():
     assert must(ann, "POST", f"{ship}/calls/3/delay", {"days": 366}) == {"moved": 9996}
     delayed = must(cal, "GET", f"{ship}/voyages")
     assert delayed != after and delayed["total"] == total
-    assert must(ann, "POST", f"{ship}/calls/3/delay", {"days": -366}) == {"moved": 9996}
+    assert send(ann, "POST", f"{ship}/calls/3/delay", {"days": 366, "if_arrived_on": "1900-01-13"})[1]["code"] == "call_changed"
+    assert must(ann, "POST", f"{ship}/calls/3/delay", {"days": -366, "if_arrived_on": "1901-01-14"}) == {"moved": 9996}
     assert must(cal, "GET", f"{ship}/voyages") == after
 
     # Now the cargoes are aboard, from nearly every call, and a join moves them all.
     psql("""update cargo set load_call_id = 3 + id % 9995, discharge_call_id = null,
       expected_discharge_on = date '2999-12-31' - id::int, earning = 'by_days'""")
-    ore = {"load_call_id": 3, "description": "Ore", "income": 10**9, "earning": "by_days"}
+    ore = {"load_call_id": 3, "description": "Ore", "income": 10**9}
     must(ann, "PUT", f"{ship}/cargoes/1", {**ore, "discharge_call_id": 9999})
+    assert must(cal, "GET", f"{ship}/cargoes?aboard=false")["items"][0]["earning"] == "by_days"
     listed = must(cal, "GET", f"{ship}/cargoes?aboard=true&on=2019-12-31")["items"]
     assert [cargo["id"] for cargo in listed] == list(range(2, 102))
     assert all(0 < cargo["earned"] == 10**9 - cargo["unearned"] < 10**9 for cargo in listed)
