@@ -151,4 +151,4 @@ The tests compare the server with a plain model of the money and of each edit to
 
 test/largest_ship.py runs two built copies on a ship at every quota. There a review or a closing takes about 1 s, and an approval that moves nearly all 10,000 calls about 2 s. If all 20,000 cargoes earn by days in all 2,000 periods, that's about 2 s and 3 s. A delay of nearly all the calls takes about 2 s, or 5 s if all 10,000 are on one day.
 
-A closing has the database add up all of the ship's earlier reports, so it gets slower as their adjustments pile up. It may take 10 minutes, where other requests have 30 s. test/regrouped_ship.py closes a ship whose reports have 2.5 million lines from 349 splits, in about 2 s. With 120 million, as if each of 10,000 voyages had been regrouped before every closing, it took 100 s. slow/ship_m.py makes that first history by requests, and isn't in the gate.
+A closing has the database add up all of the ship's earlier reports, so it gets slower as their adjustments pile up. It may take 10 minutes, where other requests have 30 s. test/regrouped_ship.py closes a ship whose reports have 2.5 million lines from 349 splits, in about 2 s. With 120 million, as if each of 10,000 voyages had been regrouped before every closing, it took 100 s. slow/regrouped_ship_by_requests.py makes that first history by requests, and isn't in the gate.

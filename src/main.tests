@@ -268,7 +268,7 @@ fn Office.cargo(self, loaded: Int, discharged: Int, income: Money) -> Reply {
 
 // Voyage 1 has calls 1 to 4 and two cargoes, and voyage 2 has calls 5 and 6 and one. Daily costs
 // are 100 a day in January and February.
-fn busy_office() -> Office {
+fn busy_ship() -> Office {
   office = open_office()
   made = [
     office.call("Santos", "01-01", "01-03"),
@@ -293,7 +293,7 @@ fn busy_office() -> Office {
 
 test "an entry is listed until it's voided" {
   with_server(() => {
-    office = busy_office()
+    office = busy_ship()
     expect office.get("/charges").json_at("items.0")
       == `{"id":1,"call_id":2,"description":"Pilot","amount":200.00,"recorded_by":2}`
     for (path, count) in [("/charges", 4), ("/daily-costs", 1), ("/cargoes", 3)] {
@@ -308,7 +308,7 @@ test "an entry is listed until it's voided" {
 
 test "an entry has to fit the ship's calls, and be in whole cents" {
   with_server(() => {
-    office = busy_office()
+    office = busy_ship()
     expect is_refused(office.cargo(4, 5, 1), "separates_cargo")
     expect is_refused(office.cargo(2, 1, 1), "discharge_not_after_loading")
     expect is_refused(office.cargo(2, 2, 1), "discharge_not_after_loading")
@@ -349,7 +349,7 @@ fn is_accepted(statement: sql.Statement) -> Bool {
 
 test "the database itself refuses to separate a cargo, or to leave a call without a voyage" {
   with_server(() => {
-    _ = busy_office()
+    _ = busy_ship()
     expect not is_accepted("update port_call set voyage_id = 2 where id = 4")
     expect not is_accepted("update port_call set voyage_id = null where id = 4")
     expect is_accepted("update port_call set voyage_id = 2 where id in (3, 4)")
@@ -369,7 +369,7 @@ fn breaks(rule: Str, statement: sql.Statement) -> Bool {
 
 test "the database itself keeps each voyage an unbroken run of calls" {
   with_server(() => {
-    _ = busy_office()
+    _ = busy_ship()
     unbroken = "voyages_are_unbroken"
     expect breaks(unbroken, "update port_call set voyage_id = 2 where id in (1, 2)")
     expect breaks(unbroken, """
@@ -396,7 +396,7 @@ test "the database itself keeps each voyage an unbroken run of calls" {
 
 test "the database itself keeps entries off a voided call, and a cargo's calls in order" {
   with_server(() => {
-    office = busy_office()
+    office = busy_ship()
     vigo = office.call("Vigo", "01-10", "01-10").int_at("id")
     charge = office.charge(vigo, "1").int_at("id")
 
@@ -451,7 +451,7 @@ fn sum_at(reply: Reply, path: Str) -> Text {
 
 test "each voyage has its own charges, cargoes and days" {
   with_server(() => {
-    office = busy_office()
+    office = busy_ship()
     shown = office.get("/voyages")
     expect shown.json_at("voyages.0.outline")
       == `{"call_ids":[1,2,3,4],"first_day":null,"last_day":"2027-02-05"}`
@@ -484,7 +484,7 @@ fn Office.close(self, ends_on: Str) -> Reply {
 
 test "only a controller closes a period, in order, and once it's over" {
   with_server(() => {
-    office = busy_office()
+    office = busy_ship()
     expect office.post("/periods", `{"ends_on":"2027-01-31"}`).status() == 403
     expect tasks.map_index(2, _ => office.close("01-31").status()).sorted() == [201, 409]
     expect is_refused(office.close("01-15"), "already_closed")
@@ -497,7 +497,7 @@ test "only a controller closes a period, in order, and once it's over" {
 
 test "a late entry leaves a report alone, and the next report has it as an adjustment, once" {
   with_server(() => {
-    office = busy_office()
+    office = busy_ship()
     _ = office.close("01-31")
     january = office.get("/periods/1")
     expect sum_at(january, "voyages.0.figures") == "10000 - 230 - 3100 = 6670"
@@ -524,7 +524,7 @@ test "a late entry leaves a report alone, and the next report has it as an adjus
 
 test "the database itself refuses any change to a report" {
   with_server(() => {
-    _ = busy_office().close("01-31")
+    _ = busy_ship().close("01-31")
     expect not is_accepted("update reported_line set amount = 0")
     expect not is_accepted("delete from reported_line where kind = 'port_charges'")
     expect not is_accepted("insert into reported_line values (1, 1, 1, 2, 'daily_costs', 5)")
@@ -535,7 +535,7 @@ test "the database itself refuses any change to a report" {
 
 test "the database itself keeps periods in order, so no day changes its closed period" {
   with_server(() => {
-    _ = busy_office().close("01-31")
+    _ = busy_ship().close("01-31")
     for (number, ends_on) in [(0, "2027-01-15"), (2, "2027-01-31"), (3, "2027-02-28")] {
       expect breaks(
         "period_follows_the_last",
@@ -550,7 +550,7 @@ test "the database itself keeps periods in order, so no day changes its closed p
 
 test "a closing isn't given up on, however long the earlier reports take to add up" {
   with_server(() => {
-    var office = busy_office()
+    var office = busy_ship()
     office.cal = office.cal.with_timeout(10m)
     began = Clock.now()
 
@@ -589,7 +589,7 @@ fn Office.move(self, voyage: Int, next: Int, last_call: Int) -> Reply {
 
 test "a review shows the changed profits, with closed periods apart, and a proposal moves nothing" {
   with_server(() => {
-    office = busy_office()
+    office = busy_ship()
     _ = office.close("01-31")
     before = office.get("/voyages").body
     expect office.move(1, 2, 2).body == `{"id":1}`
@@ -610,7 +610,7 @@ test "a review shows the changed profits, with closed periods apart, and a propo
 
 test "a regrouping that breaks a rule can't be proposed" {
   with_server(() => {
-    office = busy_office()
+    office = busy_ship()
     expect is_refused(office.split(1, 1), "separates_cargo")
     expect is_refused(office.move(1, 2, 5), "separates_cargo")
     expect is_refused(office.split(1, 4), "empty_voyage")
@@ -641,7 +641,7 @@ fn Office.pass(self, proposed: Reply) {
 
 test "a split, a move and a join refile the money, and leave the total and the report alone" {
   with_server(() => {
-    office = busy_office()
+    office = busy_ship()
     _ = office.close("01-31")
     (january, total) = (office.get("/periods/1").body, office.get("/voyages").json_at("total"))
 
@@ -675,7 +675,7 @@ test "a split, a move and a join refile the money, and leave the total and the r
 
 test "only a controller decides, once, and the approved review is kept" {
   with_server(() => {
-    office = busy_office()
+    office = busy_ship()
     _ = (office.split(1, 2), office.join(1, 2))
     shown = office.get("/regroupings/1").json_at("review")
     fingerprint = office.fingerprint(1)
@@ -699,7 +699,7 @@ test "only a controller decides, once, and the approved review is kept" {
 
 test "an approval is refused if the review has changed since it was read" {
   with_server(() => {
-    office = busy_office()
+    office = busy_ship()
     _ = office.split(1, 2)
     first = office.fingerprint(1)
     _ = office.charge(3, "1")
@@ -722,7 +722,7 @@ test "an approval is refused if the review has changed since it was read" {
 
 test "of a split, a join and a cargo across the split, all at once, only those that agree are saved" {
   with_server(() => {
-    office = busy_office()
+    office = busy_ship()
     _ = (office.split(1, 2), office.join(1, 2))
     fingerprints = [office.fingerprint(1), office.fingerprint(2)]
     statuses = simulate(only: [], () => tasks.map_index(3, at => {
@@ -745,7 +745,7 @@ test "of a split, a join and a cargo across the split, all at once, only those t
 test "whatever fails, an approval is saved whole or not at all" {
   set_time_limit(5m)
   with_server(() => {
-    office = busy_office()
+    office = busy_ship()
     _ = office.split(1, 2)
     fingerprint = office.fingerprint(1)
     reply = simulate(() => office.approve(1, fingerprint))
@@ -770,7 +770,7 @@ fn Office.void(self, path: Str) -> Reply { @ann.delete("{@ship}{path}") }
 
 test "a call that's corrected into a closed period is an adjustment" {
   with_server(() => {
-    office = busy_office()
+    office = busy_ship()
     _ = office.close("02-15")
     report = office.get("/periods/1").body
     expect is_refused(office.correct(4, "01-24", "01-30"), "calls_overlap")
@@ -814,12 +814,12 @@ test "a call can only be voided once no money depends on it" {
 
 // ## An accountant can't regroup alone
 
-// Calls on 1, 11, 21 and 31 January, with a new voyage from the third. January is closed, with
-// daily costs of 100 a day.
-fn january_office() -> Office {
-  office = open_office()
+// One-day calls on 1, 11, 21 and 31 January 2026, each at a port that's named for its day. The
+// third starts a voyage, so call 2 is at the boundary. Daily costs are 100 a day.
+fn ship_with_one_day_calls() -> Office {
+  office = open_office(2026)
   for day in ["01", "11", "21", "31"] { _ = office.call(day, "01-{day}", "01-{day}", day == "21") }
-  _ = (office.daily_cost("01-01", "01-31", 3100), office.close("01-31"))
+  _ = office.daily_cost("01-01", "01-31", 3100)
   expect office.ports() == "01:1 11:1 21:2 31:2" and office.profits() == "-1100.00 -2000.00"
   office
 }
@@ -833,18 +833,9 @@ fn Office.profits(self) -> Text {
 
 fn needs_regrouping(reply: Reply) -> Bool { is_refused(reply, "needs_regrouping") }
 
-// The same calls and costs in another year, with no period closed. Call 2 is at the boundary.
-fn ship_s(year: Int = 2025) -> Office {
-  office = open_office(year)
-  for day in ["01", "11", "21", "31"] { _ = office.call(day, "01-{day}", "01-{day}", day == "21") }
-  _ = office.daily_cost("01-01", "01-31", 3100)
-  expect office.profits() == "-1100.00 -2000.00"
-  office
-}
-
 test "an accountant can't void a boundary call or change its departure, but can correct the rest" {
   with_server(() => {
-    office = ship_s()
+    office = ship_with_one_day_calls()
     expect needs_regrouping(office.void("/calls/2"))
     expect needs_regrouping(office.correct(2, "01-11", "01-20"))
     expect office.correct(2, "01-10", "01-11").status() == 204
@@ -854,7 +845,8 @@ test "an accountant can't void a boundary call or change its departure, but can 
 
 test "a call that an accountant voids and records again is back in its voyage" {
   with_server(() => {
-    office = january_office()
+    office = ship_with_one_day_calls()
+    expect office.close("01-31").status() == 201
     for (id, day) in [(1, "01"), (3, "21"), (4, "31")] {
       expect office.void("/calls/{id}").status() == 204
       expect office.call(day, "01-{day}", "01-{day}").status() == 201
@@ -864,7 +856,7 @@ test "a call that an accountant voids and records again is back in its voyage" {
 }
 
 // Calls of several days each, with a new voyage from the third, and daily costs of 100 a day.
-fn office_with_long_stays() -> Office {
+fn ship_with_long_stays() -> Office {
   office = open_office()
   _ = office.call("Santos", "01-01", "01-03")
   _ = office.call("Lisbon", "01-10", "01-14")
@@ -877,7 +869,7 @@ fn office_with_long_stays() -> Office {
 
 test "changing a date by a day doesn't get a voided call into another voyage" {
   with_server(() => {
-    office = office_with_long_stays()
+    office = ship_with_long_stays()
     _ = office.void("/calls/4")
     expect needs_regrouping(office.call("Hull", "01-28", "01-30", starts_voyage: true))
   })
@@ -885,7 +877,7 @@ test "changing a date by a day doesn't get a voided call into another voyage" {
 
 test "a voyage may start in the days that a ship saved by leaving early" {
   with_server(() => {
-    office = office_with_long_stays()
+    office = ship_with_long_stays()
     _ = office.correct(4, "01-27", "01-28")
     oslo = office.call("Oslo", "01-29", "02-02", starts_voyage: true)
     expect oslo.int_at("voyage_id") == 3
@@ -894,7 +886,8 @@ test "a voyage may start in the days that a ship saved by leaving early" {
 
 test "a call that's recorded again before it's voided stays in its voyage" {
   with_server(() => {
-    office = january_office()
+    office = ship_with_one_day_calls()
+    expect office.close("01-31").status() == 201
     expect office.call("11", "01-11", "01-11").int_at("voyage_id") == 1
     expect office.void("/calls/2").status() == 204
     expect office.profits() == "-1100.00 -2000.00"
@@ -909,7 +902,8 @@ test "a call that's recorded again before it's voided stays in its voyage" {
 
 test "voiding calls doesn't split a voyage, or join two" {
   with_server(() => {
-    office = january_office()
+    office = ship_with_one_day_calls()
+    expect office.close("01-31").status() == 201
     _ = office.void("/calls/4")
     for day in ["01-25", "01-31"] {
       expect needs_regrouping(office.call("31", day, day, starts_voyage: true))
@@ -942,7 +936,7 @@ test "a ship that loses all its calls gets its voyage back" {
 
 test "the voyage that a ship gets back is its last, though a later call was voided from another" {
   with_server(() => {
-    office = crowded_office()
+    office = ship_with_crowded_calls()
     _ = office.void("/calls/4")
     office.pass(office.join(1, 2))
     for id in [3, 2, 1] { expect office.void("/calls/{id}").status() == 204 }
@@ -952,7 +946,7 @@ test "the voyage that a ship gets back is its last, though a later call was void
 
 test "a voyage's only call stays, and no voyage starts until after the latest one's voided calls" {
   with_server(() => {
-    office = ship_s()
+    office = ship_with_one_day_calls()
     expect office.void("/calls/4").status() == 204
     expect needs_regrouping(office.void("/calls/3"))
     expect needs_regrouping(office.call("Oslo", "01-31", "02-01", starts_voyage: true))
@@ -963,7 +957,7 @@ test "a voyage's only call stays, and no voyage starts until after the latest on
 
 test "a split gets past a voided call, which then no longer stops a voyage from starting" {
   with_server(() => {
-    office = ship_s()
+    office = ship_with_one_day_calls()
     _ = (office.correct(4, "12-31", "12-31"), office.void("/calls/4"))
     expect needs_regrouping(office.call("05", "02-05", "02-05", starts_voyage: true))
 
@@ -976,7 +970,7 @@ test "a split gets past a voided call, which then no longer stops a voyage from 
 
 test "the database itself refuses to delete a call, or to void a voyage's only one" {
   with_server(() => {
-    _ = ship_s()
+    _ = ship_with_one_day_calls()
     expect breaks("call_is_not_deleted", "delete from port_call where id = 2")
     expect is_accepted("update port_call set voided_by = 2 where id = 4")
     expect breaks("voiding_empties_no_voyage", "update port_call set voided_by = 2 where id = 3")
@@ -991,7 +985,7 @@ fn Office.calls(self) -> List<SeenCall> {
 }
 
 // Two voyages of two one-day calls each, all within five days.
-fn crowded_office() -> Office {
+fn ship_with_crowded_calls() -> Office {
   office = open_office()
   for day in ["01-02", "01-03", "01-05", "01-06"] {
     _ = office.call("Port", day, day, day == "01-05")
@@ -1058,7 +1052,7 @@ test "whatever an accountant does alone, no voyage ends on another day, and no c
   var rng = random.new(each(0..8))
   has_long_stays = each(true, false)
   with_server(() => {
-    office = if has_long_stays { office_with_long_stays() } else { crowded_office() }
+    office = if has_long_stays { ship_with_long_stays() } else { ship_with_crowded_calls() }
     var ever = office.calls(), ends = office.last_days()
     for _ in 0..60 {
       if has_long_stays {
@@ -1092,7 +1086,7 @@ fn Office.propose_dates(self, call: Int, arrived: Str, departed: Str) -> Reply {
 }
 
 // Two voyages of two calls in 2026, each with a cargo. Daily costs are 14,000 a day.
-fn ship_l() -> Office {
+fn ship_with_two_charters() -> Office {
   office = open_office(2026)
   _ = (office.call("Santos", "01-05", "01-07"), office.call("Lisbon", "02-10", "02-12"))
   _ = office.call("Bilbao", "02-15", "02-17", starts_voyage: true)
@@ -1103,7 +1097,8 @@ fn ship_l() -> Office {
   office
 }
 
-// Puts off ship L's last three calls by a week, and proposes the one that needs an approval.
+// Puts off the last three calls of `ship_with_two_charters` by a week, and proposes the one that
+// needs an approval.
 fn Office.run_late(self) -> Reply {
   expect @correct(4, "03-17", "03-19").status() == 204
   expect @correct(3, "02-22", "02-24").status() == 204
@@ -1113,7 +1108,7 @@ fn Office.run_late(self) -> Reply {
 
 test "a delay at a boundary is proposed, and counts once it's approved" {
   with_server(() => {
-    office = ship_l()
+    office = ship_with_two_charters()
     proposed = office.run_late()
     expect proposed.status() == 201
 
@@ -1134,7 +1129,7 @@ test "a delay at a boundary is proposed, and counts once it's approved" {
 
 test "a correction's review shows a closed period apart, and its report stays" {
   with_server(() => {
-    office = ship_l()
+    office = ship_with_two_charters()
     _ = office.close("02-15")
     report = office.get("/periods/1").body
     proposed = office.run_late()
@@ -1156,7 +1151,7 @@ test "a correction's review shows a closed period apart, and its report stays" {
 
 test "a correction is proposed for a boundary call, with a new departure between its neighbours" {
   with_server(() => {
-    office = ship_s()
+    office = ship_with_one_day_calls()
     for call in [1, 3, 4, 99] {
       expect is_refused(office.propose_dates(call, "01-01", "01-31"), "not_at_boundary")
     }
@@ -1177,14 +1172,14 @@ test "a correction is proposed for a boundary call, with a new departure between
 
 test "a correction is listed with its call and dates, and changes nothing if it's rejected" {
   with_server(() => {
-    office = ship_s()
+    office = ship_with_one_day_calls()
     calls = office.calls()
     _ = office.propose_dates(2, "01-09", "01-12")
     listed = office.get("/regroupings?status=pending").json_at("items.0")
     expect listed == office.get("/regroupings/1").json_at("regrouping")
     expect listed.starts_with(
       `{"id":1,"kind":"correct_call","voyage_id":1,"next_voyage_id":2,"last_call_id":null,`
-        + `"call_id":2,"arrived_on":"2025-01-09","departed_on":"2025-01-12",`
+        + `"call_id":2,"arrived_on":"2026-01-09","departed_on":"2026-01-12",`
     )
 
     expect office.cal.post("{office.ship}/regroupings/1/reject", "").status() == 204
@@ -1194,7 +1189,7 @@ test "a correction is listed with its call and dates, and changes nothing if it'
 
 test "a correction is only approved with the review of the books as they are" {
   with_server(() => {
-    office = ship_s()
+    office = ship_with_one_day_calls()
     _ = office.propose_dates(2, "01-11", "01-12")
     first = office.fingerprint(1)
     _ = office.daily_cost("01-01", "01-31", 310)
@@ -1210,7 +1205,7 @@ fn Office.is_blocked(self, id: Int, code: Str) -> Bool {
 
 test "a pending correction is blocked once it no longer fits, or its call is between other voyages" {
   with_server(() => {
-    office = ship_s()
+    office = ship_with_one_day_calls()
     _ = (office.propose_dates(2, "01-11", "01-15"), office.propose_dates(2, "01-12", "01-13"))
     _ = office.correct(3, "01-14", "01-21")
     expect office.is_blocked(1, "calls_overlap")
@@ -1230,7 +1225,7 @@ test "a pending correction is blocked once it no longer fits, or its call is bet
 
 test "a call that's corrected into a closed period by an approval takes its money there" {
   with_server(() => {
-    office = busy_office()
+    office = busy_ship()
     _ = office.close("01-31")
     january = office.get("/periods/1").body
     office.pass(office.propose_dates(4, "01-28", "01-30"))
@@ -1246,7 +1241,7 @@ fn Office.propose_void(self, call: Int) -> Reply { @propose("void_call", [("call
 
 test "a boundary call is voided by an approval, and a new call on its day goes to the next voyage" {
   with_server(() => {
-    office = ship_s()
+    office = ship_with_one_day_calls()
     proposed = office.propose_void(2)
     shown = office.get("/regroupings/1")
     expect shown.json_at("regrouping").starts_with(
@@ -1254,7 +1249,7 @@ test "a boundary call is voided by an approval, and a new call on its day goes t
         + `"call_id":2,"arrived_on":null,"departed_on":null,`
     )
     expect shown.json_at("review.voyages.0.after.outline")
-      == `{"call_ids":[1],"first_day":null,"last_day":"2025-01-01"}`
+      == `{"call_ids":[1],"first_day":null,"last_day":"2026-01-01"}`
     expect office.profits() == "-1100.00 -2000.00"
 
     office.pass(proposed)
@@ -1266,7 +1261,7 @@ test "a boundary call is voided by an approval, and a new call on its day goes t
 
 test "a void is proposed for a boundary call, and is blocked while a charge is on it" {
   with_server(() => {
-    office = ship_s()
+    office = ship_with_one_day_calls()
     for call in [1, 3, 4, 99] {
       expect is_refused(office.propose_void(call), "not_at_boundary")
     }
@@ -1286,7 +1281,7 @@ test "a void is proposed for a boundary call, and is blocked while a charge is o
 
 test "a void is refused for a call's entries before it's refused for the call's voyage" {
   with_server(() => {
-    office = ship_s()
+    office = ship_with_one_day_calls()
     _ = (office.propose_void(2), office.cargo(1, 2, 9))
     expect office.is_blocked(1, "call_in_use")
       and is_refused(office.void("/calls/2"), "call_in_use")
@@ -1304,7 +1299,7 @@ test "a void is refused for a call's entries before it's refused for the call's 
 
 test "a void moves only days, and its review changes with the call that the voyage would end on" {
   with_server(() => {
-    office = busy_office()
+    office = busy_ship()
     _ = (office.void("/cargoes/2"), office.void("/charges/3"), office.charge(6, "7"))
     _ = (office.close("01-31"), office.propose_void(4))
     (january, total) = (office.get("/periods/1").body, office.get("/voyages").json_at("total"))
@@ -1328,7 +1323,7 @@ test "a void moves only days, and its review changes with the call that the voya
 
 test "of a void, a correction and a charge for one call, all at once, only those that agree are saved" {
   with_server(() => {
-    office = ship_s()
+    office = ship_with_one_day_calls()
     _ = (office.propose_void(2), office.propose_dates(2, "01-11", "01-12"))
     fingerprints = [office.fingerprint(1), office.fingerprint(2)]
     statuses = simulate(only: [], () => tasks.map_index(3, at => {
@@ -1350,17 +1345,17 @@ test "of a void, a correction and a charge for one call, all at once, only those
 
 test "the database itself refuses to move a voyage's last day, except as that's approved" {
   with_server(() => {
-    office = ship_s()
+    office = ship_with_one_day_calls()
     for day in ["01-12", "01-13"] { office.pass(office.propose_dates(2, "01-11", day)) }
     _ = (office.propose_dates(2, "01-11", "01-14"), office.propose_void(2))
     scenarios.wait(1s)
 
     // Neither an earlier approval nor a pending proposal will do.
     rule = "boundary_moves_by_approval"
-    expect breaks(rule, "update port_call set departed_on = '2025-01-12' where id = 2")
-    expect breaks(rule, "update port_call set departed_on = '2025-01-14' where id = 2")
+    expect breaks(rule, "update port_call set departed_on = '2026-01-12' where id = 2")
+    expect breaks(rule, "update port_call set departed_on = '2026-01-14' where id = 2")
     expect breaks(rule, "update port_call set voided_by = 2 where id = 2")
-    expect is_accepted("update port_call set arrived_on = '2025-01-10' where id = 2")
+    expect is_accepted("update port_call set arrived_on = '2026-01-10' where id = 2")
     expect is_accepted("update port_call set departed_on = departed_on + 1 where id <> 2")
   })
 }
@@ -1405,7 +1400,7 @@ fn Office.correct_cargo(self, id: Int, body: Str) -> Reply {
 
 test "a correction replaces a whole cargo but its id, and leaves the others alone" {
   with_server(() => {
-    office = busy_office()
+    office = busy_ship()
     other = office.get("/cargoes").json_at("items.1")
     bea = Office { ..office, ann: add_account("bea", "accountant") }
     expect bea.correct_cargo(1, soy(5, at_call(6), income: 7)).status() == 204
@@ -1427,7 +1422,7 @@ test "a correction replaces a whole cargo but its id, and leaves the others alon
 
 test "a correction is refused as a new cargo is, once its cargo has been found" {
   with_server(() => {
-    office = busy_office()
+    office = busy_ship()
     listed = office.get("/cargoes").body
     expect is_refused(office.correct_cargo(1, soy(4, at_call(5))), "separates_cargo")
     expect is_refused(office.correct_cargo(1, soy(2, at_call(2))), "discharge_not_after_loading")
@@ -1447,7 +1442,7 @@ test "a correction is refused as a new cargo is, once its cargo has been found" 
 fn Office.expected(self, day: Str) -> Text { "\"expected_discharge_on\":\"{@year}-{day}\"" }
 
 // One call in 2026, and a cargo of 900,000 that's expected to be aboard for 45 days.
-fn ship_t(earning: Str = "by_days") -> Office {
+fn ship_with_cargo_aboard(earning: Str = "by_days") -> Office {
   office = open_office(2026)
   _ = office.call("Santos", "01-05", "01-07")
   expect office.post("/cargoes", soy(1, office.expected("02-18"), earning)).status() == 201
@@ -1458,7 +1453,7 @@ test "a closing has the freight that a cargo has earned so far" {
   (earning, january, later): (Str, Money, Money) =
     each(("by_days", 540_000, 360_000), ("on_discharge", 0, 900_000))
   with_server(() => {
-    office = ship_t(earning)
+    office = ship_with_cargo_aboard(earning)
     listed = office.get("/cargoes")
     expect listed.json_at("items.0.discharge_call_id") == "null"
     expect listed.text_at("items.0.expected_discharge_on") == "2026-02-18"
@@ -1470,7 +1465,7 @@ test "a closing has the freight that a cargo has earned so far" {
   })
 }
 
-// Closes ship T's January, and then has its cargo discharged five days late.
+// Closes January for `ship_with_cargo_aboard`, and then has its cargo discharged five days late.
 fn Office.discharge_late(self) {
   _ = (@close("01-31"), @call("Lisbon", "02-21", "02-23"))
   expect @correct_cargo(1, soy(1, at_call(2))).status() == 204
@@ -1478,7 +1473,7 @@ fn Office.discharge_late(self) {
 
 test "a late discharge leaves the report alone, and is an adjustment" {
   with_server(() => {
-    office = ship_t()
+    office = ship_with_cargo_aboard()
     office.discharge_late()
     expect office.get("/cargoes").int_at("items.0.id") == 1
     expect office.get("/cargoes?aboard=true").int_at("items.size") == 0
@@ -1533,7 +1528,7 @@ test "recording a discharge keeps the freight that was earned, unless it names a
 
 test "a correction's review shows the income that it moves between periods" {
   with_server(() => {
-    office = ship_t()
+    office = ship_with_cargo_aboard()
     office.discharge_late()
     expect office.call("Bilbao", "03-10", "03-12", starts_voyage: true).status() == 201
     expect office.propose_dates(2, "03-03", "03-05").status() == 201
@@ -1553,7 +1548,7 @@ test "a correction's review shows the income that it moves between periods" {
 
 test "no voyage ends while one of its cargoes is aboard" {
   with_server(() => {
-    office = ship_s(2026)
+    office = ship_with_one_day_calls()
     _ = office.split(2, 3)
     aboard = office.expected("02-10")
     expect is_refused(office.post("/cargoes", soy(2, aboard)), "separates_cargo")
@@ -1575,7 +1570,7 @@ test "no voyage ends while one of its cargoes is aboard" {
 
 test "a cargo that's aboard is a voyage's last refusal, and blocks a split only while it has to" {
   with_server(() => {
-    office = ship_s(2026)
+    office = ship_with_one_day_calls()
     _ = (office.split(2, 3), office.post("/cargoes", soy(3, office.expected("02-10"))))
     _ = (office.call("09", "02-09", "02-09"), office.void("/calls/5"))
     expect is_refused(office.call("30", "01-30", "02-01", starts_voyage: true), "calls_overlap")
@@ -1591,7 +1586,7 @@ test "a cargo that's aboard is a voyage's last refusal, and blocks a split only 
 
 test "a cargo has a discharge call or an expected day, and a known way of earning" {
   with_server(() => {
-    office = ship_t()
+    office = ship_with_cargo_aboard()
     _ = office.call("Lisbon", "02-21", "02-23")
     aboard = office.expected("02-18")
     (no_call, no_day) = (`"discharge_call_id":null`, `"expected_discharge_on":null`)
@@ -1620,7 +1615,7 @@ test "a cargo has a discharge call or an expected day, and a known way of earnin
 
 test "a period isn't closed through a cargo's last day until that's put off" {
   with_server(() => {
-    office = ship_t()
+    office = ship_with_cargo_aboard()
     _ = office.close("01-31")
     for day in ["02-18", "02-28"] { expect is_refused(office.close(day), "cargo_overdue") }
 
@@ -1634,7 +1629,7 @@ test "a period isn't closed through a cargo's last day until that's put off" {
 
 test "a cargo isn't overdue before the ship has left with it, and that's a closing's last refusal" {
   with_server(() => {
-    office = ship_t()
+    office = ship_with_cargo_aboard()
     _ = office.correct_cargo(1, soy(1, office.expected("01-01"), each("by_days", "on_discharge")))
     expect is_refused(office.close("01-07"), "cargo_overdue")
     expect office.close("01-06").status() == 201
@@ -1651,7 +1646,7 @@ test "a cargo isn't overdue before the ship has left with it, and that's a closi
 
 test "the database itself keeps a cargo that's aboard in the latest voyage" {
   with_server(() => {
-    office = ship_s(2026)
+    office = ship_with_one_day_calls()
     _ = office.post("/cargoes", soy(3, office.expected("02-10")))
     rule = "cargo_aboard_is_in_latest_voyage"
     expect breaks(rule, "update cargo set load_call_id = 2")
@@ -1671,7 +1666,7 @@ test "the database itself keeps a cargo that's aboard in the latest voyage" {
 
 test "the database itself refuses to close a period while a cargo is overdue" {
   with_server(() => {
-    office = ship_t()
+    office = ship_with_cargo_aboard()
     for (expected, last_day) in [("02-18", "2026-02-18"), ("01-01", "2026-01-07")] {
       _ = office.correct_cargo(1, soy(1, office.expected(expected)))
       expect breaks(
@@ -1687,7 +1682,7 @@ test "the database itself refuses to close a period while a cargo is overdue" {
 
 test "of a cargo aboard, a new voyage and a closing, all at once, only those that agree are saved" {
   with_server(() => {
-    office = ship_s(2026)
+    office = ship_with_one_day_calls()
     statuses = simulate(only: [], () => tasks.map_index(3, at => {
       (match at {
         0 => office.post("/cargoes", soy(3, office.expected("02-10")))
@@ -1715,7 +1710,7 @@ fn Office.earned(self, query: Str) -> List<(Int, Money, Money)> {
 
 test "a list has what a cargo has earned through a day, by the books as they stand" {
   with_server(() => {
-    office = ship_t()
+    office = ship_with_cargo_aboard()
     expect office.earned("on=2026-01-04") == [(1, 0, 900_000)]
     expect office.earned("on=2026-02-17") == [(1, 880_000, 20_000)]
     expect office.earned("on=2999-12-31") == [(1, 900_000, 0)]
@@ -1729,7 +1724,7 @@ test "a list has what a cargo has earned through a day, by the books as they sta
 
 test "a list of cargoes is filtered and paged at once, and refuses a bad value" {
   with_server(() => {
-    office = ship_t()
+    office = ship_with_cargo_aboard()
     _ = (office.call("Lisbon", "02-21", "02-23"), office.cargo(1, 2, 5))
     for income in [45, 90] {
       _ = office.post("/cargoes", soy(1, office.expected("02-18"), income: Money(income)))
@@ -1765,10 +1760,11 @@ fn Office.stays(self) -> Text {
   @calls().map(call => "{call.id}:{call.arrived_on[5..]}..{call.departed_on[5..]}").join(" ")
 }
 
-const stays_of_d: Str = "1:01-05..01-07 2:02-10..02-12 3:02-15..02-17"
+const planned_stays: Str = "1:01-05..01-07 2:02-10..02-12 3:02-15..02-17"
 
-// One voyage in 2026, with a charge at its first call and a cargo that earns 20,000 a day.
-fn ship_d() -> Office {
+// Three calls in 2026, with a charge at the first, and a cargo to the second that earns 20,000 a
+// day.
+fn ship_with_one_voyage() -> Office {
   office = open_office(2026)
   _ = (office.call("Santos", "01-05", "01-07"), office.call("Lisbon", "02-10", "02-12"))
   _ = (office.call("Bilbao", "02-15", "02-17"), office.charge(1, "500"))
@@ -1778,7 +1774,7 @@ fn ship_d() -> Office {
 
 test "a delay moves a call and the later ones, and the opposite delay brings them back" {
   with_server(() => {
-    office = ship_d()
+    office = ship_with_one_voyage()
     before = office.get("/calls").body
     reply = office.delay(2, 6)
     expect reply.status() == 200 and reply.body == `{"moved":2}`
@@ -1790,7 +1786,7 @@ test "a delay moves a call and the later ones, and the opposite delay brings the
 
 test "a delayed discharge leaves a report alone, and adjusts the income that it had" {
   with_server(() => {
-    office = ship_d()
+    office = ship_with_one_voyage()
     _ = office.close("01-31")
     january = office.get("/periods/1")
     expect income_at(january, "total") == 540_000
@@ -1806,7 +1802,7 @@ test "a delayed discharge leaves a report alone, and adjusts the income that it 
 
 test "a call that's delayed out of a closed period takes its charges and its cargo's days along" {
   with_server(() => {
-    office = ship_d()
+    office = ship_with_one_voyage()
     _ = office.close("01-31")
     expect office.delay(1, 25).int_at("moved") == 3
     expect office.stays() == "1:01-30..02-01 2:03-07..03-09 3:03-12..03-14"
@@ -1819,8 +1815,8 @@ test "a call that's delayed out of a closed period takes its charges and its car
 
 test "a ship that's early can arrive on the day that it left the port before, and no sooner" {
   with_server(() => {
-    office = ship_d()
-    expect is_refused(office.delay(2, -35), "calls_overlap") and office.stays() == stays_of_d
+    office = ship_with_one_voyage()
+    expect is_refused(office.delay(2, -35), "calls_overlap") and office.stays() == planned_stays
     expect office.delay(2, -34).status() == 200
     expect office.stays() == "1:01-05..01-07 2:01-07..01-09 3:01-12..01-14"
   })
@@ -1828,7 +1824,7 @@ test "a ship that's early can arrive on the day that it left the port before, an
 
 test "a delay of the latest voyage leaves each voyage its daily costs" {
   with_server(() => {
-    office = ship_s(2026)
+    office = ship_with_one_day_calls()
     expect office.delay(3, 5).int_at("moved") == 2
     expect office.stays() == "1:01-01..01-01 2:01-11..01-11 3:01-26..01-26 4:02-05..02-05"
     expect office.ports() == "01:1 11:1 21:2 31:2" and office.profits() == "-1100.00 -2000.00"
@@ -1837,7 +1833,7 @@ test "a delay of the latest voyage leaves each voyage its daily costs" {
 
 test "a delay that would move a voyage's last day is refused, after its other refusals" {
   with_server(() => {
-    office = ship_s(2026)
+    office = ship_with_one_day_calls()
     before = office.calls()
     for (id, days) in [(1, 1), (2, 1), (1, -1), (2, -1), (1, 366), (1, -366)] {
       expect needs_regrouping(office.delay(id, days))
@@ -1853,7 +1849,7 @@ test "a delay that would move a voyage's last day is refused, after its other re
 
 test "a delay leaves a cargo's expected day alone" {
   with_server(() => {
-    office = ship_t()
+    office = ship_with_cargo_aboard()
     expect office.delay(1, 44).int_at("moved") == 1 and office.stays() == "1:02-18..02-20"
     expect office.get("/cargoes").text_at("items.0.expected_discharge_on") == "2026-02-18"
     expect office.earned("on=2026-02-18") == [(1, 300_000, 600_000)]
@@ -1862,14 +1858,14 @@ test "a delay leaves a cargo's expected day alone" {
 
 test "a delay is by up to 366 whole days either way, and only by an accountant" {
   with_server(() => {
-    office = ship_d()
+    office = ship_with_one_voyage()
     for days in ["0", "1.5", "367", "-367", "null", `"6"`, "9223372036854775807"] {
       expect office.post("/calls/2/delay", "\{\"days\":{days}}").status() == 400
     }
 
     expect office.post("/calls/2/delay", "\{}").status() == 400
     expect Office { ..office, ann: office.cal }.delay(2, 1).status() == 403
-    expect office.stays() == stays_of_d
+    expect office.stays() == planned_stays
     expect office.delay(1, 366).status() == 200 and office.calls()[0].arrived_on == "2027-01-06"
     expect office.delay(1, -366).status() == 200 and office.calls()[0].arrived_on == "2026-01-05"
   })
@@ -1877,7 +1873,7 @@ test "a delay is by up to 366 whole days either way, and only by an accountant" 
 
 test "a delay that's sent twice with one key counts once, and a voided call has none" {
   with_server(() => {
-    office = ship_d()
+    office = ship_with_one_voyage()
     retrying = Office { ..office, ann: office.ann.with_header("idempotency-key", "k") }
     for _ in 0..2 { expect retrying.delay(3, 1).body == `{"moved":1}` }
     expect office.stays() == "1:01-05..01-07 2:02-10..02-12 3:02-16..02-18"
@@ -1889,7 +1885,7 @@ test "a delay that's sent twice with one key counts once, and a voided call has 
 
 test "a delay keeps every call within the years 1900 to 2999" {
   with_server(() => {
-    office = ship_d()
+    office = ship_with_one_voyage()
     _ = Office { ..office, year: 2999 }.call("Last", each("12-30", "12-31"), "12-31")
     _ = Office { ..office, year: 1900 }.call("First", "01-01", "01-02")
     before = office.calls()
@@ -1923,7 +1919,7 @@ test "calls on one day are delayed in the order that they're listed, and can't b
 
 test "a delay moves no other ship's calls, and no voided one" {
   with_server(() => {
-    office = ship_d()
+    office = ship_with_one_voyage()
     _ = office.ann.post("/ships", `{"name":"Fulmar"}`)
     other = Office { ..office, ship: "/ships/2" }
     _ = (other.call("Vigo", "02-20", "02-21"), office.void("/calls/3"))
@@ -1938,7 +1934,7 @@ test "a delay moves no other ship's calls, and no voided one" {
 
 test "a ship that's late across a boundary is put off by a delay and an approval" {
   with_server(() => {
-    office = ship_l()
+    office = ship_with_two_charters()
     expect needs_regrouping(office.delay(2, 7)) and office.delay(3, 7).int_at("moved") == 2
     office.pass(office.propose_dates(2, "02-17", "02-19"))
     expect office.stays() == "1:01-05..01-07 2:02-17..02-19 3:02-22..02-24 4:03-17..03-19"
@@ -1948,16 +1944,16 @@ test "a ship that's late across a boundary is put off by a delay and an approval
 
 test "a delay can block a pending correction, which keeps its dates" {
   with_server(() => {
-    office = ship_s()
+    office = ship_with_one_day_calls()
     _ = office.propose_dates(2, "01-11", "01-20")
     expect office.delay(3, -2).status() == 200 and office.is_blocked(1, "calls_overlap")
-    expect office.get("/regroupings/1").text_at("regrouping.departed_on") == "2025-01-20"
+    expect office.get("/regroupings/1").text_at("regrouping.departed_on") == "2026-01-20"
   })
 }
 
 test "of two delays and a split, all at once, only those that agree are saved" {
   with_server(() => {
-    office = ship_d()
+    office = ship_with_one_voyage()
     _ = office.split(1, 2)
     fingerprint = office.fingerprint(1)
     statuses = simulate(only: [], () => tasks.map_index(3, at => {
@@ -1980,20 +1976,20 @@ test "of two delays and a split, all at once, only those that agree are saved" {
 test "whatever fails, a delay moves all of its calls or none, and a retry moves them once" {
   set_time_limit(5m)
   with_server(() => {
-    office = ship_d()
+    office = ship_with_one_voyage()
     retrying = Office { ..office, ann: office.ann.with_header("idempotency-key", "k") }
     reply = simulate(() => retrying.delay(2, 6))
 
     moved: Str = "1:01-05..01-07 2:02-16..02-18 3:02-21..02-23"
     stays = office.stays()
-    expect stays == moved or (stays == stays_of_d and reply.end is not :status(200))
+    expect stays == moved or (stays == planned_stays and reply.end is not :status(200))
     expect retrying.delay(2, 6).body == `{"moved":2}` and office.stays() == moved
   })
 }
 
 test "the database itself refuses to move a voyage's last day along with other calls" {
   with_server(() => {
-    _ = office_with_long_stays()
+    _ = ship_with_long_stays()
     for first in 1..=4 {
       for days in [1, -1, 12, -30, 30] {
         // Call 2 is at the boundary, and the calls after it have no room to be 30 days early.
@@ -2025,11 +2021,11 @@ fn Office.with_key(self, key: Str) -> Office {
   Office { ..self, ann: @ann.with_header("idempotency-key", key) }
 }
 
-const delayed_stays_of_d: Str = "1:01-05..01-07 2:02-16..02-18 3:02-21..02-23"
+const delayed_stays: Str = "1:01-05..01-07 2:02-16..02-18 3:02-21..02-23"
 
 test "of eight reports of one delay, all at once, just one counts" {
   with_server(() => {
-    office = ship_d()
+    office = ship_with_one_voyage()
     _ = office.close("01-31")
     replies = simulate(only: [], () => {
       tasks.map_index(8, n => office.with_key("k{n}").delay_if(2, 6, "02-10"))
@@ -2041,25 +2037,25 @@ test "of eight reports of one delay, all at once, just one counts" {
     expect replies[first].body == `{"moved":2}`
     expect again.status() == 200 and again.body == `{"moved":2}`
     expect is_refused(office.delay_if(2, 6, "02-10"), "call_changed")
-    expect office.stays() == delayed_stays_of_d and office.income_since_january().0 == -72_000
+    expect office.stays() == delayed_stays and office.income_since_january().0 == -72_000
   })
 }
 
 test "a key lasts a day, and a delay that names its arrival counts once even after that" {
   with_server(() => {
-    office = ship_d().with_key("k")
+    office = ship_with_one_voyage().with_key("k")
     expect office.delay_if(2, 6, "02-10").status() == 200
     move_clock(23h + 59m)
     expect office.delay_if(2, 6, "02-10").body == `{"moved":2}`
     move_clock(2m)
     expect is_refused(office.delay_if(2, 6, "02-10"), "call_changed")
-    expect office.stays() == delayed_stays_of_d
+    expect office.stays() == delayed_stays
   })
 }
 
 test "a delay's arrival is checked straight after its call is found, and only if it names one" {
   with_server(() => {
-    office = ship_d()
+    office = ship_with_one_voyage()
     expect is_refused(office.delay_if(2, -35, "02-11"), "call_changed")
     expect is_refused(office.delay_if(2, -35, "02-10"), "calls_overlap")
     expect office.delay_if(9, 6, "02-11").status() == 404
@@ -2068,7 +2064,7 @@ test "a delay's arrival is checked straight after its call is found, and only if
       expect reply.status() == 400 and reply.text_at("field") == "if_arrived_on"
     }
 
-    expect office.stays() == stays_of_d
+    expect office.stays() == planned_stays
     for _ in 0..2 { expect office.delay(2, 6).status() == 200 }
     expect office.stays() == "1:01-05..01-07 2:02-22..02-24 3:02-27..03-01"
 
@@ -2088,7 +2084,7 @@ fn Office.amend(self, id: Int, body: Str) -> Reply { @ann.put("{@ship}/calls/{id
 
 test "correcting a port's name keeps a colleague's delay" {
   with_server(() => {
-    office = ship_d()
+    office = ship_with_one_voyage()
     bea = Office { ..office, ann: add_account("bea", "accountant") }
     _ = (office.correct(2, "02-10", "02-12"), office.close("01-31"), bea.delay(2, 6))
     expect office.ports() == "Santos:1 Goole:1 Bilbao:1"
@@ -2107,7 +2103,7 @@ test "correcting a port's name keeps a colleague's delay" {
 
 test "a correction names something, and is refused for the call that would result" {
   with_server(() => {
-    office = ship_d()
+    office = ship_with_one_voyage()
     before = office.get("/calls").body
     for body in [
       `{}`,
@@ -2143,7 +2139,7 @@ test "a correction names something, and is refused for the call that would resul
 
 test "of a delay and corrections of a call's port and departure, all at once, none is lost" {
   with_server(() => {
-    office = ship_d()
+    office = ship_with_one_voyage()
     statuses = simulate(only: [], () => tasks.map_index(3, at => {
       (match at {
         0 => office.delay(3, 1)
@@ -2162,7 +2158,7 @@ test "of a delay and corrections of a call's port and departure, all at once, no
 // ## Roles and ships
 
 // A request for each write to a ship's books, with the role that may send it. They all work in this
-// order, on `busy_office` with two regroupings pending.
+// order, on `busy_ship` with two regroupings pending.
 fn every_write(fingerprint: Str) -> List<(Text, Text, Text, Text)> {
   stay = `{"port":"Riga","arrived_on":"2027-02-25","departed_on":"2027-02-26"}`
   days = `"first_day":"2027-01-01","last_day":"2027-01-02"`
@@ -2197,7 +2193,7 @@ fn every_write(fingerprint: Str) -> List<(Text, Text, Text, Text)> {
 
 test "each write is for one role, and reaches no row through another ship's path" {
   with_server(() => {
-    office = busy_office()
+    office = busy_ship()
     _ = (office.split(1, 2), office.join(1, 2), office.ann.post("/ships", `{"name":"Fulmar"}`))
     callers = [("accountant", office.ann), ("controller", office.cal), ("admin", admin())]
     for (role, method, path, body) in every_write(office.fingerprint(1)) {
@@ -2224,7 +2220,8 @@ test "each write is for one role, and reaches no row through another ship's path
 
 test "one ship's calls, voided calls and periods don't bear on another's" {
   with_server(() => {
-    office = january_office()
+    office = ship_with_one_day_calls()
+    expect office.close("01-31").status() == 201
     _ = (office.void("/calls/4"), office.ann.post("/ships", `{"name":"Fulmar"}`))
     other = Office { ..office, ship: "/ships/2" }
     for day in ["01-11", "01-21"] { _ = other.call("Vigo", day, day, starts_voyage: true) }
@@ -2237,7 +2234,8 @@ test "one ship's calls, voided calls and periods don't bear on another's" {
 
 test "of a void and a charge for one call, both at once, just one is saved" {
   with_server(() => {
-    office = january_office()
+    office = ship_with_one_day_calls()
+    expect office.close("01-31").status() == 201
     statuses = simulate(only: [], () => tasks.map_index(2, at => {
       (if at == 0 { office.void("/calls/3") } else { office.charge(3, "5") }).status()
     }))
@@ -2631,7 +2629,7 @@ test "an edit to the calls is refused just when the model refuses it, and for th
   set_time_limit(5m)
   var rng = random.new(each(0..8))
   with_server(() => {
-    office = crowded_office()
+    office = ship_with_crowded_calls()
     var plain = Model { stops: office.stops() }
     for _ in 0..80 {
       at = rng.below(plain.stops.size)
@@ -2663,7 +2661,7 @@ test "any dates that keep a call between its neighbours are reached directly, or
   var rng = random.new(each(0..4))
   with_server(() => {
     // Call 5 is a voyage by itself.
-    office = crowded_office()
+    office = ship_with_crowded_calls()
     for day in ["01-08", "01-09"] { _ = office.call("Port", day, day, starts_voyage: true) }
 
     var stops = office.stops()
@@ -2779,7 +2777,7 @@ test "cargoes earn, and stop closings and boundaries, just as the model says" {
   set_time_limit(5m)
   var rng = random.new(each(0..8))
   with_server(() => {
-    office = crowded_office()
+    office = ship_with_crowded_calls()
     var plain = Model { stops: office.stops() }, closings = List<Model>(), ids = List<Int>()
     for _ in 0..100 {
       end = (plain.period_ends.last() else 0) + 1 + rng.below(10)
@@ -2839,7 +2837,7 @@ test "delays are refused, and refile the money, just as the model says" {
   set_time_limit(5m)
   var rng = random.new(each(0..6))
   with_server(() => {
-    office = crowded_office()
+    office = ship_with_crowded_calls()
     var plain = Model { stops: office.stops() }, closings = List<Model>(), ids = List<Int>()
     for _ in 0..100 {
       end = (plain.period_ends.last() else 0) + 1 + rng.below(8)
@@ -2898,7 +2896,7 @@ test "a correction changes just what it names, whatever has happened to the call
   set_time_limit(5m)
   var rng = random.new(each(0..6))
   with_server(() => {
-    office = crowded_office()
+    office = ship_with_crowded_calls()
     var plain = Model { stops: office.stops() }
     var ports: List<Text> = plain.stops.map(_ => "Port")
     for _ in 0..80 {

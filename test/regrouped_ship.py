@@ -1,7 +1,8 @@
 #!/usr/bin/env python3
 """Closes the books of a ship whose money has been through 350 voyages, up to its quota of periods.
 
-The reports before period 1,997 are put straight into the database. slow/ship_m.py makes them all by requests.
+The reports before period 1,997 are put straight into the database. slow/regrouped_ship_by_requests.py
+makes them all by requests.
 """
 from datetime import date, timedelta
 from decimal import Decimal
@@ -37,7 +38,7 @@ alter table reported_line enable trigger user,
 
 
 def add_ship(ann):
-    ship = f"/ships/{must(ann, 'POST', '/ships', {'name': 'M'})['id']}"
+    ship = f"/ships/{must(ann, 'POST', '/ships', {'name': 'Petrel'})['id']}"
     for _ in range(350):
         must(ann, "POST", f"{ship}/calls", {"port": "Hull", "arrived_on": "2019-12-31", "departed_on": "2019-12-31"})
     must(ann, "POST", f"{ship}/daily-costs",

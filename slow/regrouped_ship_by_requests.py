@@ -1,7 +1,7 @@
 #!/usr/bin/env python3
 """Makes all of test/regrouped_ship.py's history by requests, which takes several minutes.
 
-    stet build && PROGRAM=tmp/main PORT=8080 DATA=$(mktemp -d) kit/bin/with-database slow/ship_m.py
+    stet build && PROGRAM=tmp/main PORT=8080 DATA=$(mktemp -d) kit/bin/with-database slow/regrouped_ship_by_requests.py
 """
 import pathlib, sys
 from decimal import Decimal
