@@ -188,6 +188,7 @@ fn open_office(year: Int = 2027) -> Office {
 
 fn Office.get(self, path: Str) -> Reply { @cal.get("{@ship}{path}") }
 fn Office.post(self, path: Str, body: Str) -> Reply { @ann.post("{@ship}{path}", body) }
+fn Office.put(self, path: Str, body: Str) -> Reply { @ann.put("{@ship}{path}", body) }
 
 // Days are in the office's year, and are written as "01-31".
 fn Office.call(self, port: Str, arrived: Str, departed: Str, starts_voyage: Bool = false) -> Reply {
@@ -331,7 +332,7 @@ test "a retry doesn't record a charge twice, even if a reply is lost" {
   with_server(() => {
     office = open_office()
     _ = office.call("Santos", "01-01", "01-03")
-    retrying = Office { ..office, ann: office.ann.with_header("idempotency-key", "k") }
+    retrying = office.with_key("k")
     _ = simulate(only: [:lost_reply], () => retrying.charge(1, "5"))
     expect retrying.charge(1, "5").status() == 201
     expect office.get("/charges").int_at("items.size") == 1
@@ -758,12 +759,19 @@ test "whatever fails, an approval is saved whole or not at all" {
 
 // ## Correcting calls
 
-fn Office.correct(self, id: Int, arrived: Str, departed: Str) -> Reply {
-  body = json.object()
-    .put("port", "Goole")
-    .put("arrived_on", "{@year}-{arrived}")
-    .put("departed_on", "{@year}-{departed}")
-  @ann.put("{@ship}/calls/{id}", body.finish())
+// Sends just the fields that it's given.
+fn Office.correct(
+  self,
+  id: Int,
+  arrived: Str? = none,
+  departed: Str? = none,
+  port: Str? = none,
+) -> Reply {
+  var body = json.object()
+  if port is some(name) { body = body.put("port", name) }
+  if arrived is some(day) { body = body.put("arrived_on", "{@year}-{day}") }
+  if departed is some(day) { body = body.put("departed_on", "{@year}-{day}") }
+  @put("/calls/{id}", body.finish())
 }
 
 fn Office.void(self, path: Str) -> Reply { @ann.delete("{@ship}{path}") }
@@ -789,7 +797,7 @@ test "a correction can't swap two calls by putting them on one day" {
     office = open_office()
     _ = (office.call("Lisbon", "01-10", "01-10"), office.call("Vigo", "01-05", "01-05"))
     expect is_refused(office.correct(2, "01-10", "01-10"), "calls_overlap")
-    expect office.correct(2, "01-09", "01-10").status() == 204
+    expect office.correct(2, "01-09", "01-10", port: "Goole").status() == 204
     expect office.ports() == "Goole:1 Lisbon:1"
   })
 }
@@ -837,8 +845,8 @@ test "an accountant can't void a boundary call or change its departure, but can 
   with_server(() => {
     office = ship_with_one_day_calls()
     expect needs_regrouping(office.void("/calls/2"))
-    expect needs_regrouping(office.correct(2, "01-11", "01-20"))
-    expect office.correct(2, "01-10", "01-11").status() == 204
+    expect needs_regrouping(office.correct(2, "01-11", "01-20", port: "Goole"))
+    expect office.correct(2, "01-10", "01-11", port: "Goole").status() == 204
     expect office.ports() == "01:1 Goole:1 21:2 31:2" and office.profits() == "-1100.00 -2000.00"
   })
 }
@@ -896,7 +904,7 @@ test "a call that's recorded again before it's voided stays in its voyage" {
     expect office.call("31", "01-31", "01-31", starts_voyage: true).status() == 201
     expect needs_regrouping(office.void("/calls/4"))
     expect needs_regrouping(office.correct(4, "01-30", "01-30"))
-    expect office.correct(4, "01-31", "01-31").status() == 204  // Only its port changes.
+    expect office.correct(4, "01-31", "01-31", port: "Goole").status() == 204
   })
 }
 
@@ -920,7 +928,7 @@ test "a voyage may start on the dates that a corrected call used to have" {
     office = open_office(2026)
     _ = (office.call("Santos", "01-05", "01-07"), office.call("Lisbon", "02-10", "02-12"))
     _ = (office.cargo(1, 2, 900_000), office.daily_cost("01-05", "03-19", 1_036_000))
-    expect office.correct(2, "02-04", "02-06").status() == 204
+    expect office.correct(2, "02-04", "02-06", port: "Goole").status() == 204
     expect office.call("Bilbao", "02-09", "02-11", starts_voyage: true).status() == 201
     expect office.ports() == "Santos:1 Goole:1 Bilbao:2"
   })
@@ -1100,9 +1108,9 @@ fn ship_with_two_charters() -> Office {
 // Puts off the last three calls of `ship_with_two_charters` by a week, and proposes the one that
 // needs an approval.
 fn Office.run_late(self) -> Reply {
-  expect @correct(4, "03-17", "03-19").status() == 204
-  expect @correct(3, "02-22", "02-24").status() == 204
-  expect needs_regrouping(@correct(2, "02-17", "02-19"))
+  expect @correct(4, "03-17", "03-19", port: "Goole").status() == 204
+  expect @correct(3, "02-22", "02-24", port: "Goole").status() == 204
+  expect needs_regrouping(@correct(2, "02-17", "02-19", port: "Goole"))
   @propose_dates(2, "02-17", "02-19")
 }
 
@@ -1394,9 +1402,7 @@ test "a day's income is in the cargo's voyage, though another bears that day's c
   })
 }
 
-fn Office.correct_cargo(self, id: Int, body: Str) -> Reply {
-  @ann.put("{@ship}/cargoes/{id}", body)
-}
+fn Office.correct_cargo(self, id: Int, body: Str) -> Reply { @put("/cargoes/{id}", body) }
 
 test "a correction replaces a whole cargo but its id, and leaves the others alone" {
   with_server(() => {
@@ -1751,8 +1757,10 @@ test "a list of cargoes is filtered and paged at once, and refuses a bad value" 
 
 // ## Delaying calls
 
-fn Office.delay(self, id: Int, days: Int) -> Reply {
-  @post("/calls/{id}/delay", json.object().put("days", days).finish())
+fn Office.delay(self, id: Int, days: Int, if_arrived: Str? = none) -> Reply {
+  var body = json.object().put("days", days)
+  if if_arrived is some(day) { body = body.put("if_arrived_on", "{@year}-{day}") }
+  @post("/calls/{id}/delay", body.finish())
 }
 
 // Each call's id and days, in order, as in "1:01-05..01-07".
@@ -1874,7 +1882,7 @@ test "a delay is by up to 366 whole days either way, and only by an accountant" 
 test "a delay that's sent twice with one key counts once, and a voided call has none" {
   with_server(() => {
     office = ship_with_one_voyage()
-    retrying = Office { ..office, ann: office.ann.with_header("idempotency-key", "k") }
+    retrying = office.with_key("k")
     for _ in 0..2 { expect retrying.delay(3, 1).body == `{"moved":1}` }
     expect office.stays() == "1:01-05..01-07 2:02-10..02-12 3:02-16..02-18"
 
@@ -1977,7 +1985,7 @@ test "whatever fails, a delay moves all of its calls or none, and a retry moves 
   set_time_limit(5m)
   with_server(() => {
     office = ship_with_one_voyage()
-    retrying = Office { ..office, ann: office.ann.with_header("idempotency-key", "k") }
+    retrying = office.with_key("k")
     reply = simulate(() => retrying.delay(2, 6))
 
     moved: Str = "1:01-05..01-07 2:02-16..02-18 3:02-21..02-23"
@@ -2012,11 +2020,6 @@ fn is_shifted(first: Int, days: Int) -> Bool {
 
 // ## Delays that name an arrival
 
-fn Office.delay_if(self, id: Int, days: Int, arrived: Str) -> Reply {
-  body = json.object().put("days", days).put("if_arrived_on", "{@year}-{arrived}")
-  @post("/calls/{id}/delay", body.finish())
-}
-
 fn Office.with_key(self, key: Str) -> Office {
   Office { ..self, ann: @ann.with_header("idempotency-key", key) }
 }
@@ -2028,15 +2031,15 @@ test "of eight reports of one delay, all at once, just one counts" {
     office = ship_with_one_voyage()
     _ = office.close("01-31")
     replies = simulate(only: [], () => {
-      tasks.map_index(8, n => office.with_key("k{n}").delay_if(2, 6, "02-10"))
+      tasks.map_index(8, n => office.with_key("k{n}").delay(2, 6, if_arrived: "02-10"))
     })
 
     expect replies.count(reply => is_refused(reply, "call_changed")) == 7
     first = replies.find_where(reply => reply.status() == 200) else panic("one has to count")
-    again = office.with_key("k{first}").delay_if(2, 6, "02-10")
+    again = office.with_key("k{first}").delay(2, 6, if_arrived: "02-10")
     expect replies[first].body == `{"moved":2}`
     expect again.status() == 200 and again.body == `{"moved":2}`
-    expect is_refused(office.delay_if(2, 6, "02-10"), "call_changed")
+    expect is_refused(office.delay(2, 6, if_arrived: "02-10"), "call_changed")
     expect office.stays() == delayed_stays and office.income_since_january().0 == -72_000
   })
 }
@@ -2044,11 +2047,11 @@ test "of eight reports of one delay, all at once, just one counts" {
 test "a key lasts a day, and a delay that names its arrival counts once even after that" {
   with_server(() => {
     office = ship_with_one_voyage().with_key("k")
-    expect office.delay_if(2, 6, "02-10").status() == 200
+    expect office.delay(2, 6, if_arrived: "02-10").status() == 200
     move_clock(23h + 59m)
-    expect office.delay_if(2, 6, "02-10").body == `{"moved":2}`
+    expect office.delay(2, 6, if_arrived: "02-10").body == `{"moved":2}`
     move_clock(2m)
-    expect is_refused(office.delay_if(2, 6, "02-10"), "call_changed")
+    expect is_refused(office.delay(2, 6, if_arrived: "02-10"), "call_changed")
     expect office.stays() == delayed_stays
   })
 }
@@ -2056,9 +2059,9 @@ test "a key lasts a day, and a delay that names its arrival counts once even aft
 test "a delay's arrival is checked straight after its call is found, and only if it names one" {
   with_server(() => {
     office = ship_with_one_voyage()
-    expect is_refused(office.delay_if(2, -35, "02-11"), "call_changed")
-    expect is_refused(office.delay_if(2, -35, "02-10"), "calls_overlap")
-    expect office.delay_if(9, 6, "02-11").status() == 404
+    expect is_refused(office.delay(2, -35, if_arrived: "02-11"), "call_changed")
+    expect is_refused(office.delay(2, -35, if_arrived: "02-10"), "calls_overlap")
+    expect office.delay(9, 6, if_arrived: "02-11").status() == 404
     for day in [`"2026-02-30"`, "null", `""`, `"3000-01-01"`] {
       reply = office.post("/calls/2/delay", "\{\"days\":6,\"if_arrived_on\":{day}}")
       expect reply.status() == 400 and reply.text_at("field") == "if_arrived_on"
@@ -2070,31 +2073,29 @@ test "a delay's arrival is checked straight after its call is found, and only if
 
     _ = Office { ..office, year: 2999 }.call("Last", "12-31", "12-31", starts_voyage: true)
     for days in [1, -1] {
-      expect is_refused(office.delay_if(2, days, "02-10"), "call_changed")
+      expect is_refused(office.delay(2, days, if_arrived: "02-10"), "call_changed")
     }
 
-    expect office.delay_if(2, 1, "02-22").text_at("field") == "days"
-    expect needs_regrouping(office.delay_if(2, -1, "02-22"))
+    expect office.delay(2, 1, if_arrived: "02-22").text_at("field") == "days"
+    expect needs_regrouping(office.delay(2, -1, if_arrived: "02-22"))
   })
 }
 
 // ## Correcting part of a call
 
-fn Office.amend(self, id: Int, body: Str) -> Reply { @ann.put("{@ship}/calls/{id}", body) }
-
 test "correcting a port's name keeps a colleague's delay" {
   with_server(() => {
     office = ship_with_one_voyage()
     bea = Office { ..office, ann: add_account("bea", "accountant") }
-    _ = (office.correct(2, "02-10", "02-12"), office.close("01-31"), bea.delay(2, 6))
+    _ = (office.correct(2, "02-10", "02-12", port: "Goole"), office.close("01-31"), bea.delay(2, 6))
     expect office.ports() == "Santos:1 Goole:1 Bilbao:1"
 
-    expect office.amend(2, `{"port":"Lisbon"}`).status() == 204
+    expect office.correct(2, port: "Lisbon").status() == 204
     expect office.ports() == "Santos:1 Lisbon:1 Bilbao:1"
     expect office.stays() == "1:01-05..01-07 2:02-16..02-18 3:02-21..02-23"
     expect office.income_since_january().0 == -72_000
 
-    expect office.amend(2, `{"departed_on":"2026-02-20"}`).status() == 204
+    expect office.correct(2, departed: "02-20").status() == 204
     expect office.ports() == "Santos:1 Lisbon:1 Bilbao:1"
     expect office.stays() == "1:01-05..01-07 2:02-16..02-20 3:02-21..02-23"
     expect office.income_since_january().0 == -91_914.90
@@ -2113,7 +2114,7 @@ test "a correction names something, and is refused for the call that would resul
       `{"port":"Vigo","departed_on":null}`,
       `{"arrived_on":"2026-02-13","departed_on":"2026-02-12"}`,
     ] {
-      expect office.amend(2, body).status() == 400 and office.amend(9, body).status() == 400
+      for id in [2, 9] { expect office.put("/calls/{id}", body).status() == 400 }
     }
 
     // The last of these would also overlap the third call.
@@ -2122,16 +2123,17 @@ test "a correction names something, and is refused for the call that would resul
       `{"departed_on":"2026-02-09"}`,
       `{"port":"Vigo","arrived_on":"2026-02-16"}`,
     ] {
-      expect office.amend(2, body).status() == 400 and office.amend(9, body).status() == 404
+      expect office.put("/calls/2", body).status() == 400
+      expect office.put("/calls/9", body).status() == 404
     }
 
-    expect is_refused(office.amend(2, `{"departed_on":"2026-02-16"}`), "calls_overlap")
+    expect is_refused(office.correct(2, departed: "02-16"), "calls_overlap")
     expect office.get("/calls").body == before
 
     _ = office.call("Hull", "03-01", "03-02", starts_voyage: true)
-    expect needs_regrouping(office.amend(3, `{"departed_on":"2026-02-18"}`))
-    expect office.amend(3, `{"arrived_on":"2026-02-14"}`).status() == 204
-    expect office.amend(3, `{"port":"Pasaia"}`).status() == 204
+    expect needs_regrouping(office.correct(3, departed: "02-18"))
+    expect office.correct(3, arrived: "02-14").status() == 204
+    expect office.correct(3, port: "Pasaia").status() == 204
     expect office.stays() == "1:01-05..01-07 2:02-10..02-12 3:02-14..02-17 4:03-01..03-02"
     expect office.ports() == "Santos:1 Lisbon:1 Pasaia:1 Hull:2"
   })
@@ -2143,8 +2145,8 @@ test "of a delay and corrections of a call's port and departure, all at once, no
     statuses = simulate(only: [], () => tasks.map_index(3, at => {
       (match at {
         0 => office.delay(3, 1)
-        1 => office.amend(3, `{"port":"Pasaia"}`)
-        else => office.amend(3, `{"departed_on":"2026-02-20"}`)
+        1 => office.correct(3, port: "Pasaia")
+        else => office.correct(3, departed: "02-20")
       }).status()
     }))
 
@@ -2818,12 +2820,7 @@ fn delay_at_random(office: Office, edit plain: Model, edit rng: random.Rng) {
     else => (later[0].arrived + rng.below(5) - 2).clamp(0, model.days - 1)
   }
 
-  reply = if seen is some(day) {
-    office.delay_if(later[0].id, days, day_text(day))
-  } else {
-    office.delay(later[0].id, days)
-  }
-
+  reply = office.delay(later[0].id, days, seen.map(day_text))
   if plain.delay(at, days, seen) is some(code) {
     expect is_refused(reply, code)
   } else {
@@ -2866,7 +2863,7 @@ test "delays are refused, and refile the money, just as the model says" {
 }
 
 // Sends any of a new port, arrival and departure for a call. `ports` has each call's port.
-fn amend_at_random(
+fn correct_any_part_at_random(
   office: Office,
   edit plain: Model,
   edit ports: List<Text>,
@@ -2880,14 +2877,8 @@ fn amend_at_random(
     if rng.below(2) == 0 { some(moved) } else { none }
   })
 
-  var body = json.object()
-  if port is some(name) { body = body.put("port", name) }
-  for i, field in ["arrived_on", "departed_on"] {
-    if days[i] is some(day) { body = body.put(field, "{office.year}-{day_text(day)}") }
-  }
-
-  reply = office.amend(call.id, body.finish())
-  refusal = plain.amend(at, port is not none, days[0], days[1])
+  reply = office.correct(call.id, days[0].map(day_text), days[1].map(day_text), port)
+  refusal = plain.correct(at, days[0], days[1], names_port: port is not none)
   expect refusal == if reply.status() == 400 { "invalid" } else { refusal_of(reply) }
   if refusal is none and port is some(name) { ports[at] = name }
 }
@@ -2903,7 +2894,7 @@ test "a correction changes just what it names, whatever has happened to the call
       if rng.below(4) == 0 {
         delay_at_random(office, edit plain, edit rng)
       } else {
-        amend_at_random(office, edit plain, edit ports, edit rng)
+        correct_any_part_at_random(office, edit plain, edit ports, edit rng)
       }
 
       expect office.stops() == plain.stops

@@ -164,21 +164,25 @@ pub fn Model.record(edit self, new: Stop, starts_voyage: Bool) -> Text? {
   none
 }
 
-pub fn Model.correct(edit self, at: Int, arrived: Int, departed: Int) -> Text? {
+// A correction may leave out either date, or the port. "invalid" stands for a 400.
+pub fn Model.correct(
+  edit self,
+  at: Int,
+  arrived: Int?,
+  departed: Int?,
+  names_port: Bool = false,
+) -> Text? {
+  if not names_port and arrived is none and departed is none { return "invalid" }
+  was = @stops[at]
+  now = Stop { ..was, arrived: arrived else was.arrived, departed: departed else was.departed }
+  if now.departed < now.arrived { return "invalid" }
+
   var stops = @stops
-  stops[at] = Stop { ..stops[at], arrived, departed }
+  stops[at] = now
   if not are_in_order(stops) { return "calls_overlap" }
-  if @is_boundary(at) and departed != @stops[at].departed { return "needs_regrouping" }
+  if @is_boundary(at) and now.departed != was.departed { return "needs_regrouping" }
   @stops = stops
   none
-}
-
-// A correction that may leave out either date, or the port. "invalid" stands for a 400.
-pub fn Model.amend(edit self, at: Int, names_port: Bool, arrived: Int?, departed: Int?) -> Text? {
-  if not names_port and arrived is none and departed is none { return "invalid" }
-  (first, last) = (arrived else @stops[at].arrived, departed else @stops[at].departed)
-  if last < first { return "invalid" }
-  @correct(at, first, last)
 }
 
 pub fn Model.delay(edit self, at: Int, by: Int, if_arrived: Int?) -> Text? {
