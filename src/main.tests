@@ -1372,10 +1372,17 @@ test "the database itself refuses to move a voyage's last day, except as that's 
 
 // ## Earning by days
 
-// A cargo's body. `discharge` has the fields that say where it's discharged.
-fn soy(loaded: Int, discharge: Str, earning: Str = "by_days", income: Money = 900_000) -> Text {
-  "\{\"load_call_id\":{loaded},{discharge},\"description\":\"Soy\","
-    + "\"income\":{income},\"earning\":\"{earning}\"}"
+// `discharge` has the fields that say where the cargo is discharged, from `at_call` or `expected`.
+// An `earning` of none is left out.
+fn cargo_body(
+  loaded: Int,
+  discharge: Str,
+  earning: Str? = "by_days",
+  income: Money = 900_000,
+) -> Text {
+  var fields = "\"load_call_id\":{loaded},{discharge},\"description\":\"Soy\",\"income\":{income}"
+  if earning is some(way) { fields.add(",\"earning\":\"{way}\"") }
+  "\{{fields}}"
 }
 
 fn at_call(id: Int) -> Text { "\"discharge_call_id\":{id}" }
@@ -1393,7 +1400,7 @@ test "a day's income is in the cargo's voyage, though another bears that day's c
     _ = office.call("Santos", "01-29", "01-31")
     _ = office.call("Lisbon", "01-31", "02-01", starts_voyage: true)
     _ = office.call("Vigo", "02-02", "02-02")
-    expect office.post("/cargoes", soy(2, at_call(3), income: income)).status() == 201
+    expect office.post("/cargoes", cargo_body(2, at_call(3), income: income)).status() == 201
     expect office.get("/cargoes").text_at("items.0.earning") == "by_days"
 
     _ = office.close("01-31")
@@ -1411,7 +1418,7 @@ test "a correction replaces a whole cargo but its id, and leaves the others alon
     office = busy_ship()
     other = office.get("/cargoes").json_at("items.1")
     bea = Office { ..office, ann: add_account("bea", "accountant") }
-    expect bea.correct_cargo(1, soy(5, at_call(6), income: 7)).status() == 204
+    expect bea.correct_cargo(1, cargo_body(5, at_call(6), income: 7)).status() == 204
 
     listed = office.get("/cargoes")
     expect listed.json_at("items.0")
@@ -1432,15 +1439,19 @@ test "a correction is refused as a new cargo is, once its cargo has been found" 
   with_server(() => {
     office = busy_ship()
     listed = office.get("/cargoes").body
-    expect is_refused(office.correct_cargo(1, soy(4, at_call(5))), "separates_cargo")
-    expect is_refused(office.correct_cargo(1, soy(2, at_call(2))), "discharge_not_after_loading")
-    expect office.correct_cargo(1, soy(9, at_call(2))).text_at("field") == "load_call_id"
-    expect office.correct_cargo(1, soy(1, at_call(9))).text_at("field") == "discharge_call_id"
+    expect is_refused(office.correct_cargo(1, cargo_body(4, at_call(5))), "separates_cargo")
+    expect is_refused(
+      office.correct_cargo(1, cargo_body(2, at_call(2))),
+      "discharge_not_after_loading",
+    )
+    expect office.correct_cargo(1, cargo_body(9, at_call(2))).text_at("field") == "load_call_id"
+    expect office.correct_cargo(1, cargo_body(1, at_call(9))).text_at("field")
+      == "discharge_call_id"
     expect office.get("/cargoes").body == listed
 
     _ = office.void("/cargoes/1")
     for id in [1, 9] {
-      expect office.correct_cargo(id, soy(4, at_call(5))).status() == 404
+      expect office.correct_cargo(id, cargo_body(4, at_call(5))).status() == 404
     }
   })
 }
@@ -1453,7 +1464,7 @@ fn Office.expected(self, day: Str) -> Text { "\"expected_discharge_on\":\"{@year
 fn ship_with_cargo_aboard(earning: Str = "by_days") -> Office {
   office = open_office(2026)
   _ = office.call("Santos", "01-05", "01-07")
-  expect office.post("/cargoes", soy(1, office.expected("02-18"), earning)).status() == 201
+  expect office.post("/cargoes", cargo_body(1, office.expected("02-18"), earning)).status() == 201
   office
 }
 
@@ -1476,7 +1487,7 @@ test "a closing has the freight that a cargo has earned so far" {
 // Closes January for `ship_with_cargo_aboard`, and then has its cargo discharged five days late.
 fn Office.discharge_late(self) {
   _ = (@close("01-31"), @call("Lisbon", "02-21", "02-23"))
-  expect @correct_cargo(1, soy(1, at_call(2))).status() == 204
+  expect @correct_cargo(1, cargo_body(1, at_call(2))).status() == 204
 }
 
 test "a late discharge leaves the report alone, and is an adjustment" {
@@ -1497,9 +1508,6 @@ test "a late discharge leaves the report alone, and is an adjustment" {
   })
 }
 
-// A cargo's body that doesn't say how it earns.
-fn without_earning(body: Str) -> Text { body.cut_text(`,"earning"`).0 + "}" }
-
 // The income of a ship's first voyage, as January's adjustment and in the open period.
 fn Office.income_since_january(self) -> (Money, Money) {
   shown = @get("/voyages")
@@ -1514,22 +1522,22 @@ test "recording a discharge keeps the freight that was earned, unless it names a
     office = open_office(2026)
     _ = (office.call("Santos", "01-05", "01-07"), office.call("Lisbon", "02-10", "02-12"))
     _ = office.call("Bilbao", "02-15", "02-17")
-    _ = office.post("/cargoes", soy(1, office.expected("02-12"), income: 780_000))
+    _ = office.post("/cargoes", cargo_body(1, office.expected("02-12"), income: 780_000))
     _ = office.close("01-31")
     expect income_at(office.get("/periods/1"), "total") == 540_000
 
-    discharged = soy(1, at_call(2), "on_discharge", 780_000)
-    expect office.correct_cargo(1, without_earning(discharged)).status() == 204
+    keeping = cargo_body(1, at_call(2), earning: none, income: 780_000)
+    expect office.correct_cargo(1, keeping).status() == 204
     expect office.get("/cargoes").text_at("items.0.earning") == "by_days"
     expect office.income_since_january() == (0, 240_000)
 
-    for body in [discharged, without_earning(discharged)] {
+    for body in [cargo_body(1, at_call(2), "on_discharge", 780_000), keeping] {
       expect office.correct_cargo(1, body).status() == 204
       expect office.get("/cargoes").text_at("items.0.earning") == "on_discharge"
       expect office.income_since_january() == (-540_000, 780_000)
     }
 
-    refused = office.correct_cargo(1, discharged.replace(`"on_discharge"`, "null"))
+    refused = office.correct_cargo(1, cargo_body(1, at_call(2) + `,"earning":null`, earning: none))
     expect refused.status() == 400 and refused.text_at("field") == "earning"
   })
 }
@@ -1559,9 +1567,9 @@ test "no voyage ends while one of its cargoes is aboard" {
     office = ship_with_one_day_calls()
     _ = office.split(2, 3)
     aboard = office.expected("02-10")
-    expect is_refused(office.post("/cargoes", soy(2, aboard)), "separates_cargo")
-    expect office.post("/cargoes", soy(3, aboard)).status() == 201
-    expect is_refused(office.correct_cargo(1, soy(2, aboard)), "separates_cargo")
+    expect is_refused(office.post("/cargoes", cargo_body(2, aboard)), "separates_cargo")
+    expect office.post("/cargoes", cargo_body(3, aboard)).status() == 201
+    expect is_refused(office.correct_cargo(1, cargo_body(2, aboard)), "separates_cargo")
 
     expect office.is_blocked(1, "separates_cargo")
     expect is_refused(office.move(1, 2, 3), "separates_cargo")
@@ -1569,24 +1577,24 @@ test "no voyage ends while one of its cargoes is aboard" {
     expect is_refused(office.void("/calls/3"), "call_in_use")
     expect office.join(1, 2).status() == 201 and office.move(1, 2, 1).status() == 201
 
-    expect office.correct_cargo(1, soy(3, at_call(4))).status() == 204
+    expect office.correct_cargo(1, cargo_body(3, at_call(4))).status() == 204
     expect office.call("05", "02-05", "02-05", starts_voyage: true).status() == 201
     expect office.get("/voyages").int_at("voyages.size") == 3
-    expect is_refused(office.correct_cargo(1, soy(3, aboard)), "separates_cargo")
+    expect is_refused(office.correct_cargo(1, cargo_body(3, aboard)), "separates_cargo")
   })
 }
 
 test "a cargo that's aboard is a voyage's last refusal, and blocks a split only while it has to" {
   with_server(() => {
     office = ship_with_one_day_calls()
-    _ = (office.split(2, 3), office.post("/cargoes", soy(3, office.expected("02-10"))))
+    _ = (office.split(2, 3), office.post("/cargoes", cargo_body(3, office.expected("02-10"))))
     _ = (office.call("09", "02-09", "02-09"), office.void("/calls/5"))
     expect is_refused(office.call("30", "01-30", "02-01", starts_voyage: true), "calls_overlap")
     expect is_refused(office.call("25", "01-25", "01-25", starts_voyage: true), "not_latest_call")
     expect needs_regrouping(office.call("05", "02-05", "02-05", starts_voyage: true))
 
     expect office.is_blocked(1, "separates_cargo")
-    _ = office.correct_cargo(1, soy(4, office.expected("02-10")))
+    _ = office.correct_cargo(1, cargo_body(4, office.expected("02-10")))
     expect office.approve(1, office.fingerprint(1)).status() == 204
     expect office.profits() == "-1100.00 -1000.00 899000.00"
   })
@@ -1599,25 +1607,26 @@ test "a cargo has a discharge call or an expected day, and a known way of earnin
     aboard = office.expected("02-18")
     (no_call, no_day) = (`"discharge_call_id":null`, `"expected_discharge_on":null`)
     for body in [
-      soy(1, "{at_call(2)},{aboard}"),
-      soy(1, "{no_call},{no_day}"),
+      cargo_body(1, "{at_call(2)},{aboard}"),
+      cargo_body(1, "{no_call},{no_day}"),
       `{"load_call_id":1,"description":"Soy","income":1}`,
-      soy(1, aboard, "daily"),
-      soy(1, aboard).replace(`"by_days"`, "null"),
-      soy(1, `"expected_discharge_on":"3000-01-01"`),
+      cargo_body(1, aboard, "daily"),
+      cargo_body(1, aboard + `,"earning":null`, earning: none),
+      cargo_body(1, `"expected_discharge_on":"3000-01-01"`),
     ] {
       expect office.post("/cargoes", body).status() == 400
       expect office.correct_cargo(1, body).status() == 400
     }
 
-    for body in [soy(1, "{at_call(2)},{no_day}"), soy(1, "{no_call},{aboard}")] {
+    for body in [cargo_body(1, "{at_call(2)},{no_day}"), cargo_body(1, "{no_call},{aboard}")] {
       expect office.post("/cargoes", body).status() == 201
       expect office.correct_cargo(1, body).status() == 204
     }
 
-    expect Office { ..office, ann: office.cal }.correct_cargo(1, soy(1, aboard)).status() == 403
+    expect Office { ..office, ann: office.cal }.correct_cargo(1, cargo_body(1, aboard)).status()
+      == 403
     _ = office.void("/cargoes/1")
-    expect office.correct_cargo(1, soy(1, aboard)).status() == 404
+    expect office.correct_cargo(1, cargo_body(1, aboard)).status() == 404
   })
 }
 
@@ -1627,7 +1636,7 @@ test "a period isn't closed through a cargo's last day until that's put off" {
     _ = office.close("01-31")
     for day in ["02-18", "02-28"] { expect is_refused(office.close(day), "cargo_overdue") }
 
-    expect office.correct_cargo(1, soy(1, office.expected("03-05"))).status() == 204
+    expect office.correct_cargo(1, cargo_body(1, office.expected("03-05"))).status() == 204
     expect office.close("02-28").status() == 201
     february = office.get("/periods/2")
     expect income_at(february, "total") == 420_000 and february.int_at("adjustments.0.period") == 1
@@ -1638,7 +1647,10 @@ test "a period isn't closed through a cargo's last day until that's put off" {
 test "a cargo isn't overdue before the ship has left with it, and that's a closing's last refusal" {
   with_server(() => {
     office = ship_with_cargo_aboard()
-    _ = office.correct_cargo(1, soy(1, office.expected("01-01"), each("by_days", "on_discharge")))
+    _ = office.correct_cargo(
+      1,
+      cargo_body(1, office.expected("01-01"), each("by_days", "on_discharge")),
+    )
     expect is_refused(office.close("01-07"), "cargo_overdue")
     expect office.close("01-06").status() == 201
 
@@ -1655,7 +1667,7 @@ test "a cargo isn't overdue before the ship has left with it, and that's a closi
 test "the database itself keeps a cargo that's aboard in the latest voyage" {
   with_server(() => {
     office = ship_with_one_day_calls()
-    _ = office.post("/cargoes", soy(3, office.expected("02-10")))
+    _ = office.post("/cargoes", cargo_body(3, office.expected("02-10")))
     rule = "cargo_aboard_is_in_latest_voyage"
     expect verdict_on("update cargo set load_call_id = 2") == :broke(rule)
     expect verdict_on("update port_call set voyage_id = 1 where id = 3") == :broke(rule)
@@ -1678,7 +1690,7 @@ test "the database itself refuses to close a period while a cargo is overdue" {
   with_server(() => {
     office = ship_with_cargo_aboard()
     for (expected, last_day) in [("02-18", "2026-02-18"), ("01-01", "2026-01-07")] {
-      _ = office.correct_cargo(1, soy(1, office.expected(expected)))
+      _ = office.correct_cargo(1, cargo_body(1, office.expected(expected)))
       expect verdict_on("""
         insert into closed_period (ship_id, number, ends_on, closed_by, line_count)
         values (1, 1, {last_day}::text::date, 3, 0)
@@ -1693,7 +1705,7 @@ test "of a cargo aboard, a new voyage and a closing, all at once, only those tha
     office = ship_with_one_day_calls()
     statuses = simulate(only: [], () => tasks.map_index(3, at => {
       (match at {
-        0 => office.post("/cargoes", soy(3, office.expected("02-10")))
+        0 => office.post("/cargoes", cargo_body(3, office.expected("02-10")))
         1 => office.call("05", "02-05", "02-05", starts_voyage: true)
         else => office.close("02-28")
       }).status()
@@ -1723,7 +1735,7 @@ test "a list has what a cargo has earned through a day, by the books as they sta
     expect office.earned("on=2026-02-17") == [(1, 880_000, 20_000)]
     expect office.earned("on=2999-12-31") == [(1, 900_000, 0)]
 
-    expect office.correct_cargo(1, soy(1, office.expected("01-01"))).status() == 204
+    expect office.correct_cargo(1, cargo_body(1, office.expected("01-01"))).status() == 204
     expect office.earned("on=2026-01-05") == [(1, 300_000, 600_000)]
     _ = office.correct(1, "01-04", "01-07")
     expect office.earned("on=2026-01-05") == [(1, 450_000, 450_000)]
@@ -1735,10 +1747,10 @@ test "a list of cargoes is filtered and paged at once, and refuses a bad value" 
     office = ship_with_cargo_aboard()
     _ = (office.call("Lisbon", "02-21", "02-23"), office.cargo(1, 2, 5))
     for income in [45, 90] {
-      _ = office.post("/cargoes", soy(1, office.expected("02-18"), income: Money(income)))
+      _ = office.post("/cargoes", cargo_body(1, office.expected("02-18"), income: Money(income)))
     }
 
-    _ = (office.void("/cargoes/3"), office.post("/cargoes", soy(1, at_call(2), income: 50)))
+    _ = (office.void("/cargoes/3"), office.post("/cargoes", cargo_body(1, at_call(2), income: 50)))
     expect office.earned("aboard=false&on=2026-01-05") == [(2, 0, 5), (5, 1, 49)]
 
     query = "aboard=true&on=2026-01-05&limit=1"
@@ -1778,7 +1790,7 @@ fn ship_with_one_voyage() -> Office {
   office = open_office(2026)
   _ = (office.call("Santos", "01-05", "01-07"), office.call("Lisbon", "02-10", "02-12"))
   _ = (office.call("Bilbao", "02-15", "02-17"), office.charge(1, "500"))
-  expect office.post("/cargoes", soy(1, at_call(2), income: 780_000)).status() == 201
+  expect office.post("/cargoes", cargo_body(1, at_call(2), income: 780_000)).status() == 201
   office
 }
 
@@ -2191,7 +2203,7 @@ fn every_write(fingerprint: Str) -> List<(Text, Text, Text, Text)> {
       "/cargoes",
       `{"load_call_id":1,"discharge_call_id":2,"description":"Ore","income":1}`,
     ),
-    ("accountant", "PUT", "/cargoes/1", soy(1, at_call(2))),
+    ("accountant", "PUT", "/cargoes/1", cargo_body(1, at_call(2))),
     ("accountant", "DELETE", "/cargoes/1", ""),
   ]
 }
@@ -2366,7 +2378,7 @@ test "a cargo from before an upgrade earns on discharge, until it's corrected" {
     expect stored.int_at("voyages.0.closed_periods.size") == 0
     expect income_at(stored, "voyages.0.open_period") == 900_000
 
-    expect office.correct_cargo(1, soy(1, at_call(2))).status() == 204
+    expect office.correct_cargo(1, cargo_body(1, at_call(2))).status() == 204
     corrected = office.get("/voyages")
     expect income_at(corrected, "voyages.0.closed_periods.0.reported") == 0
     expect income_at(corrected, "voyages.0.closed_periods.0.adjustment") == 486_000
@@ -2463,7 +2475,8 @@ fn enter_at_random(office: Office, edit plain: Model, edit rng: random.Rng) {
       fits = plain.stops[at].voyage == plain.stops[to].voyage
       is_by_days = rng.below(3) > 0
       earning: Str = if is_by_days { "by_days" } else { "on_discharge" }
-      body = soy(plain.stops[at].id, at_call(plain.stops[to].id), earning, Money.units(cents))
+      body =
+        cargo_body(plain.stops[at].id, at_call(plain.stops[to].id), earning, Money.units(cents))
       expect office.post("/cargoes", body).status() == if fits { 201 } else { 409 }
       if fits {
         plain.loads.push(Load { from: at, to, income: cents, is_by_days })
@@ -2701,19 +2714,18 @@ fn load_at_random(office: Office, edit plain: Model, edit ids: List<Int>, edit r
     expected: rng.below(model.days),
   }
 
-  whole = soy(
+  names_earning = rng.below(3) > 0
+  earning: Str = if load.is_by_days { "by_days" } else { "on_discharge" }
+  body = cargo_body(
     plain.stops[from].id,
     if load.to is some(to) {
       at_call(plain.stops[to].id)
     } else {
       office.expected(day_text(load.expected))
     },
-    if load.is_by_days { "by_days" } else { "on_discharge" },
+    if names_earning { earning } else { none },
     Money.units(load.income),
   )
-
-  names_earning = rng.below(3) > 0
-  body = if names_earning { whole } else { without_earning(whole) }
 
   // Those that are aboard are changed first, or they'd soon stop every closing and new voyage.
   at = plain.loads.find_where(other => other.to is none) else rng.below(ids.size + 1)
