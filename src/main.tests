@@ -1001,49 +1001,49 @@ fn ship_with_crowded_calls() -> Office {
   office
 }
 
-// Records, corrects or voids a call. There are few days, so calls often meet and share dates.
-fn edit_calls_at_random(office: Office, calls: [SeenCall], edit rng: random.Rng) {
+// Returns an arrival and a departure. For long stays they're within four days of a call's own.
+// Otherwise there are few days, so that calls often meet and share their dates.
+fn random_stay(near: SeenCall, has_long_stays: Bool, edit rng: random.Rng) -> List<Text> {
+  if has_long_stays {
+    return [near.arrived_on, near.departed_on]
+      .map(date => day_text((day_of(date) + rng.below(9) - 4).clamp(0, 30)))
+      .sorted()
+  }
+
   first = rng.below(9)
-  (arrived, departed) = (day_text(first), day_text(first + rng.below(3) / 2))
-  reply = match (rng.choice(calls), rng.below(6)) {
-    (some(call), 0 | 1) => office.correct(call.id, arrived, departed)
-    (some(call), 2) => office.void("/calls/{call.id}")
-    (some(call), 3) => {
-      voided = office.void("/calls/{call.id}")
-      if voided.status() == 204 {
-        again = office.call("Port", call.arrived_on[5..], call.departed_on[5..])
-        expect again.int_at("voyage_id") == call.voyage_id
-      }
-
-      voided
-    }
-    else => office.call("Port", arrived, departed, rng.below(3) == 0)
-  }
-
-  expect reply.status() is 201 | 204 | 409
-  if reply.status() == 409 { expect office.calls() == calls }
+  [day_text(first), day_text(first + rng.below(3) / 2)]
 }
 
-// Moves a day of January by up to four days either way, within the month.
-fn nudged(date: Str, edit rng: random.Rng) -> Text {
-  day_text((day_of(date) + rng.below(9) - 4).clamp(0, 30))
-}
-
-// Voids or redates a call, or records one near dates that some call has had.
-fn nudge_calls_at_random(office: Office, ever: [SeenCall], edit rng: random.Rng) {
+// Corrects a call, voids it, voids it and records it again, or records a new one. `ever` has each
+// call as it has ever been, so that a new one can take a place that was given up.
+fn edit_calls_at_random(
+  office: Office,
+  ever: [SeenCall],
+  has_long_stays: Bool,
+  edit rng: random.Rng,
+) {
   calls = office.calls()
-  action = rng.below(5)
+  action = rng.below(6)
   call =
-    rng.choice(if action < 3 { calls[..] } else { ever }) else panic("each voyage keeps a call")
-  dates = [nudged(call.arrived_on, edit rng), nudged(call.departed_on, edit rng)].sorted()
+    rng.choice(if action < 4 { calls[..] } else { ever }) else panic("each voyage keeps a call")
+  stay = random_stay(call, has_long_stays, edit rng)
   reply = match action {
-    0 => office.void("/calls/{call.id}")
-    1 | 2 => office.correct(call.id, dates[0], dates[1])
-    else => office.call("Port", dates[0], dates[1], rng.below(4) == 0)
+    0 | 1 => office.correct(call.id, stay[0], stay[1])
+    2 | 3 => office.void("/calls/{call.id}")
+    else => office.call("Port", stay[0], stay[1], rng.below(3) == 0)
   }
 
   expect reply.status() is 201 | 204 | 409
-  if reply.status() == 409 { expect office.calls() == calls }
+  if reply.status() == 409 {
+    expect office.calls() == calls
+  } else if action == 3 {
+    // It's back in its voyage, unless it now follows another voyage's call that left on that day.
+    followed = office.calls().last_where(
+      other => other.departed_on == call.departed_on and other.arrived_on <= call.arrived_on
+    )
+    again = office.call("Port", call.arrived_on[5..], call.departed_on[5..])
+    expect again.int_at("voyage_id") == (followed?.voyage_id else call.voyage_id)
+  }
 }
 
 data SeenVoyage is json.Json { id: Int, outline: Outline }
@@ -1062,11 +1062,7 @@ test "whatever an accountant does alone, no voyage ends on another day, and no c
     office = if has_long_stays { ship_with_long_stays() } else { ship_with_crowded_calls() }
     var ever = office.calls(), ends = office.last_days()
     for _ in 0..60 {
-      if has_long_stays {
-        nudge_calls_at_random(office, ever, edit rng)
-      } else {
-        edit_calls_at_random(office, office.calls(), edit rng)
-      }
+      edit_calls_at_random(office, ever, has_long_stays, edit rng)
 
       // A new latest voyage gives the one before it an end, which then has to stay too.
       now = office.last_days()
