@@ -2516,8 +2516,30 @@ fn void_at_random(office: Office, edit plain: Model, edit rng: random.Rng) {
   }
 }
 
-// `closings` has the model as it was when each period was closed.
-fn expect_voyages(office: Office, plain: Model, closings: [Model]) {
+// The model as it was when a period was closed, and the report that the server then gave.
+data Closing { plain: Model, report: Text }
+
+// Closes the books through a day, unless the model has a cargo that's overdue by then.
+fn close_through(end: Int, office: Office, edit plain: Model, edit closings: List<Closing>) {
+  reply = office.close(day_text(end))
+  if plain.is_overdue(end) {
+    expect is_refused(reply, "cargo_overdue")
+    return
+  }
+
+  plain.period_ends.push(end)
+  report = office.get("/periods/{reply.int_at("number")}")
+  expect_report(report, plain, closings.last()?.plain else Model {})
+  closings.push(Closing { plain, report: report.body })
+}
+
+fn expect_same_reports(office: Office, closings: [Closing]) {
+  for at, closing in closings {
+    expect office.get("/periods/{at + 1}").body == closing.report
+  }
+}
+
+fn expect_voyages(office: Office, plain: Model, closings: [Closing]) {
   shown = office.get("/voyages")
   var listed = List<Int>()
   for at in 0..shown.int_at("voyages.size") {
@@ -2532,7 +2554,7 @@ fn expect_voyages(office: Office, plain: Model, closings: [Model]) {
       n => "voyages.{at}.closed_periods.{n}",
     )
     for n, closing in closings {
-      (was, now) = (closing.figures(id, n + 1), plain.figures(id, n + 1))
+      (was, now) = (closing.plain.figures(id, n + 1), plain.figures(id, n + 1))
       if parts.first_where(path => shown.int_at("{path}.period") == n + 1) is some(path) {
         expect cents_at(shown, "{path}.reported") == was
         expect cents_at(shown, "{path}.adjustment")
@@ -2580,7 +2602,7 @@ test "the server agrees with a model that goes day by day" {
   var rng = random.new(each(1, 2, 3, 4, 5, 6, 7, 8))
   with_server(() => {
     office = open_office()
-    var plain = Model {}, closings = List<Model>(), reports = List<Text>(), day = 3
+    var plain = Model {}, closings = List<Closing>(), day = 3
     for _ in 0..12 {
       departed = day + rng.below(3)
       added = office.call("Port", day_text(day), day_text(departed), rng.below(4) == 0)
@@ -2597,14 +2619,7 @@ test "the server agrees with a model that goes day by day" {
     for _ in 0..80 {
       end = (plain.period_ends.last() else 0) + 1 + rng.below(12)
       match rng.below(10) {
-        0 if end < model.days => {
-          number = office.close(day_text(end)).int_at("number")
-          plain.period_ends.push(end)
-          report = office.get("/periods/{number}")
-          expect_report(report, plain, closings.last() else Model {})
-          closings.push(plain)
-          reports.push(report.body)
-        }
+        0 if end < model.days => close_through(end, office, edit plain, edit closings)
         1..=3 => regroup_at_random(office, edit plain, edit rng)
         4 => correct_at_random(office, edit plain, edit rng)
         5 => void_at_random(office, edit plain, edit rng)
@@ -2614,7 +2629,7 @@ test "the server agrees with a model that goes day by day" {
       expect_voyages(office, plain, closings)
     }
 
-    for at, report in reports { expect office.get("/periods/{at + 1}").body == report }
+    expect_same_reports(office, closings)
   })
 }
 
@@ -2791,18 +2806,11 @@ test "cargoes earn, and stop closings and boundaries, just as the model says" {
   var rng = random.new(each(0..8))
   with_server(() => {
     office = ship_with_crowded_calls()
-    var plain = Model { stops: office.stops() }, closings = List<Model>(), ids = List<Int>()
+    var plain = Model { stops: office.stops() }, closings = List<Closing>(), ids = List<Int>()
     for _ in 0..100 {
       end = (plain.period_ends.last() else 0) + 1 + rng.below(10)
       match rng.below(12) {
-        0 if plain.is_overdue(end) and end < model.days =>
-          expect is_refused(office.close(day_text(end)), "cargo_overdue")
-        0 if end < model.days => {
-          number = office.close(day_text(end)).int_at("number")
-          plain.period_ends.push(end)
-          expect_report(office.get("/periods/{number}"), plain, closings.last() else Model {})
-          closings.push(plain)
-        }
+        0 if end < model.days => close_through(end, office, edit plain, edit closings)
         1 | 2 => sail_at_random(office, edit plain, edit rng)
         3 | 4 => regroup_at_random(office, edit plain, edit rng)
         5 => redate_at_random(office, edit plain, edit rng)
@@ -2814,6 +2822,8 @@ test "cargoes earn, and stop closings and boundaries, just as the model says" {
       expect_voyages(office, plain, closings)
       expect_earned(office, plain, ids, rng.below(model.days), rng.below(2) == 0)
     }
+
+    expect_same_reports(office, closings)
   })
 }
 
@@ -2846,18 +2856,11 @@ test "delays are refused, and refile the money, just as the model says" {
   var rng = random.new(each(0..6))
   with_server(() => {
     office = ship_with_crowded_calls()
-    var plain = Model { stops: office.stops() }, closings = List<Model>(), ids = List<Int>()
+    var plain = Model { stops: office.stops() }, closings = List<Closing>(), ids = List<Int>()
     for _ in 0..100 {
       end = (plain.period_ends.last() else 0) + 1 + rng.below(8)
       match rng.below(12) {
-        0 if plain.is_overdue(end) and end < model.days =>
-          expect is_refused(office.close(day_text(end)), "cargo_overdue")
-        0 if end < model.days => {
-          number = office.close(day_text(end)).int_at("number")
-          plain.period_ends.push(end)
-          expect_report(office.get("/periods/{number}"), plain, closings.last() else Model {})
-          closings.push(plain)
-        }
+        0 if end < model.days => close_through(end, office, edit plain, edit closings)
         1 => sail_at_random(office, edit plain, edit rng)
         2 => regroup_at_random(office, edit plain, edit rng)
         3 => load_at_random(office, edit plain, edit ids, edit rng)
@@ -2870,6 +2873,8 @@ test "delays are refused, and refile the money, just as the model says" {
 
       expect_voyages(office, plain, closings)
     }
+
+    expect_same_reports(office, closings)
   })
 }
 
