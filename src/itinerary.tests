@@ -63,7 +63,7 @@ test "a boundary moves either way, and leaves each voyage a call" {
   expect regroup([1, 1, 2, 2, 3], 1, 2, :move_boundary(14)) fails :call_outside_voyages
 }
 
-test "a boundary can't be drawn while a cargo is aboard" {
+test "a boundary can't be drawn between a cargo's loading and its discharge" {
   expect regroup([1, 1, 1, 1, 1], 1, 2, :split(each(11, 12)), [(1, 3)]) fails :separates_cargo
   expect regroup([1, 1, 1, 1, 1], 1, 2, :split(10), [(1, 3)]) == [1, 2, 2, 2, 2]
   expect regroup([1, 1, 1, 1, 1], 1, 2, :split(13), [(1, 3)]) == [1, 1, 1, 1, 2]

@@ -849,7 +849,7 @@ test "an accountant can't void a boundary call or change its departure, but can 
   })
 }
 
-test "a call that an accountant voids and records again is back in its voyage" {
+test "a call that's voided and recorded again on a day of its own is back in its voyage" {
   with_server(() => {
     office = ship_with_one_day_calls()
     expect office.close("01-31").status() == 201
@@ -940,7 +940,7 @@ test "a ship that loses all its calls gets its voyage back" {
   })
 }
 
-test "the voyage that a ship gets back is its last, though a later call was voided from another" {
+test "a ship gets back the voyage that it last had, though a later call was voided from another" {
   with_server(() => {
     office = ship_with_crowded_calls()
     _ = office.void("/calls/4")
@@ -1109,7 +1109,7 @@ fn Office.run_late(self) -> Reply {
   @propose_dates(2, "02-17", "02-19")
 }
 
-test "a delay at a boundary is proposed, and counts once it's approved" {
+test "a boundary call's new dates are proposed, and count once they're approved" {
   with_server(() => {
     office = ship_with_two_charters()
     proposed = office.run_late()
@@ -1130,7 +1130,7 @@ test "a delay at a boundary is proposed, and counts once it's approved" {
   })
 }
 
-test "a correction's review shows a closed period apart, and its report stays" {
+test "a correct_call's review shows a closed period apart, and its report stays" {
   with_server(() => {
     office = ship_with_two_charters()
     _ = office.close("02-15")
@@ -1152,7 +1152,7 @@ test "a correction's review shows a closed period apart, and its report stays" {
   })
 }
 
-test "a correction is proposed for a boundary call, with a new departure between its neighbours" {
+test "a correct_call is for a boundary call, with a new departure between its neighbours" {
   with_server(() => {
     office = ship_with_one_day_calls()
     for call in [1, 3, 4, 99] {
@@ -1173,7 +1173,7 @@ test "a correction is proposed for a boundary call, with a new departure between
   })
 }
 
-test "a correction is listed with its call and dates, and changes nothing if it's rejected" {
+test "a correct_call is listed with its call and dates, and changes nothing if it's rejected" {
   with_server(() => {
     office = ship_with_one_day_calls()
     calls = office.calls()
@@ -1190,7 +1190,7 @@ test "a correction is listed with its call and dates, and changes nothing if it'
   })
 }
 
-test "a correction is only approved with the review of the books as they are" {
+test "a correct_call is only approved with the review of the books as they are" {
   with_server(() => {
     office = ship_with_one_day_calls()
     _ = office.propose_dates(2, "01-11", "01-12")
@@ -1206,7 +1206,7 @@ fn Office.is_blocked(self, id: Int, code: Str) -> Bool {
   @get("/regroupings/{id}").text_at("blocked_by") == code and is_refused(@approve(id, ""), code)
 }
 
-test "a pending correction is blocked once it no longer fits, or its call is between other voyages" {
+test "a correct_call is blocked once it no longer fits, or its call is between other voyages" {
   with_server(() => {
     office = ship_with_one_day_calls()
     _ = (office.propose_dates(2, "01-11", "01-15"), office.propose_dates(2, "01-12", "01-13"))
@@ -1409,7 +1409,7 @@ test "a day's income is in the cargo's voyage, though another bears that day's c
 
 fn Office.correct_cargo(self, id: Int, body: Str) -> Reply { @put("/cargoes/{id}", body) }
 
-test "a correction replaces a whole cargo but its id, and leaves the others alone" {
+test "a correction replaces a cargo, but for its id and an earning that it leaves out, and no other" {
   with_server(() => {
     office = busy_ship()
     other = office.get("/cargoes").json_at("items.1")
@@ -1431,7 +1431,7 @@ test "a correction replaces a whole cargo but its id, and leaves the others alon
   })
 }
 
-test "a correction is refused as a new cargo is, once its cargo has been found" {
+test "a cargo's correction is refused as a new cargo is, once its cargo has been found" {
   with_server(() => {
     office = busy_ship()
     listed = office.get("/cargoes").body
@@ -1538,7 +1538,7 @@ test "recording a discharge keeps the freight that was earned, unless it names a
   })
 }
 
-test "a correction's review shows the income that it moves between periods" {
+test "a correct_call's review shows the income that it moves between periods" {
   with_server(() => {
     office = ship_with_cargo_aboard()
     office.discharge_late()
@@ -1889,7 +1889,7 @@ test "a delay is by up to 366 whole days either way, and only by an accountant" 
   })
 }
 
-test "a delay that's sent twice with one key counts once, and a voided call has none" {
+test "a delay that's sent twice with one key counts once, and a voided call can't be delayed" {
   with_server(() => {
     office = ship_with_one_voyage()
     retrying = office.with_key("k")
@@ -1960,7 +1960,7 @@ test "a ship that's late across a boundary is put off by a delay and an approval
   })
 }
 
-test "a delay can block a pending correction, which keeps its dates" {
+test "a delay can block a pending correct_call, which keeps its dates" {
   with_server(() => {
     office = ship_with_one_day_calls()
     _ = office.propose_dates(2, "01-11", "01-20")
@@ -2285,7 +2285,7 @@ test "the rules can be added to books that already have voided rows" {
   })
 }
 
-test "the places that were kept before an upgrade no longer refuse anything" {
+test "the former stays that an old release kept no longer refuse anything" {
   // The second release had these steps, and let voyage 2 have Hull once voyage 1 had voided it.
   second_release = database.Migrations.steps[..27]
   rows: Sql = """
