@@ -1,5 +1,5 @@
-// These tests run the real server beside an empty database, on a simulated network and clock. The
-// clock starts on 2027-03-01.
+// The tests in scenes/ run the real server beside an empty database, on a simulated network and
+// clock, which starts on 2027-03-01. This file starts it for them.
 import json
 import keys { FakeKeys }
 import random
@@ -7,39 +7,26 @@ import sql
 import tasks
 import time { Date }
 import server/db { Schema }
-import server/scenarios { Reply, TestClient, anonymous, as_user, move_clock, set_peer, start }
+import server/scenarios { Reply, TestClient, anonymous, move_clock, set_peer, start }
 import server/test_db
 import ./figures { Figures, Outline }
 import ./ledger { Account, Kind }
-import ./model { Load, Model, Running, Stop }
 import ./money { Money }
+import ./scenes/model { Load, Model, Running, Stop }
+import ./scenes/office {
+  Office, SeenCall, add_account, admin, at_call, cargo_body, income_at, is_refused,
+  needs_regrouping, open_office, sum_at, with_token,
+}
 
 with scenarios
 
-const admin_token: Str = "the admin's token for tests"
+pub const admin_token: Str = "the admin's token for tests"
 
 // The test database accepts any client, so its password is empty.
 with Keys, KeyChecks =
   FakeKeys.with_keys([("DATABASE_URL", "".bytes), ("ADMIN_TOKEN", admin_token.bytes)])
 
-fn with_server(scene: fn()) { test_db.run(main, database.Migrations.steps, scene) }
-
-fn with_token(name: Str, token: Str) -> TestClient {
-  as_user(name).with_header("authorization", "Bearer {token}")
-}
-
-fn admin() -> TestClient { with_token("admin", admin_token) }
-
-fn add_account(name: Str, role: Str) -> TestClient {
-  id = admin()
-    .post("/accounts", json.object().put("name", name).put("role", role).finish())
-    .int_at("id")
-  with_token(name, admin().post("/accounts/{id}/token", "").text_at("token"))
-}
-
-fn is_refused(reply: Reply, code: Str) -> Bool {
-  reply.status() == 409 and reply.text_at("code") == code
-}
+pub fn with_server(scene: fn()) { test_db.run(main, database.Migrations.steps, scene) }
 
 // ## Accounts and ships
 
@@ -177,38 +164,6 @@ test "only an accountant adds a ship, and its name is its own" {
 
 // ## Port calls
 
-// An accountant, a controller, one ship's path and the year of its dates.
-data Office { ann: TestClient, cal: TestClient, ship: Text, year: Int = 2027 }
-
-fn open_office(year: Int = 2027) -> Office {
-  (ann, cal) = (add_account("ann", "accountant"), add_account("cal", "controller"))
-  ship = "/ships/{ann.post("/ships", `{"name":"Petrel"}`).int_at("id")}"
-  Office { ann, cal, ship, year }
-}
-
-fn Office.get(self, path: Str) -> Reply { @cal.get("{@ship}{path}") }
-fn Office.post(self, path: Str, body: Str) -> Reply { @ann.post("{@ship}{path}", body) }
-fn Office.put(self, path: Str, body: Str) -> Reply { @ann.put("{@ship}{path}", body) }
-
-// Days are in the office's year, and are written as "01-31".
-fn Office.call(self, port: Str, arrived: Str, departed: Str, starts_voyage: Bool = false) -> Reply {
-  body = json.object()
-    .put("port", port)
-    .put("arrived_on", "{@year}-{arrived}")
-    .put("departed_on", "{@year}-{departed}")
-  @post("/calls", body.put("starts_voyage", starts_voyage).finish())
-}
-
-// Each call's port and voyage, in order.
-fn Office.ports(self) -> Text {
-  listed = @get("/calls")
-  List
-    .filled_by(listed.int_at("items.size"), at => {
-      "{listed.text_at("items.{at}.port")}:{listed.int_at("items.{at}.voyage_id")}"
-    })
-    .join(" ")
-}
-
 test "a call continues the latest voyage, unless it starts one" {
   with_server(() => {
     office = open_office()
@@ -252,20 +207,6 @@ test "a ship isn't in two ports at once" {
 }
 
 // ## Charges, daily costs and cargoes
-
-fn Office.charge(self, call_id: Int, amount: Str) -> Reply {
-  @post("/charges", "\{\"call_id\":{call_id},\"description\":\"Pilot\",\"amount\":{amount}}")
-}
-
-fn Office.daily_cost(self, first: Str, last: Str, amount: Money) -> Reply {
-  body = json.object().put("first_day", "{@year}-{first}").put("last_day", "{@year}-{last}")
-  @post("/daily-costs", body.put("description", "Crew").put("amount", amount).finish())
-}
-
-fn Office.cargo(self, loaded: Int, discharged: Int, income: Money) -> Reply {
-  body = json.object().put("load_call_id", loaded).put("discharge_call_id", discharged)
-  @post("/cargoes", body.put("description", "Sugar").put("income", income).finish())
-}
 
 // Voyage 1 has calls 1 to 4 and two cargoes, and voyage 2 has calls 5 and 6 and one. Daily costs
 // are 100 a day in January and February.
@@ -437,14 +378,6 @@ test "the database itself refuses a daily cost that no voyage would bear" {
 
 // ## Profit by voyage
 
-// The figures at a path, as "income - port charges - daily costs = profit".
-fn sum_at(reply: Reply, path: Str) -> Text {
-  found = json.decode<Figures>(reply.json_at(path))
-  parts = [found.cargo_income, found.port_charges, found.daily_costs, found.profit]
-  words = parts.map(part => part.text().without_trailing_zeros())
-  "{words[..3].join(" - ")} = {words[3]}"
-}
-
 test "each voyage has its own charges, cargoes and days" {
   with_server(() => {
     office = busy_ship()
@@ -473,10 +406,6 @@ test "a ship with no calls has no voyages" {
 }
 
 // ## Closed periods
-
-fn Office.close(self, ends_on: Str) -> Reply {
-  @cal.post("{@ship}/periods", json.object().put("ends_on", "{@year}-{ends_on}").finish())
-}
 
 test "only a controller closes a period, in order, and once it's over" {
   with_server(() => {
@@ -560,31 +489,6 @@ test "a closing isn't given up on, however long the earlier reports take to add 
 
 // ## Regrouping
 
-fn Office.propose(self, kind: Str, fields: [(Str, Int)]) -> Reply {
-  var change = json.object().put("type", kind)
-  for (name, id) in fields { change = change.put(name, id) }
-  @post(
-    "/regroupings",
-    json.object().object("change", change).put("reason", "Per the charter").finish(),
-  )
-}
-
-fn Office.split(self, voyage: Int, last_call: Int) -> Reply {
-  @propose("split", [("voyage_id", voyage), ("last_call_id", last_call)])
-}
-
-fn Office.join(self, voyage: Int, next: Int) -> Reply {
-  @propose("join", [("voyage_id", voyage), ("next_voyage_id", next)])
-}
-
-fn Office.move(self, voyage: Int, next: Int, last_call: Int) -> Reply {
-  @propose("move_boundary", [
-    ("voyage_id", voyage),
-    ("next_voyage_id", next),
-    ("last_call_id", last_call),
-  ])
-}
-
 test "a review shows the changed profits, with closed periods apart, and a proposal moves nothing" {
   with_server(() => {
     office = busy_ship()
@@ -620,22 +524,6 @@ test "a regrouping that breaks a rule can't be proposed" {
 }
 
 // ## Deciding
-
-fn Office.fingerprint(self, id: Int) -> Text {
-  @get("/regroupings/{id}").text_at("review.fingerprint")
-}
-
-fn Office.approve(self, id: Int, fingerprint: Str) -> Reply {
-  @cal.post(
-    "{@ship}/regroupings/{id}/approve",
-    json.object().put("fingerprint", fingerprint).finish(),
-  )
-}
-
-fn Office.pass(self, proposed: Reply) {
-  id = proposed.int_at("id")
-  expect @approve(id, @fingerprint(id)).status() == 204
-}
 
 test "a split, a move and a join refile the money, and leave the total and the report alone" {
   with_server(() => {
@@ -757,23 +645,6 @@ test "whatever fails, an approval is saved whole or not at all" {
 
 // ## Correcting calls
 
-// Sends just the fields that it's given.
-fn Office.correct(
-  self,
-  id: Int,
-  arrived: Str? = none,
-  departed: Str? = none,
-  port: Str? = none,
-) -> Reply {
-  var body = json.object()
-  if port is some(name) { body = body.put("port", name) }
-  if arrived is some(day) { body = body.put("arrived_on", "{@year}-{day}") }
-  if departed is some(day) { body = body.put("departed_on", "{@year}-{day}") }
-  @put("/calls/{id}", body.finish())
-}
-
-fn Office.void(self, path: Str) -> Reply { @ann.delete("{@ship}{path}") }
-
 test "a call that's corrected into a closed period is an adjustment" {
   with_server(() => {
     office = busy_ship()
@@ -829,15 +700,6 @@ fn ship_with_one_day_calls() -> Office {
   expect office.ports() == "01:1 11:1 21:2 31:2" and office.profits() == "-1100.00 -2000.00"
   office
 }
-
-fn Office.profits(self) -> Text {
-  shown = @get("/voyages")
-  List
-    .filled_by(shown.int_at("voyages.size"), at => shown.json_at("voyages.{at}.total.profit"))
-    .join(" ")
-}
-
-fn needs_regrouping(reply: Reply) -> Bool { is_refused(reply, "needs_regrouping") }
 
 test "an accountant can't void a boundary call or change its departure, but can correct the rest" {
   with_server(() => {
@@ -985,12 +847,6 @@ test "the database itself refuses to delete a call, or to void a voyage's only o
   })
 }
 
-data SeenCall is json.Json { id: Int, voyage_id: Int, arrived_on: Text, departed_on: Text }
-
-fn Office.calls(self) -> List<SeenCall> {
-  json.decode<List<SeenCall>>(@get("/calls").json_at("items"))
-}
-
 // Two voyages of two one-day calls each, all within five days.
 fn ship_with_crowded_calls() -> Office {
   office = open_office()
@@ -1078,15 +934,6 @@ test "whatever an accountant does alone, no voyage ends on another day, and no c
 }
 
 // ## Corrections at a boundary
-
-fn Office.propose_dates(self, call: Int, arrived: Str, departed: Str) -> Reply {
-  change = json.object()
-    .put("type", "correct_call")
-    .put("call_id", call)
-    .put("arrived_on", "{@year}-{arrived}")
-    .put("departed_on", "{@year}-{departed}")
-  @post("/regroupings", json.object().object("change", change).put("reason", "Late").finish())
-}
 
 // Two voyages of two calls in 2026, each with a cargo. Daily costs are 14,000 a day.
 fn ship_with_two_charters() -> Office {
@@ -1202,10 +1049,6 @@ test "a correct_call is only approved with the review of the books as they are" 
   })
 }
 
-fn Office.is_blocked(self, id: Int, code: Str) -> Bool {
-  @get("/regroupings/{id}").text_at("blocked_by") == code and is_refused(@approve(id, ""), code)
-}
-
 test "a correct_call is blocked once it no longer fits, or its call is between other voyages" {
   with_server(() => {
     office = ship_with_one_day_calls()
@@ -1239,8 +1082,6 @@ test "a call that's corrected into a closed period by an approval takes its mone
     expect office.get("/periods/1").body == january
   })
 }
-
-fn Office.propose_void(self, call: Int) -> Reply { @propose("void_call", [("call_id", call)]) }
 
 test "a boundary call is voided by an approval, and a new call on its day goes to the next voyage" {
   with_server(() => {
@@ -1368,26 +1209,6 @@ test "the database itself refuses to move a voyage's last day, except as that's 
 
 // ## Earning by days
 
-// `discharge` has the fields that say where the cargo is discharged, from `at_call` or `expected`.
-// An `earning` of none is left out.
-fn cargo_body(
-  loaded: Int,
-  discharge: Str,
-  earning: Str? = "by_days",
-  income: Money = 900_000,
-) -> Text {
-  var fields = "\"load_call_id\":{loaded},{discharge},\"description\":\"Soy\",\"income\":{income}"
-  if earning is some(way) { fields.add(",\"earning\":\"{way}\"") }
-  "\{{fields}}"
-}
-
-fn at_call(id: Int) -> Text { "\"discharge_call_id\":{id}" }
-
-// The cargo income among the figures at a path.
-fn income_at(reply: Reply, path: Str) -> Money {
-  json.decode<Figures>(reply.json_at(path)).cargo_income
-}
-
 test "a day's income is in the cargo's voyage, though another bears that day's costs" {
   (income, january, later): (Money, Money, Money) =
     each((100, 33.33, 66.67), (-100, -33.33, -66.67))
@@ -1406,8 +1227,6 @@ test "a day's income is in the cargo's voyage, though another bears that day's c
     expect income_at(office.get("/voyages"), "voyages.1.open_period") == later
   })
 }
-
-fn Office.correct_cargo(self, id: Int, body: Str) -> Reply { @put("/cargoes/{id}", body) }
 
 test "a correction replaces a cargo, but for its id and an earning that it leaves out, and no other" {
   with_server(() => {
@@ -1453,8 +1272,6 @@ test "a cargo's correction is refused as a new cargo is, once its cargo has been
 }
 
 // ## Cargoes that are aboard
-
-fn Office.expected(self, day: Str) -> Text { "\"expected_discharge_on\":\"{@year}-{day}\"" }
 
 // One call in 2026, and a cargo of 900,000 that's expected to be aboard for 45 days.
 fn ship_with_cargo_aboard(earning: Str = "by_days") -> Office {
@@ -1502,15 +1319,6 @@ test "a late discharge leaves the report alone, and is an adjustment" {
     expect income_at(february, "total") == 414_000
     expect income_at(february, "adjustments_total") == -54_000
   })
-}
-
-// The income of a ship's first voyage, as January's adjustment and in the open period.
-fn Office.income_since_january(self) -> (Money, Money) {
-  shown = @get("/voyages")
-  (
-    income_at(shown, "voyages.0.closed_periods.0.adjustment"),
-    income_at(shown, "voyages.0.open_period"),
-  )
 }
 
 test "recording a discharge keeps the freight that was earned, unless it names another earning" {
@@ -1716,14 +1524,6 @@ test "of a cargo aboard, a new voyage and a closing, all at once, only those tha
 
 // ## Listing cargoes
 
-data SeenCargo is json.Json { id: Int, earned: Money, unearned: Money }
-
-// Each listed cargo's id, with its earned and its unearned income.
-fn Office.earned(self, query: Str) -> List<(Int, Money, Money)> {
-  json.decode<List<SeenCargo>>(@get("/cargoes?{query}").json_at("items"))
-    .map(cargo => (cargo.id, cargo.earned, cargo.unearned))
-}
-
 test "a list has what a cargo has earned through a day, by the books as they stand" {
   with_server(() => {
     office = ship_with_cargo_aboard()
@@ -1766,17 +1566,6 @@ test "a list of cargoes is filtered and paged at once, and refuses a bad value" 
 }
 
 // ## Delaying calls
-
-fn Office.delay(self, id: Int, days: Int, if_arrived: Str? = none) -> Reply {
-  var body = json.object().put("days", days)
-  if if_arrived is some(day) { body = body.put("if_arrived_on", "{@year}-{day}") }
-  @post("/calls/{id}/delay", body.finish())
-}
-
-// Each call's id and days, in order, as in "1:01-05..01-07".
-fn Office.stays(self) -> Text {
-  @calls().map(call => "{call.id}:{call.arrived_on[5..]}..{call.departed_on[5..]}").join(" ")
-}
 
 const planned_stays: Str = "1:01-05..01-07 2:02-10..02-12 3:02-15..02-17"
 
@@ -2030,10 +1819,6 @@ fn is_shifted(first: Int, days: Int) -> Bool {
 }
 
 // ## Delays that name an arrival
-
-fn Office.with_key(self, key: Str) -> Office {
-  Office { ..self, ann: @ann.with_header("idempotency-key", key) }
-}
 
 const delayed_stays: Str = "1:01-05..01-07 2:02-16..02-18 3:02-21..02-23"
 
