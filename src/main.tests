@@ -17,6 +17,10 @@ import ./scenes/office {
   Office, SeenCall, add_account, admin, at_call, cargo_body, income_at, is_refused,
   needs_regrouping, open_office, sum_at, with_token,
 }
+import ./scenes/sample_ships {
+  busy_ship, delayed_stays, planned_stays, ship_with_cargo_aboard, ship_with_crowded_calls,
+  ship_with_long_stays, ship_with_one_day_calls, ship_with_one_voyage, ship_with_two_charters,
+}
 
 with scenarios
 
@@ -207,31 +211,6 @@ test "a ship isn't in two ports at once" {
 }
 
 // ## Charges, daily costs and cargoes
-
-// Voyage 1 has calls 1 to 4 and two cargoes, and voyage 2 has calls 5 and 6 and one. Daily costs
-// are 100 a day in January and February.
-fn busy_ship() -> Office {
-  office = open_office()
-  made = [
-    office.call("Santos", "01-01", "01-03"),
-    office.call("Lisbon", "01-18", "01-20"),
-    office.call("Bilbao", "01-23", "01-25"),
-    office.call("Hull", "02-03", "02-05"),
-    office.call("Bremen", "02-08", "02-10", starts_voyage: true),
-    office.call("Oslo", "02-18", "02-20"),
-    office.cargo(1, 2, 10_000),
-    office.cargo(3, 4, 4000),
-    office.cargo(5, 6, 3000),
-    office.charge(2, "200"),
-    office.charge(3, "30"),
-    office.charge(4, "40"),
-    office.charge(5, "50"),
-    office.daily_cost("01-01", "02-28", 5900),
-  ]
-
-  expect made.all(reply => reply.status() == 201)
-  office
-}
 
 test "an entry is listed until it's voided" {
   with_server(() => {
@@ -691,16 +670,6 @@ test "a call can only be voided once no money depends on it" {
 
 // ## An accountant can't regroup alone
 
-// One-day calls on 1, 11, 21 and 31 January 2026, each at a port that's named for its day. The
-// third starts a voyage, so call 2 is at the boundary. Daily costs are 100 a day.
-fn ship_with_one_day_calls() -> Office {
-  office = open_office(2026)
-  for day in ["01", "11", "21", "31"] { _ = office.call(day, "01-{day}", "01-{day}", day == "21") }
-  _ = office.daily_cost("01-01", "01-31", 3100)
-  expect office.ports() == "01:1 11:1 21:2 31:2" and office.profits() == "-1100.00 -2000.00"
-  office
-}
-
 test "an accountant can't void a boundary call or change its departure, but can correct the rest" {
   with_server(() => {
     office = ship_with_one_day_calls()
@@ -721,18 +690,6 @@ test "a call that's voided and recorded again on a day of its own is back in its
       expect office.ports() == "01:1 11:1 21:2 31:2" and office.profits() == "-1100.00 -2000.00"
     }
   })
-}
-
-// Calls of several days each, with a new voyage from the third, and daily costs of 100 a day.
-fn ship_with_long_stays() -> Office {
-  office = open_office()
-  _ = office.call("Santos", "01-01", "01-03")
-  _ = office.call("Lisbon", "01-10", "01-14")
-  _ = office.call("Bilbao", "01-17", "01-22", starts_voyage: true)
-  _ = office.call("Hull", "01-27", "01-30")
-  _ = office.daily_cost("01-01", "01-31", 3100)
-  expect office.profits() == "-1400.00 -1700.00"
-  office
 }
 
 test "changing a date by a day doesn't get a voided call into another voyage" {
@@ -847,16 +804,6 @@ test "the database itself refuses to delete a call, or to void a voyage's only o
   })
 }
 
-// Two voyages of two one-day calls each, all within five days.
-fn ship_with_crowded_calls() -> Office {
-  office = open_office()
-  for day in ["01-02", "01-03", "01-05", "01-06"] {
-    _ = office.call("Port", day, day, day == "01-05")
-  }
-
-  office
-}
-
 // Returns an arrival and a departure. For long stays they're within four days of a call's own.
 // Otherwise there are few days, so that calls often meet and share their dates.
 fn random_stay(near: SeenCall, has_long_stays: Bool, edit rng: random.Rng) -> List<Text> {
@@ -934,18 +881,6 @@ test "whatever an accountant does alone, no voyage ends on another day, and no c
 }
 
 // ## Corrections at a boundary
-
-// Two voyages of two calls in 2026, each with a cargo. Daily costs are 14,000 a day.
-fn ship_with_two_charters() -> Office {
-  office = open_office(2026)
-  _ = (office.call("Santos", "01-05", "01-07"), office.call("Lisbon", "02-10", "02-12"))
-  _ = office.call("Bilbao", "02-15", "02-17", starts_voyage: true)
-  _ = office.call("Halifax", "03-10", "03-12")
-  _ = (office.cargo(1, 2, 900_000), office.cargo(3, 4, 900_000))
-  _ = office.daily_cost("01-05", "03-19", 1_036_000)
-  expect office.profits() == "354000.00 410000.00"
-  office
-}
 
 // Puts off the last three calls of `ship_with_two_charters` by a week, and proposes the one that
 // needs an approval.
@@ -1273,14 +1208,6 @@ test "a cargo's correction is refused as a new cargo is, once its cargo has been
 
 // ## Cargoes that are aboard
 
-// One call in 2026, and a cargo of 900,000 that's expected to be aboard for 45 days.
-fn ship_with_cargo_aboard(earning: Str = "by_days") -> Office {
-  office = open_office(2026)
-  _ = office.call("Santos", "01-05", "01-07")
-  expect office.post("/cargoes", cargo_body(1, office.expected("02-18"), earning)).status() == 201
-  office
-}
-
 test "a closing has the freight that a cargo has earned so far" {
   (earning, january, later): (Str, Money, Money) =
     each(("by_days", 540_000, 360_000), ("on_discharge", 0, 900_000))
@@ -1567,18 +1494,6 @@ test "a list of cargoes is filtered and paged at once, and refuses a bad value" 
 
 // ## Delaying calls
 
-const planned_stays: Str = "1:01-05..01-07 2:02-10..02-12 3:02-15..02-17"
-
-// Three calls in 2026, with a charge at the first, and a cargo to the second that earns 20,000 a
-// day.
-fn ship_with_one_voyage() -> Office {
-  office = open_office(2026)
-  _ = (office.call("Santos", "01-05", "01-07"), office.call("Lisbon", "02-10", "02-12"))
-  _ = (office.call("Bilbao", "02-15", "02-17"), office.charge(1, "500"))
-  expect office.post("/cargoes", cargo_body(1, at_call(2), income: 780_000)).status() == 201
-  office
-}
-
 test "a delay moves a call and the later ones, and the opposite delay brings them back" {
   with_server(() => {
     office = ship_with_one_voyage()
@@ -1819,8 +1734,6 @@ fn is_shifted(first: Int, days: Int) -> Bool {
 }
 
 // ## Delays that name an arrival
-
-const delayed_stays: Str = "1:01-05..01-07 2:02-16..02-18 3:02-21..02-23"
 
 test "of eight reports of one delay, all at once, just one counts" {
   with_server(() => {
