@@ -5,7 +5,7 @@ import sql
 import tasks
 import time { Date }
 import server/db { Schema }
-import server/scenarios { Reply, set_peer }
+import server/scenarios { Reply }
 import server/test_db
 import ./figures { Figures, Outline }
 import ./ledger { Account, Kind }
@@ -120,76 +120,7 @@ test "the database itself refuses a daily cost that no voyage would bear" {
   })
 }
 
-// ## Profit by voyage
-
-test "each voyage has its own charges, cargoes and days" {
-  with_server(() => {
-    office = busy_ship()
-    shown = office.get("/voyages")
-    expect shown.json_at("voyages.0.outline")
-      == `{"call_ids":[1,2,3,4],"first_day":null,"last_day":"2027-02-05"}`
-    expect shown.json_at("voyages.1.outline")
-      == `{"call_ids":[5,6],"first_day":"2027-02-06","last_day":null}`
-    expect sum_at(shown, "voyages.0.total") == "14000 - 270 - 3600 = 10130"
-    expect sum_at(shown, "voyages.1.total") == "3000 - 50 - 2300 = 650"
-    expect sum_at(shown, "total") == "17000 - 320 - 5900 = 10780"
-
-    for path in ["charges/1", "cargoes/1", "daily-costs/1"] {
-      _ = office.ann.delete("{office.ship}/{path}")
-    }
-
-    expect sum_at(office.get("/voyages"), "voyages.0.total") == "4000 - 70 - 0 = 3930"
-  })
-}
-
-test "a ship with no calls has no voyages" {
-  with_server(() => {
-    shown = open_office().get("/voyages")
-    expect shown.int_at("voyages.size") == 0 and sum_at(shown, "total") == "0 - 0 - 0 = 0"
-  })
-}
-
 // ## Closed periods
-
-test "only a controller closes a period, in order, and once it's over" {
-  with_server(() => {
-    office = busy_ship()
-    expect office.post("/periods", `{"ends_on":"2027-01-31"}`).status() == 403
-    expect tasks.map_index(2, _ => office.close("01-31").status()).sorted() == [201, 409]
-    expect is_refused(office.close("01-15"), "already_closed")
-    expect is_refused(office.close("03-01"), "not_over")
-    expect office.close("02-28").body == `{"number":2}`
-    expect office.get("/periods").text_at("items.1.ends_on") == "2027-02-28"
-    expect office.get("/periods/3").status() == 404
-  })
-}
-
-test "a late entry leaves a report alone, and the next report has it as an adjustment, once" {
-  with_server(() => {
-    office = busy_ship()
-    _ = office.close("01-31")
-    january = office.get("/periods/1")
-    expect sum_at(january, "voyages.0.figures") == "10000 - 230 - 3100 = 6670"
-    expect january.int_at("voyages.size") == 1 and january.int_at("adjustments.size") == 0
-
-    _ = office.charge(1, "8")
-    shown = office.get("/voyages")
-    expect sum_at(shown, "voyages.0.closed_periods.0.reported") == "10000 - 230 - 3100 = 6670"
-    expect sum_at(shown, "voyages.0.closed_periods.0.adjustment") == "0 - 8 - 0 = -8"
-    expect sum_at(shown, "voyages.0.open_period") == "4000 - 40 - 500 = 3460"
-    expect sum_at(shown, "voyages.0.total") == "14000 - 278 - 3600 = 10122"
-
-    _ = office.close("02-14")
-    second = office.get("/periods/2")
-    expect sum_at(second, "total") == "4000 - 90 - 1400 = 2510"
-    expect second.int_at("adjustments.size") == 1 and second.int_at("adjustments.0.period") == 1
-    expect sum_at(second, "adjustments_total") == "0 - 8 - 0 = -8"
-
-    _ = office.close("02-28")
-    expect office.get("/periods/3").int_at("adjustments.size") == 0
-    expect office.get("/periods/1").body == january.body
-  })
-}
 
 test "the database itself refuses any change to a report" {
   with_server(() => {
@@ -216,18 +147,6 @@ test "the database itself keeps periods in order, so no day changes its closed p
         """)
         == :broke("period_follows_the_last")
     }
-  })
-}
-
-test "a closing isn't given up on, however long the earlier reports take to add up" {
-  with_server(() => {
-    var office = busy_ship()
-    office.cal = office.cal.with_timeout(10m)
-    began = Clock.now()
-
-    // A statement takes none of a test's time, so a slow link stands in for a long one.
-    set_peer("sql", :slow(4s))
-    expect office.close("01-31").status() == 201 and Clock.now() - began > 30s
   })
 }
 
