@@ -1,6 +1,7 @@
 // The tests in scenes/ say `with main`, and then run the real server beside an empty database, on a
 // simulated network and clock. The clock starts on 2027-03-01.
 import keys { FakeKeys }
+import sql
 import server/db { Schema }
 import server/scenarios
 import server/test_db
@@ -14,3 +15,8 @@ with Keys, KeyChecks =
   FakeKeys.with_keys([("DATABASE_URL", "".bytes), ("ADMIN_TOKEN", admin_token.bytes)])
 
 pub fn with_server(scene: fn()) { test_db.run(main, database.Migrations.steps, scene) }
+
+// Starts the server on a database that has had just these migrations, and that has these rows.
+pub fn with_upgrade(migrations: [db.Step], rows: Sql, scene: fn()) {
+  test_db.run(main, migrations, inserts: [rows], scene)
+}
