@@ -2,12 +2,15 @@
 import json
 import random
 import time { Date }
-import server/scenarios { Reply }
 import server/test_db
-import ./figures { Figures, Outline }
+import ./figures { Outline }
 import ./ledger { Account, Kind }
 import ./money { Money }
 import ./scenes/model { Load, Model, Running, Stop }
+import ./scenes/model_checks {
+  Closing, added_call, close_through, day_of, day_text, expect_earned, expect_same_reports,
+  expect_voyages, listed_stops, refusal_of, review_and_pass,
+}
 import ./scenes/office {
   Office, SeenCall, at_call, cargo_body, is_refused, needs_regrouping, open_office,
 }
@@ -95,15 +98,6 @@ test "whatever an accountant does alone, no voyage ends on another day, and no c
 
 // ## Against the model
 
-fn day_text(day: Int) -> Text {
-  if day < 31 { "01-{(day + 1).zero_pad(2)}" } else { "02-{(day - 30).zero_pad(2)}" }
-}
-
-fn cents_at(reply: Reply, path: Str) -> [Int; 3] {
-  found = json.decode<Figures>(reply.json_at(path))
-  [found.cargo_income.units, found.port_charges.units, found.daily_costs.units]
-}
-
 // Picks a call, and tries to end a voyage with it or to join its voyage to the next.
 fn regroup_at_random(office: Office, edit plain: Model, edit rng: random.Rng) {
   at = rng.below(plain.stops.size - 1)
@@ -141,27 +135,6 @@ fn regroup_at_random(office: Office, edit plain: Model, edit rng: random.Rng) {
   }
 
   review_and_pass(office, proposed, [first, second], before, plain)
-}
-
-// Expects the review to show how the two voyages differ between the models, and approves it.
-fn review_and_pass(office: Office, proposed: Reply, voyages: [Int], before: Model, plain: Model) {
-  shown = office.get("/regroupings/{proposed.int_at("id")}")
-  open = plain.period_ends.size + 1
-  for i, voyage in voyages {
-    for kind in 0..3 {
-      moved = List.filled_by(
-        open,
-        n => plain.figures(voyage, n + 1)[kind] - before.figures(voyage, n + 1)[kind],
-      )
-      had = List.filled_by(open, n => before.figures(voyage, n + 1)[kind]).sum()
-      expect cents_at(shown, "review.voyages.{i}.before.total")[kind] == had
-      expect cents_at(shown, "review.voyages.{i}.after.total")[kind] == had + moved.sum()
-      expect cents_at(shown, "review.voyages.{i}.change")[kind] == moved.sum()
-      expect cents_at(shown, "review.voyages.{i}.open_period_change")[kind] == moved[open - 1]
-    }
-  }
-
-  office.pass(proposed)
 }
 
 fn enter_at_random(office: Office, edit plain: Model, edit rng: random.Rng) {
@@ -227,87 +200,6 @@ fn void_at_random(office: Office, edit plain: Model, edit rng: random.Rng) {
   }
 }
 
-// The model as it was when a period was closed, and the report that the server then gave.
-data Closing { plain: Model, report: Text }
-
-// Closes the books through a day, unless the model has a cargo that's overdue by then.
-fn close_through(end: Int, office: Office, edit plain: Model, edit closings: List<Closing>) {
-  reply = office.close(day_text(end))
-  if plain.is_overdue(end) {
-    expect is_refused(reply, "cargo_overdue")
-    return
-  }
-
-  plain.period_ends.push(end)
-  report = office.get("/periods/{reply.int_at("number")}")
-  expect_report(report, plain, closings.last()?.plain else Model {})
-  closings.push(Closing { plain, report: report.body })
-}
-
-fn expect_same_reports(office: Office, closings: [Closing]) {
-  for at, closing in closings {
-    expect office.get("/periods/{at + 1}").body == closing.report
-  }
-}
-
-fn expect_voyages(office: Office, plain: Model, closings: [Closing]) {
-  shown = office.get("/voyages")
-  var listed = List<Int>()
-  for at in 0..shown.int_at("voyages.size") {
-    id = shown.int_at("voyages.{at}.id")
-    calls = json.decode<List<Int>>(shown.json_at("voyages.{at}.outline.call_ids"))
-    expect calls == plain.stops.filter(stop => stop.voyage == id).map(stop => stop.id)
-    listed.append(calls)
-    expect cents_at(shown, "voyages.{at}.open_period") == plain.figures(id, closings.size + 1)
-
-    parts = List.filled_by(
-      shown.int_at("voyages.{at}.closed_periods.size"),
-      n => "voyages.{at}.closed_periods.{n}",
-    )
-    for n, closing in closings {
-      (was, now) = (closing.plain.figures(id, n + 1), plain.figures(id, n + 1))
-      if parts.first_where(path => shown.int_at("{path}.period") == n + 1) is some(path) {
-        expect cents_at(shown, "{path}.reported") == was
-        expect cents_at(shown, "{path}.adjustment")
-          == [now[0] - was[0], now[1] - was[1], now[2] - was[2]]
-      } else {
-        expect was == [0, 0, 0] and now == [0, 0, 0]
-      }
-    }
-  }
-
-  expect listed == plain.stops.map(stop => stop.id)
-  expect cents_at(shown, "total") == [
-    plain.loads.sum(load => load.income),
-    plain.stops.sum(stop => stop.charges),
-    plain.running.sum(cost => cost.cents),
-  ]
-}
-
-// A report has its own period, and what has changed in the others since the report before it.
-fn expect_report(report: Reply, now: Model, previous: Model) {
-  var lines = Map<(Int, Int), [Int; 3]>()
-  for list in ["voyages", "adjustments"] {
-    for at in 0..report.int_at("{list}.size") {
-      period = report.int_at("{list}.{at}.period")
-      expect (list == "voyages") == (period == now.period_ends.size)
-      lines[(report.int_at("{list}.{at}.voyage_id"), period)] =
-        cents_at(report, "{list}.{at}.figures")
-    }
-  }
-
-  for voyage in Set.of((now.stops + previous.stops).map(stop => stop.voyage)) {
-    for period in 1..=now.period_ends.size {
-      was = if period < now.period_ends.size { previous.figures(voyage, period) } else { [0, 0, 0] }
-      due = now.figures(voyage, period)
-      expect (lines.swap_remove((voyage, period)) else [0, 0, 0])
-        == [due[0] - was[0], due[1] - was[1], due[2] - was[2]]
-    }
-  }
-
-  expect lines.is_empty()
-}
-
 test "the server agrees with a model that goes day by day" {
   set_time_limit(5m)
   var rng = random.new(each(1, 2, 3, 4, 5, 6, 7, 8))
@@ -344,33 +236,12 @@ test "the server agrees with a model that goes day by day" {
   })
 }
 
-// The code that a request was refused with, or none if it succeeded.
-fn refusal_of(reply: Reply) -> Text? {
-  expect reply.status() is 201 | 204 | 409
-  if reply.status() == 409 { reply.text_at("code") } else { none }
-}
-
-fn Office.stops(self) -> List<Stop> {
-  @calls().map(call => Stop {
-    id: call.id,
-    arrived: day_of(call.arrived_on),
-    departed: day_of(call.departed_on),
-    voyage: call.voyage_id,
-  })
-}
-
-// The date is in January or February.
-fn day_of(date: Str) -> Int {
-  day = date[8..].to_int() else panic("a date ends with its day")
-  if date[5..7] == "01" { day - 1 } else { day + 30 }
-}
-
 test "an edit to the calls is refused just when the model refuses it, and for the same reason" {
   set_time_limit(5m)
   var rng = random.new(each(0..8))
   with_server(() => {
     office = ship_with_crowded_calls()
-    var plain = Model { stops: office.stops() }
+    var plain = Model { stops: listed_stops(office) }
     for _ in 0..80 {
       at = rng.below(plain.stops.size)
       call = plain.stops[at]
@@ -391,7 +262,7 @@ test "an edit to the calls is refused just when the model refuses it, and for th
         }
       }
 
-      expect office.stops() == plain.stops
+      expect listed_stops(office) == plain.stops
     }
   })
 }
@@ -404,7 +275,7 @@ test "any dates that keep a call between its neighbours are reached directly, or
     office = ship_with_crowded_calls()
     for day in ["01-08", "01-09"] { _ = office.call("Port", day, day, starts_voyage: true) }
 
-    var stops = office.stops()
+    var stops = listed_stops(office)
     for _ in 0..50 {
       at = rng.below(stops.size)
       earliest = stops.get(at - 1)?.departed else 0
@@ -420,7 +291,7 @@ test "any dates that keep a call between its neighbours are reached directly, or
         office.pass(proposed)
       }
 
-      expect office.stops() == stops
+      expect listed_stops(office) == stops
     }
   })
 }
@@ -484,12 +355,6 @@ fn sail_at_random(office: Office, edit plain: Model, edit rng: random.Rng) {
   expect refusal_of(reply) == plain.record(Stop { id, arrived, departed, voyage }, starts_voyage)
 }
 
-// The ids of a new call and its voyage, or stand-ins if it was refused.
-fn added_call(reply: Reply) -> (Int, Int) {
-  if reply.status() != 201 { return (Int.max_value(), 0) }
-  (reply.int_at("id"), reply.int_at("voyage_id"))
-}
-
 // Moves a call's arrival and its departure by up to a day each.
 fn redate_at_random(office: Office, edit plain: Model, edit rng: random.Rng) {
   at = rng.below(plain.stops.size)
@@ -501,23 +366,12 @@ fn redate_at_random(office: Office, edit plain: Model, edit rng: random.Rng) {
     == plain.correct(at, days[0], days[1])
 }
 
-fn expect_earned(office: Office, plain: Model, ids: [Int], on: Int, aboard: Bool) {
-  var due = List<(Int, Money, Money)>()
-  for at, load in plain.loads {
-    if (load.to is none) != aboard { continue }
-    earned = plain.earnings(load).sum(((day, share)) => if day <= on { share } else { 0 })
-    due.push((ids[at], Money.units(earned), Money.units(load.income - earned)))
-  }
-
-  expect office.earned("aboard={aboard}&on={office.year}-{day_text(on)}") == due
-}
-
 test "cargoes earn, and stop closings and boundaries, just as the model says" {
   set_time_limit(5m)
   var rng = random.new(each(0..8))
   with_server(() => {
     office = ship_with_crowded_calls()
-    var plain = Model { stops: office.stops() }, closings = List<Closing>(), ids = List<Int>()
+    var plain = Model { stops: listed_stops(office) }, closings = List<Closing>(), ids = List<Int>()
     for _ in 0..100 {
       end = (plain.period_ends.last() else 0) + 1 + rng.below(10)
       match rng.below(12) {
@@ -559,7 +413,8 @@ fn delay_at_random(office: Office, edit plain: Model, edit rng: random.Rng) {
     expect reply.status() == 200 and reply.int_at("moved") == later.size
   }
 
-  expect office.stops() == plain.stops.map(stop => Stop { ..stop, charges: 0 })  // It lists none.
+  // It lists none.
+  expect listed_stops(office) == plain.stops.map(stop => Stop { ..stop, charges: 0 })
 }
 
 test "delays are refused, and refile the money, just as the model says" {
@@ -567,7 +422,7 @@ test "delays are refused, and refile the money, just as the model says" {
   var rng = random.new(each(0..6))
   with_server(() => {
     office = ship_with_crowded_calls()
-    var plain = Model { stops: office.stops() }, closings = List<Closing>(), ids = List<Int>()
+    var plain = Model { stops: listed_stops(office) }, closings = List<Closing>(), ids = List<Int>()
     for _ in 0..100 {
       end = (plain.period_ends.last() else 0) + 1 + rng.below(8)
       match rng.below(12) {
@@ -615,7 +470,7 @@ test "a correction changes just what it names, whatever has happened to the call
   var rng = random.new(each(0..6))
   with_server(() => {
     office = ship_with_crowded_calls()
-    var plain = Model { stops: office.stops() }
+    var plain = Model { stops: listed_stops(office) }
     var ports: List<Text> = plain.stops.map(_ => "Port")
     for _ in 0..80 {
       if rng.below(4) == 0 {
@@ -624,7 +479,7 @@ test "a correction changes just what it names, whatever has happened to the call
         correct_any_part_at_random(office, edit plain, edit ports, edit rng)
       }
 
-      expect office.stops() == plain.stops
+      expect listed_stops(office) == plain.stops
       expect office.ports()
         == List.filled_by(ports.size, at => "{ports[at]}:{plain.stops[at].voyage}").join(" ")
     }
@@ -647,7 +502,7 @@ test "what a closing loads depends on the books at the last one, and not on how 
       _ = office.call("Port", day_text(3 * day), day_text(3 * day + 1))
     }
 
-    var plain = Model { stops: office.stops() }
+    var plain = Model { stops: listed_stops(office) }
     for end in 0..30 {
       if end < 10 { enter_at_random(office, edit plain, edit rng) }
       for _ in 0..rng.below(3) { regroup_at_random(office, edit plain, edit rng) }
