@@ -75,8 +75,7 @@ test "a correct_call is for a boundary call, with a new departure between its ne
     _ = office.call("Vigo", "01-05", "01-06")
     expect is_refused(office.propose_dates(2, "01-05", "01-11"), "calls_overlap")
 
-    _ = office.ann.post("/ships", `{"name":"Fulmar"}`)
-    other = Office { ..office, ship: "/ships/2" }
+    other = office.add_ship("Fulmar")
     expect is_refused(other.propose_dates(2, "01-11", "01-12"), "not_at_boundary")
     expect office.get("/regroupings").int_at("items.size") == 0
   })
@@ -94,7 +93,7 @@ test "a correct_call is listed with its call and dates, and changes nothing if i
         + `"call_id":2,"arrived_on":"2026-01-09","departed_on":"2026-01-12",`
     )
 
-    expect office.cal.post("{office.ship}/regroupings/1/reject", "").status() == 204
+    expect office.reject(1).status() == 204
     expect office.calls() == calls
   })
 }

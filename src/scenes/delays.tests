@@ -74,8 +74,7 @@ test "a delay leaves a cargo's expected day alone" {
 test "a delay moves no other ship's calls, and no voided one" {
   with_server(() => {
     office = ship_with_one_voyage()
-    _ = office.ann.post("/ships", `{"name":"Fulmar"}`)
-    other = Office { ..office, ship: "/ships/2" }
+    other = office.add_ship("Fulmar")
     _ = (other.call("Vigo", "02-20", "02-21"), office.void("/calls/3"))
     expect office.delay(4, 1).status() == 404 and office.delay(2, 1).int_at("moved") == 1
     expect other.stays() == "4:02-20..02-21"

@@ -13,8 +13,8 @@ test "an entry is listed until it's voided" {
     for (path, count) in [("/charges", 4), ("/daily-costs", 1), ("/cargoes", 3)] {
       expect office.get(path).int_at("items.size") == count
       expect office.cal.delete("{office.ship}{path}/1").status() == 403
-      expect office.ann.delete("{office.ship}{path}/1").status() == 204
-      expect office.ann.delete("{office.ship}{path}/1").status() == 404
+      expect office.void("{path}/1").status() == 204
+      expect office.void("{path}/1").status() == 404
       expect office.get(path).int_at("items.size") == count - 1
     }
   })
@@ -31,8 +31,7 @@ test "an entry has to fit the ship's calls, and be in whole cents" {
       and office.charge(1, "1000000000.01").status() == 400
     expect office.charge(1, "-1000000000").status() == 201
 
-    _ = office.ann.post("/ships", `{"name":"Fulmar"}`)
-    other = Office { ..office, ship: "/ships/2" }
+    other = office.add_ship("Fulmar")
     expect other.charge(1, "5").text_at("field") == "call_id"
     expect other.cargo(1, 2, 5).text_at("field") == "load_call_id"
     expect is_refused(other.daily_cost("01-01", "01-02", 5), "no_calls")

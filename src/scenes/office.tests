@@ -22,13 +22,22 @@ pub fn add_account(name: Str, role: Str) -> TestClient {
 
 // ## An office
 
-// An accountant, a controller, one ship's path and the year of its dates.
+// An accountant, a controller, one ship's path and the year of its dates. The methods take days
+// of that year, written as "01-31".
 pub data Office { ann: TestClient, cal: TestClient, ship: Text, year: Int = 2027 }
 
-pub fn open_office(year: Int = 2027) -> Office {
+// Adds the two accounts, but no ship. The path is that of the first ship.
+pub fn hire_staff(year: Int = 2027) -> Office {
   (ann, cal) = (add_account("ann", "accountant"), add_account("cal", "controller"))
-  ship = "/ships/{ann.post("/ships", `{"name":"Petrel"}`).int_at("id")}"
-  Office { ann, cal, ship, year }
+  Office { ann, cal, ship: "/ships/1", year }
+}
+
+pub fn open_office(year: Int = 2027) -> Office { hire_staff(year).add_ship("Petrel") }
+
+// Returns the same people, working on a new ship.
+pub fn Office.add_ship(self, name: Str) -> Office {
+  added = @ann.post("/ships", json.object().put("name", name).finish())
+  Office { ..self, ship: "/ships/{added.int_at("id")}" }
 }
 
 pub fn Office.with_key(self, key: Str) -> Office {
@@ -38,12 +47,10 @@ pub fn Office.with_key(self, key: Str) -> Office {
 pub fn Office.get(self, path: Str) -> Reply { @cal.get("{@ship}{path}") }
 pub fn Office.post(self, path: Str, body: Str) -> Reply { @ann.post("{@ship}{path}", body) }
 pub fn Office.put(self, path: Str, body: Str) -> Reply { @ann.put("{@ship}{path}", body) }
-
 pub fn Office.void(self, path: Str) -> Reply { @ann.delete("{@ship}{path}") }
 
 // ## Calls
 
-// Days are in the office's year, and are written as "01-31".
 pub fn Office.call(
   self,
   port: Str,
@@ -192,11 +199,15 @@ pub fn Office.approve(self, id: Int, fingerprint: Str) -> Reply {
   )
 }
 
+pub fn Office.reject(self, id: Int) -> Reply { @cal.post("{@ship}/regroupings/{id}/reject", "") }
+
+// Reads a proposal's review, and approves it.
 pub fn Office.pass(self, proposed: Reply) {
   id = proposed.int_at("id")
   expect @approve(id, @fingerprint(id)).status() == 204
 }
 
+// Whether a pending regrouping is shown as blocked by a code, and an approval is refused with it.
 pub fn Office.is_blocked(self, id: Int, code: Str) -> Bool {
   @get("/regroupings/{id}").text_at("blocked_by") == code and is_refused(@approve(id, ""), code)
 }
@@ -207,6 +218,7 @@ pub fn Office.close(self, ends_on: Str) -> Reply {
   @cal.post("{@ship}/periods", json.object().put("ends_on", "{@year}-{ends_on}").finish())
 }
 
+// Each voyage's profit, in order.
 pub fn Office.profits(self) -> Text {
   shown = @get("/voyages")
   List

@@ -17,8 +17,8 @@ import ./model_checks {
 }
 import ./office { Office, SeenCall, open_office }
 import ./random_steps {
-  correct_any_part_at_random, correct_at_random, delay_at_random, enter_at_random, load_at_random,
-  redate_at_random, regroup_at_random, sail_at_random, void_at_random,
+  correct_any_part_at_random, move_departure_at_random, delay_at_random, enter_at_random,
+  load_at_random, correct_dates_at_random, regroup_at_random, sail_at_random, void_at_random,
 }
 import ./sample_ships { ship_with_crowded_calls, ship_with_long_stays }
 
@@ -50,7 +50,7 @@ test "the server agrees with a model that goes day by day" {
       match rng.below(10) {
         0 if end < model.days => close_through(end, office, edit plain, edit closings)
         1..=3 => regroup_at_random(office, edit plain, edit rng)
-        4 => correct_at_random(office, edit plain, edit rng)
+        4 => move_departure_at_random(office, edit plain, edit rng)
         5 => void_at_random(office, edit plain, edit rng)
         else => enter_at_random(office, edit plain, edit rng)
       }
@@ -74,8 +74,8 @@ test "cargoes earn, and stop closings and boundaries, just as the model says" {
         0 if end < model.days => close_through(end, office, edit plain, edit closings)
         1 | 2 => sail_at_random(office, edit plain, edit rng)
         3 | 4 => regroup_at_random(office, edit plain, edit rng)
-        5 => redate_at_random(office, edit plain, edit rng)
-        6 => correct_at_random(office, edit plain, edit rng)
+        5 => correct_dates_at_random(office, edit plain, edit rng)
+        6 => move_departure_at_random(office, edit plain, edit rng)
         7 => void_at_random(office, edit plain, edit rng)
         else => load_at_random(office, edit plain, edit ids, edit rng)
       }

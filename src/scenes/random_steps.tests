@@ -18,7 +18,7 @@ pub fn sail_at_random(office: Office, edit plain: Model, edit rng: random.Rng) {
 }
 
 // Moves a call's arrival and its departure by up to a day each.
-pub fn redate_at_random(office: Office, edit plain: Model, edit rng: random.Rng) {
+pub fn correct_dates_at_random(office: Office, edit plain: Model, edit rng: random.Rng) {
   at = rng.below(plain.stops.size)
   call = plain.stops[at]
   days = [call.arrived, call.departed]
@@ -76,6 +76,7 @@ pub fn delay_at_random(office: Office, edit plain: Model, edit rng: random.Rng) 
 
 // ## Entries
 
+// Records a charge, a daily cost, or a cargo that has its discharge call.
 pub fn enter_at_random(office: Office, edit plain: Model, edit rng: random.Rng) {
   (at, cents) = (rng.below(plain.stops.size - 2), rng.below(100_000) - 20_000)
   match rng.below(5) {
@@ -200,7 +201,7 @@ pub fn regroup_at_random(office: Office, edit plain: Model, edit rng: random.Rng
 }
 
 // Changes a call's departure, which may take it into another period or move a voyage's last day.
-pub fn correct_at_random(office: Office, edit plain: Model, edit rng: random.Rng) {
+pub fn move_departure_at_random(office: Office, edit plain: Model, edit rng: random.Rng) {
   at = rng.below(plain.stops.size - 1)
   arrived = plain.stops[at].arrived
 

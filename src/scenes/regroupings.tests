@@ -89,11 +89,11 @@ test "only a controller decides, once, and the approved review is kept" {
       expect other.post("{office.ship}/regroupings/2/reject", "").status() == 403
     }
 
-    expect office.cal.post("{office.ship}/regroupings/2/reject", "").status() == 204
+    expect office.reject(2).status() == 204
     expect is_refused(office.approve(2, fingerprint), "already_decided")
     expect office.get("/regroupings?status=pending").int_at("items.size") == 1
     expect office.approve(1, fingerprint).status() == 204
-    expect is_refused(office.cal.post("{office.ship}/regroupings/1/reject", ""), "already_decided")
+    expect is_refused(office.reject(1), "already_decided")
 
     _ = office.charge(1, "8")
     expect office.get("/regroupings/1").json_at("review") == shown
@@ -119,7 +119,7 @@ test "an approval is refused if the review has changed since it was read" {
     expect is_refused(office.approve(1, third), "separates_cargo")
 
     // An entry for another voyage isn't in the review.
-    _ = (office.ann.delete("{office.ship}/cargoes/{cargo}"), office.charge(6, "1"))
+    _ = (office.void("/cargoes/{cargo}"), office.charge(6, "1"))
     expect office.approve(1, third).status() == 204
   })
 }

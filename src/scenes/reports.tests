@@ -21,9 +21,7 @@ test "each voyage has its own charges, cargoes and days" {
     expect sum_at(shown, "voyages.1.total") == "3000 - 50 - 2300 = 650"
     expect sum_at(shown, "total") == "17000 - 320 - 5900 = 10780"
 
-    for path in ["charges/1", "cargoes/1", "daily-costs/1"] {
-      _ = office.ann.delete("{office.ship}/{path}")
-    }
+    for path in ["charges/1", "cargoes/1", "daily-costs/1"] { _ = office.void("/{path}") }
 
     expect sum_at(office.get("/voyages"), "voyages.0.total") == "4000 - 70 - 0 = 3930"
   })

@@ -43,8 +43,8 @@ pub fn ship_with_one_voyage() -> Office {
   office
 }
 
+// That ship's stays, and the same once its second call has been delayed by six days.
 pub const planned_stays: Str = "1:01-05..01-07 2:02-10..02-12 3:02-15..02-17"
-
 pub const delayed_stays: Str = "1:01-05..01-07 2:02-16..02-18 3:02-21..02-23"
 
 // Two voyages of two calls in 2026, each with a cargo. Daily costs are 14,000 a day.

@@ -1,4 +1,4 @@
-// The fleet, who may write to a ship's books, and that one ship's don't bear on another's.
+// Adding ships, who may write to their books, and keeping one ship's books apart from another's.
 import server/scenarios { anonymous }
 import ../main { with_server }
 import ./office { Office, add_account, admin, at_call, cargo_body, is_refused }
@@ -54,7 +54,7 @@ fn every_write(fingerprint: Str) -> List<(Text, Text, Text, Text)> {
 test "each write is for one role, and reaches no row through another ship's path" {
   with_server(() => {
     office = busy_ship()
-    _ = (office.split(1, 2), office.join(1, 2), office.ann.post("/ships", `{"name":"Fulmar"}`))
+    _ = (office.split(1, 2), office.join(1, 2), office.add_ship("Fulmar"))
     callers = [("accountant", office.ann), ("controller", office.cal), ("admin", admin())]
     for (role, method, path, body) in every_write(office.fingerprint(1)) {
       expect anonymous().call(method, "{office.ship}{path}", body).status() == 401
@@ -82,8 +82,8 @@ test "one ship's calls, voided calls and periods don't bear on another's" {
   with_server(() => {
     office = ship_with_one_day_calls()
     expect office.close("01-31").status() == 201
-    _ = (office.void("/calls/4"), office.ann.post("/ships", `{"name":"Fulmar"}`))
-    other = Office { ..office, ship: "/ships/2" }
+    _ = office.void("/calls/4")
+    other = office.add_ship("Fulmar")
     for day in ["01-11", "01-21"] { _ = other.call("Vigo", day, day, starts_voyage: true) }
     _ = other.daily_cost("01-01", "01-31", 62)
     expect other.ports() == "Vigo:3 Vigo:4" and other.profits() == "-22.00 -40.00"

@@ -3,9 +3,7 @@ import sql
 import server/db { Schema }
 import ../database
 import ../main { with_upgrade }
-import ./office {
-  Office, add_account, at_call, cargo_body, income_at, needs_regrouping, with_token,
-}
+import ./office { Office, at_call, cargo_body, hire_staff, income_at, needs_regrouping, with_token }
 
 with main
 
@@ -22,8 +20,7 @@ test "the rules can be added to books that already have voided rows" {
       values (1, 2, 'Pilot', 5, 1, 1)
     """
   with_upgrade(first_release, rows, () => {
-    (ann, cal) = (add_account("ann", "accountant"), add_account("cal", "controller"))
-    office = Office { ann, cal, ship: "/ships/1" }
+    office = hire_staff()
     expect office.call("Hull", "01-05", "01-05").status() == 201
     expect office.void("/calls/3").status() == 204
     expect needs_regrouping(office.call("Oslo", "01-09", "01-09", starts_voyage: true))
@@ -43,8 +40,7 @@ test "the former stays that an old release kept no longer refuse anything" {
       (1, 1, '2027-01-05', '2027-01-08'), (1, 2, '2027-01-20', '2027-01-22')
     """
   with_upgrade(second_release, rows, () => {
-    (ann, cal) = (add_account("ann", "accountant"), add_account("cal", "controller"))
-    office = Office { ann, cal, ship: "/ships/1" }
+    office = hire_staff()
     expect office.correct(2, "01-05", "01-10").status() == 204
     expect office.call("Oslo", "01-21", "01-23", starts_voyage: true).status() == 201
   })
@@ -62,10 +58,10 @@ test "after an upgrade a ship gets back the voyage that it last had, even if it 
       values (2, 4, '2027-01-05', '2027-01-05')
     """
   with_upgrade(database.Migrations.steps[..27], rows, () => {
-    (ann, cal) = (add_account("ann", "accountant"), add_account("cal", "controller"))
-    expect ann.delete("/ships/1/calls/2").status() == 204
+    office = hire_staff()
+    expect office.void("/calls/2").status() == 204
     for (ship, voyage) in [("/ships/1", 2), ("/ships/2", 4)] {
-      expect Office { ann, cal, ship }.call("Oslo", "01-01", "01-01").int_at("voyage_id") == voyage
+      expect Office { ..office, ship }.call("Oslo", "01-01", "01-01").int_at("voyage_id") == voyage
     }
   })
 }
@@ -80,8 +76,7 @@ test "a regrouping that was pending before an upgrade can still be approved" {
       values (1, 'split', 1, 2, 1, 'Two charters', 1), (1, 'join', 1, 2, null, 'One charter', 1)
     """
   with_upgrade(database.Migrations.steps[..27], rows, () => {
-    (ann, cal) = (add_account("ann", "accountant"), add_account("cal", "controller"))
-    office = Office { ann, cal, ship: "/ships/1" }
+    office = hire_staff()
     for (id, ports) in [(1, "Vigo:1 Hull:2"), (2, "Vigo:1 Hull:1")] {
       expect office.approve(id, office.fingerprint(id)).status() == 204 and office.ports() == ports
     }
@@ -113,8 +108,7 @@ test "a cargo from before an upgrade earns on discharge, until it's corrected" {
       values (1, 1, '2026-01-31', 1, 0)
     """
   with_upgrade(database.Migrations.steps[..41], rows, () => {
-    (ann, cal) = (add_account("ann", "accountant"), add_account("cal", "controller"))
-    office = Office { ann, cal, ship: "/ships/1", year: 2026 }
+    office = hire_staff(2026)
     expect office.get("/cargoes").text_at("items.0.earning") == "on_discharge"
     stored = office.get("/voyages")
     expect stored.int_at("voyages.0.closed_periods.size") == 0
