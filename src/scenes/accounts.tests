@@ -1,10 +1,10 @@
 // Accounts and their tokens.
 import json
 import random
-import server/scenarios { Reply, TestClient, anonymous, start }
+import server/scenarios { TestClient, anonymous, start }
 import ../access { Role }
 import ../main { with_server }
-import ./office { add_account, admin, is_refused, with_token }
+import ./office { add_account, admin, is_refused, listed_ids, with_token }
 
 with main
 
@@ -58,12 +58,6 @@ test "only an admin lists the accounts, and the list has nothing of their tokens
   })
 }
 
-data SeenAccount is json.Json { id: Int }
-
-fn account_ids(page: Reply) -> List<Int> {
-  json.decode<List<SeenAccount>>(page.json_at("items")).map(account => account.id)
-}
-
 test "accounts are listed by id, 100 to a page" {
   with_server(() => {
     _ = add_account("Zoe", "accountant")
@@ -75,8 +69,8 @@ test "accounts are listed by id, 100 to a page" {
     _ = admin().post("/accounts/2/token", "")
     first = admin().get("/accounts")
     second = admin().get("/accounts?after={first.text_at("next")}")
-    expect account_ids(first) == List.filled_by(100, at => at + 1)
-    expect account_ids(second) == List.filled_by(50, at => at + 101)
+    expect listed_ids(first) == List.filled_by(100, at => at + 1)
+    expect listed_ids(second) == List.filled_by(50, at => at + 101)
     expect not second.contains(`"next":"`)
   })
 }
@@ -117,7 +111,7 @@ test "whatever was done with a leaked admin token, README.md's steps lock its ho
     loop {
       page = owner.get(path)
       expect page.status() == 200
-      for id in account_ids(page).filter(id => id != 1) {
+      for id in listed_ids(page).filter(id => id != 1) {
         expect owner.post("/accounts/{id}/token", "").status() == 201
       }
 

@@ -110,6 +110,21 @@ test "a correct_call is only approved with the review of the books as they are" 
   })
 }
 
+test "a correct_call names both dates, and its approval overwrites a later arrival but not a port" {
+  with_server(() => {
+    office = ship_with_one_day_calls()
+    _ = office.propose_dates(2, "01-11", "01-13")
+    fingerprint = office.fingerprint(1)
+    expect office.correct(2, arrived: "01-09", port: "Vigo").status() == 204
+    expect office.approve(1, fingerprint).status() == 204
+    expect office.stays() == "1:01-01..01-01 2:01-11..01-13 3:01-21..01-21 4:01-31..01-31"
+    expect office.ports() == "01:1 Vigo:1 21:2 31:2" and office.daily_costs() == [1300, 1800]
+
+    change = `{"type":"correct_call","call_id":2,"departed_on":"2026-01-14"}`
+    expect office.post("/regroupings", "\{\"change\":{change},\"reason\":\"Late\"}").status() == 400
+  })
+}
+
 test "a correct_call is blocked once it no longer fits, or its call is between other voyages" {
   with_server(() => {
     office = ship_with_one_day_calls()

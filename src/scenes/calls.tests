@@ -1,7 +1,9 @@
 // What an accountant does to the calls alone: recording, correcting and voiding them.
 import tasks
 import ../main { with_server }
-import ./office { Office, add_account, is_refused, needs_regrouping, open_office, sum_at }
+import ./office {
+  Office, add_account, is_refused, listed_ids, needs_regrouping, open_office, sum_at,
+}
 import ./sample_ships {
   busy_ship, ship_with_crowded_calls, ship_with_long_stays, ship_with_one_day_calls,
   ship_with_one_voyage,
@@ -50,6 +52,17 @@ test "a ship isn't in two ports at once" {
 
     expect office.call("Vigo", "01-15", "01-14").status() == 400
     expect office.ann.get("/ships/2/calls").status() == 404
+  })
+}
+
+test "calls are paged by their days, and those on one day in the order that they were recorded" {
+  with_server(() => {
+    office = open_office(2026)
+    for day in ["01-10", "01-05", "01-10", "01-10", "01-01"] { _ = office.call("Vigo", day, day) }
+    first = office.get("/calls?limit=3")
+    last = office.get("/calls?limit=3&after={first.text_at("next")}")
+    expect listed_ids(first) == [5, 2, 1] and listed_ids(last) == [3, 4]
+    expect not last.contains(`"next":"`)
   })
 }
 
@@ -119,6 +132,19 @@ test "a split gets past a voided call, which then no longer stops a voyage from 
     office.pass(office.split(2, 3))
     expect office.call("09", "02-09", "02-09", starts_voyage: true).status() == 201
     expect office.ports() == "01:1 11:1 21:2 05:3 09:4"
+  })
+}
+
+test "a join gets past a voided call too, and a moved boundary doesn't" {
+  with_server(() => {
+    office = ship_with_one_day_calls()
+    _ = office.void("/calls/4")
+    office.pass(office.move(1, 2, 1))
+    expect needs_regrouping(office.call("25", "01-25", "01-25", starts_voyage: true))
+
+    office.pass(office.join(1, 2))
+    expect office.call("25", "01-25", "01-25", starts_voyage: true).status() == 201
+    expect office.daily_costs() == [2100, 1000]
   })
 }
 

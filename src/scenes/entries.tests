@@ -1,4 +1,5 @@
 // What charges, daily costs and cargoes have in common.
+import json
 import ../main { with_server }
 import ./office { Office, is_refused, open_office }
 import ./sample_ships { busy_ship }
@@ -37,6 +38,16 @@ test "an entry has to fit the ship's calls, and be in whole cents" {
     expect is_refused(other.daily_cost("01-01", "01-02", 5), "no_calls")
     expect other.ann.delete("/ships/2/charges/1").status() == 404
     expect other.get("/charges").int_at("items.size") == 0
+  })
+}
+
+test "a description has up to 1,000 characters" {
+  with_server(() => {
+    office = busy_ship()
+    for (size, status) in [(1000, 201), (1001, 400)] {
+      body = json.object().put("call_id", 1).put("description", "é".repeat(size)).put("amount", 1)
+      expect office.post("/charges", body.finish()).status() == status
+    }
   })
 }
 

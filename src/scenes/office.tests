@@ -226,6 +226,14 @@ pub fn Office.profits(self) -> Text {
     .join(" ")
 }
 
+// Each voyage's daily costs, in order.
+pub fn Office.daily_costs(self) -> List<Money> {
+  shown = @get("/voyages")
+  List.filled_by(shown.int_at("voyages.size"), at => {
+    json.decode<Figures>(shown.json_at("voyages.{at}.total")).daily_costs
+  })
+}
+
 // The income of a ship's first voyage, as January's adjustment and in the open period.
 pub fn Office.income_since_january(self) -> (Money, Money) {
   shown = @get("/voyages")
@@ -241,7 +249,15 @@ pub fn is_refused(reply: Reply, code: Str) -> Bool {
   reply.status() == 409 and reply.text_at("code") == code
 }
 
+pub fn is_refused_with(reply: Reply, code: Str, words: Str) -> Bool {
+  is_refused(reply, code) and reply.text_at("error") == words
+}
+
 pub fn needs_regrouping(reply: Reply) -> Bool { is_refused(reply, "needs_regrouping") }
+
+pub fn listed_ids(page: Reply) -> List<Int> {
+  List.filled_by(page.int_at("items.size"), at => page.int_at("items.{at}.id"))
+}
 
 // The figures at a path, as "income - port charges - daily costs = profit".
 pub fn sum_at(reply: Reply, path: Str) -> Text {

@@ -1,8 +1,8 @@
 // Splits, joins and moved boundaries, from the proposal to the decision.
 import tasks
 import ../main { with_server }
-import ./office { Office, admin, is_refused, sum_at }
-import ./sample_ships { busy_ship }
+import ./office { Office, admin, is_refused, listed_ids, sum_at }
+import ./sample_ships { busy_ship, ship_with_one_day_calls }
 
 with main
 
@@ -98,6 +98,24 @@ test "only a controller decides, once, and the approved review is kept" {
     _ = office.charge(1, "8")
     expect office.get("/regroupings/1").json_at("review") == shown
     expect office.get("/regroupings/1").int_at("regrouping.decided_by") == 3
+  })
+}
+
+test "regroupings are listed by their status, and a rejected one has no review" {
+  with_server(() => {
+    office = ship_with_one_day_calls()
+    _ = (office.split(1, 1), office.split(2, 3), office.join(1, 2))
+    expect office.reject(1).status() == 204
+    expect office.approve(2, office.fingerprint(2)).status() == 204
+    for (status, id) in [("rejected", 1), ("approved", 2), ("pending", 3)] {
+      expect listed_ids(office.get("/regroupings?status={status}")) == [id]
+    }
+
+    expect office.get("/regroupings?status=open").status() == 400
+    rejected = office.get("/regroupings/1")
+    expect rejected.text_at("regrouping.status") == "rejected"
+    expect not rejected.contains(`"review"`) and not rejected.contains(`"blocked_by"`)
+    expect office.daily_costs() == [1100, 1000, 1000]
   })
 }
 

@@ -34,6 +34,21 @@ test "a ship with no calls has no voyages" {
   })
 }
 
+test "a voyage whose only call is on the day that the one before it ends has no days" {
+  with_server(() => {
+    office = open_office(2026)
+    _ = office.call("Santos", "01-09", "01-11")
+    for day in ["01-11", "01-21"] { _ = office.call("Vigo", day, day, starts_voyage: true) }
+    _ = (office.daily_cost("01-01", "01-31", 3100), office.charge(2, "40"))
+
+    shown = office.get("/voyages")
+    expect shown.json_at("voyages.1.outline")
+      == `{"call_ids":[2],"first_day":"2026-01-12","last_day":"2026-01-11"}`
+    expect sum_at(shown, "voyages.1.total") == "0 - 40 - 0 = -40"
+    expect office.daily_costs() == [1100, 0, 2000]
+  })
+}
+
 // ## Closed periods
 
 test "only a controller closes a period, in order, and once it's over" {
@@ -73,6 +88,23 @@ test "a late entry leaves a report alone, and the next report has it as an adjus
     _ = office.close("02-28")
     expect office.get("/periods/3").int_at("adjustments.size") == 0
     expect office.get("/periods/1").body == january.body
+  })
+}
+
+test "a ship with no calls has an empty report, which the next one adjusts" {
+  with_server(() => {
+    office = open_office(2026)
+    expect office.close("01-15").status() == 201
+    first = office.get("/periods/1")
+    for list in ["voyages", "adjustments"] { expect first.json_at(list) == "[]" }
+    for sum in ["total", "adjustments_total"] { expect sum_at(first, sum) == "0 - 0 - 0 = 0" }
+
+    _ = (office.call("Vigo", "01-01", "01-01"), office.daily_cost("01-01", "01-31", 3100))
+    expect office.close("01-31").status() == 201
+    second = office.get("/periods/2")
+    expect sum_at(second, "total") == "0 - 0 - 1600 = -1600"
+    expect second.int_at("adjustments.size") == 1 and second.int_at("adjustments.0.period") == 1
+    expect sum_at(second, "adjustments.0.figures") == "0 - 0 - 1500 = -1500"
   })
 }
 

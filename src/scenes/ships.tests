@@ -1,4 +1,5 @@
 // Adding ships, who may write to their books, and keeping one ship's books apart from another's.
+import json
 import server/scenarios { anonymous }
 import ../main { with_server }
 import ./office { Office, add_account, admin, at_call, cargo_body, is_refused }
@@ -14,6 +15,21 @@ test "only an accountant adds a ship, and its name is its own" {
     expect ann.post("/ships", body).status() == 201
     expect is_refused(ann.post("/ships", body), "name_taken")
     expect cal.get("/ships").json_at("items") == `[{"id":1,"name":"Petrel"}]`
+  })
+}
+
+test "a ship's name is compared exactly, has up to 100 characters, and isn't blank" {
+  with_server(() => {
+    ann = add_account("ann", "accountant")
+    for (name, status) in [
+      ("Petrel", 201),
+      ("petrel", 201),
+      ("é".repeat(100), 201),
+      ("é".repeat(101), 400),
+      ("  ", 400),
+    ] {
+      expect ann.post("/ships", json.object().put("name", name).finish()).status() == status
+    }
   })
 }
 
