@@ -2,9 +2,10 @@
 // from one grouping to the next: a ledger is always worked out from the entries.
 import time { DayNumber }
 import ./daily { Accrual }
-import ./itinerary { Cargo, Change, Itinerary, Refusal }
+import ./itinerary { Cargo, Change, Itinerary }
 import ./ledger { Account, Kind, Ledger }
 import ./money { Money }
+import ./refusals { Refusal }
 
 // `call` is a position in the itinerary.
 pub data Charge { call: Size, amount: Money }

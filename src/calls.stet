@@ -11,6 +11,7 @@ import ./access { Accountant, LockedShip }
 import ./api { Day, Name, Paging, Quota }
 import ./itinerary
 import ./records
+import ./refusals { Refusal, needs_regrouping }
 
 pub fn add_routes(edit router: http.Router<Text>) {
   router.change("POST /ships/:ship_id/calls", add_call)
@@ -122,7 +123,7 @@ fn correct_call(accountant: Accountant, edit tx: Tx, ship_id: Int, id: Int, new:
     fail error.bad_request("The call would depart before it arrives.")
   }
 
-  if not route.can_redate(at, arrived, departed) { fail out_of_place() }
+  if not route.can_redate(at, arrived, departed) { fail Refusal.calls_overlap.conflict() }
 
   if route.is_at_boundary(at) and departed != route.calls[at].departed {
     fail needs_regrouping("That would change the voyage's last day. Propose a correct_call.")
@@ -148,12 +149,10 @@ fn void_call(accountant: Accountant, edit tx: Tx, ship_id: Int, id: Int) {
   now = records.load_snapshot(edit tx, locked.ship)
   route = now.route
   at = error.found(route.position_of(id))
-  if now.is_in_use(at) {
-    fail error.conflict("Void the entries that depend on this call first.", code: "call_in_use")
-  }
+  if now.is_in_use(at) { fail Refusal.call_in_use.conflict() }
 
   if route.is_alone_in_voyage(at) and route.calls.size > 1 {
-    fail needs_regrouping("That's the voyage's only call. Propose a join first.")
+    fail needs_regrouping(Refusal.only_call.words)
   }
 
   if route.is_at_boundary(at) {
@@ -229,7 +228,7 @@ fn delay_calls(
 
   _ = route.delayed(at, delay.days) catch refusal {
     fail match refusal {
-      :calls_overlap => out_of_place()
+      :calls_overlap => Refusal.calls_overlap.conflict()
       :moves_boundary => needs_regrouping(
         "That would change a voyage's last day. Delay the latest voyage, and propose a correct_call."
       )
@@ -248,12 +247,4 @@ fn save_delay(edit tx: Tx, locked: LockedShip, ids: [Int], days: DelayDays) {
     set arrived_on = arrived_on + {days}::int, departed_on = departed_on + {days}::int
     where id = any({ids})
     """)
-}
-
-fn out_of_place() -> error.Error {
-  error.conflict("A call has to stay between the calls before and after it.", code: "calls_overlap")
-}
-
-fn needs_regrouping(why: Literal) -> error.Error {
-  error.conflict("{why}", code: "needs_regrouping")
 }

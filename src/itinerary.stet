@@ -4,6 +4,7 @@ import sql { Row }
 import time { DayNumber }
 import ./daily { Accrual }
 import ./money { Amount }
+import ./refusals { Refusal }
 
 part itinerary/recording, itinerary/delaying, itinerary/earning, itinerary/regrouping
 

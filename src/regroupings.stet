@@ -11,7 +11,7 @@ import server/verbs { Verbs }
 import ./access { Accountant, Controller, LockedShip, Ship }
 import ./api { Added, Day, Paging, Remark }
 import ./books { Snapshot }
-import ./itinerary { Change, Itinerary, Refusal }
+import ./itinerary { Change, Itinerary }
 import ./records
 import ./review { Review }
 
@@ -64,31 +64,12 @@ fn Regrouping.change(self) -> Change {
   }
 }
 
-table explain(refusal: Refusal, kind: itinerary.Kind) -> Literal {
-  :unknown_voyage       | _                      => "The ship has no such voyage now."
-  :voyage_exists        | _                      => "That split has already been made."
-  :not_consecutive      | _                      => "The next voyage has to come straight after the first."
-  :call_outside_voyages | _                      => "That call isn't in a voyage that's being changed."
-  :empty_voyage         | :void_call(_)          => "That's the voyage's only call. Propose a join first."
-  :empty_voyage         | _                      => "That would leave the next voyage with no calls."
-  :same_boundary        | :correct_call(_, _, _) => "The call already departs on that day."
-  :same_boundary        | _                      => "The voyage already ends with that call."
-  :separates_cargo      | _                      => "That would separate a cargo's loading from its discharge."
-  :not_at_boundary      | _                      => "That call isn't at the boundary between the two voyages."
-  :calls_overlap        | _                      => "A call has to stay between the calls before and after it."
-  :call_in_use          | _                      => "Void the entries that depend on this call first."
-}
-
-fn refuse(refusal: Refusal, kind: itinerary.Kind) -> error.Error {
-  error.conflict("{explain(refusal, kind)}", code: "{refusal}")
-}
-
 fn regroup_or_refuse(before: Snapshot, change: Change) -> Snapshot {
-  before.regrouped(change) catch refusal { fail refuse(refusal, change.kind) }
+  before.regrouped(change) catch refusal { fail refusal.conflict() }
 }
 
 fn change_at_or_refuse(route: Itinerary, call_id: Int, kind: itinerary.Kind) -> Change {
-  route.change_at(call_id, kind) catch refusal { fail refuse(refusal, kind) }
+  route.change_at(call_id, kind) catch refusal { fail refusal.conflict() }
 }
 
 // ## Proposing
@@ -175,7 +156,7 @@ fn propose(
     books = records.load_books(edit tx, locked.ship, route)
     _ = regroup_or_refuse(Snapshot { route, books }, change)
   } else {
-    _ = route.regrouped(change) catch refusal { fail refuse(refusal, change.kind) }
+    _ = route.regrouped(change) catch refusal { fail refusal.conflict() }
   }
 
   stored = proposal.change.columns()
@@ -206,8 +187,8 @@ fn list_regroupings(
 }
 
 // A pending regrouping is reviewed against the books as they are now. If they no longer allow it,
-// `blocked_by` says why. An approved one has the review that its controller approved.
-data Detail is Json { regrouping: Regrouping, review: Review? = none, blocked_by: Refusal? = none }
+// `blocked_by` has the refusal's code. An approved one has the review that its controller approved.
+data Detail is Json { regrouping: Regrouping, review: Review? = none, blocked_by: Literal? = none }
 
 fn show_regrouping(reader: SignedIn<Text>, edit tx: Tx, ship_id: Int, id: Int) -> Detail {
   // A pending regrouping is shown with the very review that an approval would now ask for.
@@ -237,7 +218,7 @@ fn show_regrouping(reader: SignedIn<Text>, edit tx: Tx, ship_id: Int, id: Int) -
   before = records.load_snapshot(edit tx, ship)
   change = regrouping.change()
   after = before.regrouped(change) catch refusal {
-    return Detail { regrouping, blocked_by: refusal }
+    return Detail { regrouping, blocked_by: refusal.code }
   }
 
   Detail { regrouping, review: Review.of(change, before, after) }

@@ -13,18 +13,6 @@ pub type Kind =
   | correct_call(call: Int, arrived: DayNumber, departed: DayNumber)
   | void_call(call: Int)
 
-pub type Refusal =
-  | unknown_voyage
-  | voyage_exists
-  | not_consecutive
-  | call_outside_voyages
-  | empty_voyage
-  | same_boundary
-  | separates_cargo
-  | not_at_boundary
-  | calls_overlap
-  | call_in_use
-
 // Returns the change of this kind to the two voyages that a boundary call lies between.
 pub fn Itinerary.change_at(self, call_id: Int, kind: Kind) -> Change fails Refusal {
   at = @boundary_call(call_id)
@@ -149,7 +137,7 @@ pub fn Itinerary.regrouped(self, change: Change) -> Itinerary fails Refusal {
 fn Itinerary.redated(self, at: Int, arrived: DayNumber, departed: DayNumber) -> Itinerary
     fails Refusal {
   if not @can_redate(at, arrived, departed) { fail Refusal.calls_overlap }
-  if departed == @calls[at].departed { fail Refusal.same_boundary }
+  if departed == @calls[at].departed { fail Refusal.same_departure }
 
   var calls = copy @calls
   calls[at] = Call { ..calls[at], arrived, departed }
@@ -158,7 +146,7 @@ fn Itinerary.redated(self, at: Int, arrived: DayNumber, departed: DayNumber) -> 
 
 fn Itinerary.without(self, at: Int) -> Itinerary fails Refusal {
   if @has_cargo_at(at) { fail Refusal.call_in_use }
-  if @is_alone_in_voyage(at) { fail Refusal.empty_voyage }
+  if @is_alone_in_voyage(at) { fail Refusal.only_call }
 
   var calls = copy @calls
   _ = calls.remove(at)
