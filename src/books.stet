@@ -2,10 +2,9 @@
 // from one grouping to the next: a ledger is always worked out from the entries.
 import time { DayNumber }
 import ./daily { Accrual }
-import ./itinerary { Cargo, Change, Itinerary }
+import ./itinerary { Cargo, Itinerary }
 import ./ledger { Account, Kind, Ledger }
 import ./money { Money }
-import ./refusals { Refusal }
 
 // `call` is a position in the itinerary.
 pub data Charge { call: Size, amount: Money }
@@ -15,6 +14,8 @@ pub data Books { charges: List<Charge>, daily_costs: List<Accrual>, period_ends:
 
 const start_of_time: DayNumber = -719_528  // 0000-01-01
 const end_of_time: DayNumber = 2_932_896   // 9999-12-31, the last day that there is
+
+pub fn Books.empty() -> Books { Books { charges: [], daily_costs: [], period_ends: [] } }
 
 pub fn Books.open_period(self) -> Int { @period_ends.size + 1 }
 
@@ -164,7 +165,7 @@ fn Books.file_daily_costs(self, route: Itinerary, edit filed: Ledger) {
   }
 }
 
-// ## Regrouping
+// ## The calls and the books together
 
 // A ship's calls, with the books whose charges have their positions among those calls.
 pub data Snapshot { route: Itinerary, books: Books }
@@ -176,44 +177,6 @@ pub fn Snapshot.is_in_use(self, at: Int) -> Bool {
   @books.charges.any(charge => charge.call == at)
     or @route.has_cargo_at(at)
     or (@route.calls.size == 1 and not @books.daily_costs.is_empty())
-}
-
-// Returns the calls and the books with the change made.
-pub fn Snapshot.regrouped(self, change: Change) -> Snapshot fails Refusal {
-  claim if succeeds {
-    @route.regrouped(change) returns made and result.route == made
-  }
-
-  // The books only stand in the way of voiding a call that has a charge.
-  claim if @route.regrouped(change) returns _ {
-    succeeds
-      or (change.kind is :void_call(id)
-        and any charge in @books.charges { @route.calls.get(charge.call)?.id == id })
-  }
-
-  // Every charge stays on its call, and nothing else in the books changes.
-  claim if succeeds {
-    result.books == Books { ..@books, charges: result.books.charges }
-      and result.books.charges.size == @books.charges.size
-      and every i, charge in @books.charges {
-        result.books.charges[i].amount == charge.amount
-          and result.route.calls.get(result.books.charges[i].call)?.id
-            == @route.calls.get(charge.call)?.id
-      }
-  }
-
-  if change.kind is not :void_call(_) {
-    return Snapshot { route: @route.regrouped(change), books: @books }
-  }
-
-  at = @route.boundary_for(change) - 1
-  if @is_in_use(at) { fail Refusal.call_in_use }
-  charges = @books.charges.map(charge => Charge {
-    ..charge,
-    call: itinerary.position_without(charge.call, at),
-  })
-
-  Snapshot { route: @route.regrouped(change), books: Books { ..@books, charges } }
 }
 
 // ## Terms and lemmas for the claims
@@ -318,18 +281,7 @@ proof fn uncut_days_go_together(
   }
 }
 
-// A ledger after a regrouping has the totals of the one before it.
-pub proof fn regrouping_keeps_the_totals(before: Snapshot, change: Change, kind: Kind) {
-  require before.books.charges.all(charge => charge.call < before.route.calls.size)
-  require before.books.daily_costs.is_empty() or not before.route.calls.is_empty()
-  require before.books.period_ends.is_sorted()
-
-  claim if before.regrouped(change) returns after {
-    after.books.ledger(after.route).total(kind) == before.books.ledger(before.route).total(kind)
-  }
-}
-
-// So has one after a delay.
+// A ledger after a delay has the totals of the one before it.
 pub proof fn delay_keeps_the_totals(before: Snapshot, at: Size, days: Int, kind: Kind) {
   require before.books.charges.all(charge => charge.call < before.route.calls.size)
   require before.books.period_ends.is_sorted()

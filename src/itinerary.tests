@@ -16,6 +16,10 @@ fn try_itinerary(voyages: [Int], cargoes: [(Size, Size?)] = []) -> Itinerary? {
   }))
 }
 
+fn itinerary_of(voyages: [Int], cargoes: [(Size, Size?)] = []) -> Itinerary {
+  try_itinerary(voyages, cargoes) else panic("the test's itinerary is valid")
+}
+
 test "an itinerary has unbroken voyages, with each cargo inside one" {
   expect try_itinerary([]) is not none and try_itinerary([2, 2, 1], [(0, 1)]) is not none
   expect try_itinerary([1, 2, 1]) is none

@@ -10,8 +10,9 @@ import server/row
 import server/verbs { Verbs }
 import ./access { Accountant, Controller, LockedShip, Ship }
 import ./api { Added, Day, Paging, Remark }
-import ./books { Snapshot }
-import ./itinerary { Change, Itinerary }
+import ./books { Books, Snapshot }
+import ./changes { Change }
+import ./itinerary { Itinerary }
 import ./records
 import ./review { Review }
 
@@ -65,11 +66,12 @@ fn Regrouping.change(self) -> Change {
 }
 
 fn regroup_or_refuse(before: Snapshot, change: Change) -> Snapshot {
-  before.regrouped(change) catch refusal { fail refusal.conflict() }
+  change.applied_to(before) catch refusal { fail refusal.conflict() }
 }
 
-fn change_at_or_refuse(route: Itinerary, call_id: Int, kind: itinerary.Kind) -> Change {
-  route.change_at(call_id, kind) catch refusal { fail refusal.conflict() }
+fn change_at_or_refuse(route: Itinerary, call_id: Int, kind: changes.Kind) -> Change {
+  voyages = route.voyages_around(call_id) catch refusal { fail refusal.conflict() }
+  Change { voyage: voyages.first, next: voyages.next, kind }
 }
 
 // ## Proposing
@@ -151,13 +153,14 @@ fn propose(
     :void_call(wanted) => change_at_or_refuse(route, wanted.call_id, :void_call(wanted.call_id))
   }
 
-  // Only a void depends on the books, which take far longer to load than the calls.
-  if change.kind is :void_call(_) {
-    books = records.load_books(edit tx, locked.ship, route)
-    _ = regroup_or_refuse(Snapshot { route, books }, change)
+  // The books take far longer to load than the calls, so they're left out where they have no say.
+  books = if change.depends_on_books() {
+    records.load_books(edit tx, locked.ship, route)
   } else {
-    _ = route.regrouped(change) catch refusal { fail refusal.conflict() }
+    Books.empty()
   }
+
+  _ = regroup_or_refuse(Snapshot { route, books }, change)
 
   stored = proposal.change.columns()
   Created(row.required(tx.execute_one<Added>("""
@@ -201,7 +204,7 @@ fn show_regrouping(reader: SignedIn<Text>, edit tx: Tx, ship_id: Int, id: Int) -
   }
 
   claim if succeeds and result.regrouping.status == :pending and result.review is some(shown) {
-    last Snapshot.regrouped(from, change) returned to
+    last Change.applied_to(change, from) returned to
       and change == result.regrouping.change()
       and is_current_review(shown, change, from, to)
   }
@@ -217,7 +220,7 @@ fn show_regrouping(reader: SignedIn<Text>, edit tx: Tx, ship_id: Int, id: Int) -
 
   before = records.load_snapshot(edit tx, ship)
   change = regrouping.change()
-  after = before.regrouped(change) catch refusal {
+  after = change.applied_to(before) catch refusal {
     return Detail { regrouping, blocked_by: refusal.code }
   }
 
@@ -314,7 +317,7 @@ spec fn is_current_review(shown: Review, change: Change, from: Snapshot, to: Sna
     and last records.load_books(_, _, loaded_for) returned books
     and loaded_for == from.route
     and books == from.books
-    and from.regrouped(change) returns made
+    and change.applied_to(from) returns made
     and made == to
     and shown == Review.of(change, from, to)
 }

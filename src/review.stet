@@ -3,8 +3,9 @@ import codec
 import json { Json }
 import sha256
 import ./books { Snapshot }
+import ./changes { Change }
 import ./figures { Figures, Line, Outline }
-import ./itinerary { Change, Itinerary }
+import ./itinerary { Itinerary }
 import ./ledger { Account, Ledger }
 
 // The fingerprint changes if anything else in the review does.

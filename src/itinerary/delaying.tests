@@ -1,7 +1,6 @@
 // Returns the day of each call after a delay.
 fn delay(voyages: [Int], at: Size, days: Int) -> List<Int> {
-  before = try_itinerary(voyages) else panic("the test's itinerary is valid")
-  before.delayed(at, days).calls.map(call => Int(call.departed))
+  itinerary_of(voyages).delayed(at, days).calls.map(call => Int(call.departed))
 }
 
 test "a delay moves a call and the later ones, as far back as the call before them" {

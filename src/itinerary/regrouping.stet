@@ -1,22 +1,115 @@
-// The changes to the calls that take a controller's approval.
+// The changes to the calls that take a controller's approval. changes.stet picks the function for a
+// proposal, and has the rules of a void, since those depend on the books too.
 part of itinerary
 
-// Every change is to `voyage` and the one after it. A split makes `next`, and a join ends it.
-pub data Change { voyage: Int, next: Int, kind: Kind }
+// Every change is to a voyage and the one after it. A split makes `next`, and a join ends it.
+pub data VoyagePair { first: Int, next: Int }
 
-// `last_call` is the id of the call with which `voyage` will end, and `call` of the one with which
-// it ends now.
-pub type Kind =
-  | split(last_call: Int)
-  | join
-  | move_boundary(last_call: Int)
-  | correct_call(call: Int, arrived: DayNumber, departed: DayNumber)
-  | void_call(call: Int)
+fn VoyagePair.has(self, voyage: Int) -> Bool { voyage == @first or voyage == @next }
 
-// Returns the change of this kind to the two voyages that a boundary call lies between.
-pub fn Itinerary.change_at(self, call_id: Int, kind: Kind) -> Change fails Refusal {
+// ## Redrawing a boundary
+// `last_call` is the id of the call with which the first voyage is to end. Each of these three
+// claims that it only gives calls their new voyages, that a cargo only stands in its way if it
+// would really be separated, and that a change which makes sense is refused for no other reason.
+
+pub fn Itinerary.split(self, voyages: VoyagePair, last_call: Int) -> Itinerary fails Refusal {
+  claim if succeeds {
+    is_redrawn(self, result, voyages, last_call) and is_new(@calls, voyages.next)
+  }
+
+  claim if fails :separates_cargo { separates_a_cargo(self, voyages, last_call) }
+  claim if is_inside(@calls, last_call, voyages.first) and is_new(@calls, voyages.next) {
+    succeeds or fails :separates_cargo
+  }
+
+  end = @end_of(voyages.first)
+  if @calls.any(call => call.voyage == voyages.next) { fail Refusal.voyage_exists }
+  @redrawn(voyages, @boundary_after(last_call, voyages, end))
+}
+
+pub fn Itinerary.joined(self, voyages: VoyagePair) -> Itinerary fails Refusal {
+  claim if succeeds { is_redrawn(self, result, voyages, none) }
+  claim if fails :separates_cargo { separates_a_cargo(self, voyages, none) }
+  claim if are_neighbours(@calls, voyages) { succeeds or fails :separates_cargo }
+
+  (_, end) = @ends_of(voyages)
+  @redrawn(voyages, end)
+}
+
+pub fn Itinerary.with_boundary_moved(self, voyages: VoyagePair, last_call: Int) -> Itinerary
+    fails Refusal {
+  claim if succeeds { is_redrawn(self, result, voyages, last_call) }
+  claim if fails :separates_cargo { separates_a_cargo(self, voyages, last_call) }
+  claim if are_neighbours(@calls, voyages)
+      and (is_inside(@calls, last_call, voyages.first)
+        or is_inside(@calls, last_call, voyages.next)) {
+    succeeds or fails :separates_cargo
+  }
+
+  (old_boundary, end) = @ends_of(voyages)
+  boundary = @boundary_after(last_call, voyages, end)
+  if boundary == old_boundary { fail Refusal.same_boundary }
+  @redrawn(voyages, boundary)
+}
+
+// Returns the position after a voyage's last call.
+fn Itinerary.end_of(self, voyage: Int) -> Int fails Refusal {
+  last = @calls.find_last_where(call => call.voyage == voyage) else fail Refusal.unknown_voyage
+  last + 1
+}
+
+// The same for both voyages, which have to be neighbours.
+fn Itinerary.ends_of(self, voyages: VoyagePair) -> (Int, Int) fails Refusal {
+  (boundary, end) = (@end_of(voyages.first), @end_of(voyages.next))
+  if @calls.get(boundary)?.voyage != voyages.next { fail Refusal.not_consecutive }
+  (boundary, end)
+}
+
+// Returns the position at which the next voyage would begin. `end` is the one after both voyages.
+fn Itinerary.boundary_after(self, last_call: Int, voyages: VoyagePair, end: Int) -> Int
+    fails Refusal {
+  at = @position_of(last_call) else fail Refusal.call_outside_voyages
+  if not voyages.has(@calls[at].voyage) { fail Refusal.call_outside_voyages }
+  if at + 1 == end { fail Refusal.empty_voyage }
+  at + 1
+}
+
+// Gives the first voyage those of the pair's calls that are before a position, and the next the
+// rest.
+fn Itinerary.redrawn(self, voyages: VoyagePair, boundary: Int) -> Itinerary fails Refusal {
+  if @cargoes.any(cargo => cargo.loaded < boundary <= cargo.carried_to(@calls)) {
+    fail Refusal.separates_cargo
+  }
+
+  var calls = copy @calls
+  for at in 0..calls.size {
+    invariant every i, call in @calls {
+      calls[i] == if i < at { call.refiled(voyages, i < boundary) } else { call }
+    }
+
+    calls[at] = calls[at].refiled(voyages, at < boundary)
+  }
+
+  Itinerary { calls, cargoes: @cargoes }
+}
+
+fn Call.refiled(self, voyages: VoyagePair, is_before_boundary: Bool) -> Call {
+  if not voyages.has(@voyage) { return self }
+  Call { ..self, voyage: if is_before_boundary { voyages.first } else { voyages.next } }
+}
+
+// ## Changing a boundary call
+
+// Returns the two voyages that a boundary call lies between.
+pub fn Itinerary.voyages_around(self, call_id: Int) -> VoyagePair fails Refusal {
+  @voyages_at(@boundary_call(call_id))
+}
+
+// Returns a call's position, as long as it still lies between these two voyages.
+pub fn Itinerary.position_between(self, voyages: VoyagePair, call_id: Int) -> Int fails Refusal {
   at = @boundary_call(call_id)
-  Change { voyage: @calls[at].voyage, next: @calls[at + 1].voyage, kind }
+  if @voyages_at(at) != voyages { fail Refusal.not_at_boundary }
+  at
 }
 
 fn Itinerary.boundary_call(self, call_id: Int) -> Int fails Refusal {
@@ -25,117 +118,34 @@ fn Itinerary.boundary_call(self, call_id: Int) -> Int fails Refusal {
   at
 }
 
-// Returns the itinerary with the change made. A void depends on the charges too, and moves their
-// positions, so Snapshot.regrouped has the rest of that.
-pub fn Itinerary.regrouped(self, change: Change) -> Itinerary fails Refusal {
-  // A split, a join or a move adds, loses, reorders or alters no call or cargo, and leaves other
-  // voyages alone.
-  claim if succeeds and regroups_calls(change) {
-    result.cargoes == @cargoes and result.calls.size == @calls.size
-  }
+fn Itinerary.voyages_at(self, at: Int) -> VoyagePair {
+  VoyagePair { first: @calls[at].voyage, next: @calls[at + 1].voyage }
+}
 
-  claim if succeeds and regroups_calls(change) {
-    every at, call in @calls {
-      result.calls[at] == Call { ..call, voyage: voyage_after(change, self, at) }
-    }
-  }
-
-  // A cargo only stands in the way of a change that would really separate it, or that would
-  // end its voyage while it's aboard.
-  claim if fails :separates_cargo {
-    any cargo in @cargoes {
-      voyage_after(change, self, cargo.loaded)
-        != voyage_after(change, self, cargo.carried_to(@calls))
-    }
-  }
-
-  // A change that makes sense is refused for no other reason.
-  claim every at in 1..@calls.size {
-    if is_fair(change, @calls, at) { succeeds or fails :separates_cargo }
-  }
-
-  // A correction or a void is of the call between its two voyages, and touches no other. Each cargo
-  // keeps its calls, its income and its way of earning it.
-  claim if succeeds and change.kind is :correct_call(id, arrived, departed) {
+pub fn Itinerary.redated(
+  self,
+  voyages: VoyagePair,
+  call_id: Int,
+  arrived: DayNumber,
+  departed: DayNumber,
+) -> Itinerary fails Refusal {
+  // It changes the dates of the call between the two voyages, and nothing else.
+  claim if succeeds {
     result.cargoes == @cargoes and result.calls.size == @calls.size and any at in 0..@calls.size {
-      @calls[at].id == id and meet_at(@calls, at + 1, change) and every i, call in @calls {
+      @calls[at].id == call_id and meet_at(@calls, at + 1, voyages) and every i, call in @calls {
         result.calls[i] == if i == at { Call { ..call, arrived, departed } } else { call }
       }
     }
   }
 
-  claim if succeeds and change.kind is :void_call(id) {
-    @boundary_for(change) returns after
-      and @calls[after - 1].id == id
-      and meet_at(@calls, after, change)
-      and not @has_cargo_at(after - 1)
-      and result.calls == @calls[..after - 1] + @calls[after..]
-  }
-
-  claim if succeeds {
-    result.cargoes.size == @cargoes.size and every i, cargo in @cargoes {
-      result.cargoes[i].income == cargo.income
-        and result.cargoes[i].earning == cargo.earning
-        and result.calls[result.cargoes[i].loaded].id == @calls[cargo.loaded].id
-        and match (cargo.discharge, result.cargoes[i].discharge) {
-          (:at(was), :at(now)) => result.calls[now].id == @calls[was].id
-          (was, now) => now == was
-        }
-    }
-  }
-
-  // Neither leaves a voyage without a call.
-  claim if succeeds and not regroups_calls(change) {
-    every call in @calls {
-      any kept in result.calls { kept.voyage == call.voyage }
-    }
-  }
-
-  // Any other departure that keeps a boundary call between its neighbours is accepted.
+  // Any other departure that keeps that call between its neighbours is accepted.
   claim every at in 0..@calls.size {
-    if change.kind is :correct_call(id, arrived, departed)
-        and is_only_call(@calls, at, id)
-        and meet_at(@calls, at + 1, change) {
+    if is_only_call(@calls, at, call_id) and meet_at(@calls, at + 1, voyages) {
       succeeds == (keeps_place(@calls, at, arrived, departed) and departed != @calls[at].departed)
     }
   }
 
-  // So is the void of one that has no cargo, and isn't its voyage's first.
-  claim every at in 1..@calls.size {
-    if change.kind is :void_call(id)
-        and is_only_call(@calls, at, id)
-        and meet_at(@calls, at + 1, change) {
-      succeeds
-        == (@calls[at - 1].voyage == change.voyage
-          and every cargo in @cargoes { cargo.discharge != :at(at) })
-    }
-  }
-
-  boundary = @boundary_for(change)
-  if change.kind is :correct_call(_, arrived, departed) {
-    return @redated(boundary - 1, arrived, departed)
-  }
-
-  if change.kind is :void_call(_) { return @without(boundary - 1) }
-
-  if @cargoes.any(cargo => cargo.loaded < boundary <= cargo.carried_to(@calls)) {
-    fail Refusal.separates_cargo
-  }
-
-  var calls = copy @calls
-  for at in 0..calls.size {
-    invariant every i, call in @calls {
-      calls[i] == if i < at { redrawn(call, change, i < boundary) } else { call }
-    }
-
-    calls[at] = redrawn(calls[at], change, at < boundary)
-  }
-
-  Itinerary { calls, cargoes: @cargoes }
-}
-
-fn Itinerary.redated(self, at: Int, arrived: DayNumber, departed: DayNumber) -> Itinerary
-    fails Refusal {
+  at = @position_between(voyages, call_id)
   if not @can_redate(at, arrived, departed) { fail Refusal.calls_overlap }
   if departed == @calls[at].departed { fail Refusal.same_departure }
 
@@ -144,9 +154,9 @@ fn Itinerary.redated(self, at: Int, arrived: DayNumber, departed: DayNumber) -> 
   Itinerary { calls, cargoes: @cargoes }
 }
 
-fn Itinerary.without(self, at: Int) -> Itinerary fails Refusal {
-  if @has_cargo_at(at) { fail Refusal.call_in_use }
-  if @is_alone_in_voyage(at) { fail Refusal.only_call }
+// Takes out the call at a position, and gives the cargoes their calls' new positions.
+pub fn Itinerary.without(self, at: Size) -> Itinerary {
+  proved require at + 1 < @calls.size and not @has_cargo_at(at)
 
   var calls = copy @calls
   _ = calls.remove(at)
@@ -167,99 +177,60 @@ pub fn position_without(position: Size, gone: Size) -> Size {
   if position > gone { position - 1 } else { position }
 }
 
-spec fn regroups_calls(change: Change) -> Bool {
-  change.kind is :split(_) | :join | :move_boundary(_)
-}
+// ## Terms for the claims
 
-// The voyage that the call at a position should be in, once a change has been made.
-spec fn voyage_after(change: Change, before: Itinerary, at: Int) -> Int {
-  was = before.calls.get(at)?.voyage else 0
-  match change.kind {
-    :split(last_call) => if was == change.voyage and is_after(before, at, last_call) {
-      change.next
-    } else {
-      was
-    }
-    :join => if was == change.next { change.voyage } else { was }
-    :move_boundary(last_call) => {
-      if was != change.voyage and was != change.next { return was }
-      if is_after(before, at, last_call) { change.next } else { change.voyage }
-    }
-    :correct_call(_, _, _) | :void_call(_) => was
+// No call or cargo is added, lost, reordered or altered, but for each call's voyage.
+spec fn is_redrawn(from: Itinerary, to: Itinerary, voyages: VoyagePair, last_call: Int?) -> Bool {
+  to.cargoes == from.cargoes and to.calls.size == from.calls.size and every at, call in from.calls {
+    to.calls[at] == Call { ..call, voyage: voyage_after(from, at, voyages, last_call) }
   }
 }
 
-// Whether a change is one that an accountant may ask for, at the gap before the call at a position.
-spec fn is_fair(change: Change, calls: [Call], at: Int) -> Bool {
-  left = calls.get(at - 1) else return false
-  right = calls.get(at) else return false
-  is_inside_a_voyage = left.voyage == right.voyage
-  match change.kind {
-    :join => meet_at(calls, at, change)
-    :split(last_call) => is_only_call(calls, at - 1, last_call)
-      and is_inside_a_voyage
-      and left.voyage == change.voyage
-      and every call in calls { call.voyage != change.next }
-    :move_boundary(last_call) => is_only_call(calls, at - 1, last_call)
-      and is_inside_a_voyage
-      and (left.voyage == change.voyage or left.voyage == change.next)
-      and any gap in 1..calls.size { meet_at(calls, gap, change) }
-    :correct_call(_, _, _) | :void_call(_) => false
+// A cargo would be in two voyages, or its voyage would end while it's aboard.
+spec fn separates_a_cargo(from: Itinerary, voyages: VoyagePair, last_call: Int?) -> Bool {
+  any cargo in from.cargoes {
+    voyage_after(from, cargo.loaded, voyages, last_call)
+      != voyage_after(from, cargo.carried_to(from.calls), voyages, last_call)
   }
 }
 
-spec fn meet_at(calls: [Call], at: Int, change: Change) -> Bool {
-  change.voyage != change.next
-    and calls.get(at - 1)?.voyage == change.voyage
-    and calls.get(at)?.voyage == change.next
+// The voyage that the call at a position should come to be in. A join has no last call, so the
+// first voyage gets all the calls of both.
+spec fn voyage_after(from: Itinerary, at: Int, voyages: VoyagePair, last_call: Int?) -> Int {
+  was = from.calls.get(at)?.voyage else 0
+  if was != voyages.first and was != voyages.next { return was }
+  if last_call is some(id) and is_after(from, at, id) { voyages.next } else { voyages.first }
 }
 
-spec fn is_only_call(calls: [Call], at: Int, id: Int) -> Bool {
+spec fn is_after(route: Itinerary, at: Int, call_id: Int) -> Bool {
+  any earlier in 0..route.calls.size { earlier < at and route.calls[earlier].id == call_id }
+}
+
+spec fn is_new(calls: [Call], voyage: Int) -> Bool {
+  every call in calls { call.voyage != voyage }
+}
+
+// The call is one of the voyage's, and not its last.
+spec fn is_inside(calls: [Call], call_id: Int, voyage: Int) -> Bool {
+  any at in 1..calls.size {
+    is_only_call(calls, at - 1, call_id)
+      and calls[at - 1].voyage == voyage
+      and calls[at].voyage == voyage
+  }
+}
+
+spec fn are_neighbours(calls: [Call], voyages: VoyagePair) -> Bool {
+  any at in 1..calls.size { meet_at(calls, at, voyages) }
+}
+
+// The first voyage ends, and the next begins, just before the call at a position.
+pub spec fn meet_at(calls: [Call], at: Int, voyages: VoyagePair) -> Bool {
+  voyages.first != voyages.next
+    and calls.get(at - 1)?.voyage == voyages.first
+    and calls.get(at)?.voyage == voyages.next
+}
+
+// The call at a position has this id, and no other call does.
+pub spec fn is_only_call(calls: [Call], at: Int, id: Int) -> Bool {
   every i, call in calls { (call.id == id) == (i == at) }
-}
-
-spec fn is_after(itinerary: Itinerary, at: Int, call_id: Int) -> Bool {
-  any earlier in 0..itinerary.calls.size { earlier < at and itinerary.calls[earlier].id == call_id }
-}
-
-fn redrawn(call: Call, change: Change, is_before_boundary: Bool) -> Call {
-  if not change.affects(call.voyage) { return call }
-  Call { ..call, voyage: if is_before_boundary { change.voyage } else { change.next } }
-}
-
-pub fn Change.affects(self, voyage: Int) -> Bool { voyage == @voyage or voyage == @next }
-
-// Returns the position of the first call that will come after `change.voyage`.
-pub fn Itinerary.boundary_for(self, change: Change) -> Int fails Refusal {
-  match change.kind {
-    :correct_call(call, _, _) | :void_call(call) => {
-      if @change_at(call, change.kind) != change { fail Refusal.not_at_boundary }
-      @boundary_call(call) + 1
-    }
-    :join => @ends_of(change).1
-    :split(last_call) | :move_boundary(last_call) => {
-      (boundary, end) = @ends_of(change)
-      at = @position_of(last_call) else fail Refusal.call_outside_voyages
-      if not change.affects(@calls[at].voyage) { fail Refusal.call_outside_voyages }
-      if at + 1 == end { fail Refusal.empty_voyage }
-      if at + 1 == boundary { fail Refusal.same_boundary }
-      at + 1
-    }
-  }
-}
-
-// Returns the positions that now come after `change.voyage`, and after both of its voyages.
-fn Itinerary.ends_of(self, change: Change) -> (Int, Int) fails Refusal {
-  last =
-    @calls.find_last_where(call => call.voyage == change.voyage) else fail Refusal.unknown_voyage
-  last_of_next = @calls.find_last_where(call => call.voyage == change.next)
-  var end = last + 1
-  if change.kind is :split(_) {
-    if last_of_next is not none { fail Refusal.voyage_exists }
-  } else {
-    end = 1 + (last_of_next else fail Refusal.unknown_voyage)
-    if @calls.get(last + 1)?.voyage != change.next { fail Refusal.not_consecutive }
-  }
-
-  (last + 1, end)
 }
