@@ -1,40 +1,53 @@
 // What a regrouping asks for, and what that does to a ship's calls and books.
-import time { DayNumber }
+import json { Json }
+import sql { Row }
+import time { Date }
 import ./books { Books, Charge, Snapshot }
 import ./itinerary { Itinerary, VoyagePair, is_only_call, meet_at }
-import ./ledger
+import ./ledger { Kind }
 import ./refusals { Refusal }
 
-pub data Change { voyage: Int, next: Int, kind: Kind }
+pub type ChangeKind = split | join | move_boundary | correct_call | void_call
+pub ChangeKind is Json, Row
 
-// `last_call` is the id of the call with which `voyage` will end, and `call` of the one with which
-// it ends now.
-pub type Kind =
-  | split(last_call: Int)
-  | join
-  | move_boundary(last_call: Int)
-  | correct_call(call: Int, arrived: DayNumber, departed: DayNumber)
-  | void_call(call: Int)
+// A change is stored, shown and applied in this one shape. `last_call_id` is the call with which a
+// split or a move is to end the voyage. `call_id` is the boundary call of a correction or a void,
+// and the dates are a correction's.
+pub data Change is Row {
+  kind: ChangeKind,
+  voyage_id: Int,
+  next_voyage_id: Int,
+  last_call_id: Int? = none,
+  call_id: Int? = none,
+  arrived_on: Date? = none,
+  departed_on: Date? = none,
+}
 
-fn Change.voyages(self) -> VoyagePair { VoyagePair { first: @voyage, next: @next } }
+pub Change is Json { writes_null = true }
+
+fn Change.voyages(self) -> VoyagePair { VoyagePair { first: @voyage_id, next: @next_voyage_id } }
 
 // Whether the books, and not only the calls, have a say in whether the change can be made.
-pub fn Change.depends_on_books(self) -> Bool { @kind is :void_call(_) }
+pub fn Change.depends_on_books(self) -> Bool { @kind == :void_call }
 
 // Returns the calls and the books with the change made.
 pub fn Change.applied_to(self, before: Snapshot) -> Snapshot fails Refusal {
   claim if succeeds { keeps_the_entries(before, result) }
 
   (route, books, voyages) = (before.route, before.books, @voyages())
-  match @kind {
-    :split(call) => Snapshot { route: route.split(voyages, call), books }
-    :join => Snapshot { route: route.joined(voyages), books }
-    :move_boundary(call) => Snapshot { route: route.with_boundary_moved(voyages, call), books }
-    :correct_call(call, arrived, departed) => Snapshot {
-      route: route.redated(voyages, call, arrived, departed),
+  match (@kind, @last_call_id, @call_id, @arrived_on, @departed_on) {
+    (:split, some(call), _, _, _) => Snapshot { route: route.split(voyages, call), books }
+    (:join, _, _, _, _) => Snapshot { route: route.joined(voyages), books }
+    (:move_boundary, some(call), _, _, _) => Snapshot {
+      route: route.with_boundary_moved(voyages, call),
       books,
     }
-    :void_call(call) => voided(before, voyages, call)
+    (:correct_call, _, some(call), some(arrived), some(departed)) => Snapshot {
+      route: route.redated(voyages, call, arrived.day_number(), departed.day_number()),
+      books,
+    }
+    (:void_call, _, some(call), _, _) => voided(before, voyages, call)
+    else => panic("a proposal and the table's constraints give each kind its call and its dates")
   }
 }
 
@@ -113,7 +126,7 @@ spec fn keeps_the_cargoes(from: Itinerary, to: Itinerary) -> Bool {
 }
 
 // A ledger after a regrouping has the totals of the one before it.
-pub proof fn regrouping_keeps_the_totals(before: Snapshot, change: Change, kind: ledger.Kind) {
+pub proof fn regrouping_keeps_the_totals(before: Snapshot, change: Change, kind: Kind) {
   require before.books.charges.all(charge => charge.call < before.route.calls.size)
   require before.books.daily_costs.is_empty() or not before.route.calls.is_empty()
   require before.books.period_ends.is_sorted()

@@ -1,9 +1,9 @@
 // An accountant proposes a regrouping, and a controller reviews it. Only an approval moves calls
 // between voyages, or changes the day on which a voyage ends.
 import error
+import format { Flat }
 import json { Json }
 import sql { Row }
-import time { Date }
 import server/db { Page, Tx }
 import server/http { Created, SignedIn }
 import server/row
@@ -11,7 +11,7 @@ import server/verbs { Verbs }
 import ./access { Accountant, Controller, LockedShip, Ship }
 import ./api { Added, Day, Paging, Remark }
 import ./books { Books, Snapshot }
-import ./changes { Change }
+import ./changes { Change, ChangeKind }
 import ./itinerary { Itinerary }
 import ./records
 import ./review { Review }
@@ -24,21 +24,12 @@ pub fn add_routes(edit router: http.Router<Text>) {
   router.change("POST /ships/:ship_id/regroupings/:id/reject", reject)
 }
 
-type Kind = split | join | move_boundary | correct_call | void_call
-Kind is Json, Row
-
 type Status = pending | approved | rejected
 Status is Json, Row
 
 data Regrouping is Row {
   id: Int,
-  kind: Kind,
-  voyage_id: Int,
-  next_voyage_id: Int,
-  last_call_id: Int?,
-  call_id: Int?,
-  arrived_on: Date?,
-  departed_on: Date?,
+  change: Flat<Change>,
   reason: Text,
   proposed_by: Int,
   proposed_at: Moment,
@@ -49,41 +40,21 @@ data Regrouping is Row {
 
 Regrouping is Json { writes_null = true }
 
-fn Regrouping.change(self) -> Change {
-  Change {
-    voyage: @voyage_id,
-    next: @next_voyage_id,
-    kind: match (@kind, @last_call_id, @call_id, @arrived_on, @departed_on) {
-      (:join, _, _, _, _) => :join
-      (:split, some(call), _, _, _) => :split(call)
-      (:move_boundary, some(call), _, _, _) => :move_boundary(call)
-      (:correct_call, _, some(call), some(arrived), some(departed)) =>
-        :correct_call(call, arrived.day_number(), departed.day_number())
-      (:void_call, _, some(call), _, _) => :void_call(call)
-      else => panic("constraints give each kind its call and its dates")
-    },
-  }
-}
-
 fn regroup_or_refuse(before: Snapshot, change: Change) -> Snapshot {
   change.applied_to(before) catch refusal { fail refusal.conflict() }
-}
-
-fn change_at_or_refuse(route: Itinerary, call_id: Int, kind: changes.Kind) -> Change {
-  voyages = route.voyages_around(call_id) catch refusal { fail refusal.conflict() }
-  Change { voyage: voyages.first, next: voyages.next, kind }
 }
 
 // ## Proposing
 
 data Proposal is Json { change: Wanted, reason: Remark }
 
-// `last_call_id` is the call with which `voyage_id` is to end.
+// The change as it's sent. Each kind has its own fields, and leaves out the voyages that the server
+// works out.
 type Wanted =
   | split(Split)
   | join(Join)
   | move_boundary(Move)
-  | correct_call(Correction)
+  | correct_call(NewDates)
   | void_call(Void)
 
 Wanted is Json { tag = :member("type") }
@@ -91,33 +62,43 @@ Wanted is Json { tag = :member("type") }
 data Split { voyage_id: Int, last_call_id: Int }
 data Join { voyage_id: Int, next_voyage_id: Int }
 data Move { voyage_id: Int, next_voyage_id: Int, last_call_id: Int }
-
 data Void { call_id: Int }
 
-data Correction { call_id: Int, arrived_on: Day, departed_on: Day }
+data NewDates { call_id: Int, arrived_on: Day, departed_on: Day }
   where @arrived_on <= @departed_on, "can't depart before it arrives"
 
-data Columns {
-  kind: Kind,
-  last_call_id: Int? = none,
-  call_id: Int? = none,
-  arrived_on: Date? = none,
-  departed_on: Date? = none,
+fn change_for(wanted: Wanted, edit tx: Tx, locked: LockedShip, route: Itinerary) -> Change {
+  match wanted {
+    // The new voyage gets its id now, so that the review can name it.
+    :split(split) => Change {
+      kind: :split,
+      voyage_id: split.voyage_id,
+      next_voyage_id: records.add_voyage(edit tx, locked),
+      last_call_id: split.last_call_id,
+    }
+    :join(join) => Change {
+      kind: :join,
+      voyage_id: join.voyage_id,
+      next_voyage_id: join.next_voyage_id,
+    }
+    :move_boundary(move) => Change {
+      kind: :move_boundary,
+      voyage_id: move.voyage_id,
+      next_voyage_id: move.next_voyage_id,
+      last_call_id: move.last_call_id,
+    }
+    :correct_call(new) => Change {
+      ..change_at_boundary(:correct_call, new.call_id, route),
+      arrived_on: new.arrived_on,
+      departed_on: new.departed_on,
+    }
+    :void_call(void) => change_at_boundary(:void_call, void.call_id, route)
+  }
 }
 
-fn Wanted.columns(self) -> Columns {
-  match self {
-    :split(wanted) => Columns { kind: :split, last_call_id: wanted.last_call_id }
-    :join(_) => Columns { kind: :join }
-    :move_boundary(wanted) => Columns { kind: :move_boundary, last_call_id: wanted.last_call_id }
-    :correct_call(wanted) => Columns {
-      kind: :correct_call,
-      call_id: wanted.call_id,
-      arrived_on: wanted.arrived_on,
-      departed_on: wanted.departed_on,
-    }
-    :void_call(wanted) => Columns { kind: :void_call, call_id: wanted.call_id }
-  }
+fn change_at_boundary(kind: ChangeKind, call_id: Int, route: Itinerary) -> Change {
+  voyages = route.voyages_around(call_id) catch refusal { fail refusal.conflict() }
+  Change { kind, voyage_id: voyages.first, next_voyage_id: voyages.next, call_id }
 }
 
 fn propose(
@@ -128,30 +109,7 @@ fn propose(
 ) -> Created<Added> {
   locked = accountant.lock_ship(edit tx, ship_id)
   route = records.load_itinerary(edit tx, locked.ship)
-  change = match proposal.change {
-    // The new voyage gets its id now, so that the review can name it.
-    :split(wanted) => Change {
-      voyage: wanted.voyage_id,
-      next: records.add_voyage(edit tx, locked),
-      kind: :split(wanted.last_call_id),
-    }
-    :join(wanted) => Change { voyage: wanted.voyage_id, next: wanted.next_voyage_id, kind: :join }
-    :move_boundary(wanted) => Change {
-      voyage: wanted.voyage_id,
-      next: wanted.next_voyage_id,
-      kind: :move_boundary(wanted.last_call_id),
-    }
-    :correct_call(wanted) => change_at_or_refuse(
-      route,
-      wanted.call_id,
-      :correct_call(
-        wanted.call_id,
-        wanted.arrived_on.day_number(),
-        wanted.departed_on.day_number(),
-      ),
-    )
-    :void_call(wanted) => change_at_or_refuse(route, wanted.call_id, :void_call(wanted.call_id))
-  }
+  change = change_for(proposal.change, edit tx, locked, route)
 
   // The books take far longer to load than the calls, so they're left out where they have no say.
   books = if change.depends_on_books() {
@@ -162,13 +120,13 @@ fn propose(
 
   _ = regroup_or_refuse(Snapshot { route, books }, change)
 
-  stored = proposal.change.columns()
   Created(row.required(tx.execute_one<Added>("""
     insert into {locked.regroupings()}
       (ship_id, kind, voyage_id, next_voyage_id, last_call_id, call_id, arrived_on, departed_on,
         reason, proposed_by)
-    values ({ship_id}, {stored.kind}, {change.voyage}, {change.next}, {stored.last_call_id},
-      {stored.call_id}, {stored.arrived_on}, {stored.departed_on}, {proposal.reason}, {locked.by})
+    values ({ship_id}, {change.kind}, {change.voyage_id}, {change.next_voyage_id},
+      {change.last_call_id}, {change.call_id}, {change.arrived_on}, {change.departed_on},
+      {proposal.reason}, {locked.by})
     returning id
     """)))
 }
@@ -205,7 +163,7 @@ fn show_regrouping(reader: SignedIn<Text>, edit tx: Tx, ship_id: Int, id: Int) -
 
   claim if succeeds and result.regrouping.status == :pending and result.review is some(shown) {
     last Change.applied_to(change, from) returned to
-      and change == result.regrouping.change()
+      and change == result.regrouping.change.value
       and is_current_review(shown, change, from, to)
   }
 
@@ -219,7 +177,7 @@ fn show_regrouping(reader: SignedIn<Text>, edit tx: Tx, ship_id: Int, id: Int) -
   }
 
   before = records.load_snapshot(edit tx, ship)
-  change = regrouping.change()
+  change = regrouping.change.value
   after = change.applied_to(before) catch refusal {
     return Detail { regrouping, blocked_by: refusal.code }
   }
@@ -245,14 +203,14 @@ fn approve(controller: Controller, edit tx: Tx, ship_id: Int, id: Int, approval:
     is_locked(locked.ship)
       and saved_id == id
       and last find_pending returned pending
-      and is_current_review(shown, pending.change(), from, to)
+      and is_current_review(shown, pending.change.value, from, to)
       and shown.fingerprint == approval.fingerprint
   }
 
   claim if succeeds { save_approval returned _ }
 
   locked = controller.lock_ship(edit tx, ship_id)
-  change = find_pending(edit tx, locked, id).change()
+  change = find_pending(edit tx, locked, id).change.value
   before = records.load_snapshot(edit tx, locked.ship)
   after = regroup_or_refuse(before, change)
   current = Review.of(change, before, after)

@@ -35,8 +35,8 @@ pub fn Review.of(change: Change, before: Snapshot, after: Snapshot) -> Review {
   // It has both voyages, each with its calls before and after, and the money that it gains or
   // loses.
   claim result.voyages.size == 2
-    and result.voyages[0].voyage_id == change.voyage
-    and result.voyages[1].voyage_id == change.next
+    and result.voyages[0].voyage_id == change.voyage_id
+    and result.voyages[1].voyage_id == change.next_voyage_id
 
   claim every effect in result.voyages {
     figures.lists_calls(effect.before.outline, before.route.calls, effect.voyage_id)
@@ -56,7 +56,7 @@ pub fn Review.of(change: Change, before: Snapshot, after: Snapshot) -> Review {
   moved_lines = figures.lines(moved)
   open = before.books.open_period()
 
-  voyages = [change.voyage, change.next].map(voyage_id => Effect {
+  voyages = [change.voyage_id, change.next_voyage_id].map(voyage_id => Effect {
     voyage_id,
     before: standing(voyage_id, before.route, old_lines),
     after: standing(voyage_id, after.route, new_lines),
