@@ -32,6 +32,8 @@ pub fn Change.depends_on_books(self) -> Bool { @kind == :void_call }
 
 // Returns the calls and the books with the change made.
 pub fn Change.applied_to(self, before: Snapshot) -> Snapshot fails Refusal {
+  // It has the answer of the function for its kind, whose own claims say what that is.
+  claim if succeeds { @calls_after(before) == result.route } else { @calls_after(before) is none }
   claim if succeeds { keeps_the_entries(before, result) }
 
   (route, books, voyages) = (before.route, before.books, @voyages())
@@ -97,6 +99,22 @@ fn voided(before: Snapshot, voyages: VoyagePair, call_id: Int) -> Snapshot fails
 
 // ## Terms and lemmas for the claims
 
+// The calls that a change's own function returns, or none if that refuses it.
+spec fn Change.calls_after(self, before: Snapshot) -> Itinerary? {
+  (route, voyages) = (before.route, VoyagePair { first: @voyage_id, next: @next_voyage_id })
+  match @kind {
+    :split if @last_call_id is some(id) and route.split(voyages, id) returns made => made
+    :join if route.joined(voyages) returns made => made
+    :move_boundary
+      if @last_call_id is some(id) and route.with_boundary_moved(voyages, id) returns made => made
+    :correct_call
+      if (@call_id, @arrived_on, @departed_on) is (some(id), some(from), some(to))
+        and route.redated(voyages, id, from.day_number(), to.day_number()) returns made => made
+    :void_call if @call_id is some(id) and voided(before, voyages, id) returns made => made.route
+    else => none
+  }
+}
+
 // Every charge and cargo is on the same calls, whatever their positions now are, and nothing else
 // about the money has changed.
 spec fn keeps_the_entries(from: Snapshot, to: Snapshot) -> Bool {
@@ -123,6 +141,19 @@ spec fn keeps_the_cargoes(from: Itinerary, to: Itinerary) -> Bool {
         (was, now) => now == was
       }
   }
+}
+
+// A proposal that doesn't depend on the books is accepted or refused alike, whatever they have.
+pub proof fn books_have_no_other_say(
+  change: Change,
+  route: Itinerary,
+  books: Books,
+  others: Books,
+) {
+  require not change.depends_on_books()
+
+  claim (change.applied_to(Snapshot { route, books }) returns _)
+    == (change.applied_to(Snapshot { route, books: others }) returns _)
 }
 
 // A ledger after a regrouping has the totals of the one before it.

@@ -77,6 +77,8 @@ fn Itinerary.boundary_after(self, last_call: Int, voyages: VoyagePair, end: Int)
 // Gives the first voyage those of the pair's calls that are before a position, and the next the
 // rest.
 fn Itinerary.redrawn(self, voyages: VoyagePair, boundary: Int) -> Itinerary fails Refusal {
+  proved require are_together(@calls, voyages)
+
   if @cargoes.any(cargo => cargo.loaded < boundary <= cargo.carried_to(@calls)) {
     fail Refusal.separates_cargo
   }
@@ -156,7 +158,8 @@ pub fn Itinerary.redated(
 
 // Takes out the call at a position, and gives the cargoes their calls' new positions.
 pub fn Itinerary.without(self, at: Size) -> Itinerary {
-  proved require at + 1 < @calls.size and not @has_cargo_at(at)
+  proved require at + 1 < @calls.size
+  proved require every cargo in @cargoes { cargo.loaded != at and cargo.discharge != :at(at) }
 
   var calls = copy @calls
   _ = calls.remove(at)
@@ -221,6 +224,19 @@ spec fn is_inside(calls: [Call], call_id: Int, voyage: Int) -> Bool {
 
 spec fn are_neighbours(calls: [Call], voyages: VoyagePair) -> Bool {
   any at in 1..calls.size { meet_at(calls, at, voyages) }
+}
+
+// No other voyage's call lies among those of the pair.
+spec fn are_together(calls: [Call], voyages: VoyagePair) -> Bool {
+  every last in 0..calls.size {
+    every first in 0..last {
+      every between in first..last {
+        if voyages.has(calls[first].voyage) and voyages.has(calls[last].voyage) {
+          voyages.has(calls[between].voyage)
+        }
+      }
+    }
+  }
 }
 
 // The first voyage ends, and the next begins, just before the call at a position.
