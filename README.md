@@ -124,7 +124,7 @@ That doesn't undo anything that was written to the books.
 - An approval locks the ship, and then loads the proposed change, the calls and the books. It only saves that change to those calls, and only if their review has the fingerprint that the controller sent. A pending regrouping is shown with the review worked out in the same way (src/regroupings.stet).
 - Only an approval saves a regrouping. The only other writes to calls are recording, correcting and voiding one, and a delay (src/main.stet).
 - A direct correction or void writes nothing if it asks to change a boundary call's departure, or to void that call (src/calls.stet).
-- A delay locks the ship before it loads the calls. It saves at most once, with the days that were sent and the ids of that call and all the later ones, which `moved` counts. It only does so if the calculation allows it, none of them is a boundary call, and the call has the arrival that the delay names, if it names one (src/calls.stet).
+- A delay locks the ship before it loads the calls. It saves at most once, with the days that were sent and the ids of that call and all the later ones, which `moved` counts. It only does so if the calculation allows it, none of them is a boundary call, and the call has the arrival that the delay names, if it names one (src/delays.stet).
 - Recording a call adds no next voyage while a cargo is aboard (src/calls.stet).
 - A period can't be closed through the last day of a cargo that's aboard, or later. So at a closing, such a cargo hasn't yet earned all of its income, if it has any (src/periods.stet).
 

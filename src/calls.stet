@@ -1,4 +1,4 @@
-// Accountants record a ship's port calls, and correct them.
+// Accountants record a ship's port calls, correct them and void mistakes.
 import error
 import json { Json }
 import sql { Row }
@@ -18,7 +18,6 @@ pub fn add_routes(edit router: http.Router<Text>) {
   router.query("GET /ships/:ship_id/calls", list_calls)
   router.change("PUT /ships/:ship_id/calls/:id", correct_call)
   router.change("DELETE /ships/:ship_id/calls/:id", void_call)
-  router.change("POST /ships/:ship_id/calls/:id/delay", delay_calls)
 }
 
 data NewCall is Json { port: Name, arrived_on: Day, departed_on: Day, starts_voyage: Bool = false }
@@ -160,91 +159,4 @@ fn void_call(accountant: Accountant, edit tx: Tx, ship_id: Int, id: Int) {
   }
 
   tx.must_change("update {locked.calls()} set voided_by = {locked.by} where id = {id}")
-}
-
-type DelayDays = Int where -366 <= it <= 366 and it != 0, "must be from -366 to 366, and not 0"
-
-// `if_arrived_on` is the call's arrival, as the sender last saw it.
-data Delay { days: DelayDays, if_arrived_on: Day? }
-Delay is Json { null_is_none = false }
-
-data Delayed is Json { moved: Int }
-
-fn delay_calls(
-  accountant: Accountant,
-  edit tx: Tx,
-  ship_id: Int,
-  id: Int,
-  delay: Delay,
-) -> Delayed {
-  // The ship is locked before its calls are read, so they're still so at the commit.
-  claim before records.load_itinerary(_, ship) {
-    last Accountant.lock_ship(_, _, wanted) returned held
-      and wanted == ship_id
-      and held.ship == ship
-  }
-
-  // What's saved is one delay, by the days that were asked for, of that call and every later one.
-  // It's one that the itinerary allows, and no voyage ends with any of those calls.
-  claim save_delay.calls.size <= 1
-  claim if succeeds {
-    last save_delay(_, _, saved, _) returned _ and result.moved == saved.size
-  }
-
-  claim before save_delay(_, _, saved, days) {
-    last records.load_itinerary returned loaded
-      and loaded.position_of(id) is some(place)
-      and days == delay.days
-      and saved == loaded.calls[place..].map(call => call.id)
-      and loaded.delayed(place, days) returns _
-      and every i in place..loaded.calls.size { not itinerary.ends_a_voyage(loaded.calls, i) }
-  }
-
-  // One that names an arrival moves nothing unless the call has that arrival then.
-  claim before save_delay(_, _, _, _) {
-    last records.load_itinerary returned loaded
-      and loaded.position_of(id) is some(place)
-      and (if delay.if_arrived_on is some(seen) {
-        loaded.calls[place].arrived == seen.day_number()
-      })
-  }
-
-  locked = accountant.lock_ship(edit tx, ship_id)
-  route = records.load_itinerary(edit tx, locked.ship)
-  at = error.found(route.position_of(id))
-  if delay.if_arrived_on is some(seen) and seen.day_number() != route.calls[at].arrived {
-    fail error.conflict("The call now has another arrival. Read it again.", code: "call_changed")
-  }
-
-  for call in route.calls[at..] {
-    for day in [call.arrived, call.departed] {
-      _ = error.check_field(
-        "days",
-        Day.of(Date.from_day_number(day + delay.days)),
-        "would take a call outside the years 1900 to 2999",
-      )
-    }
-  }
-
-  _ = route.delayed(at, delay.days) catch refusal {
-    fail match refusal {
-      :calls_overlap => Refusal.calls_overlap.conflict()
-      :moves_boundary => needs_regrouping(
-        "That would change a voyage's last day. Delay the latest voyage, and propose a correct_call."
-      )
-    }
-  }
-
-  ids = route.calls[at..].map(call => call.id)
-  save_delay(edit tx, locked, ids, delay.days)
-  Delayed { moved: ids.size }
-}
-
-// One statement for each call would take three times as long.
-fn save_delay(edit tx: Tx, locked: LockedShip, ids: [Int], days: DelayDays) {
-  tx.must_change("""
-    update {locked.calls()}
-    set arrived_on = arrived_on + {days}::int, departed_on = departed_on + {days}::int
-    where id = any({ids})
-    """)
 }

@@ -17,6 +17,7 @@ import ./periods
 import ./voyages
 import ./entries
 import ./calls
+import ./delays
 import ./records
 
 // Only an approval regroups calls.
@@ -28,16 +29,17 @@ claim never uses access.LockedShip.calls except [
   calls.add_call,
   calls.correct_call,
   calls.void_call,
-  calls.save_delay,
+  delays.save_delay,
   records.save_calls,
 ]
 
-claim never uses calls.save_delay except [calls.delay_calls]
+claim never uses delays.save_delay except [delays.delay_calls]
 
 fn add_routes(edit router: http.Router<Text>) {
   accounts.add_routes(edit router)
   ships.add_routes(edit router)
   calls.add_routes(edit router)
+  delays.add_routes(edit router)
   entries.add_routes(edit router)
 
   // These work out a ship's whole ledger, which takes more than the usual 250 ms near the quotas.
