@@ -9,7 +9,7 @@ import server/row
 import server/verbs { Verbs }
 import ./access { Accountant, LockedShip }
 import ./api { Day, Name, Paging, Quota }
-import ./itinerary
+import ./itinerary { Itinerary }
 import ./records
 import ./refusals { Refusal, needs_regrouping }
 
@@ -19,6 +19,8 @@ pub fn add_routes(edit router: http.Router<Text>) {
   router.change("PUT /ships/:ship_id/calls/:id", correct_call)
   router.change("DELETE /ships/:ship_id/calls/:id", void_call)
 }
+
+// ## Recording
 
 data NewCall is Json { port: Name, arrived_on: Day, departed_on: Day, starts_voyage: Bool = false }
   where @arrived_on <= @departed_on, "can't depart before it arrives"
@@ -38,26 +40,11 @@ fn add_call(accountant: Accountant, edit tx: Tx, ship_id: Int, new: NewCall) -> 
   at = route.place_for(new.arrived_on.day_number(), new.departed_on.day_number())
     else fail error.conflict("The ship was in another port then.", code: "calls_overlap")
 
-  // A boundary among the calls that are already recorded is a regrouping, which needs a review.
-  if new.starts_voyage and at < route.calls.size {
-    fail error.conflict(
-      "Only the latest call can start a voyage. Propose a split.",
-      code: "not_latest_call",
-    )
-  }
+  // A ship's first call has no voyage to end, so it's the same with or without `starts_voyage`.
+  starts_voyage = new.starts_voyage and not route.calls.is_empty()
+  if starts_voyage { check_new_voyage(edit tx, locked, route, at, new.arrived_on) }
 
-  voyage_id = if new.starts_voyage and route.calls.last() is some(latest) {
-    if has_voided_since(edit tx, locked, latest.voyage, new.arrived_on) {
-      fail needs_regrouping("The latest voyage had a call then, or later. Propose a split.")
-    }
-
-    if route.cargoes.any(cargo => cargo.is_aboard()) {
-      fail error.conflict(
-        "The latest voyage still has a cargo aboard. Record its discharge first.",
-        code: "separates_cargo",
-      )
-    }
-
+  voyage_id = if starts_voyage {
     records.add_voyage(edit tx, locked)
   } else {
     route.voyage_for(at, new.departed_on.day_number()) else records.first_voyage(edit tx, locked)
@@ -72,6 +59,30 @@ fn add_call(accountant: Accountant, edit tx: Tx, ship_id: Int, new: NewCall) -> 
   Created(added)
 }
 
+// Refuses to let a new call at a position start a voyage, which would end the latest one.
+fn check_new_voyage(edit tx: Tx, locked: LockedShip, route: Itinerary, at: Int, arrived_on: Date) {
+  // A boundary among the calls that are already recorded is a regrouping, which needs a review.
+  if at < route.calls.size {
+    fail error.conflict(
+      "Only the latest call can start a voyage. Propose a split.",
+      code: "not_latest_call",
+    )
+  }
+
+  // Voided calls count too. Otherwise an accountant could split the latest voyage with no review,
+  // by voiding its later calls and recording them again as a new voyage.
+  if has_voided_since(edit tx, locked, route.calls[at - 1].voyage, arrived_on) {
+    fail needs_regrouping("The latest voyage had a call then, or later. Propose a split.")
+  }
+
+  if route.cargoes.any(cargo => cargo.is_aboard()) {
+    fail error.conflict(
+      "The latest voyage still has a cargo aboard. Record its discharge first.",
+      code: "separates_cargo",
+    )
+  }
+}
+
 // Whether a call that departed on or after a day was voided from a voyage.
 fn has_voided_since(edit tx: Tx, locked: LockedShip, voyage: Int, day: Date) -> Bool {
   voided = tx.one<Int>("""
@@ -80,6 +91,8 @@ fn has_voided_since(edit tx: Tx, locked: LockedShip, voyage: Int, day: Date) -> 
     """)
   voided is not none
 }
+
+// ## Listing
 
 data CallView is Json, Row {
   id: Int,
@@ -93,6 +106,8 @@ fn list_calls(reader: SignedIn<Text>, edit tx: Tx, ship_id: Int, paging: Paging)
   ship = access.find_ship(reader, edit tx, ship_id)
   tx.page<CallView>(ship.calls(), "arrived_on, departed_on, id", paging.page())
 }
+
+// ## Correcting and voiding
 
 // What's left out stays as it is.
 data Correction { port: Name?, arrived_on: Day?, departed_on: Day? }
@@ -116,22 +131,24 @@ fn correct_call(accountant: Accountant, edit tx: Tx, ship_id: Int, id: Int, new:
   locked = accountant.lock_ship(edit tx, ship_id)
   route = records.load_itinerary(edit tx, locked.ship)
   at = error.found(route.position_of(id))
-  arrived = new.arrived_on?.day_number() else route.calls[at].arrived
-  departed = new.departed_on?.day_number() else route.calls[at].departed
+  was = route.calls[at]
+  arrived = new.arrived_on?.day_number() else was.arrived
+  departed = new.departed_on?.day_number() else was.departed
   if departed < arrived {
     fail error.bad_request("The call would depart before it arrives.")
   }
 
   if not route.can_redate(at, arrived, departed) { fail Refusal.calls_overlap.conflict() }
 
-  if route.is_at_boundary(at) and departed != route.calls[at].departed {
+  if route.is_at_boundary(at) and departed != was.departed {
     fail needs_regrouping("That would change the voyage's last day. Propose a correct_call.")
   }
 
+  // The dates are those that were just checked. No rule needs the port, so that wasn't loaded.
   tx.must_change("""
     update {locked.calls()}
-    set port = coalesce({new.port}, port), arrived_on = coalesce({new.arrived_on}, arrived_on),
-      departed_on = coalesce({new.departed_on}, departed_on)
+    set arrived_on = {Date.from_day_number(arrived)}, departed_on = {Date.from_day_number(departed)},
+      port = coalesce({new.port}, port)
     where id = {id}
     """)
 }
@@ -150,6 +167,7 @@ fn void_call(accountant: Accountant, edit tx: Tx, ship_id: Int, id: Int) {
   at = error.found(route.position_of(id))
   if now.is_in_use(at) { fail Refusal.call_in_use.conflict() }
 
+  // That would be a join with no review. A ship's only call can go, since it gets its voyage back.
   if route.is_alone_in_voyage(at) and route.calls.size > 1 {
     fail needs_regrouping(Refusal.only_call.words)
   }
