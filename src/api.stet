@@ -15,6 +15,9 @@ pub type Paging = owned.Wanted<100>
 
 pub data Added is Json, Row { id: Int }
 
+// What a 400 says of a field that has a call's id.
+pub const not_a_call: Literal = "isn't one of this ship's calls"
+
 // How many of each a ship may have. They bound the work of a request, and keep every sum far from
 // overflow.
 pub table Quota | most: Int {

@@ -1,5 +1,5 @@
-// Accountants record port charges, daily costs and cargoes, correct cargoes, and void mistakes. No
-// entry names a voyage or a period, so none has to be rewritten when those change.
+// Accountants record port charges and daily costs, and void mistakes. No entry names a voyage or a
+// period, so none has to be rewritten when those change.
 import error
 import json { Json }
 import sql { Row }
@@ -9,10 +9,8 @@ import server/http { Created, SignedIn }
 import server/row
 import server/verbs { Verbs }
 import ./access { Accountant }
-import ./api { Added, Day, Paging, Quota, Remark }
-import ./itinerary { Earning, Itinerary }
-import ./money { Amount, Money }
-import ./records
+import ./api { Added, Day, Paging, Quota, Remark, not_a_call }
+import ./money { Amount }
 
 pub fn add_routes(edit router: http.Router<Text>) {
   router.change("POST /ships/:ship_id/charges", add_charge)
@@ -21,13 +19,7 @@ pub fn add_routes(edit router: http.Router<Text>) {
   router.change("POST /ships/:ship_id/daily-costs", add_daily_cost)
   router.query("GET /ships/:ship_id/daily-costs", list_daily_costs)
   router.change("DELETE /ships/:ship_id/daily-costs/:id", void_daily_cost)
-  router.change("POST /ships/:ship_id/cargoes", add_cargo)
-  router.query("GET /ships/:ship_id/cargoes", list_cargoes)
-  router.change("PUT /ships/:ship_id/cargoes/:id", correct_cargo)
-  router.change("DELETE /ships/:ship_id/cargoes/:id", void_cargo)
 }
-
-const not_a_call: Literal = "isn't one of this ship's calls"
 
 // ## Port charges
 
@@ -124,137 +116,4 @@ fn list_daily_costs(
 fn void_daily_cost(accountant: Accountant, edit tx: Tx, ship_id: Int, id: Int) {
   locked = accountant.lock_ship(edit tx, ship_id)
   tx.must_change("update {locked.daily_costs()} set voided_by = {locked.by} where id = {id}")
-}
-
-// ## Cargoes
-
-// A null is refused for `earning`, and counts as absent for the two fields that are `T??`.
-data NewCargo {
-  load_call_id: Int,
-  discharge_call_id: Int??,
-  expected_discharge_on: Day??,
-  description: Remark,
-  income: Amount,
-  earning: Earning?,
-}
-  where (@discharge_call_id is some(some(_))) != (@expected_discharge_on is some(some(_))),
-    "needs either discharge_call_id or expected_discharge_on"
-
-NewCargo is Json { null_is_none = false }
-
-fn NewCargo.discharge_call(self) -> Int? { try @discharge_call_id }
-fn NewCargo.expected_day(self) -> Day? { try @expected_discharge_on }
-
-// `earned` and `unearned` are for the day that a list asks about.
-data CargoView {
-  id: Int,
-  load_call_id: Int,
-  discharge_call_id: Int?,
-  expected_discharge_on: Date?,
-  description: Text,
-  income: Amount,
-  earning: Earning,
-  recorded_by: Int,
-  earned: Money? = none,
-  unearned: Money? = none,
-}
-
-CargoView is Row {
-  skip earned
-  skip unearned
-}
-
-CargoView is Json { writes_null = true }
-
-// Refuses a cargo that doesn't fit the ship's calls.
-fn check_calls(route: Itinerary, new: NewCargo) {
-  loaded = error.check_field("load_call_id", route.position_of(new.load_call_id), not_a_call)
-  discharge_call_id = new.discharge_call() else {
-    if route.calls[loaded].voyage == route.calls.last()?.voyage { return }
-    fail error.conflict(
-      "That call's voyage has ended, so its cargoes can't be aboard.",
-      code: "separates_cargo",
-    )
-  }
-
-  discharged =
-    error.check_field("discharge_call_id", route.position_of(discharge_call_id), not_a_call)
-  if discharged <= loaded {
-    fail error.conflict(
-      "A cargo is discharged at a later call than its loading.",
-      code: "discharge_not_after_loading",
-    )
-  }
-
-  if route.calls[loaded].voyage != route.calls[discharged].voyage {
-    fail error.conflict(
-      "Those calls are in different voyages. Regroup them first.",
-      code: "separates_cargo",
-    )
-  }
-}
-
-fn add_cargo(accountant: Accountant, edit tx: Tx, ship_id: Int, new: NewCargo) -> Created<Added> {
-  locked = accountant.lock_ship(edit tx, ship_id)
-  route = records.load_itinerary(edit tx, locked.ship)
-  Quota.cargoes.check_room(route.cargoes.size)
-  check_calls(route, new)
-
-  Created(row.required(tx.execute_one<Added>("""
-    insert into {locked.cargoes()}
-      (ship_id, load_call_id, discharge_call_id, expected_discharge_on, description, income, earning,
-        recorded_by)
-    values ({ship_id}, {new.load_call_id}, {new.discharge_call()}, {new.expected_day()},
-      {new.description}, {new.income}, {new.earning else Earning.on_discharge}, {locked.by})
-    returning id
-    """)))
-}
-
-// A query's Bool would take other spellings too, such as 1.
-type TrueOrFalse = Text where it == "true" or it == "false", "has to be true or false"
-
-data CargoQuery { aboard: TrueOrFalse? = none, on: Day? = none }
-CargoQuery is http.Query { null_is_none = false }
-
-fn list_cargoes(
-  reader: SignedIn<Text>,
-  edit tx: Tx,
-  ship_id: Int,
-  query: CargoQuery,
-  paging: Paging,
-) -> Page<CargoView> {
-  ship = access.find_ship(reader, edit tx, ship_id)
-  var rows = ship.cargoes()
-  if query.aboard == "true" { rows = rows.where("discharge_call_id is null") }
-  if query.aboard == "false" { rows = rows.where("discharge_call_id is not null") }
-
-  var page = tx.page<CargoView>(rows, "id", paging.page())
-  day = query.on else return page
-  freights = records.load_freights(edit tx, ship, page.items.map(cargo => cargo.id))
-  for edit cargo in page.items {
-    earned = freights[cargo.id].accrued(day.day_number())
-    cargo.earned = earned
-    cargo.unearned = cargo.income - earned
-  }
-
-  page
-}
-
-fn correct_cargo(accountant: Accountant, edit tx: Tx, ship_id: Int, id: Int, new: NewCargo) {
-  locked = accountant.lock_ship(edit tx, ship_id)
-  _ = error.found(tx.one<Int>("select id from {locked.ship.cargoes()} where id = {id}"))
-  check_calls(records.load_itinerary(edit tx, locked.ship), new)
-
-  tx.must_change("""
-    update {locked.cargoes()}
-    set load_call_id = {new.load_call_id}, discharge_call_id = {new.discharge_call()},
-      expected_discharge_on = {new.expected_day()}, description = {new.description},
-      income = {new.income}, earning = coalesce({new.earning}, earning), recorded_by = {locked.by}
-    where id = {id}
-    """)
-}
-
-fn void_cargo(accountant: Accountant, edit tx: Tx, ship_id: Int, id: Int) {
-  locked = accountant.lock_ship(edit tx, ship_id)
-  tx.must_change("update {locked.cargoes()} set voided_by = {locked.by} where id = {id}")
 }

@@ -16,6 +16,7 @@ import ./regroupings
 import ./periods
 import ./voyages
 import ./entries
+import ./cargoes
 import ./calls
 import ./delays
 import ./records
@@ -41,6 +42,7 @@ fn add_routes(edit router: http.Router<Text>) {
   calls.add_routes(edit router)
   delays.add_routes(edit router)
   entries.add_routes(edit router)
+  cargoes.add_routes(edit router)
 
   // These work out a ship's whole ledger, which takes more than the usual 250 ms near the quotas.
   router.with(http.Options { cpu: 10s }, group => {
