@@ -9,7 +9,7 @@ import server/row
 import server/verbs { Verbs }
 import ./access { Accountant }
 import ./api { Added, Day, Paging, Quota, Remark, not_a_call }
-import ./itinerary { Earning, Itinerary }
+import ./itinerary { Discharge, Earning, Itinerary }
 import ./money { Amount, Money }
 import ./records
 
@@ -20,22 +20,95 @@ pub fn add_routes(edit router: http.Router<Text>) {
   router.change("DELETE /ships/:ship_id/cargoes/:id", void_cargo)
 }
 
-// A null is refused for `earning`, and counts as absent for the two fields that are `T??`.
-data NewCargo {
+// ## Recording, correcting and voiding
+
+// A whole cargo, whether it's new or corrected.
+data CargoBody is Json {
   load_call_id: Int,
-  discharge_call_id: Int??,
-  expected_discharge_on: Day??,
+  discharge_call_id: Int?,
+  expected_discharge_on: Day?,
   description: Remark,
   income: Amount,
-  earning: Earning?,
+  earning: SentEarning = SentEarning {},
 }
-  where (@discharge_call_id is some(some(_))) != (@expected_discharge_on is some(some(_))),
+  where (@discharge_call_id is none) != (@expected_discharge_on is none),
     "needs either discharge_call_id or expected_discharge_on"
 
-NewCargo is Json { null_is_none = false }
+// If a body names no earning, a new cargo earns on discharge, and a corrected one keeps its own.
+// It's read as an Earning, and not as an optional, so that a null is refused.
+type SentEarning { named: Earning? = none }
 
-fn NewCargo.discharge_call(self) -> Int? { try @discharge_call_id }
-fn NewCargo.expected_day(self) -> Day? { try @expected_discharge_on }
+SentEarning is StandIn {
+  fn from_stand_in(take named: Earning) -> SentEarning? { SentEarning { named } }
+  fn stand_in(self) -> Earning { @named else panic("a request's body is never written") }
+}
+
+// Refuses a cargo that doesn't fit the ship's calls.
+fn check_calls(route: Itinerary, body: CargoBody) {
+  loaded = error.check_field("load_call_id", route.position_of(body.load_call_id), not_a_call)
+  discharge = Discharge.of(
+    body.discharge_call_id.map(id => {
+      error.check_field("discharge_call_id", route.position_of(id), not_a_call)
+    }),
+    body.expected_discharge_on,
+  )
+
+  voyage = route.calls[loaded].voyage
+  match discharge {
+    :expected(_) if route.calls.last()?.voyage != voyage => fail error.conflict(
+      "That call's voyage has ended, so its cargoes can't be aboard.",
+      code: "separates_cargo",
+    )
+    :at(call) if call <= loaded => fail error.conflict(
+      "A cargo is discharged at a later call than its loading.",
+      code: "discharge_not_after_loading",
+    )
+    :at(call) if route.calls[call].voyage != voyage => fail error.conflict(
+      "Those calls are in different voyages. Regroup them first.",
+      code: "separates_cargo",
+    )
+    :expected(_) | :at(_) => {}
+  }
+}
+
+fn add_cargo(accountant: Accountant, edit tx: Tx, ship_id: Int, body: CargoBody) -> Created<Added> {
+  locked = accountant.lock_ship(edit tx, ship_id)
+  route = records.load_itinerary(edit tx, locked.ship)
+  Quota.cargoes.check_room(route.cargoes.size)
+  check_calls(route, body)
+
+  Created(row.required(tx.execute_one<Added>("""
+    insert into {locked.cargoes()}
+      (ship_id, load_call_id, discharge_call_id, expected_discharge_on, description, income, earning,
+        recorded_by)
+    values ({ship_id}, {body.load_call_id}, {body.discharge_call_id},
+      {body.expected_discharge_on}, {body.description}, {body.income},
+      {body.earning.named else Earning.on_discharge}, {locked.by})
+    returning id
+    """)))
+}
+
+fn correct_cargo(accountant: Accountant, edit tx: Tx, ship_id: Int, id: Int, body: CargoBody) {
+  locked = accountant.lock_ship(edit tx, ship_id)
+  _ = error.found(tx.one<Int>("select id from {locked.ship.cargoes()} where id = {id}"))
+  check_calls(records.load_itinerary(edit tx, locked.ship), body)
+
+  tx.must_change("""
+    update {locked.cargoes()}
+    set load_call_id = {body.load_call_id}, discharge_call_id = {body.discharge_call_id},
+      expected_discharge_on = {body.expected_discharge_on}, description = {body.description},
+      income = {body.income}, earning = coalesce({body.earning.named}, earning),
+      recorded_by = {locked.by}
+    where id = {id}
+    """)
+}
+
+fn void_cargo(accountant: Accountant, edit tx: Tx, ship_id: Int, id: Int) {
+  locked = accountant.lock_ship(edit tx, ship_id)
+  tx.must_change("update {locked.cargoes()} set voided_by = {locked.by} where id = {id}")
+}
+
+// ## Listing
 
 // `earned` and `unearned` are for the day that a list asks about.
 data CargoView {
@@ -57,50 +130,6 @@ CargoView is Row {
 }
 
 CargoView is Json { writes_null = true }
-
-// Refuses a cargo that doesn't fit the ship's calls.
-fn check_calls(route: Itinerary, new: NewCargo) {
-  loaded = error.check_field("load_call_id", route.position_of(new.load_call_id), not_a_call)
-  discharge_call_id = new.discharge_call() else {
-    if route.calls[loaded].voyage == route.calls.last()?.voyage { return }
-    fail error.conflict(
-      "That call's voyage has ended, so its cargoes can't be aboard.",
-      code: "separates_cargo",
-    )
-  }
-
-  discharged =
-    error.check_field("discharge_call_id", route.position_of(discharge_call_id), not_a_call)
-  if discharged <= loaded {
-    fail error.conflict(
-      "A cargo is discharged at a later call than its loading.",
-      code: "discharge_not_after_loading",
-    )
-  }
-
-  if route.calls[loaded].voyage != route.calls[discharged].voyage {
-    fail error.conflict(
-      "Those calls are in different voyages. Regroup them first.",
-      code: "separates_cargo",
-    )
-  }
-}
-
-fn add_cargo(accountant: Accountant, edit tx: Tx, ship_id: Int, new: NewCargo) -> Created<Added> {
-  locked = accountant.lock_ship(edit tx, ship_id)
-  route = records.load_itinerary(edit tx, locked.ship)
-  Quota.cargoes.check_room(route.cargoes.size)
-  check_calls(route, new)
-
-  Created(row.required(tx.execute_one<Added>("""
-    insert into {locked.cargoes()}
-      (ship_id, load_call_id, discharge_call_id, expected_discharge_on, description, income, earning,
-        recorded_by)
-    values ({ship_id}, {new.load_call_id}, {new.discharge_call()}, {new.expected_day()},
-      {new.description}, {new.income}, {new.earning else Earning.on_discharge}, {locked.by})
-    returning id
-    """)))
-}
 
 // A query's Bool would take other spellings too, such as 1.
 type TrueOrFalse = Text where it == "true" or it == "false", "has to be true or false"
@@ -130,23 +159,4 @@ fn list_cargoes(
   }
 
   page
-}
-
-fn correct_cargo(accountant: Accountant, edit tx: Tx, ship_id: Int, id: Int, new: NewCargo) {
-  locked = accountant.lock_ship(edit tx, ship_id)
-  _ = error.found(tx.one<Int>("select id from {locked.ship.cargoes()} where id = {id}"))
-  check_calls(records.load_itinerary(edit tx, locked.ship), new)
-
-  tx.must_change("""
-    update {locked.cargoes()}
-    set load_call_id = {new.load_call_id}, discharge_call_id = {new.discharge_call()},
-      expected_discharge_on = {new.expected_day()}, description = {new.description},
-      income = {new.income}, earning = coalesce({new.earning}, earning), recorded_by = {locked.by}
-    where id = {id}
-    """)
-}
-
-fn void_cargo(accountant: Accountant, edit tx: Tx, ship_id: Int, id: Int) {
-  locked = accountant.lock_ship(edit tx, ship_id)
-  tx.must_change("update {locked.cargoes()} set voided_by = {locked.by} where id = {id}")
 }

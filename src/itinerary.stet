@@ -1,7 +1,7 @@
 // A ship's port calls and cargoes, and how the calls are grouped into voyages.
 import json { Json }
 import sql { Row }
-import time { DayNumber }
+import time { Date, DayNumber }
 import ./daily { Accrual }
 import ./money { Amount }
 import ./refusals { Refusal }
@@ -17,6 +17,15 @@ pub Earning is Json, Row
 
 // A cargo is aboard while its discharge is only expected.
 pub type Discharge = at(call: Size) | expected(day: DayNumber)
+
+// Requests and rows both keep a discharge in two fields, and are both checked to fill just one.
+pub fn Discharge.of(call: Size?, expected_on: Date?) -> Discharge {
+  match (call, expected_on) {
+    (some(at), none) => :at(at)
+    (none, some(day)) => :expected(day.day_number())
+    else => panic("a cargo has either a discharge call or an expected day")
+  }
+}
 
 // `loaded` and the discharge's `call` are positions among the ship's calls.
 pub data Cargo { loaded: Size, discharge: Discharge, income: Amount, earning: Earning }

@@ -6,7 +6,7 @@ import server/row
 import ./access { LockedShip, ReportedLines, Ship }
 import ./books { Books, Charge, Snapshot }
 import ./daily { Accrual }
-import ./itinerary { Call, Cargo, Earning, Itinerary }
+import ./itinerary { Call, Cargo, Discharge, Earning, Itinerary }
 import ./ledger { Account, Kind, Ledger }
 import ./money { Amount, Money }
 
@@ -27,11 +27,7 @@ const cargo_columns: Sql =
 fn CargoRow.cargo(self, positions: Map<Int, Size>) -> Cargo {
   Cargo {
     loaded: positions[@load_call_id],
-    discharge: match (@discharge_call_id, @expected_discharge_on) {
-      (some(id), _) => :at(positions[id])
-      (_, some(day)) => :expected(day.day_number())
-      else => panic("a constraint gives each cargo a discharge call or an expected day")
-    },
+    discharge: Discharge.of(@discharge_call_id.map(id => positions[id]), @expected_discharge_on),
     income: @income,
     earning: @earning,
   }

@@ -41,6 +41,22 @@ test "a cargo has a discharge call or an expected day, and a known way of earnin
   })
 }
 
+test "a body with several faults is refused for a field before it's refused for its discharge" {
+  with_server(() => {
+    office = ship_with_cargo_aboard()
+    for (body, words) in [
+      (`{"load_call_id":1,"description":"Soy"}`, "income: is needed"),
+      (`{"load_call_id":1,"description":"Soy","income":1,"earning":null}`, "earning: is null"),
+      (
+        `{"load_call_id":1,"description":"Soy","income":1}`,
+        "needs either discharge_call_id or expected_discharge_on",
+      ),
+    ] {
+      expect office.post("/cargoes", body).text_at("error") == words
+    }
+  })
+}
+
 test "a correction replaces a cargo, but for its id and an earning that it leaves out, and no other" {
   with_server(() => {
     office = busy_ship()
