@@ -11,7 +11,7 @@ import ./access { Accountant }
 import ./api { Added, Day, Paging, Quota, Remark, not_a_call }
 import ./itinerary { Discharge, Earning, Itinerary }
 import ./money { Amount, Money }
-import ./records
+import ./records { CargoRow }
 
 pub fn add_routes(edit router: http.Router<Text>) {
   router.change("POST /ships/:ship_id/cargoes", add_cargo)
@@ -131,6 +131,16 @@ CargoView is Row {
 
 CargoView is Json { writes_null = true }
 
+fn CargoView.row(self) -> CargoRow {
+  CargoRow {
+    load_call_id: @load_call_id,
+    discharge_call_id: @discharge_call_id,
+    expected_discharge_on: @expected_discharge_on,
+    income: @income,
+    earning: @earning,
+  }
+}
+
 // A query's Bool would take other spellings too, such as 1.
 type TrueOrFalse = Text where it == "true" or it == "false", "has to be true or false"
 
@@ -151,9 +161,9 @@ fn list_cargoes(
 
   var page = tx.page<CargoView>(rows, "id", paging.page())
   day = query.on else return page
-  freights = records.load_freights(edit tx, ship, page.items.map(cargo => cargo.id))
-  for edit cargo in page.items {
-    earned = freights[cargo.id].accrued(day.day_number())
+  freights = records.load_freights(edit tx, ship, page.items.map(cargo => cargo.row()))
+  for at, edit cargo in page.items {
+    earned = freights[at].accrued(day.day_number())
     cargo.earned = earned
     cargo.unearned = cargo.income - earned
   }

@@ -12,17 +12,13 @@ import ./money { Amount, Money }
 
 data CallRow is Row { id: Int, arrived_on: Date, departed_on: Date, voyage_id: Int }
 
-data CargoRow is Row {
-  id: Int,
+pub data CargoRow is Row {
   load_call_id: Int,
   discharge_call_id: Int?,
   expected_discharge_on: Date?,
   income: Amount,
   earning: Earning,
 }
-
-const cargo_columns: Sql =
-  "id, load_call_id, discharge_call_id, expected_discharge_on, income, earning"
 
 fn CargoRow.cargo(self, positions: Map<Int, Size>) -> Cargo {
   Cargo {
@@ -34,7 +30,22 @@ fn CargoRow.cargo(self, positions: Map<Int, Size>) -> Cargo {
 }
 
 pub fn load_itinerary(edit tx: Tx, ship: Ship) -> Itinerary {
-  calls = tx.all<CallRow>("""
+  calls = load_calls(edit tx, ship)
+  cargoes = tx.all<CargoRow>("""
+    select load_call_id, discharge_call_id, expected_discharge_on, income, earning
+    from {ship.cargoes()}
+    """)
+  itinerary_from(calls, cargoes)
+}
+
+// Returns the income of each of these cargoes, with the days that earn it.
+pub fn load_freights(edit tx: Tx, ship: Ship, cargoes: [CargoRow]) -> List<Accrual> {
+  route = itinerary_from(load_calls(edit tx, ship), cargoes)
+  route.cargoes.map(cargo => route.freight(cargo))
+}
+
+fn load_calls(edit tx: Tx, ship: Ship) -> List<Call> {
+  tx.all<CallRow>("""
     select id, arrived_on, departed_on, voyage_id from {ship.calls()}
     order by arrived_on, departed_on, id
     """)
@@ -44,21 +55,12 @@ pub fn load_itinerary(edit tx: Tx, ship: Ship) -> Itinerary {
       departed: call.departed_on.day_number(),
       voyage: call.voyage_id,
     })
-
-  positions = positions_by_id(calls)
-  cargoes = tx.all<CargoRow>("select {cargo_columns} from {ship.cargoes()}")
-    .map(stored => stored.cargo(positions))
-
-  Itinerary.of(calls, cargoes)
-    else panic("the database keeps calls in order, voyages unbroken, and each cargo in one")
 }
 
-// The income of some cargoes by their ids, each with the days that earn it.
-pub fn load_freights(edit tx: Tx, ship: Ship, ids: [Int]) -> Map<Int, Accrual> {
-  route = load_itinerary(edit tx, ship)
-  positions = positions_by_id(route.calls)
-  cargoes = tx.all<CargoRow>("select {cargo_columns} from {ship.cargoes()} where id = any({ids})")
-  Map.of(cargoes, stored => (stored.id, route.freight(stored.cargo(positions))))
+fn itinerary_from(take calls: List<Call>, rows: [CargoRow]) -> Itinerary {
+  positions = positions_by_id(calls)
+  Itinerary.of(calls, rows.map(stored => stored.cargo(positions)))
+    else panic("the database keeps calls in order, voyages unbroken, and each cargo in one")
 }
 
 data ChargesRow is Row { call_id: Int, amount: Money }
