@@ -27,6 +27,21 @@ fn verdict_on(statement: sql.Statement) -> Verdict {
   :committed
 }
 
+const rules_source: Str = embed "../database/rules.stet"
+
+test "database/rules.stet has just the rules that are in force" {
+  listed = rules_source.lines().filter_map(line => line.strip_prefix("pub const ")?.cut(' ').0)
+  with_server(() => {
+    // A rule's triggers are named st_rule_NAME_1, and so on.
+    in_force = test_db.rows("""
+      select distinct substring(tgname::text from '^st_rule_(.*)_[0-9]+$') from pg_trigger
+      where not tgisinternal
+      """)
+    expect in_force.map(row => row[0] else panic("every trigger is a rule's")).sorted()
+      == listed.map(name => "{name}").sorted()
+  })
+}
+
 // ## Calls and voyages
 
 test "the database itself keeps each voyage an unbroken run of calls" {

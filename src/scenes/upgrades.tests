@@ -1,15 +1,18 @@
 // Starting the server on the database of an earlier release.
 import sql
-import server/db { Schema }
 import ../database
 import ../main { with_upgrade }
 import ./office { Office, at_call, cargo_body, hire_staff, income_at, needs_regrouping, with_token }
 
 with main
 
+// The migrations that had run, in each of the databases that these tests upgrade.
+const first_release = database.first_tables
+const second_release = first_release + database.former_stays
+const before_cargoes_aboard = second_release + database.boundary_approvals
+
 test "the rules can be added to books that already have voided rows" {
-  // The first release had these steps, and let an accountant void the only call of voyage 2.
-  first_release = database.Migrations.steps[..15]
+  // The first release let an accountant void the only call of voyage 2.
   rows: Sql = """
     insert into ship (name) values ('Petrel');
     insert into voyage (ship_id) values (1), (1);
@@ -29,8 +32,7 @@ test "the rules can be added to books that already have voided rows" {
 }
 
 test "the former stays that an old release kept no longer refuse anything" {
-  // The second release had these steps, and let voyage 2 have Hull once voyage 1 had voided it.
-  second_release = database.Migrations.steps[..27]
+  // The second release let voyage 2 have Hull once voyage 1 had voided it.
   rows: Sql = """
     insert into ship (name) values ('Petrel');
     insert into voyage (ship_id) values (1), (1);
@@ -57,7 +59,7 @@ test "after an upgrade a ship gets back the voyage that it last had, even if it 
     insert into former_stay (ship_id, voyage_id, arrived_on, departed_on)
       values (2, 4, '2027-01-05', '2027-01-05')
     """
-  with_upgrade(database.Migrations.steps[..27], rows, () => {
+  with_upgrade(second_release, rows, () => {
     office = hire_staff()
     expect office.void("/calls/2").status() == 204
     for (ship, voyage) in [("/ships/1", 2), ("/ships/2", 4)] {
@@ -75,7 +77,7 @@ test "a regrouping that was pending before an upgrade can still be approved" {
     insert into regrouping (ship_id, kind, voyage_id, next_voyage_id, last_call_id, reason, proposed_by)
       values (1, 'split', 1, 2, 1, 'Two charters', 1), (1, 'join', 1, 2, null, 'One charter', 1)
     """
-  with_upgrade(database.Migrations.steps[..27], rows, () => {
+  with_upgrade(second_release, rows, () => {
     office = hire_staff()
     for (id, ports) in [(1, "Vigo:1 Hull:2"), (2, "Vigo:1 Hull:1")] {
       expect office.approve(id, office.fingerprint(id)).status() == 204 and office.ports() == ports
@@ -89,7 +91,7 @@ test "an upgrade ends a token that was stored for the first admin, and no other"
     insert into account (name, role, token_hash)
       values ('Ada', 'admin', sha256('0123456789abcdef0123456789abcde2'))
     """
-  with_upgrade(database.Migrations.steps[..27], rows, () => {
+  with_upgrade(second_release, rows, () => {
     expect with_token("first", "0123456789abcdef0123456789abcde1").get("/ships").status() == 401
     expect with_token("ada", "0123456789abcdef0123456789abcde2").get("/ships").status() == 200
   })
@@ -107,7 +109,7 @@ test "a cargo from before an upgrade earns on discharge, until it's corrected" {
     insert into closed_period (ship_id, number, ends_on, closed_by, line_count)
       values (1, 1, '2026-01-31', 1, 0)
     """
-  with_upgrade(database.Migrations.steps[..41], rows, () => {
+  with_upgrade(before_cargoes_aboard, rows, () => {
     office = hire_staff(2026)
     expect office.get("/cargoes").text_at("items.0.earning") == "on_discharge"
     stored = office.get("/voyages")
