@@ -41,6 +41,7 @@ pub const calls_do_not_overlap = db_rules.always(
 
 pub const call_is_not_deleted = db_rules.on_delete("call_is_not_deleted", "port_call", "false")
 
+// A voyage's only call can't be voided, unless it's the ship's only call.
 pub const voiding_empties_no_voyage = db_rules.on_update(
   "voiding_empties_no_voyage",
   "port_call",
@@ -52,8 +53,9 @@ pub const voiding_empties_no_voyage = db_rules.on_update(
     """,
 )
 
-// A call is at a boundary if the next one is in another voyage. `now()` is the same throughout
-// a transaction, so an earlier approval doesn't count.
+// A boundary call is only voided, or given another departure, in the transaction that approves
+// that. A call is at a boundary if the next one is in another voyage. `now()` is the same
+// throughout a transaction, so an earlier approval doesn't count.
 pub const boundary_moves_by_approval = db_rules.on_update(
   "boundary_moves_by_approval",
   "port_call",
@@ -105,6 +107,7 @@ pub const voided_call_has_no_entries = db_rules.always(
     """,
 )
 
+// A ship that has daily costs has a call.
 pub const daily_costs_have_a_voyage = db_rules.always(
   "daily_costs_have_a_voyage",
   "ship",
@@ -163,6 +166,7 @@ pub const period_follows_the_last = db_rules.on_insert(
     """,
 )
 
+// A period isn't closed through the last day of a cargo that's aboard.
 pub const closing_has_no_overdue_cargo = db_rules.on_insert(
   "closing_has_no_overdue_cargo",
   "closed_period",
@@ -182,6 +186,7 @@ pub const period_is_not_deleted =
 pub const line_is_not_changed = db_rules.on_update("line_is_not_changed", "reported_line", "false")
 pub const line_is_not_deleted = db_rules.on_delete("line_is_not_deleted", "reported_line", "false")
 
+// A report has just the lines that it was closed with.
 pub const report_gains_no_lines = db_rules.always(
   "report_gains_no_lines",
   "closed_period",
