@@ -15,15 +15,6 @@
 
 ## Other rules
 
-### Terms and limits
-- A voyage runs from the day after the previous one's last departure through its own last departure. The days before a ship's first call are its first voyage's, and those after its last call are its last voyage's.
-- A controller closes one ship's books through any past day. Periods needn't be months.
-- `on_discharge` earns all of a cargo's income on its last day, and `by_days` divides it over all the days.
-- A proposed `correct_call` names both dates, and its approval gives the call both.
-- An accountant records and voids entries alone, corrects cargoes, and corrects or voids any call that's not at a boundary. Where that touches a closed period, it shows as an adjustment.
-- There's one currency and one shipowner. Days are in the years 1900 to 2999. An amount has at most two decimal places, and is at most 1,000,000,000 either way. A name has up to 100 characters, and a description or a reason up to 1,000.
-- A ship may have 10,000 calls, 200,000 charges, 10,000 daily costs, 20,000 cargoes and 2,000 closed periods, not counting what's voided.
-
 ### Ships and accounts
 - Ships' names are compared exactly, so "Petrel" and "petrel" are two ships.
 - An account has one role, which never changes.
