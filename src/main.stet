@@ -1,5 +1,5 @@
 // A shipowner's voyage accounts, as an HTTP service on Postgres. Any number of copies can share the
-// database. NOTES.md has the rules that must always hold, and README.md says what keeps each.
+// database. NOTES.md has the rules that must always hold, and AGENTS.md maps the code.
 
 import cores
 import keys
